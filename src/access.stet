@@ -1,0 +1,83 @@
+// Who is calling, and what they may change. Everyone who is signed in works for the one authority
+// and may read all of its water data. A table can only be written with the caller whose job it is.
+
+import error
+import json { Json }
+import keys
+import sql { Row }
+import server/auth
+import server/http { SignedIn, Staff }
+import server/row_ids
+import server/tables
+import server/verbs { NoDatabase }
+
+// ## Callers
+
+// The library knows a role by its position, and treats the last as staff. No role includes another.
+pub type Role = viewer | operator | hydrologist | duty_manager | admin
+pub Role is Json
+pub Role is Row
+
+// The first migration adds this account.
+const admin_id: Str = "1"
+
+data TokenOwner is Row { id: Int, role: Role }
+
+// The admin's token is a setting. Every other is stored, as its hash.
+pub fn sign_in(request: http.SignInRequest, admin_token: keys.Key) -> auth.SignIn<Text> {
+  proof = auth.verify_key("ADMIN_TOKEN", request.bearer(), admin_token) catch e {
+    return auth.key_unavailable(e)
+  }
+
+  if proof is not none {
+    return auth.by_proof_lookup(proof, _ => :found(copy admin_id, Int(Role.admin)))
+  }
+
+  auth.by_hash(request.bearer(), hash => {
+    owner = Accounts.whole().find_by_token<TokenOwner>("token_hash", hash) else return :unknown
+    :found("{owner.id}", Int(owner.role))
+  })
+}
+
+fn require_role(caller: SignedIn<Text>, role: Role) {
+  claim succeeds == (caller.role == Int(role))
+
+  if caller.role != Int(role) { fail error.forbidden("this needs the role {role}") }
+}
+
+pub check Hydrologist {}
+
+pub Hydrologist is verbs.Caller<Text> {
+  checks = ["hydrologist"]
+  fn admit(take by: SignedIn<Text>, _given: (), edit _tx: NoDatabase) -> Hydrologist {
+    require_role(by, :hydrologist)
+    Hydrologist {}
+  }
+}
+
+// ## Tables
+
+pub type Accounts {}
+
+Accounts is tables.OfMember {
+  name = "account"
+  member_column = "id"
+}
+
+pub fn accounts_for_staff(staff: Staff<Text>) -> sql.Writable<Accounts, sql.Everyone> {
+  Accounts.whole().for_staff(staff)
+}
+
+pub type Reservoirs {}
+Reservoirs is tables.Shared { name = "reservoir" }
+
+pub Reservoirs is row_ids.Table {
+  Key = Int
+  fn column() -> row_ids.Column { Reservoirs.whole().ids_in("id") }
+}
+
+pub fn reservoirs() -> sql.Rows<Reservoirs> { Reservoirs.rows().read_only() }
+
+pub fn reservoirs_for(_: Hydrologist) -> sql.Writable<Reservoirs, sql.Everyone> {
+  Reservoirs.rows()
+}

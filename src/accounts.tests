@@ -1,0 +1,18 @@
+import keys
+import server/scenarios { anonymous }
+import ./scenes { admin, with_server }
+
+with scenarios
+with Keys, keys.KeyChecks = scenes.test_keys()
+
+test "only an admin hands out tokens, and a new token ends the last one" {
+  with_server(() => {
+    ann = scenes.add_account("ann", :duty_manager)
+    expect ann.get("/reservoirs").status() == 200
+    expect anonymous().get("/reservoirs").status() == 401
+    expect ann.post("/accounts", `{"name":"bo","role":"admin"}`).status() == 403
+    expect ann.post("/accounts/2/token", "").status() == 403
+    expect admin().post("/accounts/2/token", "").status() == 201
+    expect ann.get("/reservoirs").status() == 401
+  })
+}
