@@ -81,3 +81,12 @@ pub fn reservoirs() -> sql.Rows<Reservoirs> { Reservoirs.rows().read_only() }
 pub fn reservoirs_for(_: Hydrologist) -> sql.Writable<Reservoirs, sql.Everyone> {
   Reservoirs.rows()
 }
+
+pub type VolumeTables {}
+VolumeTables is tables.Shared { name = "volume_table" }
+
+pub fn volume_tables() -> sql.Rows<VolumeTables> { VolumeTables.rows().read_only() }
+
+pub fn volume_tables_for(_: Hydrologist) -> sql.Writable<VolumeTables, sql.Everyone> {
+  VolumeTables.rows()
+}

@@ -28,5 +28,18 @@ pub Migrations is db.Schema {
       "create_reservoir",
       "create table reservoir (id bigserial primary key, name text not null unique)",
     ),
+    db.step(
+      "create_volume_table",
+      """
+        create table volume_table (
+          reservoir_id bigint not null references reservoir,
+          from_day date not null,
+          outlet_level_mm bigint not null,
+          full_level_mm bigint not null check (full_level_mm > outlet_level_mm),
+          levels_mm bigint[] not null,
+          volumes_m3 bigint[] not null check (cardinality(volumes_m3) = cardinality(levels_mm)),
+          primary key (reservoir_id, from_day))
+        """,
+    ),
   ]
 }

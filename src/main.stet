@@ -13,10 +13,12 @@ import ./access { Role }
 import ./accounts
 import ./database
 import ./reservoirs
+import ./volume_tables
 
 fn add_routes(edit router: http.Router<Text>) {
   accounts.add_routes(edit router)
   reservoirs.add_routes(edit router)
+  volume_tables.add_routes(edit router)
   router.health("/healthz", () => true)
 }
 

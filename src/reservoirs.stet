@@ -30,3 +30,8 @@ fn add_reservoir(hydrologist: Hydrologist, edit tx: Tx, new: NewReservoir) -> Cr
     """)
   Created(added else fail error.conflict("a reservoir has that name", code: "name_taken"))
 }
+
+// Fails with 404 if there's no such reservoir.
+pub fn require_known(edit tx: Tx, id: Int) {
+  _ = error.found(tx.find<Reservoir>(access.reservoirs(), id))
+}

@@ -29,3 +29,14 @@ pub fn add_account(name: Str, role: Role) -> TestClient {
   id = admin().post("/accounts", body).int_at("id")
   with_token(name, admin().post("/accounts/{id}/token", "").text_at("token"))
 }
+
+// The outlet is at level 0, with 500 m³ below it. Each millimetre above it holds 10 m³, up to the
+// full level of 1000. So a level of 450 is 45% full.
+pub const simple_table: Str = `{"outlet_level_mm":0,"full_level_mm":1000,"points":[{"level_mm":-50,"volume_m3":0},{"level_mm":1100,"volume_m3":11500}]}`
+
+// Adds a reservoir that has always had `simple_table`, and returns its id.
+pub fn add_reservoir(hydrologist: TestClient, name: Str) -> Int {
+  id = hydrologist.post("/reservoirs", json.object().put("name", name).finish()).int_at("id")
+  expect hydrologist.put("/reservoirs/{id}/tables/1900-01-01", simple_table).status() == 200
+  id
+}

@@ -1,6 +1,10 @@
 // The simple values that the API takes. Each is checked against its range as it comes in.
+import time { Date }
 
 pub type Name = Text where 1 <= it.char_count() <= 100 and not it.is_blank()
+
+// A day that the records can cover. A report works through every day since the first reading.
+pub type RecordDay = Date where it.year >= 1900, "can't be before 1900"
 
 // Millimetres above the reservoir's datum. The range covers any height above or below the sea.
 pub type Level = Int where -1_000_000 <= it <= 9_000_000
