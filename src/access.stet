@@ -55,6 +55,20 @@ pub Hydrologist is verbs.Caller<Text> {
   }
 }
 
+fn account_of(caller: SignedIn<Text>) -> Int {
+  caller.id.to_int() else panic("sign_in only gives numbers as ids")
+}
+
+pub check Operator { pub account_id: Int }
+
+pub Operator is verbs.Caller<Text> {
+  checks = ["operator"]
+  fn admit(take by: SignedIn<Text>, _given: (), edit _tx: NoDatabase) -> Operator {
+    require_role(by, :operator)
+    Operator { account_id: account_of(by) }
+  }
+}
+
 // ## Tables
 
 pub type Accounts {}
@@ -90,3 +104,10 @@ pub fn volume_tables() -> sql.Rows<VolumeTables> { VolumeTables.rows().read_only
 pub fn volume_tables_for(_: Hydrologist) -> sql.Writable<VolumeTables, sql.Everyone> {
   VolumeTables.rows()
 }
+
+pub type Readings {}
+Readings is tables.Shared { name = "reading" }
+
+pub fn readings() -> sql.Rows<Readings> { Readings.rows().read_only() }
+
+pub fn readings_for(_: Operator) -> sql.Writable<Readings, sql.Everyone> { Readings.rows() }

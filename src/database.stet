@@ -41,5 +41,19 @@ pub Migrations is db.Schema {
           primary key (reservoir_id, from_day))
         """,
     ),
+    db.step(
+      "create_reading",
+      """
+        create table reading (
+          reservoir_id bigint not null references reservoir,
+          day date not null,
+          level_mm bigint,
+          inflow_m3 bigint check (inflow_m3 >= 0),
+          entered_by bigint not null references account,
+          entered_at timestamptz not null default now(),
+          primary key (reservoir_id, day),
+          check (level_mm is not null or inflow_m3 is not null))
+        """,
+    ),
   ]
 }

@@ -6,6 +6,7 @@ import cores
 import keys
 import settings
 import system
+import zone
 import server/config
 import server/db { Db, Tx }
 import server/http
@@ -13,12 +14,14 @@ import ./access { Role }
 import ./accounts
 import ./database
 import ./reservoirs
+import ./readings
 import ./volume_tables
 
 fn add_routes(edit router: http.Router<Text>) {
   accounts.add_routes(edit router)
   reservoirs.add_routes(edit router)
   volume_tables.add_routes(edit router)
+  readings.add_routes(edit router)
   router.health("/healthz", () => true)
 }
 
@@ -32,6 +35,7 @@ pub fn main() {
     fail config.invalid("ADMIN_TOKEN", "it's under 16 bytes, so it could be guessed")
   }
 
+  time_zone = zone.local(system.time_zone())
   http_config = http.Config { max_body: 65_536, staff_role: Int(Role.admin) }
 
   // Check the settings first, since a migration can't be undone.
@@ -46,7 +50,7 @@ pub fn main() {
   // connections. Each has its own copy of anything that's created inside this call
   // (`stet doc SERVICE.cores`).
   cores.each(config.core_count(port), _ => {
-    with Db = opened {
+    with Db = opened, settings.Given = settings.give(time_zone) {
       http.serve(
         host,
         port,

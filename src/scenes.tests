@@ -3,7 +3,7 @@
 import json
 import keys { FakeKeys }
 import server/db { Schema }
-import server/scenarios { TestClient, as_user }
+import server/scenarios { Reply, TestClient, as_user }
 import server/test_db
 import ./access { Role }
 import ./database
@@ -39,4 +39,9 @@ pub fn add_reservoir(hydrologist: TestClient, name: Str) -> Int {
   id = hydrologist.post("/reservoirs", json.object().put("name", name).finish()).int_at("id")
   expect hydrologist.put("/reservoirs/{id}/tables/1900-01-01", simple_table).status() == 200
   id
+}
+
+// `entries` are JSON objects, separated by commas.
+pub fn enter(operator: TestClient, reservoir_id: Int, entries: Str) -> Reply {
+  operator.patch("/reservoirs/{reservoir_id}/readings", `{"readings":[` + entries + "]}")
 }

@@ -1,0 +1,95 @@
+import keys
+import tasks
+import server/scenarios { TestClient, kill, start, wait }
+import ./scenes { add_account, add_reservoir, enter, with_server }
+
+with scenarios
+with Keys, keys.KeyChecks = scenes.test_keys()
+
+// Runs a scene that has reservoir 1, and is given an operator and a hydrologist.
+fn with_reservoir(scene: fn(TestClient, TestClient)) {
+  with_server(() => {
+    hydrologist = add_account("hana", :hydrologist)
+    _ = add_reservoir(hydrologist, "High Tarn")
+    scene(add_account("omar", :operator), hydrologist)
+  })
+}
+
+const path: Str = "/reservoirs/1/readings"
+
+test "a reading can be corrected or withdrawn, one value at a time" {
+  with_reservoir((operator, _) => {
+    expect enter(operator, 1, `{"day":"2027-03-01","level_mm":450,"inflow_m3":7}`).status() == 204
+    expect enter(operator, 1, `{"day":"2027-03-01","level_mm":540}`).status() == 204
+    expect operator.get(path).int_at("items.0.level_mm") == 540
+    expect operator.get(path).int_at("items.0.inflow_m3") == 7
+    expect operator.get(path).int_at("items.0.entered_by") == 3
+
+    expect enter(operator, 1, `{"day":"2027-03-01","level_mm":null}`).status() == 204
+    expect operator.get(path).json_at("items.0.level_mm") == "null"
+    expect enter(operator, 1, `{"day":"2027-03-01","inflow_m3":null}`).status() == 204
+    expect operator.get(path).int_at("items.size") == 0
+  })
+}
+
+test "a batch with one bad entry saves nothing" {
+  with_reservoir((operator, _) => {
+    good = `{"day":"2027-02-01","level_mm":450},`
+    for (bad, code) in [
+      (`{"day":"2027-03-02","level_mm":450}`, "future_day"),
+      (`{"day":"2027-02-01","inflow_m3":1}`, "repeated_day"),
+      (`{"day":"2027-02-02","level_mm":1101}`, "above_table"),
+    ] {
+      refused = enter(operator, 1, good + bad)
+      expect refused.text_at("code") == code and refused.text_at("field") == "readings[1]"
+    }
+
+    expect enter(operator, 1, good + `{"day":"1899-12-31","inflow_m3":1}`).status() == 400
+    expect enter(operator, 1, good + `{"day":"2027-02-02","inflow_m3":-1}`).status() == 400
+    expect enter(operator, 1, good + `{"day":"2027-02-02","inflow_m3":1.5}`).status() == 400
+    expect operator.get(path).int_at("items.size") == 0
+  })
+}
+
+test "a level needs a table, but may be below its lowest point" {
+  with_reservoir((operator, hydrologist) => {
+    entry = `{"day":"2027-02-01","level_mm":-900}`
+    expect enter(operator, 1, entry).status() == 204
+    expect enter(operator, 9, entry).status() == 404
+    expect hydrologist.delete("/reservoirs/1/tables/1900-01-01").status() == 204
+    expect enter(operator, 1, entry).text_at("code") == "no_table"
+  })
+}
+
+test "a level and an inflow that are entered at once are both kept" {
+  with_reservoir((operator, _) => {
+    operators = [operator, add_account("olga", :operator)]
+    entries = [`{"day":"2027-03-01","level_mm":450}`, `{"day":"2027-03-01","inflow_m3":7}`]
+    expect tasks.map_index(2, i => enter(operators[i], 1, entries[i]).status()) == [204, 204]
+    expect operator.get(path).int_at("items.0.level_mm") == 450
+    expect operator.get(path).int_at("items.0.inflow_m3") == 7
+  })
+}
+
+test "readings are listed in order of day, a page at a time" {
+  with_reservoir((operator, _) => {
+    entries = [4, 2, 1, 3].map(n => `{"inflow_m3":1,"day":"2027-02-0` + "{n}" + `"}`)
+    expect enter(operator, 1, entries.join(",")).status() == 204
+    query = "{path}?from=2027-02-02&to=2027-02-03&limit=1"
+    first = operator.get(query)
+    second = operator.get("{query}&after={first.text_at("next")}")
+    expect first.text_at("items.0.day") == "2027-02-02"
+    expect second.text_at("items.0.day") == "2027-02-03" and not second.body.contains("next")
+  })
+}
+
+test "today is the authority's day, and not UTC's" {
+  with_reservoir((operator, _) => {
+    entry = `{"day":"2027-03-02","level_mm":450}`
+    wait(7h)
+    expect enter(operator, 1, entry).text_at("code") == "future_day"
+    kill()
+    start(["TZ=JST-9"])
+    expect enter(operator, 1, entry).status() == 204
+  })
+}
