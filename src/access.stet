@@ -111,3 +111,23 @@ Readings is tables.Shared { name = "reading" }
 pub fn readings() -> sql.Rows<Readings> { Readings.rows().read_only() }
 
 pub fn readings_for(_: Operator) -> sql.Writable<Readings, sql.Everyone> { Readings.rows() }
+
+pub type Zones {}
+Zones is tables.Shared { name = "supply_zone" }
+
+pub Zones is row_ids.Table {
+  Key = Int
+  fn column() -> row_ids.Column { Zones.whole().ids_in("id") }
+}
+
+pub fn zones() -> sql.Rows<Zones> { Zones.rows().read_only() }
+
+pub fn zones_for(_: Hydrologist) -> sql.Writable<Zones, sql.Everyone> { Zones.rows() }
+
+// Which reservoirs serve which zones.
+pub type Sources {}
+Sources is tables.Shared { name = "zone_source" }
+
+pub fn sources() -> sql.Rows<Sources> { Sources.rows().read_only() }
+
+pub fn sources_for(_: Hydrologist) -> sql.Writable<Sources, sql.Everyone> { Sources.rows() }

@@ -55,5 +55,18 @@ pub Migrations is db.Schema {
           check (level_mm is not null or inflow_m3 is not null))
         """,
     ),
+    db.step(
+      "create_zone",
+      """
+        create table supply_zone (
+          id bigserial primary key,
+          name text not null unique,
+          season_starts bigint[] not null);
+        create table zone_source (
+          zone_id bigint not null references supply_zone,
+          reservoir_id bigint not null references reservoir,
+          primary key (zone_id, reservoir_id))
+        """,
+    ),
   ]
 }

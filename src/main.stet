@@ -14,6 +14,7 @@ import ./access { Role }
 import ./accounts
 import ./database
 import ./reservoirs
+import ./zones
 import ./readings
 import ./volume_tables
 
@@ -22,6 +23,7 @@ fn add_routes(edit router: http.Router<Text>) {
   reservoirs.add_routes(edit router)
   volume_tables.add_routes(edit router)
   readings.add_routes(edit router)
+  zones.add_routes(edit router)
   router.health("/healthz", () => true)
 }
 

@@ -25,3 +25,8 @@ pub fn percent(part: Int, whole: Int) -> Percent {
 
 expect percent(2, 3) == 66.66 and percent(0, 7) == 0 and percent(7, 7) == 100
 expect percent(999_999, 1_000_000) == 99.99
+
+pub fn has_no_repeats<T: Key + Copy>(items: [T]) -> Bool { Set.of(items).size == items.size }
+
+pub type Months = List<time.Month>
+  where not it.is_empty() and has_no_repeats(it), "needs at least one month, and no repeats"
