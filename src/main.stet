@@ -14,6 +14,7 @@ import ./access { Role }
 import ./accounts
 import ./database
 import ./reservoirs
+import ./reports
 import ./zones
 import ./readings
 import ./volume_tables
@@ -24,6 +25,7 @@ fn add_routes(edit router: http.Router<Text>) {
   volume_tables.add_routes(edit router)
   readings.add_routes(edit router)
   zones.add_routes(edit router)
+  reports.add_routes(edit router)
   router.health("/healthz", () => true)
 }
 

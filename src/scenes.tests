@@ -8,6 +8,7 @@ import server/test_db
 import ./access { Role }
 import ./database
 import ./main
+import ./samples { date }
 
 const admin_token: Str = "the admin's token for tests"
 
@@ -45,3 +46,33 @@ pub fn add_reservoir(hydrologist: TestClient, name: Str) -> Int {
 pub fn enter(operator: TestClient, reservoir_id: Int, entries: Str) -> Reply {
   operator.patch("/reservoirs/{reservoir_id}/readings", `{"readings":[` + entries + "]}")
 }
+
+pub data Team { hydrologist: TestClient, operator: TestClient, viewer: TestClient }
+
+// Runs a scene in which reservoirs 1 and 2 serve zone 1. Both have `simple_table`.
+pub fn with_zone(scene: fn(Team)) {
+  with_server(() => {
+    hydrologist = add_account("hana", :hydrologist)
+    for name in ["High Tarn", "Low Tarn"] { _ = add_reservoir(hydrologist, name) }
+    expect hydrologist.post("/zones", `{"name":"North","reservoir_ids":[1,2]}`).status() == 201
+    scene(Team {
+      hydrologist,
+      operator: add_account("omar", :operator),
+      viewer: add_account("vic", :viewer),
+    })
+  })
+}
+
+// Enters the same reading at both reservoirs, for each of these days.
+pub fn Team.fill(self, from: Str, to: Str, level: Int, inflow: Int = 10) {
+  entries = date(from).through(date(to)).map(day => {
+    json.object().put("day", day).put("level_mm", level).put("inflow_m3", inflow).finish()
+  })
+
+  for id in [1, 2] {
+    expect enter(@operator, id, entries.join(",")).status() == 204
+  }
+}
+
+// Zone 1's report, for its latest day unless one is given.
+pub fn Team.report(self, day: Str = "") -> Reply { @viewer.get("/zones/1/report?day={day}") }

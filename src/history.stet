@@ -1,0 +1,81 @@
+// A zone's totals for each day, from its reservoirs' readings.
+import time { Date }
+import ./storage { Storage, VolumeTable }
+import ./values { Level }
+
+// What's known of a day's storage. `at_most` takes each reservoir without a level to be full, so a
+// broken gauge on a pond can't hide an empty lake. `unknown` means that one has no table.
+pub type Stock = measured(Storage) | at_most(Storage) | unknown
+
+pub fn stock_of(volumes: read VolumeTable?, level: Level?) -> Stock {
+  claim if level is none { result is not :measured(_) }
+  claim if result is :measured(stored) {
+    volumes is some(known) and level is some(height) and known.usable(height) == stored.usable
+  }
+
+  known = volumes else return :unknown
+  capacity = known.capacity()
+  if level is some(height) and known.usable(height) is some(usable) {
+    return :measured(Storage { usable, capacity })
+  }
+
+  :at_most(Storage { usable: capacity, capacity })
+}
+
+pub fn Stock.exact(self) -> Storage? {
+  if self is :measured(stored) { stored } else { none }
+}
+
+pub fn Stock.upper_bound(self) -> Storage? {
+  match self {
+    :measured(stored) | :at_most(stored) => stored
+    :unknown => none
+  }
+}
+
+fn Stock.plus(self, other: Stock) -> Stock {
+  (some(ours), some(theirs)) = (@upper_bound(), other.upper_bound()) else return :unknown
+  total = ours.plus(theirs)
+  if self is :measured(_) and other is :measured(_) { :measured(total) } else { :at_most(total) }
+}
+
+// One day at a reservoir, or at several together.
+pub data Totals { stock: Stock, inflow: Int? }
+
+pub const no_readings = Totals { stock: :unknown, inflow: none }
+
+pub fn Totals.is_complete(self) -> Bool { @stock is :measured(_) and @inflow is not none }
+
+pub fn Totals.plus(self, other: Totals) -> Totals {
+  // One missing reading leaves the whole zone's day incomplete.
+  claim result.is_complete() == (@is_complete() and other.is_complete())
+  claim if result.stock is :measured(total) {
+    @stock is :measured(a)
+      and other.stock is :measured(b)
+      and total.usable == a.usable + b.usable
+      and total.capacity == a.capacity + b.capacity
+  }
+
+  claim if result.inflow is some(total) {
+    @inflow is some(a) and other.inflow is some(b) and total == a + b
+  }
+
+  inflow: Int? = if @inflow is some(ours) and other.inflow is some(theirs) {
+    ours + theirs
+  } else {
+    none
+  }
+
+  Totals { stock: @stock.plus(other.stock), inflow }
+}
+
+// Every day from `first` to the day of a report. It has nothing later, so no report looks ahead.
+pub type History { pub readonly first: Date, days: List<Totals> }
+
+pub fn History.new(first: Date, take days: List<Totals>) -> History { History { first, days } }
+
+pub fn History.on(self, day: Date) -> Totals {
+  @days.get(time.days_between(@first, day)) else no_readings
+}
+
+pub fn History.storage(self, day: Date) -> Storage? { @on(day).stock.exact() }

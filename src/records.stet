@@ -1,0 +1,64 @@
+// Reads a zone's history from the database. Nothing that's worked out is stored, so a correction to
+// a reading or a table shows in the next report.
+import sql { Row }
+import time { Date }
+import server/db { Tx }
+import server/row
+import ./access
+import ./history { History, Totals }
+import ./values { Level, Volume }
+import ./volume_tables
+import ./zones { Zone }
+
+// The first and the last day that have any reading.
+pub data Span is Row { first: Date?, last: Date? }
+
+pub fn span(edit tx: Tx, zone: Zone) -> Span {
+  // Asking for each reservoir apart lets the database use the ends of its index.
+  row.required(tx.one<Span>("""
+    select
+      min((select min(day) from {access.readings()} where reservoir_id = source.id)) as first,
+      max((select max(day) from {access.readings()} where reservoir_id = source.id)) as last
+    from unnest({zone.reservoir_ids}::int8[]) as source (id)
+    """))
+}
+
+data Reading is Row { position: Int, level_mm: Level?, inflow_m3: Volume? }
+
+// One reservoir's totals for each of these consecutive days.
+fn reservoir_days(edit tx: Tx, id: Int, days: [Date]) -> List<Totals> {
+  require not days.is_empty()
+
+  tables = volume_tables.load(edit tx, id)
+  readings = tx.all<Reading>("""
+    select day - {days[0]}::date as position, level_mm, inflow_m3 from {access.readings()}
+    where reservoir_id = {id} and day between {days[0]} and {days[days.size - 1]}
+    """)
+
+  var by_day = List<Reading?>.filled(days.size, none)
+  for reading in readings { by_day[reading.position] = reading }
+  List.filled_by(days.size, i => Totals {
+    stock: history.stock_of(volume_tables.in_force(tables, days[i]), by_day[i]?.level_mm),
+    inflow: by_day[i]?.inflow_m3,
+  })
+}
+
+// `reservoirs` has each one's own totals on the last day, by its id.
+pub data Records { history: History, reservoirs: Map<Int, Totals> }
+
+pub fn load(edit tx: Tx, zone: Zone, last: Date) -> Records {
+  first = min(span(edit tx, zone).first else last, last)
+  days = first.through(last)
+  var totals = List<Totals>(), reservoirs = Map<Int, Totals>()
+  for id in zone.reservoir_ids {
+    own = reservoir_days(edit tx, id, days)
+    reservoirs[id] = own[own.size - 1]
+    if totals.is_empty() {
+      totals = own
+    } else {
+      for i, more in own { totals[i] = totals[i].plus(more) }
+    }
+  }
+
+  Records { history: History(first, totals), reservoirs }
+}

@@ -1,0 +1,78 @@
+// The control room's reports. A value that isn't known is null.
+import error
+import json { Json }
+import time { Date }
+import server/db { Tx }
+import server/http { SignedIn }
+import server/verbs { Verbs }
+import ./calendar
+import ./history { Totals }
+import ./records
+import ./values { Percent, RecordDay }
+import ./zones { Zone }
+
+pub fn add_routes(edit router: http.Router<Text>) {
+  router.query("GET /zones/:id/report", show_report)
+}
+
+// The zone's latest day with a reading, since today's may not be in yet.
+fn current_day(edit tx: Tx, zone: Zone) -> Date {
+  records.span(edit tx, zone).last else calendar.today()
+}
+
+data AsOf is http.Query { day: RecordDay? = none }
+
+fn AsOf.resolve(self, edit tx: Tx, zone: Zone) -> Date {
+  day = @day else return current_day(edit tx, zone)
+  error.check(day <= calendar.today(), "the day is in the future", code: "future_day")
+  day
+}
+
+data TotalsView {
+  usable_m3: Int?,
+  usable_capacity_m3: Int?,
+  fullness_percent: Percent?,
+  inflow_m3: Int?,
+}
+
+TotalsView is Json { writes_null = true }
+
+fn totals_view(totals: Totals) -> TotalsView {
+  TotalsView {
+    usable_m3: totals.stock.exact()?.usable,
+    usable_capacity_m3: totals.stock.upper_bound()?.capacity,
+    fullness_percent: totals.stock.exact()?.fullness(),
+    inflow_m3: totals.inflow,
+  }
+}
+
+data ReservoirView is Json { id: Int, totals: TotalsView }
+
+data Report {
+  zone: Text,
+  day: Date,
+  days_old: Int,
+  is_complete: Bool,
+  totals: TotalsView,
+  reservoirs: List<ReservoirView>,
+}
+
+Report is Json { writes_null = true }
+
+fn show_report(_: SignedIn<Text>, edit tx: Tx, id: Int, as_of: AsOf) -> Report {
+  zone = zones.load(edit tx, id)
+  day = as_of.resolve(edit tx, zone)
+  loaded = records.load(edit tx, zone, day)
+  past = loaded.history
+  Report {
+    zone: zone.name,
+    day,
+    days_old: time.days_between(day, calendar.today()),
+    is_complete: past.on(day).is_complete(),
+    totals: totals_view(past.on(day)),
+    reservoirs: loaded.reservoirs.map((source, own) => ReservoirView {
+      id: source,
+      totals: totals_view(own),
+    }),
+  }
+}

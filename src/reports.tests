@@ -1,0 +1,43 @@
+import keys
+import server/scenarios
+import ./scenes { enter, simple_table, with_zone }
+
+with scenarios
+with Keys, keys.KeyChecks = scenes.test_keys()
+
+test "a report sums the usable water on the latest day" {
+  with_zone(team => {
+    team.fill("2027-02-26", "2027-02-27", 450)
+    expect enter(team.operator, 2, `{"day":"2027-02-27","level_mm":-10}`).status() == 204
+    report = team.report()
+    expect report.text_at("day") == "2027-02-27" and report.int_at("days_old") == 2
+    expect report.json_at("totals")
+      == `{"usable_m3":4500,"usable_capacity_m3":20000,"fullness_percent":22.50,"inflow_m3":20}`
+    expect report.int_at("reservoirs.1.totals.usable_m3") == 0
+    expect team.report("2027-02-26").int_at("totals.usable_m3") == 9000
+  })
+}
+
+test "a missing reading leaves the zone's total unknown" {
+  with_zone(team => {
+    expect team.report().text_at("day") == "2027-03-01"
+    team.fill("2027-02-27", "2027-02-27", 450)
+    expect enter(team.operator, 2, `{"day":"2027-02-27","level_mm":null}`).status() == 204
+    report = team.report()
+    expect report.json_at("is_complete") == "false" and report.json_at("totals.usable_m3") == "null"
+    expect report.int_at("reservoirs.0.totals.usable_m3") == 4500
+    expect team.report("1900-01-01").json_at("totals.inflow_m3") == "null"
+    expect team.report("2027-03-02").text_at("code") == "future_day"
+    expect team.viewer.get("/zones/2/report").status() == 404
+  })
+}
+
+test "each day is converted by the table that was in force" {
+  with_zone(team => {
+    team.fill("2027-02-26", "2027-02-27", 400)
+    silted = simple_table.replace("11500", "5750")
+    expect team.hydrologist.put("/reservoirs/1/tables/2027-02-27", silted).status() == 200
+    expect team.report("2027-02-26").int_at("totals.usable_m3") == 8000
+    expect team.report("2027-02-27").int_at("totals.usable_m3") == 6000
+  })
+}
