@@ -69,13 +69,50 @@ pub fn Totals.plus(self, other: Totals) -> Totals {
   Totals { stock: @stock.plus(other.stock), inflow }
 }
 
-// Every day from `first` to the day of a report. It has nothing later, so no report looks ahead.
-pub type History { pub readonly first: Date, days: List<Totals> }
+// One day's inflow says more about the weather than the season, so years are compared over this
+// many.
+pub const window_days = 30
 
-pub fn History.new(first: Date, take days: List<Totals>) -> History { History { first, days } }
+// Whether enough of a period was read for its average to stand for the whole: four days in five.
+pub fn is_covered(days_read: Int, days: Int) -> Bool { days_read > 0 and days_read * 5 >= days * 4 }
 
-pub fn History.on(self, day: Date) -> Totals {
-  @days.get(time.days_between(@first, day)) else no_readings
+// The inflow over a period. `total` only has the days on which every reservoir's was read.
+pub data Inflow { total: Int, days_read: Int, days: Int }
+
+pub fn Inflow.daily_mean(self) -> Int? {
+  if is_covered(@days_read, @days) { @total / @days_read } else { none }
 }
 
+// Positions before the first of `days` count as days that weren't read.
+fn inflow_between(days: [Totals], from: Int, to: Int) -> Inflow {
+  var inflow = Inflow { total: 0, days_read: 0, days: to - from + 1 }
+  for position in from..=to {
+    amount = days.get(position)?.inflow else continue
+    inflow.total += amount
+    inflow.days_read += 1
+  }
+
+  inflow
+}
+
+// Every day from `first` to the day of a report. It has nothing later, so no report looks ahead.
+pub type History { pub readonly first: Date, days: List<Totals>, recent_inflows: List<Int?> }
+
+pub fn History.new(first: Date, take days: List<Totals>) -> History {
+  recent_inflows =
+    List.filled_by(days.size, i => inflow_between(days, i + 1 - window_days, i).daily_mean())
+  History { first, days, recent_inflows }
+}
+
+fn History.position(self, day: Date) -> Int { time.days_between(@first, day) }
+
+pub fn History.on(self, day: Date) -> Totals { @days.get(@position(day)) else no_readings }
+
 pub fn History.storage(self, day: Date) -> Storage? { @on(day).stock.exact() }
+
+pub fn History.inflow(self, from: Date, to: Date) -> Inflow {
+  inflow_between(@days, @position(from), @position(to))
+}
+
+// The mean daily inflow over the window that ends on this day.
+pub fn History.recent_inflow(self, day: Date) -> Int? { try @recent_inflows.get(@position(day)) }

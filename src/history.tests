@@ -1,3 +1,4 @@
+import ./samples { date, history_of, reading }
 import ./storage { Point }
 
 test "a reservoir without a level is taken to be at most full, and never empty" {
@@ -13,4 +14,18 @@ test "a reservoir without a level is taken to be at most full, and never empty" 
   expect gauged.plus(no_readings) == no_readings
   expect stock_of(volumes, 101) == ungauged.stock
   expect stock_of(none, 30) == :unknown
+}
+
+test "recent inflow is the mean of the days that were read, if there are 24 in 30" {
+  past = history_of("2026-01-01", "2026-01-31", day => {
+    match day.day {
+      1 => reading(500, 340)
+      2..=7 => no_readings
+      else => reading(500, 100)
+    }
+  })
+
+  expect past.recent_inflow(date("2026-01-29")) is none
+  expect past.recent_inflow(date("2026-01-30")) == 110
+  expect past.recent_inflow(date("2026-01-31")) == 100
 }

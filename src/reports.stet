@@ -7,6 +7,7 @@ import server/http { SignedIn }
 import server/verbs { Verbs }
 import ./calendar
 import ./history { Totals }
+import ./ranking { Rank }
 import ./records
 import ./values { Percent, RecordDay }
 import ./zones { Zone }
@@ -55,6 +56,8 @@ data Report {
   is_complete: Bool,
   totals: TotalsView,
   reservoirs: List<ReservoirView>,
+  storage_rank: Rank?,
+  inflow_rank: Rank?,
 }
 
 Report is Json { writes_null = true }
@@ -74,5 +77,7 @@ fn show_report(_: SignedIn<Text>, edit tx: Tx, id: Int, as_of: AsOf) -> Report {
       id: source,
       totals: totals_view(own),
     }),
+    storage_rank: ranking.of_storage(past, day),
+    inflow_rank: ranking.of_inflow(past, day),
   }
 }

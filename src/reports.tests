@@ -41,3 +41,17 @@ test "each day is converted by the table that was in force" {
     expect team.report("2027-02-27").int_at("totals.usable_m3") == 6000
   })
 }
+
+test "a report ranks storage and inflow against earlier years" {
+  with_zone(team => {
+    team.fill("2025-01-01", "2025-03-01", 900, inflow: 5)
+    team.fill("2026-01-01", "2026-03-01", 800, inflow: 50)
+    team.fill("2027-01-01", "2027-03-01", 500, inflow: 20)
+    report = team.report()
+    expect report.json_at("storage_rank")
+      == `{"value_m3":10000,"years_lower":0,"years_equal":0,"years_higher":2,"percentile":0.00}`
+    expect report.json_at("inflow_rank")
+      == `{"value_m3":40,"years_lower":1,"years_equal":0,"years_higher":1,"percentile":50.00}`
+    expect team.report("2025-03-01").json_at("storage_rank") == "null"
+  })
+}
