@@ -9,11 +9,13 @@ import ./calendar
 import ./history { Totals }
 import ./ranking { Rank }
 import ./records
+import ./seasons { SeasonTotals }
 import ./values { Percent, RecordDay }
 import ./zones { Zone }
 
 pub fn add_routes(edit router: http.Router<Text>) {
   router.query("GET /zones/:id/report", show_report)
+  router.query("GET /zones/:id/season", show_season)
 }
 
 // The zone's latest day with a reading, since today's may not be in yet.
@@ -58,6 +60,7 @@ data Report {
   reservoirs: List<ReservoirView>,
   storage_rank: Rank?,
   inflow_rank: Rank?,
+  season: SeasonTotals,
 }
 
 Report is Json { writes_null = true }
@@ -79,5 +82,25 @@ fn show_report(_: SignedIn<Text>, edit tx: Tx, id: Int, as_of: AsOf) -> Report {
     }),
     storage_rank: ranking.of_storage(past, day),
     inflow_rank: ranking.of_inflow(past, day),
+    season: seasons.totals(past, day, zone.season_starts),
   }
+}
+
+data SeasonDay { day: Date, totals: TotalsView, season: SeasonTotals }
+SeasonDay is Json { writes_null = true }
+
+data Season is Json { zone: Text, days: List<SeasonDay> }
+
+// The running totals on each day of the season so far.
+fn show_season(_: SignedIn<Text>, edit tx: Tx, id: Int, as_of: AsOf) -> Season {
+  zone = zones.load(edit tx, id)
+  last = as_of.resolve(edit tx, zone)
+  past = records.load(edit tx, zone, last).history
+  days = seasons.start_of(last, zone.season_starts).through(last).map(day => SeasonDay {
+    day,
+    totals: totals_view(past.on(day)),
+    season: seasons.totals(past, day, zone.season_starts),
+  })
+
+  Season { zone: zone.name, days }
 }

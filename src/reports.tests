@@ -55,3 +55,17 @@ test "a report ranks storage and inflow against earlier years" {
     expect team.report("2025-03-01").json_at("storage_rank") == "null"
   })
 }
+
+test "the season's totals run on from day to day, and start again with the next" {
+  with_zone(team => {
+    team.fill("2026-11-30", "2026-11-30", 600)
+    team.fill("2026-12-02", "2027-03-01", 500)
+    winter = team.viewer.get("/zones/1/season?day=2027-02-28")
+    expect winter.int_at("days.size") == 90 and winter.text_at("days.0.day") == "2026-12-01"
+    expect winter.int_at("days.2.season.inflow_m3") == 40
+    expect winter.int_at("days.89.season.inflow_m3") == 89 * 20
+    expect winter.int_at("days.89.season.storage_change_m3") == -2000
+    expect winter.json_at("days.89.season") == team.report("2027-02-28").json_at("season")
+    expect team.report().int_at("season.inflow_m3") == 20
+  })
+}

@@ -1,0 +1,58 @@
+// Running totals for the season so far.
+import json { Json }
+import time { Date }
+import ./calendar
+import ./history { History, Inflow }
+import ./ranking { Rank }
+import ./values { Months }
+
+// The first day of the season that has this day in it.
+pub fn start_of(day: Date, starts: Months) -> Date {
+  claim result <= day and result.day == 1 and starts.has(result.month)
+
+  if starts.filter(month => month <= day.month).max() is some(month) {
+    return Date { year: day.year, month, day: 1 }
+  }
+
+  Date { year: day.year - 1, month: starts.max() else panic("Months isn't empty"), day: 1 }
+}
+
+// `inflow_m3` leaves out the days that lack one. The change is since the eve of the season.
+pub data SeasonTotals {
+  start: Date,
+  inflow_m3: Int?,
+  days_read: Int,
+  days_missing: Int,
+  storage_change_m3: Int?,
+  inflow_rank: Rank?,
+}
+
+pub SeasonTotals is Json { writes_null = true }
+
+fn inflow_so_far(past: History, day: Date, starts: Months) -> Inflow {
+  past.inflow(start_of(day, starts), day)
+}
+
+// Seasons are ranked by their daily means, so one with a gap doesn't look drier than it was.
+fn inflow_rank(past: History, day: Date, starts: Months) -> Rank? {
+  mean = try inflow_so_far(past, day, starts).daily_mean()
+  earlier = ranking.earlier_dates(past, day)
+  ranking.rank(mean, earlier.filter_map(other => inflow_so_far(past, other, starts).daily_mean()))
+}
+
+fn storage_change(past: History, from: Date, to: Date) -> Int? {
+  (try past.storage(to)).usable - (try past.storage(from)).usable
+}
+
+pub fn totals(past: History, day: Date, starts: Months) -> SeasonTotals {
+  start = start_of(day, starts)
+  inflow = past.inflow(start, day)
+  SeasonTotals {
+    start,
+    inflow_m3: if inflow.days_read > 0 { inflow.total } else { none },
+    days_read: inflow.days_read,
+    days_missing: inflow.days - inflow.days_read,
+    storage_change_m3: storage_change(past, calendar.shifted(start, -1), day),
+    inflow_rank: inflow_rank(past, day, starts),
+  }
+}
