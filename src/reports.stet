@@ -10,6 +10,7 @@ import ./history { Totals }
 import ./ranking { Rank }
 import ./records
 import ./seasons { SeasonTotals }
+import ./similar_years { SimilarYear }
 import ./values { Percent, RecordDay }
 import ./zones { Zone }
 
@@ -61,6 +62,7 @@ data Report {
   storage_rank: Rank?,
   inflow_rank: Rank?,
   season: SeasonTotals,
+  similar_years: List<SimilarYear>,
 }
 
 Report is Json { writes_null = true }
@@ -83,6 +85,7 @@ fn show_report(_: SignedIn<Text>, edit tx: Tx, id: Int, as_of: AsOf) -> Report {
     storage_rank: ranking.of_storage(past, day),
     inflow_rank: ranking.of_inflow(past, day),
     season: seasons.totals(past, day, zone.season_starts),
+    similar_years: similar_years.closest(past, day),
   }
 }
 

@@ -52,6 +52,8 @@ test "a report ranks storage and inflow against earlier years" {
       == `{"value_m3":10000,"years_lower":0,"years_equal":0,"years_higher":2,"percentile":0.00}`
     expect report.json_at("inflow_rank")
       == `{"value_m3":40,"years_lower":1,"years_equal":0,"years_higher":1,"percentile":50.00}`
+    expect report.int_at("similar_years.size") == 2
+      and report.int_at("similar_years.0.year") == 2026
     expect team.report("2025-03-01").json_at("storage_rank") == "null"
   })
 }
