@@ -1,0 +1,111 @@
+// How the drought stage moves from day to day. It tightens at once, and eases slowly.
+import json { Json }
+import sql { Row }
+
+// From the mildest to the strictest.
+pub type Stage = normal | watch | warning | severe | emergency
+pub Stage is Json
+pub Stage is Row
+
+pub fn Stage.is_at_most(self, other: Stage) -> Bool { Int(self) <= Int(other) }
+
+pub fn stricter(a: Stage, b: Stage) -> Stage {
+  if a.is_at_most(b) { b } else { a }
+}
+
+// What one day says about the stage.
+pub data Evidence {
+  is_complete: Bool,  // Every reservoir's level and inflow was read.
+  triggered: Stage,  // The strictest stage with a trigger that's crossed.
+  held: Stage,  // The strictest stage with a trigger that the zone isn't shown to be clear of.
+  confirmed: Stage = :normal,  // The strictest stage that was confirmed for this day.
+}
+
+pub type RecoveryDays = Int where 1 <= it <= 366
+
+// Whether the days up to `last` make a sustained recovery to `stage`.
+spec fn has_recovered(days: [Evidence], last: Int, needed: Int, stage: Stage) -> Bool {
+  0 <= last + 1 - needed and last < days.size and every i in last + 1 - needed..last + 1 {
+    days[i].is_complete and Int(days[i].held) <= Int(stage)
+  }
+}
+
+// The mildest stage that the days up to `last` are a recovery to, if they're one at all.
+fn recovered_to(days: [Evidence], last: Int, needed: RecoveryDays) -> Stage? {
+  require 0 <= last < days.size
+  claim every stage: Stage {
+    has_recovered(days, last, needed, stage)
+      == (result is some(mildest) and Int(mildest) <= Int(stage))
+  }
+
+  if last + 1 < needed { return none }
+  var mildest = Stage.normal
+  for i in last + 1 - needed..last + 1 {
+    if not days[i].is_complete { return none }
+    mildest = stricter(mildest, days[i].held)
+  }
+
+  mildest
+}
+
+// The rules for one day, on which the stage goes from `before` to `after`.
+spec fn obeys_rules(days: [Evidence], day: Int, needed: Int, before: Stage, after: Stage) -> Bool {
+  today = days.get(day) else return false
+  standing = max(Int(before), Int(today.confirmed))
+  tightens_at_once = Int(after) >= Int(today.triggered)
+  tightens_only_for_a_trigger = Int(after) <= standing or after == today.triggered
+  eases_only_after_recovery = Int(after) >= standing or has_recovered(days, day, needed, after)
+  eases_once_recovered = every stage: Stage {
+    if has_recovered(days, day, needed, stage) {
+      Int(after) <= max(Int(stage), Int(today.triggered))
+    }
+  }
+
+  tightens_at_once
+    and tightens_only_for_a_trigger
+    and eases_only_after_recovery
+    and eases_once_recovered
+}
+
+fn next_stage(days: [Evidence], day: Int, needed: RecoveryDays, before: Stage) -> Stage {
+  require 0 <= day < days.size
+  claim obeys_rules(days, day, needed, before, result)
+
+  var stage = stricter(before, days[day].confirmed)
+  if recovered_to(days, day, needed) is some(milder) and milder.is_at_most(stage) { stage = milder }
+  stricter(stage, days[day].triggered)
+}
+
+spec fn stage_before(stages: [Stage], day: Int) -> Stage { stages.get(day - 1) else :normal }
+
+// The recommended stage on each of these consecutive days.
+pub fn replay(days: [Evidence], needed: RecoveryDays) -> List<Stage> {
+  claim result.size == days.size
+  claim every day, stage in result {
+    obeys_rules(days, day, needed, stage_before(result, day), stage)
+  }
+
+  // Restrictions are never lifted on a day with a missing reading, or within a recovery of one.
+  claim every gap in 0..days.size {
+    every day in gap..min(gap + needed, days.size) {
+      days[gap].is_complete or Int(result[day]) >= Int(stage_before(result, day))
+    }
+  }
+
+  var stages = List<Stage>()
+  for day in 0..days.size {
+    stages.push(next_stage(days, day, needed, stages.last() else :normal))
+  }
+
+  stages
+}
+
+// How many days in a row, up to the last, count toward easing this stage.
+pub fn days_recovered(days: [Evidence], stage: Stage) -> Int {
+  claim 0 <= result <= days.size
+  claim every day in days[days.size - result..] { day.is_complete and Int(day.held) < Int(stage) }
+
+  setback = days.find_last_where(day => not day.is_complete or stage.is_at_most(day.held))
+    else return days.size
+  days.size - 1 - setback
+}

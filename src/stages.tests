@@ -1,0 +1,46 @@
+// A digit is a day that triggers that stage, and ? is one with a missing reading. On an m, the zone
+// is over stage 2's trigger, but not by the margin.
+fn days_of(story: Str) -> List<Evidence> {
+  story.bytes.map(mark => match mark {
+    '?' => Evidence { is_complete: false, triggered: :normal, held: :normal }
+    'm' => Evidence { is_complete: true, triggered: :normal, held: :warning }
+    else => {
+      stage = Stage.all[mark - '0']
+      Evidence { is_complete: true, triggered: stage, held: stage }
+    }
+  })
+}
+
+fn digits(days: [Evidence]) -> Text { replay(days, 3).map(stage => "{Int(stage)}").join("") }
+
+test "a stage tightens on the day, by as many steps as it takes" {
+  expect digits(days_of("00144")) == "00144"
+  expect digits([]) == ""
+}
+
+test "a stage eases on the last day of a recovery" { expect digits(days_of("20000")) == "22200" }
+
+test "a relapse, a missing reading or a day inside the margin restarts the recovery" {
+  expect digits(days_of(each("2002000", "200?000", "200m000"))) == "2222220"
+  expect digits(days_of("2??????")) == "2222222"
+}
+
+test "neither a missing reading nor the margin tightens a stage" {
+  expect digits(days_of("0?mm0")) == "00000"
+}
+
+test "a stage eases only as far as the whole recovery supports" {
+  expect digits(days_of("4121000")) == "4442210"
+}
+
+test "a confirmed stage stands after its readings are gone" {
+  var days = days_of("???000")
+  days[1].confirmed = :severe
+  expect digits(days) == "033330"
+}
+
+test "the days of a recovery are counted back to the last setback" {
+  expect days_recovered(days_of("200?01"), :warning) == 2
+  expect days_recovered(days_of("200m"), :warning) == 0
+  expect days_recovered(days_of("000"), :normal) == 0
+}
