@@ -1,0 +1,140 @@
+// A zone's trigger thresholds, and how a day stands against them.
+import json { Json }
+import time { Date }
+import ./history { History }
+import ./ranking { Rank }
+import ./stages { Evidence, RecoveryDays, Stage }
+import ./values { Months, Percent }
+
+pub type Measure = fullness | storage_percentile | inflow_percentile
+pub Measure is Json
+
+const all_year: Months = [1, 2, 3, 4, 5, 6, 7, 8, 9, 10, 11, 12]
+
+// Calls for `stage` on a day in one of `months` when `measure` is under `below`.
+pub data Trigger is Json {
+  stage: Stage,
+  measure: Measure,
+  below: Percent,
+  months: Months = all_year,
+}
+
+pub type Triggers = List<Trigger> where 1 <= it.size <= 200
+pub type Years = Int where it >= 1
+
+pub data Policy {
+  triggers: Triggers,
+  recovery_days: RecoveryDays,
+  recovery_margin: Percent = 0,  // How far over a trigger a day has to be to count as recovery.
+  min_years: Years = 5,          // How many earlier years a percentile needs before it's acted on.
+}
+
+pub Policy is Json { is_saved = true }
+
+pub table Flaw         | message: Literal {
+  normal_trigger       | "the normal stage can't have a trigger"
+  unreachable_recovery | "a threshold and the recovery margin can't add up to over 100"
+  uncovered_month      | "a stage that has a trigger needs one in every month"
+}
+
+pub fn Policy.flaw(self) -> Flaw? {
+  for trigger in @triggers {
+    if trigger.stage == :normal { return :normal_trigger }
+    if trigger.below + @recovery_margin > 100 { return :unreachable_recovery }
+
+    // Otherwise the stage would ease in that month, however little water there was.
+    same_stage = @triggers.filter(other => other.stage == trigger.stage)
+    if not all_year.all(month => same_stage.any(other => other.months.has(month))) {
+      return :uncovered_month
+    }
+  }
+
+  none
+}
+
+// A day's measures. Unless `has_every_level`, those of storage are the most that they could be.
+pub data Measures {
+  fullness: Percent?,
+  storage_percentile: Percent?,
+  inflow_percentile: Percent?,
+  has_every_level: Bool,
+}
+
+pub fn Measures.value(self, measure: Measure) -> Percent? {
+  match measure {
+    :fullness => @fullness
+    :storage_percentile => @storage_percentile
+    :inflow_percentile => @inflow_percentile
+  }
+}
+
+fn Policy.percentile(self, rank: Rank?) -> Percent? {
+  found = try rank
+  if found.years() >= @min_years { found.percentile } else { none }
+}
+
+pub fn Policy.measures(self, past: History, day: Date) -> Measures {
+  stock = past.on(day).stock
+  most = stock.upper_bound()
+  Measures {
+    fullness: most?.fullness(),
+    storage_percentile: if most is some(stored) {
+      @percentile(ranking.of_volume(past, day, stored.usable))
+    } else {
+      none
+    },
+    inflow_percentile: @percentile(ranking.of_inflow(past, day)),
+    has_every_level: stock is :measured(_),
+  }
+}
+
+pub type Status = crossed | within_margin | clear | unknown
+pub Status is Json
+
+pub fn Policy.status(self, trigger: Trigger, measures: Measures) -> Status {
+  value = measures.value(trigger.measure) else return :unknown
+  if value < trigger.below { return :crossed }
+  if trigger.measure != :inflow_percentile and not measures.has_every_level { return :unknown }
+  if value < trigger.below + @recovery_margin { :within_margin } else { :clear }
+}
+
+spec fn is_under(measures: Measures, trigger: Trigger) -> Bool {
+  measures.value(trigger.measure) is some(value) and value < trigger.below
+}
+
+spec fn is_clear(measures: Measures, trigger: Trigger, margin: Percent) -> Bool {
+  measures.value(trigger.measure) is some(value)
+    and value.units >= trigger.below.units + margin.units
+}
+
+fn Policy.weigh(self, measures: Measures, month: time.Month, is_complete: Bool) -> Evidence {
+  claim result.is_complete == is_complete
+
+  // No trigger that's crossed is passed over, and no day counts as recovery unless it's clear.
+  claim every trigger in @triggers {
+    if trigger.months.has(month) {
+      (not is_under(measures, trigger) or Int(result.triggered) >= Int(trigger.stage))
+        and (is_clear(measures, trigger, @recovery_margin)
+          or Int(result.held) >= Int(trigger.stage))
+    }
+  }
+
+  // No stage is called for without a trigger of its own.
+  claim result.triggered == :normal or any trigger in @triggers {
+    trigger.stage == result.triggered and trigger.months.has(month) and is_under(measures, trigger)
+  }
+
+  var triggered = Stage.normal, held = Stage.normal
+  for trigger in @triggers {
+    if not trigger.months.has(month) { continue }
+    status = @status(trigger, measures)
+    if status == :crossed { triggered = stages.stricter(triggered, trigger.stage) }
+    if status != :clear { held = stages.stricter(held, trigger.stage) }
+  }
+
+  Evidence { is_complete, triggered, held }
+}
+
+pub fn Policy.evidence(self, past: History, day: Date) -> Evidence {
+  @weigh(@measures(past, day), day.month, past.on(day).is_complete())
+}

@@ -1,0 +1,71 @@
+import ./history { Totals }
+import ./samples { date, history_of, reading }
+import ./storage { Storage }
+
+fn policy_of(take triggers: Triggers) -> Policy {
+  Policy { triggers, recovery_days: 3, recovery_margin: 5, min_years: 2 }
+}
+
+const warn_under_half = Trigger { stage: :warning, measure: :fullness, below: 50 }
+
+// The stages that a day triggers and holds.
+fn judge(policy: Policy, past: History, day: Str) -> (Stage, Stage) {
+  evidence = policy.evidence(past, date(day))
+  (evidence.triggered, evidence.held)
+}
+
+fn judge_alone(policy: Policy, totals: Totals, day: Str = "2026-04-15") -> (Stage, Stage) {
+  judge(policy, history_of(day, day, _ => totals), day)
+}
+
+test "a trigger is crossed under its threshold, and clear from the top of the margin" {
+  policy = policy_of([warn_under_half])
+  expect judge_alone(policy, reading(499)) == (:warning, :warning)
+  expect judge_alone(policy, reading(each(500, 549))) == (:normal, :warning)
+  expect judge_alone(policy, reading(550)) == (:normal, :normal)
+}
+
+test "thresholds follow the month" {
+  policy = policy_of([
+    Trigger { stage: :severe, measure: :fullness, below: 60, months: [3, 4, 5] },
+    Trigger { stage: :severe, measure: :fullness, below: 30 },
+  ])
+
+  expect judge_alone(policy, reading(500), "2026-04-15") == (:severe, :severe)
+  expect judge_alone(policy, reading(500), "2026-10-15") == (:normal, :normal)
+}
+
+test "with a level missing, a trigger is crossed if no level could have avoided it" {
+  policy = policy_of([warn_under_half])
+  for (usable, triggered) in [(499, Stage.warning), (900, Stage.normal)] {
+    totals = Totals { stock: :at_most(Storage { usable, capacity: 1000 }), inflow: none }
+    expect judge_alone(policy, totals) == (triggered, :warning)
+  }
+}
+
+test "a percentile with too few years behind it neither tightens nor eases" {
+  policy = policy_of([
+    Trigger { stage: :watch, measure: :inflow_percentile, below: 20 },
+    Trigger { stage: :severe, measure: :storage_percentile, below: 20 },
+  ])
+
+  past = history_of("2022-01-01", "2026-04-15", day => match day.year {
+    2022 => reading(800, 50)
+    2023 => reading(700, 40)
+    2024 => reading(750, 30)
+    2025 => reading(600, 45)
+    else => reading(900, 60)
+  })
+
+  expect judge(policy, past, "2023-04-15") == (:normal, :severe)
+  expect judge(policy, past, "2024-04-15") == (:watch, :watch)
+  expect judge(policy, past, "2025-04-15") == (:severe, :severe)
+  expect judge(policy, past, "2026-04-15") == (:normal, :normal)
+}
+
+test "a policy that makes no sense has a flaw" {
+  expect policy_of([warn_under_half]).flaw() is none
+  expect policy_of([Trigger { ..warn_under_half, stage: :normal }]).flaw() == :normal_trigger
+  expect policy_of([Trigger { ..warn_under_half, below: 95.01 }]).flaw() == :unreachable_recovery
+  expect policy_of([Trigger { ..warn_under_half, months: [4] }]).flaw() == :uncovered_month
+}
