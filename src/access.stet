@@ -131,3 +131,10 @@ Sources is tables.Shared { name = "zone_source" }
 pub fn sources() -> sql.Rows<Sources> { Sources.rows().read_only() }
 
 pub fn sources_for(_: Hydrologist) -> sql.Writable<Sources, sql.Everyone> { Sources.rows() }
+
+pub type Policies {}
+Policies is tables.Shared { name = "drought_policy" }
+
+pub fn policies() -> sql.Rows<Policies> { Policies.rows().read_only() }
+
+pub fn policies_for(_: Hydrologist) -> sql.Writable<Policies, sql.Everyone> { Policies.rows() }

@@ -68,5 +68,13 @@ pub Migrations is db.Schema {
           primary key (zone_id, reservoir_id))
         """,
     ),
+    db.step(
+      "create_drought_policy",
+      """
+        create table drought_policy (
+          zone_id bigint primary key references supply_zone,
+          policy jsonb not null)
+        """,
+    ),
   ]
 }

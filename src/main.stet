@@ -14,6 +14,7 @@ import ./access { Role }
 import ./accounts
 import ./database
 import ./reservoirs
+import ./policies
 import ./reports
 import ./zones
 import ./readings
@@ -26,6 +27,7 @@ fn add_routes(edit router: http.Router<Text>) {
   readings.add_routes(edit router)
   zones.add_routes(edit router)
   reports.add_routes(edit router)
+  policies.add_routes(edit router)
   router.health("/healthz", () => true)
 }
 

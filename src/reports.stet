@@ -6,8 +6,10 @@ import server/db { Tx }
 import server/http { SignedIn }
 import server/verbs { Verbs }
 import ./calendar
-import ./history { Totals }
+import ./history { History, Totals }
+import ./policies
 import ./ranking { Rank }
+import ./recommendation { Recommendation }
 import ./records
 import ./seasons { SeasonTotals }
 import ./similar_years { SimilarYear }
@@ -30,6 +32,10 @@ fn AsOf.resolve(self, edit tx: Tx, zone: Zone) -> Date {
   day = @day else return current_day(edit tx, zone)
   error.check(day <= calendar.today(), "the day is in the future", code: "future_day")
   day
+}
+
+fn recommend(edit tx: Tx, zone_id: Int, past: History, day: Date) -> Recommendation? {
+  recommendation.recommend(try policies.load(edit tx, zone_id), past, day)
 }
 
 data TotalsView {
@@ -57,6 +63,7 @@ data Report {
   day: Date,
   days_old: Int,
   is_complete: Bool,
+  recommendation: Recommendation?,
   totals: TotalsView,
   reservoirs: List<ReservoirView>,
   storage_rank: Rank?,
@@ -77,6 +84,7 @@ fn show_report(_: SignedIn<Text>, edit tx: Tx, id: Int, as_of: AsOf) -> Report {
     day,
     days_old: time.days_between(day, calendar.today()),
     is_complete: past.on(day).is_complete(),
+    recommendation: recommend(edit tx, id, past, day),
     totals: totals_view(past.on(day)),
     reservoirs: loaded.reservoirs.map((source, own) => ReservoirView {
       id: source,

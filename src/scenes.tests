@@ -76,3 +76,15 @@ pub fn Team.fill(self, from: Str, to: Str, level: Int, inflow: Int = 10) {
 
 // Zone 1's report, for its latest day unless one is given.
 pub fn Team.report(self, day: Str = "") -> Reply { @viewer.get("/zones/1/report?day={day}") }
+
+// A warning under 50% and an emergency under 20%. Each eases after 5 days at 5 points over that.
+pub const simple_policy: Str = `{"recovery_days":5,"recovery_margin":5,"triggers":[{"stage":"warning","measure":"fullness","below":50},{"stage":"emergency","measure":"fullness","below":20}]}`
+
+pub fn with_policy(scene: fn(Team)) {
+  with_zone(team => {
+    expect team.hydrologist.put("/zones/1/policy", simple_policy).status() == 200
+    scene(team)
+  })
+}
+
+pub fn Team.stage(self, day: Str = "") -> Text { @report(day).text_at("recommendation.stage") }

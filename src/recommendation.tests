@@ -1,0 +1,49 @@
+import keys
+import server/scenarios
+import ./scenes { enter, with_policy }
+
+with scenarios
+with Keys, keys.KeyChecks = scenes.test_keys()
+
+test "a drought comes at once, and goes after a recovery" {
+  with_policy(team => {
+    expect team.report().json_at("recommendation") == "null"
+    team.fill("2027-02-01", "2027-02-09", 500)
+    team.fill("2027-02-10", "2027-02-10", 199)
+    team.fill("2027-02-11", "2027-02-19", 549)
+    team.fill("2027-02-20", "2027-02-24", 550)
+    expect team.stage("2027-02-09") == "normal" and team.stage("2027-02-10") == "emergency"
+    expect team.stage("2027-02-14") == "emergency" and team.stage("2027-02-15") == "warning"
+    expect team.report("2027-02-19").text_at("recommendation.triggers.0.status") == "within_margin"
+
+    nearly = team.report("2027-02-23")
+    expect nearly.text_at("recommendation.since") == "2027-02-15"
+    expect nearly.int_at("recommendation.recovery_days_counted") == 4
+    expect team.stage() == "normal"
+  })
+}
+
+test "a missing level or inflow holds the stage until it's entered" {
+  with_policy(team => {
+    team.fill("2027-02-10", "2027-02-10", 400)
+    for missing in [`"level_mm":null`, `"inflow_m3":null`, `"level_mm":null,"inflow_m3":null`] {
+      team.fill("2027-02-11", "2027-02-17", 900)
+      expect team.stage() == "normal"
+      expect enter(team.operator, 2, `{"day":"2027-02-13",` + missing + "}").status() == 204
+      expect team.stage() == "warning"
+      expect team.report().int_at("recommendation.recovery_days_counted") == 4
+    }
+
+    // Nor do days that nobody has entered anything for complete the recovery.
+    expect team.stage("2027-03-01") == "warning"
+  })
+}
+
+test "a broken gauge on a pond doesn't hide an empty lake" {
+  with_policy(team => {
+    pond = scenes.simple_table.replace("11500", "115")
+    expect team.hydrologist.put("/reservoirs/2/tables/1900-01-01", pond).status() == 200
+    expect enter(team.operator, 1, `{"day":"2027-03-01","level_mm":100}`).status() == 204
+    expect team.stage() == "emergency"
+  })
+}
