@@ -69,6 +69,16 @@ pub Operator is verbs.Caller<Text> {
   }
 }
 
+pub check DutyManager { pub account_id: Int }
+
+pub DutyManager is verbs.Caller<Text> {
+  checks = ["duty_manager"]
+  fn admit(take by: SignedIn<Text>, _given: (), edit _tx: NoDatabase) -> DutyManager {
+    require_role(by, :duty_manager)
+    DutyManager { account_id: account_of(by) }
+  }
+}
+
 // ## Tables
 
 pub type Accounts {}
@@ -138,3 +148,12 @@ Policies is tables.Shared { name = "drought_policy" }
 pub fn policies() -> sql.Rows<Policies> { Policies.rows().read_only() }
 
 pub fn policies_for(_: Hydrologist) -> sql.Writable<Policies, sql.Everyone> { Policies.rows() }
+
+pub type Confirmations {}
+Confirmations is tables.Shared { name = "confirmation" }
+
+pub fn confirmations() -> sql.Rows<Confirmations> { Confirmations.rows().read_only() }
+
+pub fn confirmations_for(_: DutyManager) -> sql.Writable<Confirmations, sql.Everyone> {
+  Confirmations.rows()
+}

@@ -1,5 +1,6 @@
 // The tables. `stet test` checks every statement in the program against them.
 import server/db
+import server/db_rules
 import server/idempotency_sql
 
 pub type Migrations {}
@@ -76,5 +77,21 @@ pub Migrations is db.Schema {
           policy jsonb not null)
         """,
     ),
+    db.step(
+      "create_confirmation",
+      """
+        create table confirmation (
+          id bigserial primary key,
+          zone_id bigint not null references supply_zone,
+          day date not null,
+          stage text not null,
+          fullness_percent numeric(5, 2),
+          confirmed_by bigint not null references account,
+          confirmed_at timestamptz not null default now());
+        create index confirmation_by_zone on confirmation (zone_id, id)
+        """,
+    ),
+    db_rules.on_update("confirmation_is_final", "confirmation", "false"),
+    db_rules.on_delete("confirmation_is_kept", "confirmation", "false"),
   ]
 }

@@ -14,6 +14,7 @@ import ./access { Role }
 import ./accounts
 import ./database
 import ./reservoirs
+import ./confirmations
 import ./policies
 import ./reports
 import ./zones
@@ -28,6 +29,7 @@ fn add_routes(edit router: http.Router<Text>) {
   zones.add_routes(edit router)
   reports.add_routes(edit router)
   policies.add_routes(edit router)
+  confirmations.add_routes(edit router)
   router.health("/healthz", () => true)
 }
 

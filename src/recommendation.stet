@@ -1,5 +1,6 @@
 // The stage that's recommended for a day, with the reasons for it.
 import json { Json }
+import sql { Row }
 import time { Date }
 import ./history { History }
 import ./stages { Stage }
@@ -16,11 +17,23 @@ pub data Recommendation is Json {
   triggers: List<TriggerView>,  // Those for the day's month.
 }
 
+pub data ConfirmedStage is Row { day: Date, stage: Stage }
+
 // Works through the whole history, since a stage can outlast its trigger by any length of time.
 // With no storage on record there's no recommendation, since "normal" would be false comfort.
-pub fn recommend(policy: Policy, past: History, day: Date) -> Recommendation? {
+pub fn recommend(
+  policy: Policy,
+  past: History,
+  confirmed: [ConfirmedStage],
+  day: Date,
+) -> Recommendation? {
   days = past.first.through(day)
-  evidence = days.map(each => policy.evidence(past, each))
+  var evidence = days.map(each => policy.evidence(past, each))
+  for confirmation in confirmed {
+    edit that_day = evidence[time.days_between(past.first, confirmation.day)]
+    that_day.confirmed = stages.stricter(that_day.confirmed, confirmation.stage)
+  }
+
   replayed = stages.replay(evidence, policy.recovery_days)
   stage = try replayed.last()
   if stage == :normal and days.all(each => past.storage(each) is none) { return none }

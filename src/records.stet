@@ -1,25 +1,33 @@
 // Reads a zone's history from the database. Nothing that's worked out is stored, so a correction to
 // a reading or a table shows in the next report.
+import json { Json }
 import sql { Row }
 import time { Date }
 import server/db { Tx }
 import server/row
 import ./access
 import ./history { History, Totals }
-import ./values { Level, Volume }
+import ./recommendation { ConfirmedStage }
+import ./stages { Stage }
+import ./values { Level, Percent, Volume }
 import ./volume_tables
 import ./zones { Zone }
 
-// The first and the last day that have any reading.
+// The first and the last day that have a reading or a confirmation. Confirmations count so that
+// withdrawing readings can't leave one outside the history.
 pub data Span is Row { first: Date?, last: Date? }
 
 pub fn span(edit tx: Tx, zone: Zone) -> Span {
   // Asking for each reservoir apart lets the database use the ends of its index.
   row.required(tx.one<Span>("""
-    select
-      min((select min(day) from {access.readings()} where reservoir_id = source.id)) as first,
-      max((select max(day) from {access.readings()} where reservoir_id = source.id)) as last
-    from unnest({zone.reservoir_ids}::int8[]) as source (id)
+    select min(first) as first, max(last) as last from (
+      select
+        (select min(day) from {access.readings()} where reservoir_id = source.id) as first,
+        (select max(day) from {access.readings()} where reservoir_id = source.id) as last
+      from unnest({zone.reservoir_ids}::int8[]) as source (id)
+      union all
+      select min(day), max(day) from {access.confirmations()} where zone_id = {zone.id}
+    ) as spans
     """))
 }
 
@@ -61,4 +69,29 @@ pub fn load(edit tx: Tx, zone: Zone, last: Date) -> Records {
   }
 
   Records { history: History(first, totals), reservoirs }
+}
+
+// `fullness_percent` is as it stood then, whatever has been corrected since.
+pub data Confirmation is Row {
+  id: Int,
+  day: Date,
+  stage: Stage,
+  fullness_percent: Percent?,
+  confirmed_by: Int,
+  confirmed_at: Moment,
+}
+
+pub Confirmation is Json { writes_null = true }
+
+pub fn last_confirmation(edit tx: Tx, zone_id: Int, day: Date) -> Confirmation? {
+  tx.one<Confirmation>("""
+    select * from {access.confirmations()} where zone_id = {zone_id} and day <= {day}
+    order by id desc limit 1
+    """)
+}
+
+pub fn confirmed_stages(edit tx: Tx, zone_id: Int, last: Date) -> List<ConfirmedStage> {
+  tx.all<ConfirmedStage>(
+    "select day, stage from {access.confirmations()} where zone_id = {zone_id} and day <= {last}"
+  )
 }

@@ -10,7 +10,7 @@ import ./history { History, Totals }
 import ./policies
 import ./ranking { Rank }
 import ./recommendation { Recommendation }
-import ./records
+import ./records { Confirmation }
 import ./seasons { SeasonTotals }
 import ./similar_years { SimilarYear }
 import ./values { Percent, RecordDay }
@@ -21,8 +21,8 @@ pub fn add_routes(edit router: http.Router<Text>) {
   router.query("GET /zones/:id/season", show_season)
 }
 
-// The zone's latest day with a reading, since today's may not be in yet.
-fn current_day(edit tx: Tx, zone: Zone) -> Date {
+// The zone's latest day on record, since today's readings may not be in yet.
+pub fn current_day(edit tx: Tx, zone: Zone) -> Date {
   records.span(edit tx, zone).last else calendar.today()
 }
 
@@ -34,8 +34,9 @@ fn AsOf.resolve(self, edit tx: Tx, zone: Zone) -> Date {
   day
 }
 
-fn recommend(edit tx: Tx, zone_id: Int, past: History, day: Date) -> Recommendation? {
-  recommendation.recommend(try policies.load(edit tx, zone_id), past, day)
+pub fn recommend(edit tx: Tx, zone_id: Int, past: History, day: Date) -> Recommendation? {
+  policy = try policies.load(edit tx, zone_id)
+  recommendation.recommend(policy, past, records.confirmed_stages(edit tx, zone_id, day), day)
 }
 
 data TotalsView {
@@ -64,6 +65,8 @@ data Report {
   days_old: Int,
   is_complete: Bool,
   recommendation: Recommendation?,
+  confirmed: Confirmation?,
+  needs_confirmation: Bool,
   totals: TotalsView,
   reservoirs: List<ReservoirView>,
   storage_rank: Rank?,
@@ -79,12 +82,16 @@ fn show_report(_: SignedIn<Text>, edit tx: Tx, id: Int, as_of: AsOf) -> Report {
   day = as_of.resolve(edit tx, zone)
   loaded = records.load(edit tx, zone, day)
   past = loaded.history
+  recommended = recommend(edit tx, id, past, day)
+  confirmed = records.last_confirmation(edit tx, id, day)
   Report {
     zone: zone.name,
     day,
     days_old: time.days_between(day, calendar.today()),
     is_complete: past.on(day).is_complete(),
-    recommendation: recommend(edit tx, id, past, day),
+    recommendation: recommended,
+    confirmed,
+    needs_confirmation: recommended is not none and recommended?.stage != confirmed?.stage,
     totals: totals_view(past.on(day)),
     reservoirs: loaded.reservoirs.map((source, own) => ReservoirView {
       id: source,

@@ -1,0 +1,60 @@
+// The routes for the duty manager's confirmations.
+import error
+import json { Json }
+import time { Date }
+import server/db { Page, Tx }
+import server/http { Created, SignedIn }
+import server/owned
+import server/row
+import server/verbs { Verbs }
+import ./access { DutyManager }
+import ./records { Confirmation }
+import ./reports
+import ./stages { Stage }
+import ./zones
+
+pub fn add_routes(edit router: http.Router<Text>) {
+  router.query("GET /zones/:id/confirmations", list_confirmations)
+  router.change("POST /zones/:id/confirmations", confirm)
+}
+
+fn list_confirmations(
+  _: SignedIn<Text>,
+  edit tx: Tx,
+  id: Int,
+  paging: owned.Wanted<100>,
+) -> Page<Confirmation> {
+  _ = zones.load(edit tx, id)
+  tx.page<Confirmation>(access.confirmations().where("zone_id = {id}"), "id desc", paging.page())
+}
+
+// The manager says what they saw, so that a reading which has come in since can't change what
+// they're signing for.
+data Seen is Json { day: Date, stage: Stage }
+
+fn confirm(manager: DutyManager, edit tx: Tx, id: Int, seen: Seen) -> Created<Confirmation> {
+  zone = zones.load(edit tx, id)
+  day = reports.current_day(edit tx, zone)
+  if seen.day != day {
+    fail error.conflict("the current report is for another day", code: "not_current")
+  }
+
+  past = records.load(edit tx, zone, day).history
+  recommended = reports.recommend(edit tx, id, past, day)?.stage
+    else fail error.conflict("the zone has no recommendation", code: "not_recommended")
+  if seen.stage != recommended {
+    fail error.conflict("the recommended stage is {recommended}", code: "not_recommended")
+  }
+
+  if records.last_confirmation(edit tx, id, day) is some(last)
+      and last.day == day
+      and last.stage == recommended {
+    fail error.conflict("that has been confirmed already", code: "already_confirmed")
+  }
+
+  Created(row.required(tx.execute_one<Confirmation>("""
+    insert into {access.confirmations_for(manager)} (zone_id, day, stage, fullness_percent, confirmed_by)
+    values ({id}, {day}, {recommended}, {past.storage(day)?.fullness()}, {manager.account_id})
+    returning *
+    """)))
+}

@@ -1,0 +1,86 @@
+import keys
+import tasks
+import server/scenarios { Reply, TestClient, kill, start }
+import ./scenes { add_account, add_reservoir, enter, with_policy }
+
+with scenarios
+with Keys, keys.KeyChecks = scenes.test_keys()
+
+const path: Str = "/zones/1/confirmations"
+
+fn send(manager: TestClient, day: Str, stage: Stage) -> Reply {
+  manager.post(path, json.object().put("day", day).put("stage", stage).finish())
+}
+
+test "the duty manager can confirm only what's recommended now" {
+  with_policy(team => {
+    manager = add_account("dee", :duty_manager)
+    expect send(manager, "2027-03-01", :normal).text_at("code") == "not_recommended"
+    team.fill("2027-02-27", "2027-02-28", 450)
+    expect team.report().json_at("needs_confirmation") == "true"
+    expect send(team.hydrologist, "2027-02-28", :warning).status() == 403
+    expect send(manager, "2027-02-27", :warning).text_at("code") == "not_current"
+    expect send(manager, "2027-02-28", :normal).text_at("code") == "not_recommended"
+    expect send(manager, "2027-02-28", :warning).status() == 201
+
+    kill()
+    start([])
+    expect team.report().json_at("needs_confirmation") == "false"
+    expect team.report().int_at("confirmed.confirmed_by") == 5
+    expect team.report("2027-02-27").json_at("confirmed") == "null"
+
+    team.fill("2027-02-28", "2027-02-28", 150)
+    expect team.report().json_at("needs_confirmation") == "true"
+    expect send(manager, "2027-02-28", :emergency).status() == 201
+    expect team.viewer.get(path).json_at("items.1.fullness_percent") == "45.00"
+  })
+}
+
+test "a confirmed stage outlasts the loss of what triggered it" {
+  with_policy(team => {
+    team.fill("2027-02-01", "2027-02-19", 900)
+    team.fill("2027-02-20", "2027-02-20", 450)
+    expect send(add_account("dee", :duty_manager), "2027-02-20", :warning).status() == 201
+    withdrawn = `{"day":"2027-02-20","level_mm":null,"inflow_m3":null}`
+    for id in [1, 2] { expect enter(team.operator, id, withdrawn).status() == 204 }
+    expect team.stage() == "warning"
+
+    _ = add_reservoir(team.hydrologist, "New Tarn")
+    expect team.hydrologist.put("/zones/1", `{"name":"North","reservoir_ids":[3]}`).status() == 200
+    expect enter(team.operator, 3, `{"day":"2027-03-01","level_mm":900,"inflow_m3":1}`).status()
+      == 204
+    expect team.stage() == "warning"
+  })
+}
+
+test "a stage that was confirmed on a mistyped level ends when that's corrected" {
+  with_policy(team => {
+    manager = add_account("dee", :duty_manager)
+    team.fill("2027-02-01", "2027-02-19", 900)
+    team.fill("2027-02-20", "2027-02-20", 90)
+    expect send(manager, "2027-02-20", :emergency).status() == 201
+    team.fill("2027-02-20", "2027-02-20", 900)
+    expect send(manager, "2027-02-20", :normal).status() == 201
+    expect team.report().text_at("confirmed.stage") == "normal" and team.stage() == "normal"
+  })
+}
+
+test "when two managers confirm at once, one confirmation is kept" {
+  with_policy(team => {
+    managers = [add_account("dee", :duty_manager), add_account("dan", :duty_manager)]
+    team.fill("2027-03-01", "2027-03-01", 450)
+    statuses = tasks.map_index(2, i => send(managers[i], "2027-03-01", :warning).status())
+    expect statuses.sorted() == [201, 409]
+    expect team.viewer.get(path).int_at("items.size") == 1
+  })
+}
+
+test "a retry after a lost reply confirms once" {
+  with_policy(team => {
+    manager = add_account("dee", :duty_manager).with_header("idempotency-key", "k")
+    team.fill("2027-03-01", "2027-03-01", 450)
+    _ = simulate(only: [:lost_reply], () => send(manager, "2027-03-01", :warning))
+    expect send(manager, "2027-03-01", :warning).status() == 201
+    expect team.viewer.get(path).int_at("items.size") == 1
+  })
+}
