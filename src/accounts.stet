@@ -1,19 +1,28 @@
-// Staff add accounts, and hand out their tokens.
+// An admin adds accounts, and hands out and revokes their tokens.
 import json { Json }
 import sql { Row }
 import server/auth
-import server/db { Tx }
+import server/db { Page, Tx }
 import server/http { Created, Staff }
+import server/owned
 import server/row
 import server/verbs { Verbs }
 import ./access { Role }
 import ./values { Name }
 
 pub fn add_routes(edit router: http.Router<Text>) {
+  router.read("GET /accounts", list_accounts)
   router.change("POST /accounts", add_account)
+  router.change("DELETE /accounts/:id/token", revoke_token)
 
   // A token is never stored, so a retry can't be sent the same one. It gets a new one.
   router.change("POST /accounts/:id/token", replace_token, key: :ignored)
+}
+
+data Account is Json, Row { id: Int, name: Text, role: Role }
+
+fn list_accounts(staff: Staff<Text>, paging: owned.Wanted<100>) -> Page<Account> {
+  db.page<Account>(access.accounts_for_staff(staff), "id", paging.page())
 }
 
 data NewAccount is Json { name: Name, role: Role }
@@ -33,4 +42,9 @@ fn replace_token(staff: Staff<Text>, edit tx: Tx, id: Int) -> http.Response {
     "update {access.accounts_for_staff(staff)} set token_hash = {token.hash} where id = {id}"
   )
   http.json_with_token(201, "token", token)
+}
+
+// The account stays, since readings and confirmations name it.
+fn revoke_token(staff: Staff<Text>, edit tx: Tx, id: Int) {
+  tx.must_change("update {access.accounts_for_staff(staff)} set token_hash = null where id = {id}")
 }

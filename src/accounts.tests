@@ -16,3 +16,15 @@ test "only an admin hands out tokens, and a new token ends the last one" {
     expect ann.get("/reservoirs").status() == 401
   })
 }
+
+test "someone who has left is shut out, but their name is kept" {
+  with_server(() => {
+    ann = scenes.add_account("ann", :duty_manager)
+    expect ann.get("/accounts").status() == 403
+    expect ann.delete("/accounts/2/token").status() == 403
+    expect admin().delete("/accounts/2/token").status() == 204
+    expect ann.get("/reservoirs").status() == 401
+    expect admin().get("/accounts").json_at("items.1")
+      == `{"id":2,"name":"ann","role":"duty_manager"}`
+  })
+}
