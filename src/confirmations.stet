@@ -15,7 +15,9 @@ import ./zones
 
 pub fn add_routes(edit router: http.Router<Text>) {
   router.query("GET /zones/:id/confirmations", list_confirmations)
-  router.change("POST /zones/:id/confirmations", confirm)
+  router.with(reports.whole_history, group => {
+    group.change("POST /zones/:id/confirmations", confirm)
+  })
 }
 
 fn list_confirmations(

@@ -16,9 +16,14 @@ import ./similar_years { SimilarYear }
 import ./values { Percent, RecordDay }
 import ./zones { Zone }
 
+// For a route that reads a zone's whole history. The largest zone takes a second or two of CPU.
+pub const whole_history = http.Options { cpu: 20s }
+
 pub fn add_routes(edit router: http.Router<Text>) {
-  router.query("GET /zones/:id/report", show_report)
-  router.query("GET /zones/:id/season", show_season)
+  router.with(whole_history, group => {
+    group.query("GET /zones/:id/report", show_report)
+    group.query("GET /zones/:id/season", show_season)
+  })
 }
 
 // The zone's latest day on record, since today's readings may not be in yet.

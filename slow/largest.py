@@ -1,0 +1,67 @@
+#!/usr/bin/env python3
+"""Sends each route the largest input that the limits allow, and prints how long the reports take.
+
+It takes about a minute. After a build, run it on an empty database:
+
+    PORT=8099 PROGRAM=tmp/main DATA=$(mktemp -d) kit/bin/with-database slow/largest.py
+"""
+import sys
+import time
+from concurrent.futures import ThreadPoolExecutor
+from datetime import date, timedelta
+from pathlib import Path
+
+sys.path.insert(0, str(Path(__file__).resolve().parent.parent / "test"))
+from support import service
+
+RESERVOIRS, TABLES, POINTS, BATCH, TRIGGERS = 50, 50, 2000, 4000, 200
+LOWEST, HIGHEST, MOST = -1_000_000, 9_000_000, 500_000_000_000
+DAYS = [str(date(1900, 1, 1) + timedelta(n)) for n in range(45_656)]  # to the end of 2024
+
+
+def timed(call, *request):
+    began = time.monotonic()
+    reply = call(*request)
+    print(f"{request[0]} {request[1]}: {time.monotonic() - began:.1f} s", flush=True)
+    return reply
+
+
+with service.running() as (hydrologist, operator, manager):
+    points = [
+        {
+            "level_mm": LOWEST + (HIGHEST - LOWEST) * n // (POINTS - 1),
+            "volume_m3": MOST * n // (POINTS - 1),
+        }
+        for n in range(POINTS)
+    ]
+    table = {"outlet_level_mm": LOWEST, "full_level_mm": HIGHEST, "points": points}
+    readings = [{"day": day, "level_mm": HIGHEST, "inflow_m3": MOST} for day in DAYS]
+
+    def add_reservoir(n):
+        reservoir = hydrologist("POST", "/reservoirs", {"name": f"{n:0100}"})["id"]
+        for year in range(1900, 1900 + TABLES):
+            hydrologist("PUT", f"/reservoirs/{reservoir}/tables/{year}-01-01", table)
+        for at in range(0, len(DAYS), BATCH):
+            batch = {"readings": readings[at : at + BATCH]}
+            operator("PATCH", f"/reservoirs/{reservoir}/readings", batch)
+        return reservoir
+
+    with ThreadPoolExecutor(3) as pool:
+        ids = list(pool.map(add_reservoir, range(RESERVOIRS)))
+    hydrologist("POST", "/zones", {"name": "All", "reservoir_ids": ids, "season_starts": [1]})
+    triggers = [{"stage": "severe", "measure": "storage_percentile", "below": 10}] * TRIGGERS
+    hydrologist("PUT", "/zones/1/policy", {"recovery_days": 366, "triggers": triggers})
+
+    assert len(timed(manager, "GET", "/reservoirs/1/tables")["items"]) == TABLES
+    assert len(timed(manager, "GET", "/reservoirs/1/readings")["items"]) == 1000
+    assert len(timed(manager, "GET", "/zones/1/season")["days"]) == 366
+    timed(manager, "POST", "/zones/1/confirmations", {"day": DAYS[-1], "stage": "normal"})
+    report = timed(manager, "GET", "/zones/1/report")
+    assert report["totals"]["usable_m3"] == RESERVOIRS * MOST
+    assert report["season"]["inflow_m3"] == 366 * RESERVOIRS * MOST
+    assert report["storage_rank"]["years_equal"] == 124
+
+    # The whole control room asks at once.
+    with ThreadPoolExecutor(8) as pool:
+        for other in pool.map(lambda _: timed(manager, "GET", "/zones/1/report"), range(8)):
+            assert other["totals"] == report["totals"]
