@@ -7,6 +7,9 @@ import ./scenes { add_account, add_reservoir, admin, enter, with_policy, with_se
 with scenarios
 with Keys, keys.KeyChecks = scenes.test_keys()
 
+// This has every field and measure, so that the test can try them all.
+const full_policy: Str = `{"recovery_days":5,"recovery_margin":5,"min_years":3,"triggers":[{"stage":"warning","measure":"fullness","below":50},{"stage":"warning","measure":"storage_percentile","below":20,"months":[4]},{"stage":"watch","measure":"inflow_percentile","below":20}]}`
+
 fn set_up_team(name: Str) -> Customer {
   hydrologist = add_account("{name} hydrologist", :hydrologist)
   operator = add_account("{name} operator", :operator)
@@ -17,7 +20,7 @@ fn set_up_team(name: Str) -> Customer {
   new_zone = json.object().put("name", name).put("reservoir_ids", reservoir_ids).finish()
   zone = "/zones/{hydrologist.post("/zones", new_zone).int_at("id")}"
   expect hydrologist.put(zone, new_zone).status() == 200
-  expect hydrologist.put("{zone}/policy", scenes.simple_policy).status() == 200
+  expect hydrologist.put("{zone}/policy", full_policy).status() == 200
   expect enter(operator, reservoir_ids[0], `{"day":"2027-03-01","level_mm":450}`).status() == 204
   expect manager.post("{zone}/confirmations", `{"day":"2027-03-01","stage":"warning"}`).status()
     == 201

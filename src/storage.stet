@@ -55,6 +55,8 @@ fn interpolate(low: Point, high: Point, level: Level) -> Volume {
   require low.level_mm <= level <= high.level_mm and low.level_mm < high.level_mm
   require low.volume_m3 <= high.volume_m3
   claim low.volume_m3 <= result <= high.volume_m3
+  claim if level == low.level_mm { result == low.volume_m3 }
+  claim if level == high.level_mm { result == high.volume_m3 }
 
   gain = (high.volume_m3 - low.volume_m3) * (level - low.level_mm)
   low.volume_m3 + gain / (high.level_mm - low.level_mm)
@@ -90,6 +92,15 @@ pub fn VolumeTable.usable(self, level: Level) -> Int? {
   claim if level <= @outlet { result == 0 }
   claim if @full <= level <= @top() { result == @capacity() }
   claim if result is some(usable) { 0 <= usable <= @capacity() }
+
+  // Whatever the table shows below the outlet is left out.
+  claim every dead in @points {
+    every above in @points {
+      if dead.level_mm <= @outlet <= level <= above.level_mm {
+        result is some(usable) and usable <= above.volume_m3 - dead.volume_m3
+      }
+    }
+  }
 
   if level > @top() { return none }
   @volume_at(level.clamp(@outlet, @full)) - @volume_at(@outlet)

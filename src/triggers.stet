@@ -136,5 +136,8 @@ fn Policy.weigh(self, measures: Measures, month: time.Month, is_complete: Bool) 
 }
 
 pub fn Policy.evidence(self, past: History, day: Date) -> Evidence {
+  claim result.is_complete
+    == (past.on(day).stock is :measured(_) and past.on(day).inflow is not none)
+
   @weigh(@measures(past, day), day.month, past.on(day).is_complete())
 }
