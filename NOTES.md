@@ -4,14 +4,31 @@
 - **Does a day with a missing reading restart a recovery, or only pause it?** Here it restarts it, since nobody knows how low the water was that day. Entering the reading late mends the run.
 - **May a stage ease by several steps at once?** Here it may, but only as far as every day of the recovery supports.
 - **May the duty manager choose another stage than the recommended one?** The spec only says "confirm", so here they may not.
+- **Should a new policy apply to the past?** Here it does, as does a change to a zone's reservoirs. So lower thresholds can ease the recommendation at once, if the last days were a full recovery by those. Confirmations keep what was decided at the time.
 - **How is a reservoir that serves two zones shared?** Here all of its usable water counts in each.
 
 ## Rules that must always hold
 1. Water below the outlets is never counted, and a zone's fullness is its summed usable water over its summed usable capacity, in whole cubic metres.
 2. A stage tightens on the very day that its trigger is crossed.
-3. A stage eases only after a sustained recovery. Once it's confirmed, no edit to readings, tables, triggers or the zone gets around that.
+3. A stage eases only after a sustained recovery. A confirmed stage stands until the readings show one, even if what triggered it has since been withdrawn.
 4. A day with a missing reading never counts toward a recovery, and a missing reading is never taken for zero.
 5. A day is ranked only against the same dates in earlier years.
 6. Only a duty manager confirms a stage, only the one that's recommended at that moment, and the record of it never changes.
 
 ## Other rules
+- A day is missing a reading if any of the zone's reservoirs lacks its level or its inflow.
+- With a level missing, a storage trigger is still crossed if it would be with that reservoir full. The report shows no zone total for that day.
+- A trigger that can't be judged, for lack of readings or of earlier years, shows as `unknown`. It doesn't tighten the stage, but no day counts toward easing below its stage.
+- A zone has no recommendation until it has a policy, and either a day with every level or a stage stricter than normal.
+- A policy is refused if one of its stages has no trigger in some month, or if a threshold and the margin add up to over 100.
+- Water above the full level isn't counted. A level above the whole table is refused as a likely slip, and one below it is accepted as empty.
+- A level is refused for a day that has no table. If a later edit to the tables leaves a saved level without one, or above its top, it counts as missing.
+- An inflow can't be negative.
+- A batch of readings is saved whole or not at all. A reading names whoever last changed it, and its earlier values aren't kept.
+- A mean over 30 days or a season needs four days in five to have been read. A year with fewer is left out of that comparison.
+- A season's inflow total leaves out the days that lack one, and says how many. It's ranked by its daily mean. Its change in storage is from the day before it began.
+- The 29th of February is compared with the 28th in years that don't have it.
+- Of two years that are equally similar, the later comes first.
+- Percentages have two places, and are rounded down.
+- Confirming the same day and stage twice in a row gets 409.
+- Each account has one role, and no role includes another. An admin only manages accounts.

@@ -1,3 +1,76 @@
 # Reservoir Drought Stage Report
 
-An HTTP service on Postgres that recommends a drought stage for each supply zone. SPEC.md describes it.
+An HTTP service on Postgres for a water authority. It totals the usable water in each supply zone, ranks storage and inflow against the same dates in earlier years, and recommends a drought stage for the duty manager to confirm.
+
+## Running it
+It needs Postgres 14 or later to be installed.
+
+```sh
+stet build
+export ADMIN_TOKEN=$(openssl rand -hex 16)
+kit/bin/with-database tmp/main &
+```
+
+That serves http://127.0.0.1:8080 on a development database. In production, set `DATABASE_URL` and run the program itself, which creates its tables. `HOST` and `PORT` say where it listens, `HOSTS` lists the names it answers to, and `TZ` is the time zone that decides what "today" is.
+
+```sh
+call() { curl -s -X "$2" "127.0.0.1:8080$3" -H "Authorization: Bearer $1" ${4:+--json} ${4:+"$4"}; echo; }
+hire() {
+  id=$(call $ADMIN_TOKEN POST /accounts "{\"name\":\"$1\",\"role\":\"$2\"}" | jq .id)
+  call $ADMIN_TOKEN POST /accounts/$id/token | jq -r .token
+}
+hana=$(hire Hana hydrologist) omar=$(hire Omar operator) dee=$(hire Dee duty_manager)
+
+call $hana POST /reservoirs '{"name":"High Tarn"}'
+call $hana PUT /reservoirs/1/tables/2000-01-01 '{"outlet_level_mm":2000,"full_level_mm":20000,"points":[
+  {"level_mm":0,"volume_m3":0},{"level_mm":10000,"volume_m3":1000000},{"level_mm":22000,"volume_m3":4600000}]}'
+call $hana POST /zones '{"name":"North","reservoir_ids":[1]}'
+call $hana PUT /zones/1/policy '{"recovery_days":14,"recovery_margin":5,"triggers":[
+  {"stage":"watch","measure":"storage_percentile","below":20},
+  {"stage":"warning","measure":"fullness","below":60,"months":[3,4,5]},
+  {"stage":"warning","measure":"fullness","below":35}]}'
+call $omar PATCH /reservoirs/1/readings '{"readings":[
+  {"day":"2025-04-15","level_mm":19000,"inflow_m3":42000},{"day":"2026-04-15","level_mm":13000,"inflow_m3":9000}]}'
+
+call $dee GET /zones/1/report    # 44.73% full in April, so it recommends a warning
+call $dee POST /zones/1/confirmations '{"day":"2026-04-15","stage":"warning"}'
+```
+
+## Routes
+Levels are whole millimetres and volumes whole cubic metres. An inflow is the day's volume. Any account, including a `viewer`, may read everything but the accounts.
+
+| Route | Who writes | What it's for |
+|-|-|-|
+| `GET`, `POST /accounts` | `admin` | People and their roles |
+| `POST`, `DELETE /accounts/:id/token` | `admin` | Replaces or revokes a token |
+| `GET`, `POST /reservoirs` | `hydrologist` | |
+| `GET /reservoirs/:id/tables`, and `PUT`, `DELETE …/tables/:from_day` | `hydrologist` | Level-to-volume tables. Each applies until the next. Up to 50, of 2,000 points |
+| `GET`, `PATCH /reservoirs/:id/readings` | `operator` | Enters or corrects up to 4,000 days, from 1900 to today. A value that's left out is kept, and null withdraws it. `GET` takes `from` and `to` |
+| `GET`, `POST /zones`, and `GET`, `PUT /zones/:id` | `hydrologist` | Up to 50 reservoirs each. `season_starts` is `[3,6,9,12]` unless given; `[10]` is a water year |
+| `GET`, `PUT /zones/:id/policy` | `hydrologist` | Up to 200 triggers, and a recovery of up to 366 days |
+| `GET /zones/:id/report` | | Totals, ranks, the season, similar years and the stage, for `?day=` or else the latest day on record |
+| `GET /zones/:id/season` | | The running totals on each day of the season, up to the same day |
+| `GET`, `POST /zones/:id/confirmations` | `duty_manager` | Confirms the current report's day and stage, or gets 409 if either has changed |
+
+A list that has more to come has a `next`, to pass as `?after=`. In a report, a value that isn't known is null.
+
+## How a report is worked out
+- **Usable water** is what lies between the outlet and the full level, on straight lines between the table's points, rounded down. **Fullness** is the zone's summed usable water over its summed usable capacity.
+- **Ranks** compare usable water, and the mean daily inflow of the last 30 days, with the same date in each earlier year. The percentile is the share of those years that were lower, with a tie as half.
+- **Similar years** are the three closest over those 30 days, by the mean gap in usable water plus the gap in inflow.
+- **The stages** are `normal`, `watch`, `warning`, `severe` and `emergency`. A trigger is crossed when its measure (`fullness`, `storage_percentile` or `inflow_percentile`) is under its threshold in one of its months. A percentile is only acted on with `min_years` earlier years behind it, which is 5 unless the policy says otherwise.
+- **A stage eases** after `recovery_days` days in a row that have every reading, and are at least `recovery_margin` points over every trigger of the stages being left.
+
+## What's proved, and what's tested
+Proved, for every input:
+- A level at or below the outlet has no usable water. A higher one has at most the table's next volume, less the volume that it lists below the outlet. Usable water never exceeds capacity, and never rises as the level falls.
+- Two reservoirs' totals add up exactly, and are incomplete if either's are. Fullness is usable water over capacity, rounded down.
+- Given a day's measures, it calls for the strictest stage that has a trigger crossed.
+- Given how each day stands against the triggers, the stage tightens that same day. It eases after a full run of complete, clear days, and never otherwise. So it doesn't ease on a day with a missing reading, or until a whole recovery after one.
+- The dates that a day is compared with are the same date in each earlier year, once each, and the years that were lower, equal and higher are counted correctly.
+
+Only tested: reading the records and feeding them to those rules, the exact volume at a level, percentiles, inflow means, seasonal totals, similar years, roles, and confirming, including races and retries. test/model.py compares the built program with a plain model over ten years. slow/largest.py runs 50 reservoirs over 125 years, where a report takes about 3 seconds.
+
+Checked at run time: the range of every input, that no sum overflows, and (by the database) that a confirmation is never changed or deleted.
+
+NOTES.md has the open questions and the finer rules.
