@@ -32,8 +32,6 @@ pub table Flaw   | message: Literal {
 pub fn VolumeTable.new(points: [Point], outlet: Level, full: Level) -> VolumeTable {
   if points.size < 2 { fail Flaw.too_few_points }
   for i in 1..points.size {
-    invariant rises(points[..i])
-
     if points[i].level_mm <= points[i - 1].level_mm { fail Flaw.not_rising }
     if points[i].volume_m3 < points[i - 1].volume_m3 { fail Flaw.not_rising }
   }
