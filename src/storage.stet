@@ -30,6 +30,10 @@ pub table Flaw   | message: Literal {
 }
 
 pub fn VolumeTable.new(points: [Point], outlet: Level, full: Level) -> VolumeTable {
+  claim if succeeds {
+    result.points == points and result.outlet == outlet and result.full == full
+  }
+
   if points.size < 2 { fail Flaw.too_few_points }
   for i in 1..points.size {
     if points[i].level_mm <= points[i - 1].level_mm { fail Flaw.not_rising }
@@ -46,12 +50,25 @@ pub fn VolumeTable.new(points: [Point], outlet: Level, full: Level) -> VolumeTab
   volumes
 }
 
-pub fn VolumeTable.top(self) -> Level { @points[@points.size - 1].level_mm }
+pub fn VolumeTable.top(self) -> Level {
+  claim every point in @points { point.level_mm <= result }
+  claim any point in @points { point.level_mm == result }
+
+  @points[@points.size - 1].level_mm
+}
+
+// Whether the straight line between two points has this many whole cubic metres at this level.
+spec fn is_on_line(low: Point, high: Point, level: Int, volume: Int) -> Bool {
+  depth = high.level_mm - low.level_mm
+  weighted = low.volume_m3 * (high.level_mm - level) + high.volume_m3 * (level - low.level_mm)
+  volume * depth <= weighted < (volume + 1) * depth
+}
 
 // The volume on the straight line between two points, rounded down.
 fn interpolate(low: Point, high: Point, level: Level) -> Volume {
   require low.level_mm <= level <= high.level_mm and low.level_mm < high.level_mm
   require low.volume_m3 <= high.volume_m3
+  claim is_on_line(low, high, level, result)
   claim low.volume_m3 <= result <= high.volume_m3
   claim if level == low.level_mm { result == low.volume_m3 }
   claim if level == high.level_mm { result == high.volume_m3 }
@@ -70,8 +87,21 @@ fn VolumeTable.point_above(self, level: Level) -> Int {
   max(@points.partition_point(point => point.level_mm < level), 1)
 }
 
+// Whether the table gives this volume for this level, counting the water below the outlet too.
+spec fn VolumeTable.shows(self, level: Int, volume: Int) -> Bool {
+  every i in 1..@points.size {
+    if @points[i - 1].level_mm <= level <= @points[i].level_mm {
+      is_on_line(@points[i - 1], @points[i], level, volume)
+    }
+  }
+}
+
 fn VolumeTable.volume_at(self, level: Level) -> Volume {
   require @outlet <= level <= @full
+  claim @shows(level, result)
+  claim every volume: Volume {
+    if @shows(level, volume) { result == volume }
+  }
 
   above = @point_above(level)
   interpolate(@points[above - 1], @points[above], level)
@@ -79,6 +109,11 @@ fn VolumeTable.volume_at(self, level: Level) -> Volume {
 
 pub fn VolumeTable.capacity(self) -> Int {
   claim result >= 0
+  claim every dead: Volume {
+    every whole: Volume {
+      if @shows(@outlet, dead) and @shows(@full, whole) { result == whole - dead }
+    }
+  }
 
   @volume_at(@full) - @volume_at(@outlet)
 }
@@ -90,6 +125,13 @@ pub fn VolumeTable.usable(self, level: Level) -> Int? {
   claim if level <= @outlet { result == 0 }
   claim if @full <= level <= @top() { result == @capacity() }
   claim if result is some(usable) { 0 <= usable <= @capacity() }
+  claim every dead: Volume {
+    every whole: Volume {
+      if @outlet <= level <= @full and @shows(@outlet, dead) and @shows(level, whole) {
+        result is some(usable) and usable == whole - dead
+      }
+    }
+  }
 
   // Whatever the table shows below the outlet is left out.
   claim every dead in @points {
@@ -97,6 +139,16 @@ pub fn VolumeTable.usable(self, level: Level) -> Int? {
       if dead.level_mm <= @outlet <= level <= above.level_mm {
         result is some(usable) and usable <= above.volume_m3 - dead.volume_m3
       }
+    }
+  }
+
+  // So is the water between an outlet and the point below it. Rounding adds less than 1 m³.
+  claim every i in 1..@points.size {
+    (low, high) = (@points[i - 1], @points[i])
+    if low.level_mm <= @outlet <= level <= high.level_mm {
+      result is some(usable)
+        and (usable - 1) * (high.level_mm - low.level_mm)
+          < (high.volume_m3 - low.volume_m3) * (level - @outlet)
     }
   }
 

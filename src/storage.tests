@@ -13,6 +13,13 @@ test "usable water is what lies between the outlet and the full level" {
   expect volumes.usable(3001) is none
 }
 
+test "the volumes at the level and at the outlet are each rounded down" {
+  volumes = VolumeTable(points([(0, 0), (1000, 100)]), 509, 1000)
+  expect volumes.capacity() == 50
+  expect volumes.usable(509) == 0
+  expect volumes.usable(each(510, 519)) == 1
+}
+
 test "the widest table doesn't overflow" {
   rows = points([(-1_000_000, 0), (9_000_000, 500_000_000_000)])
   expect VolumeTable(rows, -1_000_000, 9_000_000).usable(8_999_999) == 499_999_950_000
