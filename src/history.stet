@@ -13,6 +13,16 @@ pub fn stock_of(volumes: read VolumeTable?, level: Level?) -> Stock {
     volumes is some(known) and level is some(height) and known.usable(height) == stored.usable
   }
 
+  claim (result is :unknown) == (volumes is none)
+  claim (result is :measured(_))
+    == (volumes is some(known) and level is some(height) and height <= known.top())
+  claim if result is :measured(stored) | :at_most(stored) {
+    volumes is some(known) and stored.capacity == known.capacity()
+  }
+
+  // A missing level is never taken for an empty reservoir.
+  claim if result is :at_most(stored) { stored.usable == stored.capacity }
+
   known = volumes else return :unknown
   capacity = known.capacity()
   if level is some(height) and known.usable(height) is some(usable) {

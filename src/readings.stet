@@ -11,7 +11,7 @@ import ./access { Operator }
 import ./calendar
 import ./reservoirs
 import ./values { Level, RecordDay, Volume }
-import ./volume_tables { DatedTable }
+import ./volume_tables { DatedTables }
 
 const max_entries = 4000  // in one request, which is over ten years
 
@@ -36,7 +36,7 @@ data ReadingRow is Row {
   entered_by: Int,
 }
 
-fn check_entry(entry: Entry, tables: [DatedTable], today: Date) {
+fn check_entry(entry: Entry, tables: DatedTables, today: Date) {
   error.check(entry.day <= today, "the day is in the future", code: "future_day")
   some(some(level)) = entry.level_mm else return
   volumes = volume_tables.in_force(tables, entry.day)
@@ -48,7 +48,7 @@ fn check_entry(entry: Entry, tables: [DatedTable], today: Date) {
   )
 }
 
-fn check_entries(entries: [Entry], tables: [DatedTable], today: Date) {
+fn check_entries(entries: [Entry], tables: DatedTables, today: Date) {
   var seen = Set<Date>()
   for index, entry in entries {
     {

@@ -42,6 +42,32 @@ test "each day is converted by the table that was in force" {
   })
 }
 
+test "a table that's entered late applies only until the next" {
+  with_zone(team => {
+    team.fill("2027-02-25", "2027-02-27", 400)
+    for (day, most) in [("2027-02-27", "2300"), ("2027-02-26", "5750")] {
+      surveyed = simple_table.replace("11500", most)
+      expect team.hydrologist.put("/reservoirs/1/tables/{day}", surveyed).status() == 200
+    }
+
+    usable = [25, 26, 27].map(day => team.report("2027-02-{day}").int_at("totals.usable_m3"))
+    expect usable == [8000, 6000, 4800]
+  })
+}
+
+test "a saved level counts as missing once no table covers it" {
+  with_zone(team => {
+    team.fill("2027-02-27", "2027-02-27", 1100)
+    path = "/reservoirs/1/tables/1900-01-01"
+    expect team.hydrologist.put(path, simple_table.replace("1100", "1099")).status() == 200
+    expect team.report().json_at("is_complete") == "false"
+    expect team.report().json_at("totals.usable_m3") == "null"
+
+    expect team.hydrologist.delete(path).status() == 204
+    expect team.report().json_at("totals.usable_capacity_m3") == "null"
+  })
+}
+
 test "a report ranks storage and inflow against earlier years" {
   with_zone(team => {
     team.fill("2025-01-01", "2025-03-01", 900, inflow: 5)

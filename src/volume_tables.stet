@@ -35,8 +35,13 @@ data TableRow is Row {
 
 pub data DatedTable { from_day: Date, volumes: VolumeTable }
 
-// A reservoir's tables, oldest first.
-pub fn load(edit tx: Tx, reservoir_id: Int) -> List<DatedTable> {
+// A reservoir's tables, oldest first. A proof can't see a query's order, so it's checked here.
+pub type DatedTables = List<DatedTable>
+  where every j in 0..it.size {
+    every i in 0..j { it[i].from_day < it[j].from_day }
+  }
+
+pub fn load(edit tx: Tx, reservoir_id: Int) -> DatedTables {
   rows = tx.all<TableRow>(
     "select * from {access.volume_tables()} where reservoir_id = {reservoir_id} order by from_day"
   )
@@ -54,7 +59,16 @@ pub fn load(edit tx: Tx, reservoir_id: Int) -> List<DatedTable> {
   })
 }
 
-pub fn in_force(tables: [DatedTable], day: Date) -> read VolumeTable? {
+pub fn in_force(tables: DatedTables, day: Date) -> read VolumeTable? {
+  claim (result is none) == every dated in tables { day < dated.from_day }
+
+  // A table applies from its own day, until another takes over.
+  claim every dated in tables {
+    if dated.from_day <= day and not any next in tables { dated.from_day < next.from_day <= day } {
+      result is some(volumes) and volumes == dated.volumes
+    }
+  }
+
   (try tables.last_where(dated => dated.from_day <= day)).volumes
 }
 
