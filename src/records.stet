@@ -10,7 +10,7 @@ import ./history { History, Totals }
 import ./recommendation { ConfirmedStage }
 import ./stages { Stage }
 import ./values { Level, Percent, Volume }
-import ./volume_tables
+import ./volume_tables { DatedTables }
 import ./zones { Zone }
 
 // The first and the last day that have a reading or a confirmation. Confirmations count so that
@@ -33,22 +33,60 @@ pub fn span(edit tx: Tx, zone: Zone) -> Span {
 
 data Reading is Row { position: Int, level_mm: Level?, inflow_m3: Volume? }
 
-// One reservoir's totals for each of these consecutive days.
-fn reservoir_days(edit tx: Tx, id: Int, days: [Date]) -> List<Totals> {
+// One reservoir's readings on these consecutive days, each with its day's position among them.
+fn load_readings(edit tx: Tx, id: Int, days: [Date]) -> List<Reading> {
   require not days.is_empty()
 
-  tables = volume_tables.load(edit tx, id)
-  readings = tx.all<Reading>("""
+  tx.all<Reading>("""
     select day - {days[0]}::date as position, level_mm, inflow_m3 from {access.readings()}
     where reservoir_id = {id} and day between {days[0]} and {days[days.size - 1]}
     """)
+}
+
+fn daily_totals(tables: DatedTables, readings: [Reading], days: [Date]) -> List<Totals> {
+  claim result.size == days.size
+
+  // Each day has its own reading, or else none, and goes by the table that was in force on it.
+  claim every i, totals in result {
+    volumes = volume_tables.in_force(tables, days[i])
+    reading = readings.last_where(each => each.position == i)
+    totals.stock == history.stock_of(volumes, reading?.level_mm)
+      and totals.inflow == reading?.inflow_m3
+  }
+
+  // A gap is never filled in, with zero or from another day.
+  claim every i, totals in result {
+    not totals.is_complete() or any reading in readings {
+      reading.position == i and reading.level_mm is not none and reading.inflow_m3 is not none
+    }
+  }
 
   var by_day = List<Reading?>.filled(days.size, none)
-  for reading in readings { by_day[reading.position] = reading }
+  for done, reading in readings {
+    invariant every i, placed in by_day {
+      placed == readings[..done].last_where(each => each.position == i)
+    }
+
+    by_day[reading.position] = reading
+  }
+
   List.filled_by(days.size, i => Totals {
     stock: history.stock_of(volume_tables.in_force(tables, days[i]), by_day[i]?.level_mm),
     inflow: by_day[i]?.inflow_m3,
   })
+}
+
+// One reservoir's totals for each of these consecutive days.
+fn reservoir_days(edit tx: Tx, id: Int, days: [Date]) -> List<Totals> {
+  claim if succeeds { result.size == days.size }
+  claim if succeeds {
+    last volume_tables.load(_, id) returned tables
+      and last load_readings(_, id, days) returned readings
+      and result == daily_totals(tables, readings, days)
+  }
+
+  tables = volume_tables.load(edit tx, id)
+  daily_totals(tables, load_readings(edit tx, id, days), days)
 }
 
 // `reservoirs` has each one's own totals on the last day, by its id.
