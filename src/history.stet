@@ -56,6 +56,31 @@ pub const no_readings = Totals { stock: :unknown, inflow: none }
 
 pub fn Totals.is_complete(self) -> Bool { @stock is :measured(_) and @inflow is not none }
 
+// The most usable water that there can be.
+pub spec fn Stock.most(self) -> Int {
+  if self is :measured(stored) | :at_most(stored) { stored.usable } else { 0 }
+}
+
+pub spec fn Stock.capacity(self) -> Int {
+  if self is :measured(stored) | :at_most(stored) { stored.capacity } else { 0 }
+}
+
+// Whether these are the totals of all the parts together. What one part lacks, the whole lacks.
+pub spec fn Totals.is_sum_of(self, parts: [Totals]) -> Bool {
+  has_every_table = every part in parts { part.stock is not :unknown }
+  has_every_level = every part in parts { part.stock is :measured(_) }
+  has_every_inflow = every part in parts { part.inflow is not none }
+  storage_adds_up = @stock.most() == parts.sum(part => part.stock.most())
+    and @stock.capacity() == parts.sum(part => part.stock.capacity())
+  inflow_adds_up = (@inflow else 0) == parts.sum(part => part.inflow else 0)
+
+  (@stock is not :unknown) == has_every_table
+    and (@stock is :measured(_)) == has_every_level
+    and (@inflow is not none) == has_every_inflow
+    and (storage_adds_up or not has_every_table)
+    and (inflow_adds_up or not has_every_inflow)
+}
+
 pub fn Totals.plus(self, other: Totals) -> Totals {
   // One missing reading leaves the whole zone's day incomplete.
   claim result.is_complete() == (@is_complete() and other.is_complete())
@@ -77,6 +102,35 @@ pub fn Totals.plus(self, other: Totals) -> Totals {
   }
 
   Totals { stock: @stock.plus(other.stock), inflow }
+}
+
+// Daily totals, added up one reservoir at a time so that only one's days need be in memory.
+pub type Tally {
+  pub readonly days: List<Totals> = [],
+  pub readonly parts: ProofOnly<List<List<Totals>>> = proof_only([]),
+}
+  claim @days.is_empty() == @parts.is_empty()
+  claim every part in @parts { part.size == @days.size }
+  claim every i, totals in @days { totals.is_sum_of(on_day(@parts, i)) }
+
+// Each part's totals for the day at this position.
+pub spec fn on_day(parts: [List<Totals>], position: Int) -> [Totals] {
+  parts.map(part => part.get(position) else no_readings)
+}
+
+pub fn Tally.new() -> Tally { Tally {} }
+
+pub fn Tally.add(edit self, part: [Totals]) {
+  require not part.is_empty() and (@days.is_empty() or part.size == @days.size)
+  claim @parts == old @parts + [part]
+
+  if @days.is_empty() {
+    @days = part
+  } else {
+    for i, more in part { @days[i] = @days[i].plus(more) }
+  }
+
+  @parts = proof_only(@parts + [part])
 }
 
 // One day's inflow says more about the weather than the season, so years are compared over this
@@ -106,9 +160,15 @@ fn inflow_between(days: [Totals], from: Int, to: Int) -> Inflow {
 }
 
 // Every day from `first` to the day of a report. It has nothing later, so no report looks ahead.
-pub type History { pub readonly first: Date, days: List<Totals>, recent_inflows: List<Int?> }
+pub type History {
+  pub readonly first: Date,
+  pub readonly days: List<Totals>,
+  recent_inflows: List<Int?>,
+}
 
 pub fn History.new(first: Date, take days: List<Totals>) -> History {
+  claim result.first == first and result.days == days
+
   recent_inflows =
     List.filled_by(days.size, i => inflow_between(days, i + 1 - window_days, i).daily_mean())
   History { first, days, recent_inflows }

@@ -6,7 +6,7 @@ import time { Date }
 import server/db { Tx }
 import server/row
 import ./access
-import ./history { History, Totals }
+import ./history { History, Tally, Totals }
 import ./recommendation { ConfirmedStage }
 import ./stages { Stage }
 import ./values { Level, Percent, Volume }
@@ -93,20 +93,44 @@ fn reservoir_days(edit tx: Tx, id: Int, days: [Date]) -> List<Totals> {
 pub data Records { history: History, reservoirs: Map<Int, Totals> }
 
 pub fn load(edit tx: Tx, zone: Zone, last: Date) -> Records {
-  first = min(span(edit tx, zone).first else last, last)
-  days = first.through(last)
-  var totals = List<Totals>(), reservoirs = Map<Int, Totals>()
-  for id in zone.reservoir_ids {
-    own = reservoir_days(edit tx, id, days)
-    reservoirs[id] = own[own.size - 1]
-    if totals.is_empty() {
-      totals = own
-    } else {
-      for i, more in own { totals[i] = totals[i].plus(more) }
+  // The history has every day from the first on record to `last`.
+  claim if succeeds {
+    any span(_, asked) returned found {
+      identical(asked, zone) and result.history.first == min(found.first else last, last)
     }
   }
 
-  Records { history: History(first, totals), reservoirs }
+  claim if succeeds and not zone.reservoir_ids.is_empty() {
+    result.history.days.size == time.days_between(result.history.first, last) + 1
+  }
+
+  // Each of the zone's reservoirs is read once, and no other is.
+  claim before reservoir_days(_, id, _) { zone.reservoir_ids.get(reservoir_days.calls.size) == id }
+  claim if succeeds { reservoir_days.calls.size == zone.reservoir_ids.size }
+
+  // It's read for every day of the history.
+  claim if succeeds {
+    every reservoir_days(_, _, days) returned _ { days == result.history.first.through(last) }
+  }
+
+  // Each day of the history is the sum of what was read for that day.
+  claim if succeeds {
+    parts = reservoir_days.calls.map(call => call.result else [])
+    every i, totals in result.history.days { totals.is_sum_of(history.on_day(parts, i)) }
+  }
+
+  first = min(span(edit tx, zone).first else last, last)
+  days = first.through(last)
+  var tally = Tally(), reservoirs = Map<Int, Totals>()
+  for id in zone.reservoir_ids {
+    invariant tally.parts == reservoir_days.calls.map(call => call.result else [])
+
+    own = reservoir_days(edit tx, id, days)
+    reservoirs[id] = own[own.size - 1]
+    tally.add(own)
+  }
+
+  Records { history: History(first, tally.days), reservoirs }
 }
 
 // `fullness_percent` is as it stood then, whatever has been corrected since.
