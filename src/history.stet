@@ -144,11 +144,28 @@ pub fn is_covered(days_read: Int, days: Int) -> Bool { days_read > 0 and days_re
 pub data Inflow { total: Int, days_read: Int, days: Int }
 
 pub fn Inflow.daily_mean(self) -> Int? {
+  claim (result is not none) == (@days_read > 0 and @days - @days_read <= @days_read / 4)
+
+  // A day that wasn't read doesn't dilute the mean.
+  claim if result is some(mean) and @total >= 0 {
+    mean * @days_read <= @total < (mean + 1) * @days_read
+  }
+
   if is_covered(@days_read, @days) { @total / @days_read } else { none }
+}
+
+// Whether this is the inflow from one position in `days` to another, including both.
+spec fn Inflow.is_over(self, days: [Totals], from: Int, to: Int) -> Bool {
+  period = range_list(from, to + 1)
+  @days == to + 1 - from
+    and @days_read == period.count(i => days.get(i)?.inflow is not none)
+    and @total == period.sum(i => days.get(i)?.inflow else 0)
 }
 
 // Positions before the first of `days` count as days that weren't read.
 fn inflow_between(days: [Totals], from: Int, to: Int) -> Inflow {
+  claim result.is_over(days, from, to)
+
   var inflow = Inflow { total: 0, days_read: 0, days: to - from + 1 }
   for position in from..=to {
     amount = days.get(position)?.inflow else continue
@@ -165,6 +182,8 @@ pub type History {
   pub readonly days: List<Totals>,
   recent_inflows: List<Int?>,
 }
+  claim @recent_inflows.size == @days.size
+  claim every i, mean in @recent_inflows { mean == inflow_between(@days, i - 29, i).daily_mean() }
 
 pub fn History.new(first: Date, take days: List<Totals>) -> History {
   claim result.first == first and result.days == days
@@ -176,13 +195,37 @@ pub fn History.new(first: Date, take days: List<Totals>) -> History {
 
 fn History.position(self, day: Date) -> Int { time.days_between(@first, day) }
 
-pub fn History.on(self, day: Date) -> Totals { @days.get(@position(day)) else no_readings }
+pub fn History.on(self, day: Date) -> Totals {
+  spec position = time.epoch_day(day) - time.epoch_day(@first)
+  claim if 0 <= position < @days.size {
+    result == @days[position]
+  } else {
+    result.stock is :unknown and result.inflow is none
+  }
 
-pub fn History.storage(self, day: Date) -> Storage? { @on(day).stock.exact() }
+  @days.get(@position(day)) else no_readings
+}
+
+pub fn History.storage(self, day: Date) -> Storage? {
+  claim if @on(day).stock is :measured(stored) { result == stored } else { result is none }
+
+  @on(day).stock.exact()
+}
 
 pub fn History.inflow(self, from: Date, to: Date) -> Inflow {
+  claim result.is_over(@days, time.days_between(@first, from), time.days_between(@first, to))
+
   inflow_between(@days, @position(from), @position(to))
 }
 
 // The mean daily inflow over the window that ends on this day.
-pub fn History.recent_inflow(self, day: Date) -> Int? { try @recent_inflows.get(@position(day)) }
+pub fn History.recent_inflow(self, day: Date) -> Int? {
+  spec last = time.days_between(@first, day)
+  claim if 0 <= last < @days.size {
+    result == inflow_between(@days, last - 29, last).daily_mean()
+  } else {
+    result is none
+  }
+
+  try @recent_inflows.get(@position(day))
+}

@@ -9,6 +9,9 @@ import ./values { Months }
 // The first day of the season that has this day in it.
 pub fn start_of(day: Date, starts: Months) -> Date {
   claim result <= day and result.day == 1 and starts.has(result.month)
+  claim every later: Date {
+    if result < later <= day { later.day != 1 or not starts.has(later.month) }
+  }
 
   if starts.filter(month => month <= day.month).max() is some(month) {
     return Date { year: day.year, month, day: 1 }
@@ -45,6 +48,17 @@ fn storage_change(past: History, from: Date, to: Date) -> Int? {
 }
 
 pub fn totals(past: History, day: Date, starts: Months) -> SeasonTotals {
+  claim result.start == start_of(day, starts)
+  claim if past.inflow(result.start, day) returns so_far {
+    result.days_read == so_far.days_read
+      and result.days_read + result.days_missing == so_far.days
+      and if so_far.days_read == 0 {
+        result.inflow_m3 is none
+      } else {
+        result.inflow_m3 == so_far.total
+      }
+  }
+
   start = start_of(day, starts)
   inflow = past.inflow(start, day)
   SeasonTotals {
