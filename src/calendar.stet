@@ -15,6 +15,7 @@ pub fn shifted(day: Date, days: Int) -> Date {
 pub fn in_year(day: Date, year: time.Year) -> Date {
   claim result.year == year and result.month == day.month
   claim result.day == day.day or (day.month == 2 and day.day == 29 and result.day == 28)
+  claim if Date.of(year, day.month, day.day) is some(same) { result == same }
 
   Date { year, month: day.month, day: 1 }.with_day(day.day)
 }

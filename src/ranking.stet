@@ -16,13 +16,34 @@ pub data Rank is Json {
 
 pub fn Rank.years(self) -> Int { @years_lower + @years_equal + @years_higher }
 
-// A tie counts as half, so a reservoir that's full every March is ordinary, and not a record low.
+// The share of `earlier` that's lower than the value, in whole hundredths of a percent. A tie
+// counts as half, so a reservoir that's full every March is ordinary, and not a record low.
+pub spec fn share_lower(value: Int, earlier: [Int]) -> Int {
+  if earlier.is_empty() { return 0 }
+  lower = earlier.count(other => other < value)
+  tied = earlier.count(other => other == value)
+  (10_000 * lower + 5000 * tied) / earlier.size
+}
+
+// Whether `found` is this value's rank among `earlier`. It takes both to have a rank.
+pub spec fn is_rank_of(found: Rank?, value: Int?, earlier: [Int]) -> Bool {
+  ranked = found else return value is none or earlier.is_empty()
+  value is some(known)
+    and not earlier.is_empty()
+    and ranked.value_m3 == known
+    and ranked.years_lower == earlier.count(other => other < known)
+    and ranked.years_equal == earlier.count(other => other == known)
+    and ranked.years_higher == earlier.count(other => other > known)
+    and ranked.years() == earlier.size
+    and ranked.percentile.units == share_lower(known, earlier)
+}
+
 pub fn rank(value: Int, earlier: [Int]) -> Rank? {
-  claim (result is none) == earlier.is_empty()
-  claim if result is some(found) {
-    found.years_lower == earlier.count(other => other < value)
-      and found.years_equal == earlier.count(other => other == value)
-      and found.years_higher == earlier.count(other => other > value)
+  claim is_rank_of(result, value, earlier)
+
+  // A record low is at the very bottom, so it's under any threshold but 0.
+  claim if result is some(found) and every other in earlier { value < other } {
+    found.percentile == 0
   }
 
   if earlier.is_empty() { return none }
@@ -37,11 +58,22 @@ pub fn rank(value: Int, earlier: [Int]) -> Rank? {
   }
 }
 
+// So a trigger that's crossed with an ungauged reservoir taken as full is crossed at its true
+// level.
+pub proof fn less_water_never_ranks_higher(less: Int, more: Int, earlier: [Int]) {
+  require less <= more
+  claim share_lower(less, earlier) <= share_lower(more, earlier)
+}
+
 // This date in each earlier year of the history, oldest first.
 pub fn earlier_dates(past: History, day: Date) -> List<Date> {
   claim every other in result { other.year < day.year and other.month == day.month }
   claim every other in result {
     other.day == day.day or (day.month == 2 and day.day == 29 and other.day == 28)
+  }
+
+  claim every other in result {
+    other.day == day.day or Date.of(other.year, day.month, day.day) is none
   }
 
   // No year is left out, or counted twice.
@@ -54,18 +86,46 @@ pub fn earlier_dates(past: History, day: Date) -> List<Date> {
   )
 }
 
+// The usable water on this date in each earlier year that has every level for it.
+pub spec fn earlier_storage(past: History, day: Date) -> [Int] {
+  earlier_dates(past, day).filter_map(other => past.storage(other)?.usable)
+}
+
+// The recent inflow on this date in each earlier year that has one.
+pub spec fn earlier_inflows(past: History, day: Date) -> [Int] {
+  earlier_dates(past, day).filter_map(other => past.recent_inflow(other))
+}
+
 // Where this much usable water would stand on this day.
 pub fn of_volume(past: History, day: Date, usable: Int) -> Rank? {
+  claim is_rank_of(result, usable, earlier_storage(past, day))
+
   rank(usable, earlier_dates(past, day).filter_map(other => past.storage(other)?.usable))
 }
 
 pub fn of_storage(past: History, day: Date) -> Rank? {
+  claim is_rank_of(result, past.storage(day)?.usable, earlier_storage(past, day))
+
   of_volume(past, day, (try past.storage(day)).usable)
 }
 
 pub fn of_inflow(past: History, day: Date) -> Rank? {
+  claim is_rank_of(result, past.recent_inflow(day), earlier_inflows(past, day))
+
   rank(
     try past.recent_inflow(day),
     earlier_dates(past, day).filter_map(other => past.recent_inflow(other)),
   )
+}
+
+// No reading from another time of year, or from a later year, can move a day's rank.
+pub proof fn other_dates_never_move_a_rank(a: History, b: History, day: Date) {
+  require a.first == b.first
+  require every other: Date {
+    is_same_date = other.month == day.month
+      and (other.day == day.day or (day.month == 2 and day.day == 29 and other.day == 28))
+    if is_same_date and other.year <= day.year { a.storage(other) == b.storage(other) }
+  }
+
+  claim of_storage(a, day) == of_storage(b, day)
 }

@@ -32,15 +32,21 @@ pub data SeasonTotals {
 
 pub SeasonTotals is Json { writes_null = true }
 
-fn inflow_so_far(past: History, day: Date, starts: Months) -> Inflow {
-  past.inflow(start_of(day, starts), day)
+fn mean_so_far(past: History, day: Date, starts: Months) -> Int? {
+  past.inflow(start_of(day, starts), day).daily_mean()
 }
 
 // Seasons are ranked by their daily means, so one with a gap doesn't look drier than it was.
 fn inflow_rank(past: History, day: Date, starts: Months) -> Rank? {
-  mean = try inflow_so_far(past, day, starts).daily_mean()
+  claim ranking.is_rank_of(
+    result,
+    mean_so_far(past, day, starts),
+    ranking.earlier_dates(past, day).filter_map(other => mean_so_far(past, other, starts)),
+  )
+
+  mean = try mean_so_far(past, day, starts)
   earlier = ranking.earlier_dates(past, day)
-  ranking.rank(mean, earlier.filter_map(other => inflow_so_far(past, other, starts).daily_mean()))
+  ranking.rank(mean, earlier.filter_map(other => mean_so_far(past, other, starts)))
 }
 
 fn storage_change(past: History, from: Date, to: Date) -> Int? {
