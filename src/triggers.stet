@@ -38,6 +38,14 @@ pub table Flaw         | message: Literal {
 }
 
 pub fn Policy.flaw(self) -> Flaw? {
+  claim (result is none) == every trigger in @triggers {
+    trigger.stage != :normal
+      and trigger.below.units + @recovery_margin.units <= 10_000
+      and every month: time.Month {
+        any other in @triggers { other.stage == trigger.stage and other.months.has(month) }
+      }
+  }
+
   for trigger in @triggers {
     if trigger.stage == :normal { return :normal_trigger }
     if trigger.below + @recovery_margin > 100 { return :unreachable_recovery }
@@ -73,7 +81,31 @@ fn Policy.percentile(self, rank: Rank?) -> Percent? {
   if found.years() >= @min_years { found.percentile } else { none }
 }
 
+// What a trigger on this measure goes by, in hundredths of a percent, if it can be judged at all.
+spec fn Policy.value_on(self, past: History, day: Date, measure: Measure) -> Int? {
+  stock = past.on(day).stock
+  match measure {
+    :fullness => if stock is :unknown { none } else { stock.most() * 10_000 / stock.capacity() }
+    :storage_percentile => {
+      earlier = ranking.earlier_storage(past, day)
+      if stock is :unknown or earlier.size < @min_years { return none }
+      ranking.share_lower(stock.most(), earlier)
+    }
+    :inflow_percentile => {
+      earlier = ranking.earlier_inflows(past, day)
+      if earlier.size < @min_years { return none }
+      ranking.share_lower(try past.recent_inflow(day), earlier)
+    }
+  }
+}
+
 pub fn Policy.measures(self, past: History, day: Date) -> Measures {
+  claim every measure: Measure {
+    result.value(measure)?.units == @value_on(past, day, measure)
+  }
+
+  claim result.has_every_level == (past.on(day).stock is :measured(_))
+
   stock = past.on(day).stock
   most = stock.upper_bound()
   Measures {
@@ -91,13 +123,6 @@ pub fn Policy.measures(self, past: History, day: Date) -> Measures {
 pub type Status = crossed | within_margin | clear | unknown
 pub Status is Json
 
-pub fn Policy.status(self, trigger: Trigger, measures: Measures) -> Status {
-  value = measures.value(trigger.measure) else return :unknown
-  if value < trigger.below { return :crossed }
-  if trigger.measure != :inflow_percentile and not measures.has_every_level { return :unknown }
-  if value < trigger.below + @recovery_margin { :within_margin } else { :clear }
-}
-
 spec fn is_under(measures: Measures, trigger: Trigger) -> Bool {
   measures.value(trigger.measure) is some(value) and value < trigger.below
 }
@@ -105,6 +130,18 @@ spec fn is_under(measures: Measures, trigger: Trigger) -> Bool {
 spec fn is_clear(measures: Measures, trigger: Trigger, margin: Percent) -> Bool {
   measures.value(trigger.measure) is some(value)
     and value.units >= trigger.below.units + margin.units
+    and (measures.has_every_level or trigger.measure == :inflow_percentile)
+}
+
+pub fn Policy.status(self, trigger: Trigger, measures: Measures) -> Status {
+  claim (result == :crossed) == is_under(measures, trigger)
+  claim (result == :clear) == is_clear(measures, trigger, @recovery_margin)
+  claim (result is :clear | :within_margin) == is_clear(measures, trigger, 0)
+
+  value = measures.value(trigger.measure) else return :unknown
+  if value < trigger.below { return :crossed }
+  if trigger.measure != :inflow_percentile and not measures.has_every_level { return :unknown }
+  if value < trigger.below + @recovery_margin { :within_margin } else { :clear }
 }
 
 fn Policy.weigh(self, measures: Measures, month: time.Month, is_complete: Bool) -> Evidence {
@@ -124,6 +161,13 @@ fn Policy.weigh(self, measures: Measures, month: time.Month, is_complete: Bool) 
     trigger.stage == result.triggered and trigger.months.has(month) and is_under(measures, trigger)
   }
 
+  // Nor is one held once the zone is clear of its triggers.
+  claim result.held == :normal or any trigger in @triggers {
+    trigger.stage == result.held
+      and trigger.months.has(month)
+      and not is_clear(measures, trigger, @recovery_margin)
+  }
+
   var triggered = Stage.normal, held = Stage.normal
   for trigger in @triggers {
     if not trigger.months.has(month) { continue }
@@ -135,9 +179,38 @@ fn Policy.weigh(self, measures: Measures, month: time.Month, is_complete: Bool) 
   Evidence { is_complete, triggered, held }
 }
 
+// Whether no trigger of a stricter stage than this one is crossed on this day.
+pub spec fn Policy.allows(self, past: History, day: Date, stage: Stage) -> Bool {
+  every trigger in @triggers {
+    if Int(trigger.stage) > Int(stage) and trigger.months.has(day.month) {
+      not (@value_on(past, day, trigger.measure) is some(value) and value < trigger.below.units)
+    }
+  }
+}
+
+// Whether this day has every reading, and is over every stricter stage's triggers by the margin.
+pub spec fn Policy.counts_toward(self, past: History, day: Date, stage: Stage) -> Bool {
+  past.on(day).stock is :measured(_)
+    and past.on(day).inflow is not none
+    and every trigger in @triggers {
+      if Int(trigger.stage) > Int(stage) and trigger.months.has(day.month) {
+        @value_on(past, day, trigger.measure) is some(value)
+          and value >= trigger.below.units + @recovery_margin.units
+      }
+    }
+}
+
 pub fn Policy.evidence(self, past: History, day: Date) -> Evidence {
   claim result.is_complete
     == (past.on(day).stock is :measured(_) and past.on(day).inflow is not none)
+  claim result.confirmed == :normal
+  claim every stage: Stage {
+    (Int(result.triggered) <= Int(stage)) == @allows(past, day, stage)
+  }
+
+  claim every stage: Stage {
+    (result.is_complete and Int(result.held) <= Int(stage)) == @counts_toward(past, day, stage)
+  }
 
   @weigh(@measures(past, day), day.month, past.on(day).is_complete())
 }
