@@ -1,9 +1,11 @@
 // The stage that's recommended for a day, with the reasons for it.
+part proofs/recommendation
+
 import json { Json }
 import sql { Row }
 import time { Date }
 import ./history { History }
-import ./stages { Stage }
+import ./stages { Evidence, Stage }
 import ./triggers { Measure, Policy, Status }
 import ./values { Percent }
 
@@ -19,6 +21,96 @@ pub data Recommendation is Json {
 
 pub data ConfirmedStage is Row { day: Date, stage: Stage }
 
+// ## The rules, in terms of the records
+// A day is given by its position in the history, so these go through every day of the calendar.
+
+spec data Facts { policy: Policy, past: History, confirmed: List<ConfirmedStage> }
+
+spec fn Facts.position(self, day: Date) -> Int { time.epoch_day(day) - time.epoch_day(@past.first) }
+
+spec fn Facts.date(self, position: Int) -> Date {
+  time.date_of_epoch_day(time.epoch_day(@past.first) + position)
+}
+
+// Whether the policy's number of days in a row, up to this one, all count toward this stage.
+spec fn Facts.has_recovered(self, day: Int, stage: Stage) -> Bool {
+  start = day + 1 - @policy.recovery_days
+  start >= 0 and every i in start..day + 1 { @policy.counts_toward(@past, @date(i), stage) }
+}
+
+spec fn Facts.is_confirmed_above(self, day: Int, stage: Stage) -> Bool {
+  any each in @confirmed { @position(each.day) == day and Int(each.stage) > Int(stage) }
+}
+
+// Whether this stage is strict enough for a day that begins at the stage `before`.
+spec fn Facts.is_enough(self, day: Int, before: Stage, stage: Stage) -> Bool {
+  eases = Int(stage) < Int(before) or @is_confirmed_above(day, stage)
+  @policy.allows(@past, @date(day), stage) and (not eases or @has_recovered(day, stage))
+}
+
+// Each day's stage is the mildest that's strict enough.
+spec fn Facts.stage(self, day: Int) -> Stage {
+  decreases max(day + 1, 0)
+
+  if day < 0 { return :normal }
+  before = @stage(day - 1)
+  if @is_enough(day, before, :normal) { return :normal }
+  if @is_enough(day, before, :watch) { return :watch }
+  if @is_enough(day, before, :warning) { return :warning }
+  if @is_enough(day, before, :severe) { return :severe }
+  :emergency
+}
+
+// Whether this is just what the records say of this day.
+spec fn Facts.shows(self, day: Int, evidence: Evidence) -> Bool {
+  every stage: Stage {
+    (Int(evidence.triggered) <= Int(stage)) == @policy.allows(@past, @date(day), stage)
+      and (evidence.is_complete and Int(evidence.held) <= Int(stage))
+        == @policy.counts_toward(@past, @date(day), stage)
+      and (Int(evidence.confirmed) > Int(stage)) == @is_confirmed_above(day, stage)
+  }
+}
+
+// ## Working it out
+
+// What each day says, from the first of the history to `last`.
+fn daily_evidence(
+  policy: Policy,
+  past: History,
+  confirmed: [ConfirmedStage],
+  last: Date,
+) -> List<Evidence> {
+  spec facts = Facts { policy, past, confirmed }
+  claim result.size == max(facts.position(last) + 1, 0)
+  claim every i, each in result { facts.shows(i, each) }
+
+  days = past.first.through(last)
+  prove every i, each in days { each == facts.date(i) } by { time.epoch_day_round_trip(each) }
+  var evidence = days.map(each => policy.evidence(past, each))
+  spec plain = evidence
+  for done, confirmation in confirmed {
+    invariant evidence.size == plain.size
+    invariant every i, each in evidence {
+      each.triggered == plain[i].triggered
+        and each.held == plain[i].held
+        and each.is_complete == plain[i].is_complete
+    }
+
+    invariant every i, each in evidence {
+      every stage: Stage {
+        (Int(each.confirmed) > Int(stage)) == any other in confirmed[..done] {
+          facts.position(other.day) == i and Int(other.stage) > Int(stage)
+        }
+      }
+    }
+
+    edit that_day = evidence[time.days_between(past.first, confirmation.day)]
+    that_day.confirmed = stages.stricter(that_day.confirmed, confirmation.stage)
+  }
+
+  evidence
+}
+
 // Works through the whole history, since a stage can outlast its trigger by any length of time.
 // With no storage on record there's no recommendation, since "normal" would be false comfort.
 pub fn recommend(
@@ -27,14 +119,14 @@ pub fn recommend(
   confirmed: [ConfirmedStage],
   day: Date,
 ) -> Recommendation? {
-  days = past.first.through(day)
-  var evidence = days.map(each => policy.evidence(past, each))
-  for confirmation in confirmed {
-    edit that_day = evidence[time.days_between(past.first, confirmation.day)]
-    that_day.confirmed = stages.stricter(that_day.confirmed, confirmation.stage)
-  }
+  spec facts = Facts { policy, past, confirmed }
+  spec today = facts.position(day)
+  claim if result is some(found) { found.stage == facts.stage(today) }
 
+  days = past.first.through(day)
+  evidence = daily_evidence(policy, past, confirmed, day)
   replayed = stages.replay(evidence, policy.recovery_days)
+  proof a_replay_follows_the_rules(facts, evidence, replayed, evidence.size)
   stage = try replayed.last()
   if stage == :normal and days.all(each => past.storage(each) is none) { return none }
 

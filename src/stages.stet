@@ -24,7 +24,7 @@ pub data Evidence {
 pub type RecoveryDays = Int where 1 <= it <= 366
 
 // Whether the days up to `last` make a sustained recovery to `stage`.
-spec fn has_recovered(days: [Evidence], last: Int, needed: Int, stage: Stage) -> Bool {
+pub spec fn has_recovered(days: [Evidence], last: Int, needed: Int, stage: Stage) -> Bool {
   0 <= last + 1 - needed and last < days.size and every i in last + 1 - needed..last + 1 {
     days[i].is_complete and Int(days[i].held) <= Int(stage)
   }
@@ -49,7 +49,13 @@ fn recovered_to(days: [Evidence], last: Int, needed: RecoveryDays) -> Stage? {
 }
 
 // The rules for one day, on which the stage goes from `before` to `after`.
-spec fn obeys_rules(days: [Evidence], day: Int, needed: Int, before: Stage, after: Stage) -> Bool {
+pub spec fn obeys_rules(
+  days: [Evidence],
+  day: Int,
+  needed: Int,
+  before: Stage,
+  after: Stage,
+) -> Bool {
   today = days.get(day) else return false
   standing = max(Int(before), Int(today.confirmed))
   tightens_at_once = Int(after) >= Int(today.triggered)
@@ -76,7 +82,7 @@ fn next_stage(days: [Evidence], day: Int, needed: RecoveryDays, before: Stage) -
   stricter(stage, days[day].triggered)
 }
 
-spec fn stage_before(stages: [Stage], day: Int) -> Stage { stages.get(day - 1) else :normal }
+pub spec fn stage_before(stages: [Stage], day: Int) -> Stage { stages.get(day - 1) else :normal }
 
 // The recommended stage on each of these consecutive days.
 pub fn replay(days: [Evidence], needed: RecoveryDays) -> List<Stage> {
@@ -104,6 +110,9 @@ pub fn replay(days: [Evidence], needed: RecoveryDays) -> List<Stage> {
 pub fn days_recovered(days: [Evidence], stage: Stage) -> Int {
   claim 0 <= result <= days.size
   claim every day in days[days.size - result..] { day.is_complete and Int(day.held) < Int(stage) }
+  claim if days.get(days.size - result - 1) is some(eve) {
+    not eve.is_complete or Int(eve.held) >= Int(stage)
+  }
 
   setback = days.find_last_where(day => not day.is_complete or stage.is_at_most(day.held))
     else return days.size
