@@ -122,11 +122,77 @@ pub fn recommend(
   spec facts = Facts { policy, past, confirmed }
   spec today = facts.position(day)
   claim if result is some(found) { found.stage == facts.stage(today) }
+  claim (result is none)
+    == (facts.stage(today) == :normal
+      and every i in 0..today + 1 { past.storage(facts.date(i)) is none })
+
+  // A zone that's under a trigger is never told anything milder, and never told nothing.
+  claim every trigger in policy.triggers {
+    stock = past.on(day).stock
+    is_under = stock.most() * 10_000 < trigger.below.units * stock.capacity()
+    if trigger.measure == :fullness
+        and trigger.months.has(day.month)
+        and is_under
+        and trigger.stage != :normal {
+      result is some(found) and Int(found.stage) >= Int(trigger.stage)
+    }
+  }
+
+  // A stage that was confirmed or triggered, however long ago, stands until there's been a
+  // recovery.
+  spec recommended = result?.stage else :normal
+  claim every earlier in 0..today + 1 {
+    if facts.is_confirmed_above(earlier, recommended)
+        or not policy.allows(past, facts.date(earlier), recommended) {
+      any later in earlier..today + 1 { facts.has_recovered(later, recommended) }
+    }
+  }
+
+  // It never eases on a day with a missing reading, or until a whole recovery after one.
+  claim every gap in today + 1 - policy.recovery_days..today + 1 {
+    past.on(facts.date(gap)).is_complete() or Int(recommended) >= Int(facts.stage(today - 1))
+  }
+
+  // Nor does it outlast a recovery.
+  claim every stage: Stage {
+    if facts.has_recovered(today, stage) { Int(recommended) <= Int(stage) }
+  }
+
+  // The stage has been the same ever since `since`, and no longer.
+  claim if result is some(found) {
+    start = facts.position(found.since)
+    0 <= start <= today
+      and (start == 0 or facts.stage(start - 1) != found.stage)
+      and every i in start..today + 1 { facts.stage(i) == found.stage }
+  }
+
+  // No day with a missing reading is shown as part of a recovery.
+  claim if result is some(found) {
+    found.recovery_days_needed == policy.recovery_days
+      and every i in today + 1 - found.recovery_days_counted..today + 1 {
+        past.on(facts.date(i)).is_complete()
+      }
+  }
 
   days = past.first.through(day)
   evidence = daily_evidence(policy, past, confirmed, day)
   replayed = stages.replay(evidence, policy.recovery_days)
   proof a_replay_follows_the_rules(facts, evidence, replayed, evidence.size)
+  proof time.epoch_day_round_trip(day)
+  prove facts.date(today) == day
+  prove if today >= 0 { policy.allows(past, day, facts.stage(today)) } by {
+    a_stage_is_enough(facts, today)
+  }
+
+  prove every earlier in 0..today + 1 {
+    if facts.is_confirmed_above(earlier, facts.stage(today))
+        or not policy.allows(past, facts.date(earlier), facts.stage(today)) {
+      any later in earlier..today + 1 { facts.has_recovered(later, facts.stage(today)) }
+    }
+  } by {
+    a_stage_stands_until_a_recovery(facts, earlier, today, facts.stage(today))
+  }
+
   stage = try replayed.last()
   if stage == :normal and days.all(each => past.storage(each) is none) { return none }
 

@@ -44,3 +44,22 @@ proof fn a_replay_follows_the_rules(
     one_day_follows_the_rules(facts, evidence, count - 1, replayed[count - 1])
   }
 }
+
+proof fn a_stage_is_enough(facts: Facts, day: Int) {
+  require day >= 0
+  claim facts.is_enough(day, facts.stage(day - 1), facts.stage(day))
+}
+
+proof fn a_stage_stands_until_a_recovery(facts: Facts, from: Int, to: Int, milder: Stage) {
+  require 0 <= from <= to
+  require facts.is_confirmed_above(from, milder)
+    or not facts.policy.allows(facts.past, facts.date(from), milder)
+  claim Int(facts.stage(to)) > Int(milder)
+    or any day in from..to + 1 { facts.has_recovered(day, milder) }
+
+  a_stage_is_enough(facts, to)
+  if from < to { a_stage_stands_until_a_recovery(facts, from, to - 1, milder) }
+  prove if Int(facts.stage(to)) <= Int(milder) and facts.has_recovered(to, facts.stage(to)) {
+    facts.has_recovered(to, milder)
+  }
+}
