@@ -176,6 +176,13 @@ fn inflow_between(days: [Totals], from: Int, to: Int) -> Inflow {
   inflow
 }
 
+// The mean of the inflows that were read in the 30 days up to this position, if 24 or more were.
+spec fn window_mean(days: [Totals], last: Int) -> Int? {
+  window = range_list(last - 29, last + 1)
+  days_read = window.count(i => days.get(i)?.inflow is not none)
+  if days_read < 24 { none } else { window.sum(i => days.get(i)?.inflow else 0) / days_read }
+}
+
 // Every day from `first` to the day of a report. It has nothing later, so no report looks ahead.
 pub type History {
   pub readonly first: Date,
@@ -183,7 +190,7 @@ pub type History {
   recent_inflows: List<Int?>,
 }
   claim @recent_inflows.size == @days.size
-  claim every i, mean in @recent_inflows { mean == inflow_between(@days, i - 29, i).daily_mean() }
+  claim every i, mean in @recent_inflows { mean == window_mean(@days, i) }
 
 pub fn History.new(first: Date, take days: List<Totals>) -> History {
   claim result.first == first and result.days == days
@@ -221,11 +228,16 @@ pub fn History.inflow(self, from: Date, to: Date) -> Inflow {
 // The mean daily inflow over the window that ends on this day.
 pub fn History.recent_inflow(self, day: Date) -> Int? {
   spec last = time.days_between(@first, day)
-  claim if 0 <= last < @days.size {
-    result == inflow_between(@days, last - 29, last).daily_mean()
-  } else {
-    result is none
-  }
+  claim if 0 <= last < @days.size { result == window_mean(@days, last) } else { result is none }
 
   try @recent_inflows.get(@position(day))
+}
+
+pub proof fn a_day_never_depends_on_later_ones(a: History, b: History, day: Date) {
+  require a.first == b.first
+  require every i in 0..time.days_between(a.first, day) + 1 { a.days.get(i) == b.days.get(i) }
+  claim a.on(day) == b.on(day) and a.recent_inflow(day) == b.recent_inflow(day)
+
+  last = time.days_between(a.first, day)
+  prove window_mean(a.days, last) == window_mean(b.days, last)
 }

@@ -5,6 +5,7 @@ import json { Json }
 import sql { Row }
 import time { Date }
 import ./history { History }
+import ./ranking
 import ./stages { Evidence, Stage }
 import ./triggers { Measure, Policy, Status }
 import ./values { Percent }
@@ -24,7 +25,7 @@ pub data ConfirmedStage is Row { day: Date, stage: Stage }
 // ## The rules, in terms of the records
 // A day is given by its position in the history, so these go through every day of the calendar.
 
-spec data Facts { policy: Policy, past: History, confirmed: List<ConfirmedStage> }
+pub spec data Facts { policy: Policy, past: History, confirmed: List<ConfirmedStage> }
 
 spec fn Facts.position(self, day: Date) -> Int { time.epoch_day(day) - time.epoch_day(@past.first) }
 
@@ -68,6 +69,15 @@ spec fn Facts.shows(self, day: Int, evidence: Evidence) -> Bool {
       and (evidence.is_complete and Int(evidence.held) <= Int(stage))
         == @policy.counts_toward(@past, @date(day), stage)
       and (Int(evidence.confirmed) > Int(stage)) == @is_confirmed_above(day, stage)
+  }
+}
+
+// Whether these have the same policy, and the same records up to this day.
+spec fn Facts.agrees_with(self, other: Facts, last: Int) -> Bool {
+  @policy == other.policy and @past.first == other.past.first and every day in 0..last + 1 {
+    @past.days.get(day) == other.past.days.get(day) and every stage: Stage {
+      @is_confirmed_above(day, stage) == other.is_confirmed_above(day, stage)
+    }
   }
 }
 
@@ -211,4 +221,14 @@ pub fn recommend(
       status: policy.status(trigger, measures),
     }),
   }
+}
+
+// Each report loads a history that ends on its own day. Later readings and confirmations make no
+// difference, so the stage that today's report starts from is the one that yesterday's gives.
+pub proof fn a_stage_never_depends_on_later_days(then: Facts, now: Facts, day: Date) {
+  require then.agrees_with(now, then.position(day))
+  claim then.stage(then.position(day)) == now.stage(then.position(day))
+
+  time.epoch_day_round_trip(day)
+  stages_agree(then, now, then.position(day), then.position(day))
 }

@@ -63,3 +63,47 @@ proof fn a_stage_stands_until_a_recovery(facts: Facts, from: Int, to: Int, milde
     facts.has_recovered(to, milder)
   }
 }
+
+proof fn judgments_agree(a: Facts, b: Facts, last: Int, day: Date) {
+  require a.agrees_with(b, last) and a.position(day) <= last
+  claim every stage: Stage {
+    a.policy.allows(a.past, day, stage) == b.policy.allows(b.past, day, stage)
+      and a.policy.counts_toward(a.past, day, stage) == b.policy.counts_toward(b.past, day, stage)
+  }
+
+  history.a_day_never_depends_on_later_ones(a.past, b.past, day)
+  prove ranking.earlier_dates(a.past, day) == ranking.earlier_dates(b.past, day)
+  prove every other in ranking.earlier_dates(a.past, day) {
+    a.past.storage(other) == b.past.storage(other)
+      and a.past.recent_inflow(other) == b.past.recent_inflow(other)
+  } by {
+    time.epoch_day_is_monotonic(other, day)
+    history.a_day_never_depends_on_later_ones(a.past, b.past, other)
+  }
+
+  prove ranking.earlier_storage(a.past, day) == ranking.earlier_storage(b.past, day)
+  prove ranking.earlier_inflows(a.past, day) == ranking.earlier_inflows(b.past, day)
+}
+
+proof fn stages_agree(a: Facts, b: Facts, last: Int, day: Int) {
+  require a.agrees_with(b, last) and day <= last
+  claim a.stage(day) == b.stage(day)
+  decreases max(day + 1, 0)
+
+  if day >= 0 {
+    stages_agree(a, b, last, day - 1)
+    time.epoch_day_round_trip(a.past.first)
+    prove every i in 0..day + 1 {
+      every stage: Stage {
+        a.policy.allows(a.past, a.date(i), stage) == b.policy.allows(b.past, b.date(i), stage)
+          and a.policy.counts_toward(a.past, a.date(i), stage)
+            == b.policy.counts_toward(b.past, b.date(i), stage)
+      }
+    } by {
+      time.date_round_trip_from_day(time.epoch_day(a.past.first) + i)
+      judgments_agree(a, b, last, a.date(i))
+    }
+
+    prove every stage: Stage { a.has_recovered(day, stage) == b.has_recovered(day, stage) }
+  }
+}
