@@ -40,6 +40,16 @@ fn AsOf.resolve(self, edit tx: Tx, zone: Zone) -> Date {
 }
 
 pub fn recommend(edit tx: Tx, zone_id: Int, past: History, day: Date) -> Recommendation? {
+  claim if succeeds {
+    last policies.load(_, zone_id) returned found
+      and if found is some(policy) {
+        last records.confirmed_stages(_, zone_id, day) returned confirmed
+          and result == recommendation.recommend(policy, past, confirmed, day)
+      } else {
+        result is none
+      }
+  }
+
   policy = try policies.load(edit tx, zone_id)
   recommendation.recommend(policy, past, records.confirmed_stages(edit tx, zone_id, day), day)
 }
@@ -54,6 +64,16 @@ data TotalsView {
 TotalsView is Json { writes_null = true }
 
 fn totals_view(totals: Totals) -> TotalsView {
+  claim result.inflow_m3 == totals.inflow
+  claim (result.usable_capacity_m3 else 0) == totals.stock.capacity()
+
+  // The most that there could be is never shown as if it had been measured.
+  claim if totals.stock is :measured(stored) {
+    result.usable_m3 == stored.usable and result.fullness_percent == stored.fullness()
+  } else {
+    result.usable_m3 is none and result.fullness_percent is none
+  }
+
   TotalsView {
     usable_m3: totals.stock.exact()?.usable,
     usable_capacity_m3: totals.stock.upper_bound()?.capacity,
@@ -83,6 +103,21 @@ data Report {
 Report is Json { writes_null = true }
 
 fn show_report(_: SignedIn<Text>, edit tx: Tx, id: Int, as_of: AsOf) -> Report {
+  claim if succeeds and as_of.day is some(asked) { result.day == asked }
+
+  // It all comes from this zone's history up to the report's day.
+  claim if succeeds {
+    last zones.load(_, id) returned zone
+      and last records.load(_, zone, result.day) returned loaded
+      and last recommend(_, id, loaded.history, result.day) returned recommended
+      and result.recommendation == recommended
+      and result.totals == totals_view(loaded.history.on(result.day))
+      and result.storage_rank == ranking.of_storage(loaded.history, result.day)
+      and result.inflow_rank == ranking.of_inflow(loaded.history, result.day)
+      and result.season == seasons.totals(loaded.history, result.day, zone.season_starts)
+      and result.similar_years == similar_years.closest(loaded.history, result.day)
+  }
+
   zone = zones.load(edit tx, id)
   day = as_of.resolve(edit tx, zone)
   loaded = records.load(edit tx, zone, day)

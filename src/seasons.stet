@@ -55,6 +55,7 @@ fn storage_change(past: History, from: Date, to: Date) -> Int? {
 
 pub fn totals(past: History, day: Date, starts: Months) -> SeasonTotals {
   claim result.start == start_of(day, starts)
+  claim result.inflow_rank == inflow_rank(past, day, starts)
   claim if past.inflow(result.start, day) returns so_far {
     result.days_read == so_far.days_read
       and result.days_read + result.days_missing == so_far.days

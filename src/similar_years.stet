@@ -46,6 +46,8 @@ fn compare(past: History, day: Date, other: Date) -> SimilarYear? {
 
 // The closest come first, and the later of two that tie.
 pub fn closest(past: History, day: Date) -> List<SimilarYear> {
+  claim every similar in result { similar.year < day.year }
+
   var years = ranking.earlier_dates(past, day).filter_map(other => compare(past, day, other))
   years.sort_by(similar => (similar.difference_m3, -similar.year))
   years.truncate(years_shown)
