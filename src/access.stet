@@ -50,6 +50,8 @@ pub check Hydrologist {}
 pub Hydrologist is verbs.Caller<Text> {
   checks = ["hydrologist"]
   fn admit(take by: SignedIn<Text>, _given: (), edit _tx: NoDatabase) -> Hydrologist {
+    claim succeeds == (by.role == Int(Role.hydrologist))
+
     require_role(by, :hydrologist)
     Hydrologist {}
   }
@@ -64,6 +66,8 @@ pub check Operator { pub account_id: Int }
 pub Operator is verbs.Caller<Text> {
   checks = ["operator"]
   fn admit(take by: SignedIn<Text>, _given: (), edit _tx: NoDatabase) -> Operator {
+    claim succeeds == (by.role == Int(Role.operator))
+
     require_role(by, :operator)
     Operator { account_id: account_of(by) }
   }
@@ -74,6 +78,8 @@ pub check DutyManager { pub account_id: Int }
 pub DutyManager is verbs.Caller<Text> {
   checks = ["duty_manager"]
   fn admit(take by: SignedIn<Text>, _given: (), edit _tx: NoDatabase) -> DutyManager {
+    claim succeeds == (by.role == Int(Role.duty_manager))
+
     require_role(by, :duty_manager)
     DutyManager { account_id: account_of(by) }
   }

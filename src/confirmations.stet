@@ -11,6 +11,7 @@ import ./access { DutyManager }
 import ./records { Confirmation }
 import ./reports
 import ./stages { Stage }
+import ./values { Percent }
 import ./zones
 
 pub fn add_routes(edit router: http.Router<Text>) {
@@ -35,6 +36,9 @@ fn list_confirmations(
 data Seen is Json { day: Date, stage: Stage }
 
 fn confirm(manager: DutyManager, edit tx: Tx, id: Int, seen: Seen) -> Created<Confirmation> {
+  claim if succeeds { save(manager, _, id, seen, _) returned _ }
+  claim save.calls.size <= 1
+
   zone = zones.load(edit tx, id)
   day = reports.current_day(edit tx, zone)
   if seen.day != day {
@@ -54,9 +58,20 @@ fn confirm(manager: DutyManager, edit tx: Tx, id: Int, seen: Seen) -> Created<Co
     fail error.conflict("that has been confirmed already", code: "already_confirmed")
   }
 
-  Created(row.required(tx.execute_one<Confirmation>("""
+  Created(save(manager, edit tx, id, seen, past.storage(day)?.fullness()))
+}
+
+// main.stet has the claims on when this may be called.
+fn save(
+  manager: DutyManager,
+  edit tx: Tx,
+  zone_id: Int,
+  seen: Seen,
+  fullness: Percent?,
+) -> Confirmation {
+  row.required(tx.execute_one<Confirmation>("""
     insert into {access.confirmations_for(manager)} (zone_id, day, stage, fullness_percent, confirmed_by)
-    values ({id}, {day}, {recommended}, {past.storage(day)?.fullness()}, {manager.account_id})
+    values ({zone_id}, {seen.day}, {seen.stage}, {fullness}, {manager.account_id})
     returning *
-    """)))
+    """))
 }

@@ -84,3 +84,24 @@ test "a retry after a lost reply confirms once" {
     expect team.viewer.get(path).int_at("items.size") == 1
   })
 }
+
+test "a confirmation that races a correction is saved as it was seen, or not at all" {
+  with_policy(team => {
+    manager = add_account("dee", :duty_manager)
+    team.fill("2027-03-01", "2027-03-01", 300)
+    statuses = simulate(only: [], () => tasks.map_index(2, i => {
+      if i == 0 { return send(manager, "2027-03-01", :warning).status() }
+      enter(team.operator, 1, `{"day":"2027-03-01","level_mm":0}`).status()
+    }))
+
+    saved = team.viewer.get(path)
+    if statuses == [201, 204] {
+      expect saved.text_at("items.0.stage") == "warning"
+      expect saved.json_at("items.0.fullness_percent") == "30.00"
+    } else {
+      expect statuses == [409, 204] and saved.int_at("items.size") == 0
+    }
+
+    expect team.stage() == "emergency" and team.report().json_at("needs_confirmation") == "true"
+  })
+}
