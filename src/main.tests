@@ -1,0 +1,213 @@
+// Runs generated edits on both the server and a plain model of NOTES.md, and compares their
+// reports. This covers what no proof can see, which is the rows that each statement reads and
+// writes.
+import json
+import server/scenarios { TestClient }
+import ./scenes { Team, add_account, enter, simple_policy, with_policy }
+import ./stages { Stage }
+
+with scenarios
+with Keys, keys.KeyChecks = scenes.test_keys()
+
+// There are few of each, so that edits often meet.
+type Id = Int where 1 <= it <= 2
+type Day = Int where 1 <= it <= 7
+type Recovery = Int where 1 <= it <= 3
+
+// Under `simple_table`, these are on either side of `simple_policy`'s thresholds and margins.
+table Gauge | level: Int? {
+  high      | 550
+  very_low  | 199
+  low       | 499
+  marginal  | 549
+  broken    | none
+}
+
+type Sources = both | first | second
+
+type Action =
+  | fill(from: Day, to: Day, gauge: Gauge)
+  | set_level(reservoir: Id, day: Day, gauge: Gauge)
+  | withdraw_inflow(reservoir: Id, day: Day)
+  | set_sources(zone: Id, sources: Sources)
+  | set_recovery(zone: Id, days: Recovery)
+  | confirm(zone: Id)
+
+type Actions = List<Action> where 6 <= it.size <= 14
+
+fn date_of(day: Int) -> Text { "2027-02-0{day}" }
+
+// ## The model
+
+data Signed { day: Int, stage: Stage }
+data ModelZone { sources: List<Int>, recovery_days: Int, signed: List<Signed> = [] }
+
+// Readings are kept by reservoir and day.
+data Model {
+  zones: Map<Int, ModelZone>,
+  levels: Map<(Int, Int), Int> = Map(),
+  inflows: Set<(Int, Int)> = Set(),
+}
+
+fn Model.is_complete(self, supplied: ModelZone, day: Int) -> Bool {
+  supplied.sources.all(id => @levels.has((id, day)) and @inflows.has((id, day)))
+}
+
+// The strictest stage whose threshold, with this margin added, the zone is sure to be under.
+fn Model.called_for(self, supplied: ModelZone, day: Int, margin: Int) -> Int {
+  percent =
+    supplied.sources.sum(id => @levels.get((id, day)) else 1000) / (10 * supplied.sources.size)
+  if percent < 20 + margin { return Int(Stage.emergency) }
+  if percent < 50 + margin { Int(Stage.warning) } else { Int(Stage.normal) }
+}
+
+fn Model.stage(self, supplied: ModelZone, last: Int) -> Stage? {
+  var stage = 0, has_storage = false
+  for day in 1..=last {
+    for signed in supplied.signed {
+      if signed.day == day { stage = max(stage, Int(signed.stage)) }
+    }
+
+    recovery = List.filled_by(supplied.recovery_days, back => day - back)
+    while recovery.all(
+      each => @is_complete(supplied, each) and @called_for(supplied, each, 5) < stage
+    ) {
+      stage -= 1
+    }
+
+    stage = max(stage, @called_for(supplied, day, 0))
+    if supplied.sources.all(id => @levels.has((id, day))) { has_storage = true }
+  }
+
+  if has_storage or stage > 0 { Stage.all[stage] } else { none }
+}
+
+fn Model.current_day(self, supplied: ModelZone) -> Int? {
+  for day in reverse 1..8 {
+    is_read = supplied.sources.any(id => @levels.has((id, day)) or @inflows.has((id, day)))
+    if is_read or supplied.signed.any(signed => signed.day == day) { return day }
+  }
+
+  none
+}
+
+// ## Driving both
+
+fn Model.set_level(edit self, team: Team, id: Int, day: Int, gauge: Gauge) {
+  level = if gauge.level is some(known) { "{known}" } else { "null" }
+  expect enter(team.operator, id, `{"day":"` + date_of(day) + `","level_mm":` + level + "}")
+      .status()
+    == 204
+  if gauge.level is some(known) {
+    @levels[(id, day)] = known
+  } else {
+    _ = @levels.swap_remove((id, day))
+  }
+}
+
+fn Model.set_inflow(edit self, team: Team, id: Int, day: Int, is_read: Bool) {
+  inflow = if is_read { "10" } else { "null" }
+  expect enter(team.operator, id, `{"day":"` + date_of(day) + `","inflow_m3":` + inflow + "}")
+      .status()
+    == 204
+  if is_read { @inflows.add((id, day)) } else { _ = @inflows.swap_remove((id, day)) }
+}
+
+// Tries every stage. Only the recommended one is accepted, and not twice in a row.
+fn Model.confirm(edit self, manager: TestClient, id: Int) {
+  day = @current_day(@zones[id]) else return
+  for stage in Stage.all {
+    signed = Signed { day, stage }
+    is_accepted = @stage(@zones[id], day) == stage and @zones[id].signed.last() != signed
+    seen = json.object().put("day", date_of(day)).put("stage", stage).finish()
+    expect manager.post("/zones/{id}/confirmations", seen).status()
+      == if is_accepted { 201 } else { 409 }
+    if is_accepted { @zones[id].signed.push(signed) }
+  }
+}
+
+fn Model.act(edit self, team: Team, manager: TestClient, action: Action) {
+  match action {
+    :fill(from, to, gauge) => for day in min(from, to)..=max(from, to) {
+      for id in [1, 2] {
+        @set_level(team, id, day, gauge)
+        @set_inflow(team, id, day, true)
+      }
+    }
+    :set_level(id, day, gauge) => @set_level(team, id, day, gauge)
+    :withdraw_inflow(id, day) => @set_inflow(team, id, day, false)
+    :set_sources(id, sources) => {
+      @zones[id].sources = match sources {
+        :both => [1, 2]
+        :first => [1]
+        :second => [2]
+      }
+
+      body = json.object().put("name", "{id}").put("reservoir_ids", @zones[id].sources).finish()
+      expect team.hydrologist.put("/zones/{id}", body).status() == 200
+    }
+    :set_recovery(id, days) => {
+      @zones[id].recovery_days = days
+      policy = simple_policy.replace(`"recovery_days":5`, `"recovery_days":` + "{days}")
+      expect team.hydrologist.put("/zones/{id}/policy", policy).status() == 200
+    }
+    :confirm(id) => @confirm(manager, id)
+  }
+}
+
+fn Model.compare(self, viewer: TestClient, id: Int) {
+  supplied = @zones[id]
+  expect viewer.get("/zones/{id}/confirmations").int_at("items.size") == supplied.signed.size
+  current = @current_day(supplied).map(day => date_of(day)) else "2027-03-01"
+  expect viewer.get("/zones/{id}/report").text_at("day") == current
+
+  for day in 1..=7 {
+    report = json.parse(viewer.get("/zones/{id}/report?day={date_of(day)}").body)
+    signed = supplied.signed.last_where(each => each.day <= day)
+    expect report.at("is_complete").bool() == @is_complete(supplied, day)
+    expect report.at("recommendation").decode<Staged?>()?.stage == @stage(supplied, day)
+    expect report.at("confirmed").decode<Staged?>()?.stage == signed?.stage
+  }
+}
+
+data Staged is json.Json { stage: Stage }
+
+fn play(actions: [Action]) {
+  with_policy(team => {
+    manager = add_account("dee", :duty_manager)
+    expect team.hydrologist.post("/zones", `{"name":"South","reservoir_ids":[2]}`).status() == 201
+    var model = Model {
+      zones: Map.of_pairs([
+        (1, ModelZone { sources: [1, 2], recovery_days: 5 }),
+        (2, ModelZone { sources: [2], recovery_days: 2 }),
+      ]),
+    }
+
+    model.act(team, manager, :set_recovery(2, 2))
+    for action in actions { model.act(team, manager, action) }
+    for id in [1, 2] { model.compare(team.viewer, id) }
+  })
+}
+
+test "the server agrees with a plain model" (actions: Actions) {
+  set_time_limit(5m)
+  play(actions)
+}
+
+test "zones that share a reservoir keep their own policies" {
+  play([:fill(1, 1, :low), :fill(2, 7, :high)])
+}
+
+test "one zone's confirmation moves neither the stage nor the current day of another" {
+  play([:set_sources(1, :first), :fill(1, 2, :high), :set_level(1, 4, :very_low), :confirm(1)])
+}
+
+test "a confirmation holds from its own day, and after all its readings are withdrawn" {
+  play([
+    :set_level(2, 3, :low),
+    :confirm(2),
+    :set_level(2, 3, :broken),
+    :fill(5, 7, :high),
+    :confirm(2),
+  ])
+}
