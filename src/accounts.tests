@@ -28,3 +28,12 @@ test "someone who has left is shut out, but their name is kept" {
       == `{"id":2,"name":"ann","role":"duty_manager"}`
   })
 }
+
+test "replacing or revoking a token leaves everyone else's working" {
+  with_server(() => {
+    people = ["ann", "bo", "cy"].map(name => scenes.add_account(name, :viewer))
+    expect admin().post("/accounts/3/token", "").status() == 201
+    expect admin().delete("/accounts/3/token").status() == 204
+    expect people.map(person => person.get("/reservoirs").status()) == [200, 401, 200]
+  })
+}

@@ -83,6 +83,15 @@ test "readings are listed in order of day, a page at a time" {
   })
 }
 
+test "each reservoir keeps and lists its own readings" {
+  scenes.with_zone(team => {
+    team.fill("2027-03-01", "2027-03-01", 450)
+    expect enter(team.operator, 2, `{"day":"2027-03-01","level_mm":900}`).status() == 204
+    listed = team.viewer.get(path)
+    expect listed.int_at("items.size") == 1 and listed.int_at("items.0.level_mm") == 450
+  })
+}
+
 test "today is the authority's day, and not UTC's" {
   with_reservoir((operator, _) => {
     entry = `{"day":"2027-03-02","level_mm":450}`

@@ -47,3 +47,14 @@ test "a broken gauge on a pond doesn't hide an empty lake" {
     expect team.stage() == "emergency"
   })
 }
+
+test "a report lists only the triggers for its own month" {
+  scenes.with_zone(team => {
+    policy = `{"recovery_days":5,"triggers":[{"stage":"watch","measure":"fullness","below":60,"months":[3]},{"stage":"watch","measure":"fullness","below":30}]}`
+    expect team.hydrologist.put("/zones/1/policy", policy).status() == 200
+    team.fill("2027-02-28", "2027-03-01", 500)
+    expect team.report("2027-02-28").json_at("recommendation.triggers")
+      == `[{"stage":"watch","measure":"fullness","below":30.00,"status":"clear"}]`
+    expect team.report().text_at("recommendation.triggers.0.status") == "crossed"
+  })
+}

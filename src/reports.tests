@@ -90,6 +90,8 @@ test "the season's totals run on from day to day, and start again with the next"
     team.fill("2026-12-02", "2027-03-01", 500)
     winter = team.viewer.get("/zones/1/season?day=2027-02-28")
     expect winter.int_at("days.size") == 90 and winter.text_at("days.0.day") == "2026-12-01"
+    expect winter.json_at("days.0.totals.usable_m3") == "null"
+    expect winter.int_at("days.1.totals.usable_m3") == 10_000
     expect winter.int_at("days.2.season.inflow_m3") == 40
     expect winter.int_at("days.89.season.inflow_m3") == 89 * 20
     expect winter.int_at("days.89.season.storage_change_m3") == -2000

@@ -45,5 +45,17 @@ test "at the limit, a table can be replaced but not added" {
 
     expect hydrologist.put("{path}/1950-01-01", simple_table).text_at("code") == "too_many_tables"
     expect hydrologist.put("{path}/1949-01-01", simple_table).status() == 200
+
+    // The limit is for each reservoir.
+    other = add_reservoir(hydrologist, "Low Tarn")
+    expect hydrologist.put("/reservoirs/{other}/tables/1950-01-01", simple_table).status() == 200
+  })
+}
+
+test "removing a table leaves other reservoirs' alone" {
+  scenes.with_zone(team => {
+    expect team.hydrologist.delete("/reservoirs/1/tables/1900-01-01").status() == 204
+    expect team.viewer.get("/reservoirs/1/tables").int_at("items.size") == 0
+    expect team.viewer.get("/reservoirs/2/tables").int_at("items.size") == 1
   })
 }
