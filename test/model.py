@@ -5,6 +5,7 @@ import random
 from datetime import date, timedelta
 from fractions import Fraction
 from functools import cache
+from itertools import takewhile
 
 from support import service
 
@@ -143,16 +144,44 @@ def similar_years(day):
     return [-year for _, year in sorted(found)[:3]]
 
 
-def check(report, day, stage):
-    assert report["recommendation"]["stage"] == stage, (report, stage)
-    assert report["totals"]["usable_m3"] == storage(day), report
-    for name, measure in ("storage_rank", storage), ("inflow_rank", recent_inflow):
-        exact = percentile(measure(day), measure, day, 1)
-        shown = report[name] and round(report[name]["percentile"] * 100)
-        assert shown == (None if exact is None else math.floor(exact * 100)), (report, name)
+def season_so_far(day):
     start = date(day.year - (day.month < 10), 10, 1)
-    season = known(map(inflow, days_up_to(day, (day - start).days + 1)))
+    return days_up_to(day, (day - start).days + 1)
+
+
+def season_mean(day):
+    days = season_so_far(day)
+    read = known(map(inflow, days))
+    return sum(read) // len(read) if Fraction(len(read), len(days)) >= Fraction(4, 5) else None
+
+
+def check_recommendation(found, day, stages_so_far):
+    stage = stages_so_far[-1]
+    unchanged = len(list(takewhile(lambda other: other == stage, reversed(stages_so_far))))
+    milder, counted = STAGES.index(stage) - 1, 0
+    while milder >= 0 and counts_toward(milder, day - timedelta(counted)):
+        counted += 1
+    assert found["stage"] == stage, (found, day, stage)
+    assert found["since"] == str(day - timedelta(unchanged - 1)), (found, day)
+    assert found["recovery_days_counted"] == counted, (found, day, counted)
+
+
+def check(report, day, stages_so_far):
+    check_recommendation(report["recommendation"], day, stages_so_far)
+    assert report["totals"]["usable_m3"] == storage(day), report
+    for rank, measure in [
+        (report["storage_rank"], storage),
+        (report["inflow_rank"], recent_inflow),
+        (report["season"]["inflow_rank"], season_mean),
+    ]:
+        exact = percentile(measure(day), measure, day, 1)
+        shown = rank and round(rank["percentile"] * 100)
+        assert shown == (None if exact is None else math.floor(exact * 100)), (report, measure)
+    season = known(map(inflow, season_so_far(day)))
     assert report["season"]["inflow_m3"] == (sum(season) if season else None), report
+    before, now = storage(min(season_so_far(day)) - timedelta(1)), storage(day)
+    change = None if None in (before, now) else now - before
+    assert report["season"]["storage_change_m3"] == change, report
     assert [each["year"] for each in report["similar_years"]] == similar_years(day), report
 
 
@@ -174,5 +203,5 @@ with service.running() as (hydrologist, operator, manager):
     assert set(stages) == set(STAGES), "the sample should reach every stage"
     for n, day in enumerate(DAYS):
         if len(set(stages[n - 1 : n + 2])) > 1 or (day.month, day.day) == (2, 29) or n % 23 == 0:
-            check(manager("GET", f"/zones/1/report?day={day}"), day, stages[n])
+            check(manager("GET", f"/zones/1/report?day={day}"), day, stages[: n + 1])
     manager("POST", "/zones/1/confirmations", {"day": DAYS[-1], "stage": stages[-1]})
