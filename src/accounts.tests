@@ -1,5 +1,6 @@
 import keys
 import server/scenarios { anonymous }
+import server/two_worlds
 import ./scenes { admin, with_server }
 
 with scenarios
@@ -35,5 +36,19 @@ test "replacing or revoking a token leaves everyone else's working" {
     expect admin().post("/accounts/3/token", "").status() == 201
     expect admin().delete("/accounts/3/token").status() == 204
     expect people.map(person => person.get("/reservoirs").status()) == [200, 401, 200]
+  })
+}
+
+test "only an admin can tell who has been given an account" {
+  set_time_limit(5m)
+  two_worlds.run(with_server, worlds => {
+    hydrologist = scenes.add_account("hana", :hydrologist)
+    _ = scenes.add_reservoir(hydrologist, "High Tarn")
+    expect hydrologist.post("/zones", `{"name":"North","reservoir_ids":[1]}`).status() == 201
+    _ = worlds.secretly(
+      owner: admin(),
+      outsiders: [hydrologist, anonymous()],
+      () => admin().post("/accounts", `{"name":"dee","role":"duty_manager"}`),
+    )
   })
 }
