@@ -99,7 +99,6 @@ fn daily_evidence(
   var evidence = days.map(each => policy.evidence(past, each))
   spec plain = evidence
   for done, confirmation in confirmed {
-    invariant evidence.size == plain.size
     invariant every i, each in evidence {
       each.triggered == plain[i].triggered
         and each.held == plain[i].held
@@ -229,6 +228,5 @@ pub proof fn a_stage_never_depends_on_later_days(then: Facts, now: Facts, day: D
   require then.agrees_with(now, then.position(day))
   claim then.stage(then.position(day)) == now.stage(then.position(day))
 
-  time.epoch_day_round_trip(day)
   stages_agree(then, now, then.position(day), then.position(day))
 }

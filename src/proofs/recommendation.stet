@@ -11,12 +11,6 @@ proof fn one_day_follows_the_rules(facts: Facts, evidence: [Evidence], day: Int,
     stages.has_recovered(evidence, day, facts.policy.recovery_days, stage)
       == facts.has_recovered(day, stage)
   }
-
-  prove facts.shows(day, evidence[day])
-  prove facts.is_enough(day, facts.stage(day - 1), after)
-  prove every stage: Stage {
-    if facts.is_enough(day, facts.stage(day - 1), stage) { Int(after) <= Int(stage) }
-  }
 }
 
 proof fn a_replay_follows_the_rules(
@@ -59,9 +53,6 @@ proof fn a_stage_stands_until_a_recovery(facts: Facts, from: Int, to: Int, milde
 
   a_stage_is_enough(facts, to)
   if from < to { a_stage_stands_until_a_recovery(facts, from, to - 1, milder) }
-  prove if Int(facts.stage(to)) <= Int(milder) and facts.has_recovered(to, facts.stage(to)) {
-    facts.has_recovered(to, milder)
-  }
 }
 
 proof fn judgments_agree(a: Facts, b: Facts, last: Int, day: Date) {
@@ -72,12 +63,10 @@ proof fn judgments_agree(a: Facts, b: Facts, last: Int, day: Date) {
   }
 
   history.a_day_never_depends_on_later_ones(a.past, b.past, day)
-  prove ranking.earlier_dates(a.past, day) == ranking.earlier_dates(b.past, day)
   prove every other in ranking.earlier_dates(a.past, day) {
     a.past.storage(other) == b.past.storage(other)
       and a.past.recent_inflow(other) == b.past.recent_inflow(other)
   } by {
-    time.epoch_day_is_monotonic(other, day)
     history.a_day_never_depends_on_later_ones(a.past, b.past, other)
   }
 
@@ -100,7 +89,6 @@ proof fn stages_agree(a: Facts, b: Facts, last: Int, day: Int) {
             == b.policy.counts_toward(b.past, b.date(i), stage)
       }
     } by {
-      time.date_round_trip_from_day(time.epoch_day(a.past.first) + i)
       judgments_agree(a, b, last, a.date(i))
     }
 
