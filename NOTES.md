@@ -6,6 +6,7 @@
 - **May the duty manager choose another stage than the recommended one?** The spec only says "confirm", so here they may not.
 - **Should a new policy apply to the past?** Here it does, as does a change to a zone's reservoirs. So lower thresholds can ease the recommendation at once, if the last days were a full recovery by those. Confirmations keep what was decided at the time.
 - **How is a reservoir that serves two zones shared?** Here all of its usable water counts in each.
+- **Which way should the volume at an outlet be rounded?** Here it's rounded down, like every other. So with an outlet between two of the table's points, a reservoir's usable water can be over the exact figure, by less than 1 m³.
 
 ## Rules that must always hold
 1. Water below the outlets is never counted, and a zone's fullness is its summed usable water over its summed usable capacity, in whole cubic metres.

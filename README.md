@@ -55,22 +55,33 @@ Levels are whole millimetres and volumes whole cubic metres. An inflow is the da
 A list that has more to come has a `next`, to pass as `?after=`. In a report, a value that isn't known is null.
 
 ## How a report is worked out
-- **Usable water** is what lies between the outlet and the full level, on straight lines between the table's points, rounded down. **Fullness** is the zone's summed usable water over its summed usable capacity.
+- **Usable water** is what lies between the outlet and the full level, on straight lines between the table's points. The volumes at the level and at the outlet are each rounded down. **Fullness** is the zone's summed usable water over its summed usable capacity.
 - **Ranks** compare usable water, and the mean daily inflow of the last 30 days, with the same date in each earlier year. The percentile is the share of those years that were lower, with a tie as half.
 - **Similar years** are the three closest over those 30 days, by the mean gap in usable water plus the gap in inflow.
 - **The stages** are `normal`, `watch`, `warning`, `severe` and `emergency`. A trigger is crossed when its measure (`fullness`, `storage_percentile` or `inflow_percentile`) is under its threshold in one of its months. A percentile is only acted on with `min_years` earlier years behind it, which is 5 unless the policy says otherwise.
 - **A stage eases** after `recovery_days` days in a row that have every reading, and are at least `recovery_margin` points over every trigger of the stages being left.
 
 ## What's proved, and what's tested
-Proved, for every input:
-- A level at or below the outlet has no usable water. A higher one has at most the table's next volume, less the volume that it lists below the outlet. Usable water never exceeds capacity, and never rises as the level falls.
-- Two reservoirs' totals add up exactly, and are incomplete if either's are. Fullness is usable water over capacity, rounded down.
-- Given a day's measures, it calls for the strictest stage that has a trigger crossed.
-- Given how each day stands against the triggers, the stage tightens that same day. It eases after a full run of complete, clear days, and never otherwise. So it doesn't ease on a day with a missing reading, or until a whole recovery after one.
-- The dates that a day is compared with are the same date in each earlier year, once each, and the years that were lower, equal and higher are counted correctly.
+A proof can't see which rows a SQL statement reads or writes. So these are proved for whatever rows the database returns, and for the requests that succeed:
+- **Usable water** is the table's volume at the level, less its volume at the outlet, also when either is between two points. There's none at or below the outlet, no more is counted above the full level, and it never rises as the level falls.
+- **A zone's totals** on each day are the sum of all its reservoirs, each counted once, from that day's own reading and the table that was in force. Fullness is the summed water over the summed capacity, rounded down.
+- **A missing reading** leaves the zone's day incomplete. A reservoir with no level counts as full for the triggers, and the report shows no volume for the zone. Inflow totals and means leave out the days that lack one.
+- **The stage in a report** is the mildest that the rules allow, going through every calendar day with the policy's triggers, margin, `recovery_days` and `min_years`, and with each confirmation on its own day. In particular:
+  - A zone whose fullness is under one of that month's triggers gets at least that stage, the same day.
+  - A stage that was triggered or confirmed stands until a full recovery ends on that day or a later one, and then it does ease.
+  - It doesn't ease on a day with a missing reading, or until a whole recovery after one.
+  - Readings and confirmations for later days don't change it.
+- **Ranks** of storage, recent inflow and the season's inflow go by the same date in each earlier year that has a value. Their counts and percentiles are exact, and triggers act on the same percentiles. A similar year is always an earlier one.
+- **Confirming.** No route saves a confirmation unless the same transaction found that stage recommended for the day that it took as current. Only a caller whose role is `duty_manager` is let in as one, and likewise for operators and hydrologists.
 
-Only tested: reading the records and feeding them to those rules, the exact volume at a level, percentiles, inflow means, seasonal totals, similar years, roles, and confirming, including races and retries. test/model.py compares the built program with a plain model over ten years. slow/largest.py runs 50 reservoirs over 125 years, where a report takes about 3 seconds.
+Only tested:
+- Every SQL statement, and so finding a zone's reservoirs, tables, readings, policy, confirmations and current day.
+- Signing in, which role each route takes, and that only an admin can tell who has been given an account.
+- That valid requests are accepted, entering and correcting data, races and retries.
+- Which years are most similar, a season's change in storage, the `/season` route, and a report's JSON and its other fields, such as `reservoirs` and `needs_confirmation`.
 
-Checked at run time: the range of every input, that no sum overflows, and (by the database) that a confirmation is never changed or deleted.
+src/main.tests compares two zones with a plain model over generated edits and confirmations, and test/model.py compares the built program with another over ten years. slow/largest.py runs 50 reservoirs over 125 years, where a report takes about 3 seconds.
+
+Checked at run time: the range of every input, that no sum overflows, that a reservoir's tables are loaded in order, that the readings and confirmations loaded fall within the history, and (by the database) that a confirmation is never changed or deleted.
 
 NOTES.md has the open questions and the finer rules.
