@@ -65,6 +65,41 @@ test "a stage that was confirmed on a mistyped level ends when that's corrected"
   })
 }
 
+test "a stage that was lifted doesn't come back when a new reservoir joins the zone" {
+  with_policy(team => {
+    manager = add_account("dee", :duty_manager)
+    team.fill("2026-07-01", "2026-07-01", 100)
+    expect send(manager, "2026-07-01", :emergency).status() == 201
+    team.fill("2026-07-02", "2026-07-06", 900)
+    expect send(manager, "2026-07-06", :normal).status() == 201
+    team.fill("2026-07-07", "2027-03-01", 900)
+
+    hydrologist = team.hydrologist
+    expect hydrologist.post("/reservoirs", `{"name":"New Tarn"}`).status() == 201
+    expect hydrologist.put("/reservoirs/3/tables/2027-03-01", scenes.simple_table).status() == 200
+    expect enter(team.operator, 3, `{"day":"2027-03-01","level_mm":900,"inflow_m3":1}`).status()
+      == 204
+    expect hydrologist.put("/zones/1", `{"name":"North","reservoir_ids":[1,2,3]}`).status() == 200
+
+    expect team.stage() == "normal"
+    expect team.report().text_at("recommendation.since") == "2026-07-06"
+    expect team.stage("2026-07-05") == "emergency"
+  })
+}
+
+test "a stage that was replaced on the same day doesn't come back when a reading is withdrawn" {
+  with_policy(team => {
+    manager = add_account("dee", :duty_manager)
+    team.fill("2027-02-01", "2027-02-19", 900)
+    team.fill("2027-02-20", "2027-02-20", 90)
+    expect send(manager, "2027-02-20", :emergency).status() == 201
+    team.fill("2027-02-20", "2027-02-20", 900)
+    expect send(manager, "2027-02-20", :normal).status() == 201
+    expect enter(team.operator, 1, `{"day":"2027-02-18","inflow_m3":null}`).status() == 204
+    expect team.stage() == "normal"
+  })
+}
+
 test "when two managers confirm at once, one confirmation is kept" {
   with_policy(team => {
     managers = [add_account("dee", :duty_manager), add_account("dan", :duty_manager)]
