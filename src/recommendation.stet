@@ -43,6 +43,18 @@ spec fn Facts.is_confirmed_above(self, day: Int, stage: Stage) -> Bool {
   any each in @confirmed { @position(each.day) == day and Int(each.stage) > Int(stage) }
 }
 
+// Confirmations are in the order that they were made, and a day goes by its last.
+spec fn Facts.confirmed_on(self, day: Int) -> Stage? {
+  @confirmed.last_where(each => @position(each.day) == day)?.stage
+}
+
+// The duty manager's latest word, as of this day.
+spec fn Facts.last_confirmed(self, day: Int) -> Stage {
+  decreases max(day + 1, 0)
+
+  if day < 0 { :normal } else { @confirmed_on(day) else @last_confirmed(day - 1) }
+}
+
 // Whether this stage is strict enough for a day that begins at the stage `before`.
 spec fn Facts.is_enough(self, day: Int, before: Stage, stage: Stage) -> Bool {
   eases = Int(stage) < Int(before) or @is_confirmed_above(day, stage)
@@ -165,6 +177,13 @@ pub fn recommend(
   // Nor does it outlast a recovery.
   claim every stage: Stage {
     if facts.has_recovered(today, stage) { Int(recommended) <= Int(stage) }
+  }
+
+  // It takes a crossed trigger to go above the latest confirmation, whatever was confirmed before.
+  claim every milder: Stage {
+    if Int(facts.last_confirmed(today)) <= Int(milder) < Int(recommended) {
+      any earlier in 0..today + 1 { not policy.allows(past, facts.date(earlier), milder) }
+    }
   }
 
   // The stage has been the same ever since `since`, and no longer.
