@@ -11,10 +11,11 @@
 ## Rules that must always hold
 1. Water below the outlets is never counted, and a zone's fullness is its summed usable water over its summed usable capacity, in whole cubic metres.
 2. A stage tightens on the very day that its trigger is crossed.
-3. A stage eases only after a sustained recovery. A confirmed stage stands until the readings show one, even if what triggered it has since been withdrawn.
+3. A stage eases only after a sustained recovery. The latest confirmed stage stands until the readings show one, even if what triggered it has since been withdrawn.
 4. A day with a missing reading never counts toward a recovery, and a missing reading is never taken for zero.
 5. A day is ranked only against the same dates in earlier years.
 6. Only a duty manager confirms a stage, only the one that's recommended at that moment, and the record of it never changes.
+7. A confirmation takes the place of the earlier ones. Only a crossed trigger can take the stage above it.
 
 ## Other rules
 - A day is missing a reading if any of the zone's reservoirs lacks its level or its inflow.

@@ -61,21 +61,30 @@ fn Model.called_for(self, supplied: ModelZone, day: Int, margin: Int) -> Int {
   if percent < 50 + margin { Int(Stage.warning) } else { Int(Stage.normal) }
 }
 
-fn Model.stage(self, supplied: ModelZone, last: Int) -> Stage? {
-  var stage = 0, has_storage = false
-  for day in 1..=last {
-    for signed in supplied.signed {
-      if signed.day == day { stage = max(stage, Int(signed.stage)) }
-    }
-
+// How far a stage that stood on one day has eased by another.
+fn Model.eased(self, supplied: ModelZone, start: Int, from: Int, last: Int) -> Int {
+  var stage = start
+  for day in from..=last {
     recovery = List.filled_by(supplied.recovery_days, back => day - back)
     while recovery.all(
       each => @is_complete(supplied, each) and @called_for(supplied, each, 5) < stage
     ) {
       stage -= 1
     }
+  }
 
-    stage = max(stage, @called_for(supplied, day, 0))
+  stage
+}
+
+// The strictest that's left of each day's trigger and of the latest confirmation.
+fn Model.stage(self, supplied: ModelZone, last: Int) -> Stage? {
+  var stage = 0, has_storage = false
+  if supplied.signed.last_where(each => each.day <= last) is some(signed) {
+    stage = @eased(supplied, Int(signed.stage), signed.day, last)
+  }
+
+  for day in 1..=last {
+    stage = max(stage, @eased(supplied, @called_for(supplied, day, 0), day, last))
     if supplied.sources.all(id => @levels.has((id, day))) { has_storage = true }
   }
 
@@ -209,5 +218,16 @@ test "a confirmation holds from its own day, and after all its readings are with
     :set_level(2, 3, :broken),
     :fill(5, 7, :high),
     :confirm(2),
+  ])
+}
+
+test "with a gap in its recovery, a lifted stage is back only if its trigger is still on record" {
+  play([
+    :fill(1, 1, :very_low),
+    :confirm(2),
+    :fill(2, 3, :high),
+    :confirm(2),
+    :withdraw_inflow(2, 2),
+    :set_level(2, 1, each(Gauge.all)),
   ])
 }

@@ -6,7 +6,7 @@ import sql { Row }
 import time { Date }
 import ./history { History }
 import ./ranking
-import ./stages { Evidence, Stage }
+import ./stages { Evidence, Stage, Standing }
 import ./triggers { Measure, Policy, Status }
 import ./values { Percent }
 
@@ -39,10 +39,6 @@ spec fn Facts.has_recovered(self, day: Int, stage: Stage) -> Bool {
   start >= 0 and every i in start..day + 1 { @policy.counts_toward(@past, @date(i), stage) }
 }
 
-spec fn Facts.is_confirmed_above(self, day: Int, stage: Stage) -> Bool {
-  any each in @confirmed { @position(each.day) == day and Int(each.stage) > Int(stage) }
-}
-
 // Confirmations are in the order that they were made, and a day goes by its last.
 spec fn Facts.confirmed_on(self, day: Int) -> Stage? {
   @confirmed.last_where(each => @position(each.day) == day)?.stage
@@ -57,16 +53,12 @@ spec fn Facts.last_confirmed(self, day: Int) -> Stage {
 
 // Whether this stage is strict enough for a day that begins at the stage `before`.
 spec fn Facts.is_enough(self, day: Int, before: Stage, stage: Stage) -> Bool {
-  eases = Int(stage) < Int(before) or @is_confirmed_above(day, stage)
-  @policy.allows(@past, @date(day), stage) and (not eases or @has_recovered(day, stage))
+  @policy.allows(@past, @date(day), stage)
+    and (Int(stage) >= Int(before) or @has_recovered(day, stage))
 }
 
 // Each day's stage is the mildest that's strict enough.
-spec fn Facts.stage(self, day: Int) -> Stage {
-  decreases max(day + 1, 0)
-
-  if day < 0 { return :normal }
-  before = @stage(day - 1)
+spec fn Facts.mildest(self, day: Int, before: Stage) -> Stage {
   if @is_enough(day, before, :normal) { return :normal }
   if @is_enough(day, before, :watch) { return :watch }
   if @is_enough(day, before, :warning) { return :warning }
@@ -74,22 +66,37 @@ spec fn Facts.stage(self, day: Int) -> Stage {
   :emergency
 }
 
+// What the stage would be if nothing had ever been confirmed.
+spec fn Facts.by_readings(self, day: Int) -> Stage {
+  decreases max(day + 1, 0)
+
+  if day < 0 { :normal } else { @mildest(day, @by_readings(day - 1)) }
+}
+
+// A day with a confirmation begins afresh, from that and the readings.
+spec fn Facts.stage(self, day: Int) -> Stage {
+  decreases max(day + 1, 0)
+
+  if day < 0 { return :normal }
+  signed = @confirmed_on(day) else return @mildest(day, @stage(day - 1))
+  shown = @by_readings(day - 1)
+  @mildest(day, if Int(signed) > Int(shown) { signed } else { shown })
+}
+
 // Whether this is just what the records say of this day.
 spec fn Facts.shows(self, day: Int, evidence: Evidence) -> Bool {
-  every stage: Stage {
+  evidence.confirmed == @confirmed_on(day) and every stage: Stage {
     (Int(evidence.triggered) <= Int(stage)) == @policy.allows(@past, @date(day), stage)
       and (evidence.is_complete and Int(evidence.held) <= Int(stage))
         == @policy.counts_toward(@past, @date(day), stage)
-      and (Int(evidence.confirmed) > Int(stage)) == @is_confirmed_above(day, stage)
   }
 }
 
 // Whether these have the same policy, and the same records up to this day.
 spec fn Facts.agrees_with(self, other: Facts, last: Int) -> Bool {
   @policy == other.policy and @past.first == other.past.first and every day in 0..last + 1 {
-    @past.days.get(day) == other.past.days.get(day) and every stage: Stage {
-      @is_confirmed_above(day, stage) == other.is_confirmed_above(day, stage)
-    }
+    @past.days.get(day) == other.past.days.get(day)
+      and @confirmed_on(day) == other.confirmed_on(day)
   }
 }
 
@@ -118,15 +125,10 @@ fn daily_evidence(
     }
 
     invariant every i, each in evidence {
-      every stage: Stage {
-        (Int(each.confirmed) > Int(stage)) == any other in confirmed[..done] {
-          facts.position(other.day) == i and Int(other.stage) > Int(stage)
-        }
-      }
+      each.confirmed == confirmed[..done].last_where(other => facts.position(other.day) == i)?.stage
     }
 
-    edit that_day = evidence[time.days_between(past.first, confirmation.day)]
-    that_day.confirmed = stages.stricter(that_day.confirmed, confirmation.stage)
+    evidence[time.days_between(past.first, confirmation.day)].confirmed = confirmation.stage
   }
 
   evidence
@@ -159,19 +161,30 @@ pub fn recommend(
     }
   }
 
-  // A stage that was confirmed or triggered, however long ago, stands until there's been a
-  // recovery.
+  // A stage that was triggered, however long ago, stands until there's been a recovery. Nothing
+  // that's confirmed gets around that.
   spec recommended = result?.stage else :normal
   claim every earlier in 0..today + 1 {
-    if facts.is_confirmed_above(earlier, recommended)
-        or not policy.allows(past, facts.date(earlier), recommended) {
+    if not policy.allows(past, facts.date(earlier), recommended) {
       any later in earlier..today + 1 { facts.has_recovered(later, recommended) }
     }
   }
 
-  // It never eases on a day with a missing reading, or until a whole recovery after one.
+  // So does one that was confirmed, until a later confirmation takes its place.
+  claim every earlier in 0..today + 1 {
+    if facts.confirmed_on(earlier) is some(signed)
+        and Int(signed) > Int(recommended)
+        and every later in earlier + 1..today + 1 { facts.confirmed_on(later) is none } {
+      any later in earlier..today + 1 { facts.has_recovered(later, recommended) }
+    }
+  }
+
+  // It never eases on a day with a missing reading, or until a whole recovery after one, beyond
+  // what was confirmed for that day before the reading went missing.
   claim every gap in today + 1 - policy.recovery_days..today + 1 {
-    past.on(facts.date(gap)).is_complete() or Int(recommended) >= Int(facts.stage(today - 1))
+    past.on(facts.date(gap)).is_complete()
+      or Int(recommended) >= Int(facts.stage(today - 1))
+      or (facts.confirmed_on(today) is some(signed) and Int(recommended) >= Int(signed))
   }
 
   // Nor does it outlast a recovery.
@@ -203,6 +216,7 @@ pub fn recommend(
   }
 
   days = past.first.through(day)
+  prove every i, each in days { each == facts.date(i) } by { time.epoch_day_round_trip(each) }
   evidence = daily_evidence(policy, past, confirmed, day)
   replayed = stages.replay(evidence, policy.recovery_days)
   proof a_replay_follows_the_rules(facts, evidence, replayed, evidence.size)
@@ -213,18 +227,30 @@ pub fn recommend(
   }
 
   prove every earlier in 0..today + 1 {
-    if facts.is_confirmed_above(earlier, facts.stage(today))
-        or not policy.allows(past, facts.date(earlier), facts.stage(today)) {
+    if not policy.allows(past, facts.date(earlier), facts.stage(today)) {
       any later in earlier..today + 1 { facts.has_recovered(later, facts.stage(today)) }
     }
   } by {
-    a_stage_stands_until_a_recovery(facts, earlier, today, facts.stage(today))
+    a_trigger_stands_until_a_recovery(facts, earlier, today, facts.stage(today))
+    a_stage_is_at_least_the_readings(facts, today)
   }
 
-  stage = try replayed.last()
+  prove every earlier in 0..today + 1 {
+    if facts.confirmed_on(earlier) is some(signed)
+        and Int(signed) > Int(facts.stage(today))
+        and every later in earlier + 1..today + 1 { facts.confirmed_on(later) is none } {
+      any later in earlier..today + 1 { facts.has_recovered(later, facts.stage(today)) }
+    }
+  } by {
+    a_confirmation_stands_until_a_recovery(facts, earlier, today, facts.stage(today))
+  }
+
+  proof a_stage_has_a_reason(facts, today)
+
+  stage = (try replayed.last()).stage
   if stage == :normal and days.all(each => past.storage(each) is none) { return none }
 
-  last_different = replayed.find_last_where(earlier => earlier != stage) else -1
+  last_different = replayed.find_last_where(earlier => earlier.stage != stage) else -1
   measures = policy.measures(past, day)
   in_force = policy.triggers.filter(trigger => trigger.months.has(day.month))
   Recommendation {

@@ -152,8 +152,10 @@ pub fn last_confirmation(edit tx: Tx, zone_id: Int, day: Date) -> Confirmation? 
     """)
 }
 
+// In the order that they were made.
 pub fn confirmed_stages(edit tx: Tx, zone_id: Int, last: Date) -> List<ConfirmedStage> {
-  tx.all<ConfirmedStage>(
-    "select day, stage from {access.confirmations()} where zone_id = {zone_id} and day <= {last}"
-  )
+  tx.all<ConfirmedStage>("""
+    select day, stage from {access.confirmations()} where zone_id = {zone_id} and day <= {last}
+    order by id
+    """)
 }

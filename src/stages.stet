@@ -18,7 +18,7 @@ pub data Evidence {
   is_complete: Bool,  // Every reservoir's level and inflow was read.
   triggered: Stage,  // The strictest stage with a trigger that's crossed.
   held: Stage,  // The strictest stage with a trigger that the zone isn't shown to be clear of.
-  confirmed: Stage = :normal,  // The strictest stage that was confirmed for this day.
+  confirmed: Stage? = none,  // The last stage that was confirmed for this day.
 }
 
 pub type RecoveryDays = Int where 1 <= it <= 366
@@ -57,10 +57,9 @@ pub spec fn obeys_rules(
   after: Stage,
 ) -> Bool {
   today = days.get(day) else return false
-  standing = max(Int(before), Int(today.confirmed))
   tightens_at_once = Int(after) >= Int(today.triggered)
-  tightens_only_for_a_trigger = Int(after) <= standing or after == today.triggered
-  eases_only_after_recovery = Int(after) >= standing or has_recovered(days, day, needed, after)
+  tightens_only_for_a_trigger = Int(after) <= Int(before) or after == today.triggered
+  eases_only_after_recovery = Int(after) >= Int(before) or has_recovered(days, day, needed, after)
   eases_once_recovered = every stage: Stage {
     if has_recovered(days, day, needed, stage) {
       Int(after) <= max(Int(stage), Int(today.triggered))
@@ -77,33 +76,52 @@ fn next_stage(days: [Evidence], day: Int, needed: RecoveryDays, before: Stage) -
   require 0 <= day < days.size
   claim obeys_rules(days, day, needed, before, result)
 
-  var stage = stricter(before, days[day].confirmed)
+  var stage = before
   if recovered_to(days, day, needed) is some(milder) and milder.is_at_most(stage) { stage = milder }
   stricter(stage, days[day].triggered)
 }
 
-pub spec fn stage_before(stages: [Stage], day: Int) -> Stage { stages.get(day - 1) else :normal }
+// A day's recommended stage, and what that would be if nothing had ever been confirmed.
+pub data Standing { stage: Stage = :normal, by_readings: Stage = :normal }
 
-// The recommended stage on each of these consecutive days.
-pub fn replay(days: [Evidence], needed: RecoveryDays) -> List<Stage> {
+// The stage that the next day begins at. A confirmation takes the place of all earlier ones, but
+// not of what the readings call for.
+pub fn Standing.start_of_next(self, confirmed: Stage?) -> Stage {
+  stricter(confirmed else return @stage, @by_readings)
+}
+
+pub spec fn eve_of(standings: [Standing], day: Int) -> Standing {
+  standings.get(day - 1) else Standing {}
+}
+
+// How the zone stands on each of these consecutive days.
+pub fn replay(days: [Evidence], needed: RecoveryDays) -> List<Standing> {
   claim result.size == days.size
-  claim every day, stage in result {
-    obeys_rules(days, day, needed, stage_before(result, day), stage)
+  claim every day, standing in result {
+    eve = eve_of(result, day)
+    obeys_rules(days, day, needed, eve.start_of_next(days[day].confirmed), standing.stage)
+      and obeys_rules(days, day, needed, eve.by_readings, standing.by_readings)
   }
 
-  // Restrictions are never lifted on a day with a missing reading, or within a recovery of one.
+  // Restrictions are never lifted on a day with a missing reading, or within a recovery of one,
+  // beyond what was confirmed for that day.
   claim every gap in 0..days.size {
     every day in gap..min(gap + needed, days.size) {
-      days[gap].is_complete or Int(result[day]) >= Int(stage_before(result, day))
+      days[gap].is_complete
+        or Int(result[day].stage) >= Int(days[day].confirmed else eve_of(result, day).stage)
     }
   }
 
-  var stages = List<Stage>()
+  var standings = List<Standing>()
   for day in 0..days.size {
-    stages.push(next_stage(days, day, needed, stages.last() else :normal))
+    eve = standings.last() else Standing {}
+    standings.push(Standing {
+      stage: next_stage(days, day, needed, eve.start_of_next(days[day].confirmed)),
+      by_readings: next_stage(days, day, needed, eve.by_readings),
+    })
   }
 
-  stages
+  standings
 }
 
 // How many days in a row, up to the last, count toward easing this stage.

@@ -11,7 +11,7 @@ fn days_of(story: Str) -> List<Evidence> {
   })
 }
 
-fn digits(days: [Evidence]) -> Text { replay(days, 3).map(stage => "{Int(stage)}").join("") }
+fn digits(days: [Evidence]) -> Text { replay(days, 3).map(day => "{Int(day.stage)}").join("") }
 
 test "a stage tightens on the day, by as many steps as it takes" {
   expect digits(days_of("00144")) == "00144"
@@ -37,6 +37,13 @@ test "a confirmed stage stands after its readings are gone" {
   var days = days_of("???000")
   days[1].confirmed = :severe
   expect digits(days) == "033330"
+}
+
+test "a confirmation takes the place of earlier ones, but not of what the readings call for" {
+  var days = days_of("1?????")
+  days[1].confirmed = :severe
+  days[4].confirmed = :normal
+  expect digits(days) == "133311"
 }
 
 test "the days of a recovery are counted back to the last setback" {

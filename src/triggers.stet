@@ -203,7 +203,7 @@ pub spec fn Policy.counts_toward(self, past: History, day: Date, stage: Stage) -
 pub fn Policy.evidence(self, past: History, day: Date) -> Evidence {
   claim result.is_complete
     == (past.on(day).stock is :measured(_) and past.on(day).inflow is not none)
-  claim result.confirmed == :normal
+  claim result.confirmed is none
   claim every stage: Stage {
     (Int(result.triggered) <= Int(stage)) == @allows(past, day, stage)
   }

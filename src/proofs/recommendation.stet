@@ -1,11 +1,17 @@
 // Lemmas for the claims on `recommend`.
 part of recommendation
 
-proof fn one_day_follows_the_rules(facts: Facts, evidence: [Evidence], day: Int, after: Stage) {
+proof fn one_day_follows_the_rules(
+  facts: Facts,
+  evidence: [Evidence],
+  day: Int,
+  before: Stage,
+  after: Stage,
+) {
   require 0 <= day < evidence.size
   require every i, each in evidence { facts.shows(i, each) }
-  require stages.obeys_rules(evidence, day, facts.policy.recovery_days, facts.stage(day - 1), after)
-  claim after == facts.stage(day)
+  require stages.obeys_rules(evidence, day, facts.policy.recovery_days, before, after)
+  claim after == facts.mildest(day, before)
 
   prove every stage: Stage {
     stages.has_recovered(evidence, day, facts.policy.recovery_days, stage)
@@ -16,43 +22,82 @@ proof fn one_day_follows_the_rules(facts: Facts, evidence: [Evidence], day: Int,
 proof fn a_replay_follows_the_rules(
   facts: Facts,
   evidence: [Evidence],
-  replayed: [Stage],
+  replayed: [Standing],
   count: Int,
 ) {
   require 0 <= count <= evidence.size and replayed.size == evidence.size
   require every i, each in evidence { facts.shows(i, each) }
-  require every day, stage in replayed {
-    stages.obeys_rules(
-      evidence,
-      day,
-      facts.policy.recovery_days,
-      stages.stage_before(replayed, day),
-      stage,
-    )
+  require every day, standing in replayed {
+    eve = stages.eve_of(replayed, day)
+    needed = facts.policy.recovery_days
+    start = eve.start_of_next(evidence[day].confirmed)
+    stages.obeys_rules(evidence, day, needed, start, standing.stage)
+      and stages.obeys_rules(evidence, day, needed, eve.by_readings, standing.by_readings)
   }
 
-  claim every day in 0..count { replayed[day] == facts.stage(day) }
+  claim every day in 0..count {
+    replayed[day].stage == facts.stage(day) and replayed[day].by_readings == facts.by_readings(day)
+  }
 
   if count > 0 {
-    a_replay_follows_the_rules(facts, evidence, replayed, count - 1)
-    one_day_follows_the_rules(facts, evidence, count - 1, replayed[count - 1])
+    last = count - 1
+    a_replay_follows_the_rules(facts, evidence, replayed, last)
+    eve = stages.eve_of(replayed, last)
+    start = eve.start_of_next(evidence[last].confirmed)
+    one_day_follows_the_rules(facts, evidence, last, start, replayed[last].stage)
+    one_day_follows_the_rules(facts, evidence, last, eve.by_readings, replayed[last].by_readings)
   }
 }
 
 proof fn a_stage_is_enough(facts: Facts, day: Int) {
   require day >= 0
-  claim facts.is_enough(day, facts.stage(day - 1), facts.stage(day))
+  claim facts.is_enough(day, facts.confirmed_on(day) else facts.stage(day - 1), facts.stage(day))
 }
 
-proof fn a_stage_stands_until_a_recovery(facts: Facts, from: Int, to: Int, milder: Stage) {
+proof fn a_stage_is_at_least_the_readings(facts: Facts, day: Int) {
+  claim Int(facts.stage(day)) >= Int(facts.by_readings(day))
+  decreases max(day + 1, 0)
+
+  if day >= 0 { a_stage_is_at_least_the_readings(facts, day - 1) }
+}
+
+proof fn a_stage_has_a_reason(facts: Facts, day: Int) {
+  claim Int(facts.stage(day)) <= max(Int(facts.by_readings(day)), Int(facts.last_confirmed(day)))
+  claim every milder: Stage {
+    if Int(milder) < Int(facts.by_readings(day)) {
+      any earlier in 0..day + 1 {
+        not facts.policy.allows(facts.past, facts.date(earlier), milder)
+      }
+    }
+  }
+
+  decreases max(day + 1, 0)
+
+  if day >= 0 { a_stage_has_a_reason(facts, day - 1) }
+}
+
+proof fn a_trigger_stands_until_a_recovery(facts: Facts, from: Int, to: Int, milder: Stage) {
   require 0 <= from <= to
-  require facts.is_confirmed_above(from, milder)
-    or not facts.policy.allows(facts.past, facts.date(from), milder)
+  require not facts.policy.allows(facts.past, facts.date(from), milder)
+  claim Int(facts.by_readings(to)) > Int(milder)
+    or any day in from..to + 1 { facts.has_recovered(day, milder) }
+
+  if from < to {
+    a_trigger_stands_until_a_recovery(facts, from, to - 1, milder)
+  }
+}
+
+proof fn a_confirmation_stands_until_a_recovery(facts: Facts, from: Int, to: Int, milder: Stage) {
+  require 0 <= from <= to
+  require facts.confirmed_on(from) is some(signed) and Int(signed) > Int(milder)
+  require every day in from + 1..to + 1 { facts.confirmed_on(day) is none }
   claim Int(facts.stage(to)) > Int(milder)
     or any day in from..to + 1 { facts.has_recovered(day, milder) }
 
   a_stage_is_enough(facts, to)
-  if from < to { a_stage_stands_until_a_recovery(facts, from, to - 1, milder) }
+  if from < to {
+    a_confirmation_stands_until_a_recovery(facts, from, to - 1, milder)
+  }
 }
 
 proof fn judgments_agree(a: Facts, b: Facts, last: Int, day: Date) {
@@ -76,7 +121,7 @@ proof fn judgments_agree(a: Facts, b: Facts, last: Int, day: Date) {
 
 proof fn stages_agree(a: Facts, b: Facts, last: Int, day: Int) {
   require a.agrees_with(b, last) and day <= last
-  claim a.stage(day) == b.stage(day)
+  claim a.stage(day) == b.stage(day) and a.by_readings(day) == b.by_readings(day)
   decreases max(day + 1, 0)
 
   if day >= 0 {
