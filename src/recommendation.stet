@@ -275,3 +275,19 @@ pub proof fn a_stage_never_depends_on_later_days(then: Facts, now: Facts, day: D
 
   stages_agree(then, now, then.position(day), then.position(day))
 }
+
+// Confirming what's recommended changes nothing on that day, so it's no way to skip a recovery.
+pub proof fn confirming_never_moves_the_stage(then: Facts, now: Facts, signed: ConfirmedStage) {
+  spec today = then.position(signed.day)
+
+  require today >= 0 and signed.stage == then.stage(today)
+  require identical(now, Facts { ..then, confirmed: then.confirmed + [signed] })
+
+  claim now.stage(today) == signed.stage
+
+  prove now.confirmed_on(today) == signed.stage
+  stages_agree(then, now, today - 1, today - 1)
+  a_stage_is_at_least_the_readings(then, today)
+  a_stage_is_settled(then, today)
+  prove every before: Stage { now.mildest(today, before) == then.mildest(today, before) }
+}
