@@ -39,6 +39,13 @@ test "replacing or revoking a token leaves everyone else's working" {
   })
 }
 
+test "ADMIN_TOKEN can't be revoked or replaced by a request" {
+  with_server(() => {
+    expect admin().delete("/accounts/1/token").status() == 409
+    expect admin().post("/accounts/1/token", "").text_at("code") == "token_is_a_setting"
+  })
+}
+
 test "only an admin can tell who has been given an account" {
   set_time_limit(5m)
   two_worlds.run(with_server, worlds => {
