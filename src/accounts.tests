@@ -39,6 +39,19 @@ test "replacing or revoking a token leaves everyone else's working" {
   })
 }
 
+test "whoever's it is, a token stops working exactly when the reply says that it was ended" {
+  with_server(() => {
+    holders = [admin()] + Role.all.map(role => scenes.add_account("a {role}", role))
+    boss = scenes.add_account("boss", :admin)
+    is_replaced = each(true, false)
+    for i, holder in holders {
+      path = "/accounts/{i + 1}/token"
+      reply = if is_replaced { boss.post(path, "") } else { boss.delete(path) }
+      expect holder.get("/reservoirs").status() == if reply.status() < 300 { 401 } else { 200 }
+    }
+  })
+}
+
 test "ADMIN_TOKEN can't be revoked or replaced by a request" {
   with_server(() => {
     expect admin().delete("/accounts/1/token").status() == 409
