@@ -16,6 +16,7 @@
 5. A day is ranked only against the same dates in earlier years.
 6. Only a duty manager confirms a stage, only the one that's recommended at that moment, and the record of it never changes.
 7. A confirmation takes the place of the earlier ones. Only a crossed trigger can take the stage above it.
+8. A token that has been reported as revoked or replaced no longer works.
 
 ## Other rules
 - A day is missing a reading if any of the zone's reservoirs lacks its level or its inflow.

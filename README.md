@@ -42,7 +42,7 @@ Levels are whole millimetres and volumes whole cubic metres. An inflow is the da
 | Route | Who writes | What it's for |
 |-|-|-|
 | `GET`, `POST /accounts` | `admin` | People and their roles |
-| `POST`, `DELETE /accounts/:id/token` | `admin` | Replaces or revokes a token |
+| `POST`, `DELETE /accounts/:id/token` | `admin` | Replaces or revokes a token. Account 1 gets 409: its only token is `ADMIN_TOKEN`, so change that and restart |
 | `GET`, `POST /reservoirs` | `hydrologist` | |
 | `GET /reservoirs/:id/tables`, and `PUT`, `DELETE …/tables/:from_day` | `hydrologist` | Level-to-volume tables. Each applies until the next. Up to 50, of 2,000 points |
 | `GET`, `PATCH /reservoirs/:id/readings` | `operator` | Enters or corrects up to 4,000 days, from 1900 to today. A value that's left out is kept, and null withdraws it. `GET` takes `from` and `to` |

@@ -1,4 +1,5 @@
 // An admin adds accounts, and hands out and revokes their tokens.
+import error
 import json { Json }
 import sql { Row }
 import server/auth
@@ -36,15 +37,21 @@ fn add_account(staff: Staff<Text>, edit tx: Tx, new: NewAccount) -> Created<Adde
 }
 
 // The account's last token stops working. `must_change` fails with 404 if no row matches.
+fn set_token(staff: Staff<Text>, edit tx: Tx, id: Int, hash: [u8; 32]?) {
+  if id == access.admin_id {
+    fail error.conflict("change ADMIN_TOKEN and restart instead", code: "token_is_a_setting")
+  }
+
+  tx.must_change(
+    "update {access.accounts_for_staff(staff)} set token_hash = {hash} where id = {id}"
+  )
+}
+
 fn replace_token(staff: Staff<Text>, edit tx: Tx, id: Int) -> http.Response {
   token = auth.new_token()
-  tx.must_change(
-    "update {access.accounts_for_staff(staff)} set token_hash = {token.hash} where id = {id}"
-  )
+  set_token(staff, edit tx, id, token.hash)
   http.json_with_token(201, "token", token)
 }
 
 // The account stays, since readings and confirmations name it.
-fn revoke_token(staff: Staff<Text>, edit tx: Tx, id: Int) {
-  tx.must_change("update {access.accounts_for_staff(staff)} set token_hash = null where id = {id}")
-}
+fn revoke_token(staff: Staff<Text>, edit tx: Tx, id: Int) { set_token(staff, edit tx, id, none) }

@@ -1,6 +1,10 @@
 import keys
+import server/db { Schema }
 import server/scenarios { anonymous }
+import server/test_db
 import server/two_worlds
+import ./database { Migrations }
+import ./main
 import ./scenes { admin, with_server }
 
 with scenarios
@@ -56,6 +60,14 @@ test "ADMIN_TOKEN can't be revoked or replaced by a request" {
   with_server(() => {
     expect admin().delete("/accounts/1/token").status() == 409
     expect admin().post("/accounts/1/token", "").text_at("code") == "token_is_a_setting"
+  })
+}
+
+test "a token that an older build stored for the first admin ends at the upgrade" {
+  stored: Sql = "update account set token_hash = sha256('spare') where id = 1"
+  test_db.run(main.main, Migrations.steps[..11], inserts: [stored], () => {
+    expect anonymous().with_header("authorization", "Bearer spare").get("/accounts").status() == 401
+    expect admin().get("/accounts").status() == 200
   })
 }
 

@@ -93,5 +93,12 @@ pub Migrations is db.Schema {
     ),
     db_rules.on_update("confirmation_is_final", "confirmation", "false"),
     db_rules.on_delete("confirmation_is_kept", "confirmation", "false"),
+    db.step(
+      "first_admin_has_no_stored_token",
+      """
+        update account set token_hash = null where id = 1;
+        alter table account add check (id <> 1 or token_hash is null)
+        """,
+    ).ignorable(),
   ]
 }
