@@ -32,6 +32,15 @@ test "a reading can be corrected or withdrawn, one value at a time" {
   })
 }
 
+test "a batch that's sent again doesn't put its sender's name on a reading" {
+  with_reservoir((operator, _) => {
+    entry = `{"day":"2027-03-01","level_mm":450}`
+    expect enter(operator, 1, entry).status() == 204
+    expect enter(add_account("olga", :operator), 1, entry).status() == 204
+    expect operator.get(path).int_at("items.0.entered_by") == 3
+  })
+}
+
 test "a batch with one bad entry saves nothing" {
   with_reservoir((operator, _) => {
     good = `{"day":"2027-02-01","level_mm":450},`
