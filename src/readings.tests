@@ -111,3 +111,49 @@ test "today is the authority's day, and not UTC's" {
     expect enter(operator, 1, entry).status() == 204
   })
 }
+
+// What an entry says of one value. There are few of each, so that entries often repeat.
+table Given | value: Int?? {
+  left_out  | none
+  withdrawn | some(none)
+  zero      | some(some(0))
+  one       | some(some(1))
+}
+
+type OneOfTwo = Int where 0 <= it <= 1
+data Edit { operator: OneOfTwo, days: [(Given, Given); 2] }
+type Edits = List<Edit> where 3 <= it.size <= 8
+
+data Sent is Json { day: Text, level_mm: Int??, inflow_m3: Int?? }
+data Listed is Json { level_mm: Int?, inflow_m3: Int?, entered_by: Int, entered_at: Moment }
+
+fn listed_on(client: TestClient, day: Str) -> Listed? {
+  json.decode<List<Listed>>(client.get("{path}?from={day}&to={day}").json_at("items")).first()
+}
+
+test "a reading has the values last given, and names whoever last changed them" (edits: Edits) {
+  set_time_limit(5m)
+  with_reservoir((omar, _) => {
+    operators = [omar, add_account("olga", :operator)]
+    days = ["2027-02-01", "2027-02-02"]
+    for change in edits {
+      before = days.map(day => listed_on(omar, day))
+      entries = List.filled_by(2, i => {
+        Sent { day: days[i], level_mm: change.days[i].0.value, inflow_m3: change.days[i].1.value }
+      })
+
+      batch = json.object().put("readings", entries).finish()
+      expect operators[change.operator].patch(path, batch).status() == 204
+      for i, sent in entries {
+        (was, now) = (before[i], listed_on(omar, sent.day))
+        expect now?.level_mm == (sent.level_mm else was?.level_mm)
+        expect now?.inflow_m3 == (sent.inflow_m3 else was?.inflow_m3)
+        if now?.level_mm == was?.level_mm and now?.inflow_m3 == was?.inflow_m3 {
+          expect now == was
+        } else if now is some(saved) {
+          expect saved.entered_by == 3 + change.operator
+        }
+      }
+    }
+  })
+}
