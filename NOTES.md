@@ -27,7 +27,7 @@
 - Water above the full level isn't counted. A level above the whole table is refused as a likely slip, and one below it is accepted as empty.
 - A level is refused for a day that has no table. If a later edit to the tables leaves a saved level without one, or above its top, it counts as missing.
 - An inflow can't be negative.
-- A batch of readings is saved whole or not at all. A reading names whoever last changed it, and its earlier values aren't kept.
+- A batch of readings is saved whole or not at all. A reading names whoever last changed it, which sending the same values again doesn't do. Its earlier values aren't kept.
 - A mean over 30 days or a season needs four days in five to have been read. A year with fewer is left out of that comparison.
 - A season's inflow total leaves out the days that lack one, and says how many. It's ranked by its daily mean. Its change in storage is from the day before it began.
 - The 29th of February is compared with the 28th in years that don't have it.

@@ -68,11 +68,11 @@ fn enter_readings(operator: Operator, edit tx: Tx, id: Int, batch: Batch) {
 
   readings = access.readings_for(operator)
   days: List<Date> = batch.readings.map(entry => entry.day)
-  replaced = tx.execute_all<ReadingRow>(
-    "delete from {readings} where reservoir_id = {id} and day = any({days}::date[]) returning *"
+  saved = tx.all<ReadingRow>(
+    "select * from {readings} where reservoir_id = {id} and day = any({days}::date[])"
   )
 
-  earlier = Map.of(replaced, reading => (reading.day, reading))
+  earlier = Map.of(saved, reading => (reading.day, reading))
   var merged = batch.readings.map(entry => ReadingRow {
     reservoir_id: id,
     day: entry.day,
@@ -81,6 +81,14 @@ fn enter_readings(operator: Operator, edit tx: Tx, id: Int, batch: Batch) {
     entered_by: operator.account_id,
   })
 
+  // A reading that's sent as it already stands keeps its author and its time.
+  merged.retain(reading => {
+    was = earlier.get(reading.day)
+    reading.level_mm != was?.level_mm or reading.inflow_m3 != was?.inflow_m3
+  })
+
+  changed = merged.map(reading => reading.day)
+  tx.execute("delete from {readings} where reservoir_id = {id} and day = any({changed}::date[])")
   merged.retain(reading => reading.level_mm is not none or reading.inflow_m3 is not none)
   _ = tx.insert_all(readings, merged)
 }
