@@ -23,3 +23,12 @@ test "a zone has a recommendation once it has a policy, and follows changes to t
     expect team.viewer.get(path).json_at("triggers.1.below") == "45.01"
   })
 }
+
+test "the largest policy is accepted when it's indented" {
+  with_zone(team => {
+    trigger = `{"stage":"emergency","measure":"storage_percentile","below":10.25,"months":[1,2,3,4,5,6,7,8,9,10,11,12]}`
+    policy = `{"recovery_days":5,"triggers":[` + List.filled(200, trigger).join(",") + "]}"
+    indented = json.pretty(policy).replace("  ", "    ")
+    expect team.hydrologist.put("/zones/1/policy", indented).status() == 200
+  })
+}
