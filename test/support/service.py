@@ -15,8 +15,8 @@ OPENER = urllib.request.build_opener(urllib.request.ProxyHandler({}))
 def client(token):
     """Returns a function that sends a request with this token, and raises unless it succeeds."""
 
-    def call(method, path, body=None):
-        data = None if body is None else json.dumps(body, default=str).encode()
+    def call(method, path, body=None, indent=None):
+        data = None if body is None else json.dumps(body, default=str, indent=indent).encode()
         headers = {"authorization": f"Bearer {token}", "content-type": "application/json"}
         request = urllib.request.Request(URL + path, data, headers, method=method)
         try:
