@@ -10,7 +10,9 @@ import ./zones
 
 pub fn add_routes(edit router: http.Router<Text>) {
   router.query("GET /zones/:id/policy", show_policy)
-  router.change("PUT /zones/:id/policy", put_policy)
+  router.with(http.Options { max_body: 1 << 20 }, group => {
+    group.change("PUT /zones/:id/policy", put_policy)
+  })
 }
 
 pub fn load(edit tx: Tx, zone_id: Int) -> Policy? {
