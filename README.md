@@ -72,8 +72,9 @@ A proof can't see which rows a SQL statement reads or writes. So these are prove
   - It's only above the latest confirmation if a trigger that strict was crossed, on some day up to the report's.
   - It doesn't ease on a day with a missing reading, or until a whole recovery after one. The exception is an easing that was confirmed before the reading went missing.
   - Readings and confirmations for later days don't change it, and nor does confirming it.
+  - Above normal, the recovery days that it shows are the whole run that counts toward the next stage down.
 - **Ranks** of storage, recent inflow and the season's inflow go by the same date in each earlier year that has a value. Their counts and percentiles are exact, and triggers act on the same percentiles. A similar year is always an earlier one.
-- **Confirming.** No route saves a confirmation unless the same transaction found that stage recommended for the day that it took as current. Only a caller whose role is `duty_manager` is let in as one, and likewise for operators and hydrologists.
+- **Confirming.** No route saves a confirmation unless the same transaction found that stage recommended for the day that it took as current, or with any fullness but that day's measured one. Only a caller whose role is `duty_manager` is let in as one, and likewise for operators and hydrologists.
 
 Only tested:
 - Every SQL statement, and so finding a zone's reservoirs, tables, readings, policy, confirmations and current day.

@@ -100,6 +100,15 @@ test "a stage that was replaced on the same day doesn't come back when a reading
   })
 }
 
+test "a confirmation records no fullness while a level is missing" {
+  with_policy(team => {
+    team.fill("2027-02-28", "2027-02-28", 450)
+    expect enter(team.operator, 1, `{"day":"2027-03-01","level_mm":450}`).status() == 204
+    saved = send(add_account("dee", :duty_manager), "2027-03-01", :warning)
+    expect saved.json_at("fullness_percent") == "null"
+  })
+}
+
 test "when two managers confirm at once, one confirmation is kept" {
   with_policy(team => {
     managers = [add_account("dee", :duty_manager), add_account("dan", :duty_manager)]

@@ -23,14 +23,15 @@ import ./readings
 import ./volume_tables
 
 // A stage is only confirmed if the same transaction found it recommended, on the zone's current
-// day.
-claim before confirmations.save(_, _, id, seen, _) inside db.change {
+// day. It records that day's measured fullness, or none.
+claim before confirmations.save(_, _, id, seen, fullness) inside db.change {
   last zones.load(_, id) returned supplied
     and last reports.current_day(_, supplied) returned day
     and last records.load(_, supplied, day) returned loaded
     and last reports.recommend(_, id, loaded.history, day) returned some(recommended)
     and seen.day == day
     and seen.stage == recommended.stage
+    and fullness == loaded.history.storage(day)?.fullness()
 }
 
 claim never uses access.confirmations_for except [confirmations.save]

@@ -215,6 +215,19 @@ pub fn recommend(
       }
   }
 
+  // It's the whole run of days that count toward the next stage down.
+  claim if result is some(found) {
+    setback = today - found.recovery_days_counted
+    every milder: Stage {
+      if Int(milder) + 1 == Int(found.stage) {
+        (setback < 0 or not policy.counts_toward(past, facts.date(setback), milder))
+          and every i in setback + 1..today + 1 {
+            policy.counts_toward(past, facts.date(i), milder)
+          }
+      }
+    }
+  }
+
   days = past.first.through(day)
   prove every i, each in days { each == facts.date(i) } by { time.epoch_day_round_trip(each) }
   evidence = daily_evidence(policy, past, confirmed, day)

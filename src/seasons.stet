@@ -33,6 +33,17 @@ pub data SeasonTotals {
 pub SeasonTotals is Json { writes_null = true }
 
 fn mean_so_far(past: History, day: Date, starts: Months) -> Int? {
+  // It goes by this season's own days, and none from before or after.
+  spec season = range_list(
+    time.days_between(past.first, start_of(day, starts)),
+    time.days_between(past.first, day) + 1,
+  )
+  spec days_read = season.count(i => past.days.get(i)?.inflow is not none)
+  claim (result is not none) == (days_read > 0 and days_read * 5 >= season.size * 4)
+  claim if result is some(mean) {
+    mean == season.sum(i => past.days.get(i)?.inflow else 0) / days_read
+  }
+
   past.inflow(start_of(day, starts), day).daily_mean()
 }
 

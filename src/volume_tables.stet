@@ -35,6 +35,25 @@ data TableRow is Row {
 
 pub data DatedTable { from_day: Date, volumes: VolumeTable }
 
+fn TableRow.dated(self) -> DatedTable {
+  claim result.from_day == @from_day
+  claim result.volumes.outlet == @outlet_level_mm and result.volumes.full == @full_level_mm
+  claim result.volumes.points.size == @levels_mm.size
+  claim every i, point in result.volumes.points {
+    point.level_mm == @levels_mm[i] and point.volume_m3 == @volumes_m3.get(i)
+  }
+
+  points = List.filled_by(@levels_mm.size, i => {
+    Point { level_mm: @levels_mm[i], volume_m3: @volumes_m3[i] }
+  })
+
+  volumes = VolumeTable(points, @outlet_level_mm, @full_level_mm) catch _ {
+    panic("a table is checked before it's saved")
+  }
+
+  DatedTable { from_day: @from_day, volumes }
+}
+
 // A reservoir's tables, oldest first. A proof can't see a query's order, so it's checked here.
 pub type DatedTables = List<DatedTable>
   where every j in 0..it.size {
@@ -46,17 +65,7 @@ pub fn load(edit tx: Tx, reservoir_id: Int) -> DatedTables {
     "select * from {access.volume_tables()} where reservoir_id = {reservoir_id} order by from_day"
   )
 
-  rows.map(saved => {
-    points = List.filled_by(saved.levels_mm.size, i => {
-      Point { level_mm: saved.levels_mm[i], volume_m3: saved.volumes_m3[i] }
-    })
-
-    volumes = VolumeTable(points, saved.outlet_level_mm, saved.full_level_mm) catch _ {
-      panic("a table is checked before it's saved")
-    }
-
-    DatedTable { from_day: saved.from_day, volumes }
-  })
+  rows.map(saved => saved.dated())
 }
 
 pub fn in_force(tables: DatedTables, day: Date) -> read VolumeTable? {
