@@ -157,3 +157,15 @@ test "a reading has the values last given, and names whoever last changed them" 
     }
   })
 }
+
+test "while the database is down a reading gets 503, and afterward it can be entered" {
+  with_reservoir((operator, _) => {
+    entry = `{"day":"2027-03-01","level_mm":450}`
+    scenarios.set_peer("sql", :down)
+    expect enter(operator, 1, entry).status() == 503
+    scenarios.set_peer("sql", :ok)
+    wait(1m)
+    expect operator.get(path).int_at("items.size") == 0
+    expect enter(operator, 1, entry).status() == 204
+  })
+}
