@@ -59,13 +59,13 @@ A list that has more to come has a `next`, to pass as `?after=`. In a report, a 
 - **Ranks** compare usable water, and the mean daily inflow of the last 30 days, with the same date in each earlier year. The percentile is the share of those years that were lower, with a tie as half.
 - **Similar years** are the three closest over those 30 days, by the mean gap in usable water plus the gap in inflow.
 - **The stages** are `normal`, `watch`, `warning`, `severe` and `emergency`. A trigger is crossed when its measure (`fullness`, `storage_percentile` or `inflow_percentile`) is under its threshold in one of its months. A percentile is only acted on with `min_years` earlier years behind it, which is 5 unless the policy says otherwise.
-- **A stage eases** after `recovery_days` days in a row that have every reading, and are at least `recovery_margin` points over every trigger of the stages being left.
+- **A stage eases** after `recovery_days` days in a row that have every reading, and are at least `recovery_margin` points over every trigger of a stricter stage than the one it eases to. That includes stages that the zone never reached.
 
 ## What's proved, and what's tested
 A proof can't see which rows a SQL statement reads or writes. So these are proved for whatever rows the database returns, and for the requests that succeed:
 - **Usable water** is the table's volume at the level, less its volume at the outlet, also when either is between two points. There's none at or below the outlet, no more is counted above the full level, and it never rises as the level falls.
 - **A zone's totals** on each day are the sum of all its reservoirs, each counted once, from that day's own reading and the table that was in force. Fullness is the summed water over the summed capacity, rounded down.
-- **A missing reading** leaves the zone's day incomplete. A reservoir with no level counts as full for the triggers, and the report shows no volume for the zone. Inflow totals and means leave out the days that lack one.
+- **A missing reading** leaves the zone's day incomplete. A reservoir with a table but no level counts as full for the triggers, and the report shows no volume for the zone. If one has no table, no storage trigger is judged that day. Inflow totals and means leave out the days that lack one.
 - **The stage in a report** is the mildest that the rules allow, going through every calendar day with the policy's triggers, margin, `recovery_days` and `min_years`, and with each confirmation on its own day. In particular:
   - A zone whose fullness is under one of that month's triggers gets at least that stage, the same day.
   - A stage that was triggered, or the latest to be confirmed, stands until a full recovery ends on that day or a later one, and then it does ease.
@@ -77,8 +77,8 @@ A proof can't see which rows a SQL statement reads or writes. So these are prove
 - **Confirming.** No route saves a confirmation unless the same transaction found that stage recommended for the day that it took as current, or with any fullness but that day's measured one. Only a caller whose role is `duty_manager` is let in as one, and likewise for operators and hydrologists.
 
 Only tested:
-- Every SQL statement, and so finding a zone's reservoirs, tables, readings, policy, confirmations and current day.
-- Signing in, which role each route takes, and that only an admin can tell who has been given an account.
+- Every SQL statement, and so finding a zone's reservoirs, tables, readings, policy, confirmations, their order, and the current day.
+- Signing in, ending a token, which role each route takes, and that only an admin can tell who has been given an account.
 - That valid requests are accepted, entering and correcting data, races and retries.
 - Which years are most similar, a season's change in storage, the `/season` route, and a report's JSON and its other fields, such as `reservoirs` and `needs_confirmation`.
 
