@@ -116,14 +116,7 @@ fn daily_evidence(
   days = past.first.through(last)
   prove every i, each in days { each == facts.date(i) } by { time.epoch_day_round_trip(each) }
   var evidence = days.map(each => policy.evidence(past, each))
-  spec plain = evidence
   for done, confirmation in confirmed {
-    invariant every i, each in evidence {
-      each.triggered == plain[i].triggered
-        and each.held == plain[i].held
-        and each.is_complete == plain[i].is_complete
-    }
-
     invariant every i, each in evidence {
       each.confirmed == confirmed[..done].last_where(other => facts.position(other.day) == i)?.stage
     }
@@ -233,7 +226,6 @@ pub fn recommend(
   evidence = daily_evidence(policy, past, confirmed, day)
   replayed = stages.replay(evidence, policy.recovery_days)
   proof a_replay_follows_the_rules(facts, evidence, replayed, evidence.size)
-  proof time.epoch_day_round_trip(day)
   prove facts.date(today) == day
   prove if today >= 0 { policy.allows(past, day, facts.stage(today)) } by {
     a_stage_is_enough(facts, today)
@@ -301,6 +293,5 @@ pub proof fn confirming_never_moves_the_stage(then: Facts, now: Facts, signed: C
   prove now.confirmed_on(today) == signed.stage
   stages_agree(then, now, today - 1, today - 1)
   a_stage_is_at_least_the_readings(then, today)
-  a_stage_is_settled(then, today)
   prove every before: Stage { now.mildest(today, before) == then.mildest(today, before) }
 }

@@ -54,11 +54,6 @@ proof fn a_stage_is_enough(facts: Facts, day: Int) {
   claim facts.is_enough(day, facts.confirmed_on(day) else facts.stage(day - 1), facts.stage(day))
 }
 
-proof fn a_stage_is_settled(facts: Facts, day: Int) {
-  require day >= 0
-  claim facts.mildest(day, facts.stage(day)) == facts.stage(day)
-}
-
 proof fn a_stage_is_at_least_the_readings(facts: Facts, day: Int) {
   claim Int(facts.stage(day)) >= Int(facts.by_readings(day))
   decreases max(day + 1, 0)
