@@ -1,19 +1,8 @@
 # Notes
 
 ## Open questions
-- **Should a change to a zone's reservoirs or policy apply to the past?** Here it does. The alternative is to date each change, as tables are. As it is:
-  - A stage that hasn't been confirmed can vanish with no recovery. At 45% full, lowering a threshold from 50 to 44 ends it. So does adding a reservoir that has no table for the days on which it was triggered.
-  - A drought that was lifted years ago comes back if its trigger is still on record and its recovery no longer is. Adding a pond with an old table and no old readings does that, until there's a new recovery. Starting the pond's table on the day of its first reading avoids it.
-  - A zone loses its ranks and similar years for the years in which an added reservoir has no readings.
 - **Should a trigger that can't be judged keep a stage from easing?** Here it does, even if it's for a stricter stage than the zone is in. So with an emergency trigger on a percentile, a full zone stays at watch until it has `min_years` of records, and adding such a trigger brings back an old drought. The alternative is to ignore a percentile until it has enough years.
 - **Should storage be ranked by volume, or by fullness?** Here it's by volume. So after a survey finds 0.1% less capacity, a reservoir that's as brim-full as in every other year ranks as a record low, and crosses its percentile triggers.
-- **Should one reservoir be able to silence a zone's triggers?** Here, seven missing inflows in 30 days at a pond make the inflow triggers `unknown`, and a pond with no table does that to the storage triggers. The alternative is to judge by the other reservoirs.
-- **Does a day with a missing reading restart a recovery, or only pause it?** Here it restarts it, since nobody knows how low the water was that day. Entering the reading late mends the run. A zone whose gaps come more often than every `recovery_days` never eases, however full it is.
-- **May a stage ease by several steps at once?** Here it may, but only as far as every day of the recovery supports.
-- **May the duty manager choose another stage than the recommended one?** The spec only says "confirm", so here they may not.
-- **How is a reservoir that serves two zones shared?** Here all of its usable water counts in each.
-- **Which way should the volume at an outlet be rounded?** Here it's rounded down, like every other. So with an outlet between two of the table's points, a reservoir's usable water can be over the exact figure, by less than 1 m³.
-- **Should `/healthz` fail while the database is down?** Here it only says that the server is up, and other routes get 503.
 
 ## Rules that must always hold
 1. Water below the outlets is never counted, and a zone's fullness is its summed usable water over its summed usable capacity, in whole cubic metres.
@@ -26,6 +15,14 @@
 8. A token that has been reported as revoked or replaced no longer works.
 
 ## Other rules
+- Replacing a zone's reservoirs or its policy is a correction, and applies to the past too.
+- One reservoir can leave a zone's triggers unjudged. Seven missing inflows in 30 days at a pond do that to the inflow triggers, and a pond with no table does it to the storage triggers.
+- A missing reading restarts a recovery, and entering it late mends the run. A zone whose gaps come more often than every `recovery_days` never eases, however full it is.
+- A stage may ease by several steps at once, as far as every day of the recovery supports.
+- The duty manager only confirms, and can't choose another stage.
+- A reservoir that serves several zones counts in full in each.
+- The volume at an outlet is rounded down, like every other. So with an outlet between two of the table's points, a reservoir's usable water can be over the exact figure, by less than 1 m³.
+- `/healthz` only says that the server is up. While the database is down, other routes get 503.
 - A day is missing a reading if any of the zone's reservoirs lacks its level or its inflow.
 - With a level missing, a storage trigger is still crossed if it would be with that reservoir full. The report shows no zone total for that day.
 - A trigger that can't be judged, for lack of readings or of earlier years, shows as `unknown`. It doesn't tighten the stage, but no day counts toward easing below its stage.
