@@ -1,6 +1,7 @@
 import keys
 import server/scenarios
-import ./scenes { enter, with_policy }
+import ./samples { date }
+import ./scenes { Team, add_account, enter, with_policy }
 
 with scenarios
 with Keys, keys.KeyChecks = scenes.test_keys()
@@ -56,5 +57,50 @@ test "a report lists only the triggers for its own month" {
     expect team.report("2027-02-28").json_at("recommendation.triggers")
       == `[{"stage":"watch","measure":"fullness","below":30.00,"status":"clear"}]`
     expect team.report().text_at("recommendation.triggers.0.status") == "crossed"
+  })
+}
+
+// ## Percentile triggers
+
+// With this table, p% is a level of 1,000 + 100p.
+const straight_table: Str = `{"outlet_level_mm":1000,"full_level_mm":11000,"points":[{"level_mm":0,"volume_m3":0},{"level_mm":12000,"volume_m3":1200000}]}`
+
+const low_rank: Str = `{"stage":"emergency","measure":"storage_percentile","below":10}`
+const low_fullness: Str = `{"stage":"watch","measure":"fullness","below":60}`
+
+fn Team.set_triggers(self, listed: [Str]) {
+  policy =
+    `{"recovery_days":3,"recovery_margin":5,"min_years":2,"triggers":[` + listed.join(",") + "]}"
+  expect @hydrologist.put("/zones/1/policy", policy).status() == 200
+}
+
+// Runs a scene in which zone 1 has these reservoirs, with `straight_table`, and both triggers.
+fn with_ranked_zone(ids: [Int], scene: fn(Team)) {
+  scenes.with_zone(team => {
+    for id in ids {
+      expect team.hydrologist.put("/reservoirs/{id}/tables/2000-01-01", straight_table).status()
+        == 200
+    }
+
+    zone = json.object().put("name", "North").put("reservoir_ids", ids).finish()
+    expect team.hydrologist.put("/zones/1", zone).status() == 200
+    team.set_triggers([low_rank, low_fullness])
+    scene(team)
+  })
+}
+
+// Enters an inflow, and the level that's this full, for each of these days.
+fn Team.fill_to(self, percent: Int, from: Str, to: Str, reservoir: Int = 1) {
+  for day in date(from).through(date(to)) {
+    entry = json.object().put("day", day).put("level_mm", 1000 + 100 * percent).put("inflow_m3", 10)
+    expect enter(@operator, reservoir, entry.finish()).status() == 204
+  }
+}
+
+test "a young zone eases once it has refilled" {
+  with_ranked_zone([1], team => {
+    team.fill_to(50, "2025-06-01", "2025-06-01")
+    team.fill_to(80, "2025-06-02", "2025-06-04")
+    expect team.stage("2025-06-04") == "normal"
   })
 }
