@@ -140,7 +140,8 @@ pub fn recommend(
   claim if result is some(found) { found.stage == facts.stage(today) }
   claim (result is none)
     == (facts.stage(today) == :normal
-      and every i in 0..today + 1 { past.storage(facts.date(i)) is none })
+      and (policy.is_all_waiting(past, day)
+        or every i in 0..today + 1 { past.storage(facts.date(i)) is none }))
 
   // A zone that's under a trigger is never told anything milder, and never told nothing.
   claim every trigger in policy.triggers {

@@ -99,6 +99,19 @@ spec fn Policy.value_on(self, past: History, day: Date, measure: Measure) -> Int
   }
 }
 
+// A percentile waits until the first day on which it has a value.
+pub spec fn Policy.is_waiting(self, past: History, day: Date, measure: Measure) -> Bool {
+  measure != :fullness and every other: Date {
+    if time.epoch_day(other) <= time.epoch_day(day) { @value_on(past, other, measure) is none }
+  }
+}
+
+pub spec fn Policy.is_all_waiting(self, past: History, day: Date) -> Bool {
+  every trigger in @triggers {
+    if trigger.months.has(day.month) { @is_waiting(past, day, trigger.measure) }
+  }
+}
+
 pub fn Policy.measures(self, past: History, day: Date) -> Measures {
   claim every measure: Measure {
     result.value(measure)?.units == @value_on(past, day, measure)
@@ -189,13 +202,16 @@ pub spec fn Policy.allows(self, past: History, day: Date, stage: Stage) -> Bool 
 }
 
 // Whether this day has every reading, and is over every stricter stage's triggers by the margin.
+// Those that are waiting are left out, so long as the day has some other trigger to go by.
 pub spec fn Policy.counts_toward(self, past: History, day: Date, stage: Stage) -> Bool {
   past.on(day).stock is :measured(_)
     and past.on(day).inflow is not none
+    and not @is_all_waiting(past, day)
     and every trigger in @triggers {
       if Int(trigger.stage) > Int(stage) and trigger.months.has(day.month) {
-        @value_on(past, day, trigger.measure) is some(value)
-          and value >= trigger.below.units + @recovery_margin.units
+        @is_waiting(past, day, trigger.measure)
+          or (@value_on(past, day, trigger.measure) is some(value)
+            and value >= trigger.below.units + @recovery_margin.units)
       }
     }
 }

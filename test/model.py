@@ -102,15 +102,26 @@ def percentile(value, measure, day, min_years):
 
 
 @cache
-def triggers_on(day):
-    """The stage, the threshold and the day's value, for each trigger that's in force."""
-    values = {
+def values_on(day):
+    return {
         "fullness": Fraction(100 * most_storage(day), sum(usable(s, day, FULL) for s in SIZES)),
         "storage_percentile": percentile(most_storage(day), storage, day, MIN_YEARS),
         "inflow_percentile": percentile(recent_inflow(day), recent_inflow, day, MIN_YEARS),
     }
-    in_force = [trigger for trigger in TRIGGERS if day.month in trigger["months"]]
-    return [(STAGES.index(t["stage"]), t["below"], values[t["measure"]]) for t in in_force]
+
+
+@cache
+def waits_until(measure):
+    return next(day for day in DAYS if values_on(day)[measure] is not None)
+
+
+@cache
+def triggers_on(day):
+    """The stage, the threshold and the day's value, for each trigger that's in force.
+
+    One that's waiting is left out. A fullness trigger never is, so every day has some."""
+    in_force = [t for t in TRIGGERS if day.month in t["months"] and day >= waits_until(t["measure"])]
+    return [(STAGES.index(t["stage"]), t["below"], values_on(day)[t["measure"]]) for t in in_force]
 
 
 def counts_toward(stage, day):
