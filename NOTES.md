@@ -1,7 +1,6 @@
 # Notes
 
 ## Open questions
-- **Should a trigger that can't be judged keep a stage from easing?** Here it does, even if it's for a stricter stage than the zone is in. So with an emergency trigger on a percentile, a full zone stays at watch until it has `min_years` of records, and adding such a trigger brings back an old drought. The alternative is to ignore a percentile until it has enough years.
 - **Should storage be ranked by volume, or by fullness?** Here it's by volume. So after a survey finds 0.1% less capacity, a reservoir that's as brim-full as in every other year ranks as a record low, and crosses its percentile triggers.
 
 ## Rules that must always hold
@@ -13,6 +12,7 @@
 6. Only a duty manager confirms a stage, only the one that's recommended at that moment, and the record of it never changes.
 7. A confirmation takes the place of the earlier ones. Only a crossed trigger can take the stage above it.
 8. A token that has been reported as revoked or replaced no longer works.
+9. A measure that has ever crossed a trigger is never waiting on a later day, so a gap in an earlier year's record can't lift the stage.
 
 ## Other rules
 - Replacing a zone's reservoirs or its policy is a correction, and applies to the past too.
@@ -25,7 +25,8 @@
 - `/healthz` only says that the server is up. While the database is down, other routes get 503.
 - A day is missing a reading if any of the zone's reservoirs lacks its level or its inflow.
 - With a level missing, a storage trigger is still crossed if it would be with that reservoir full. The report shows no zone total for that day.
-- A trigger that can't be judged, for lack of readings or of earlier years, shows as `unknown`. It doesn't tighten the stage, but no day counts toward easing below its stage.
+- Storage stops waiting on its first day with a value, even if that takes an unread reservoir as full.
+- A trigger that isn't waiting but can't be judged, for lack of readings or of earlier years, shows as `unknown`. It doesn't tighten the stage, but no day counts toward easing below its stage.
 - A zone has no recommendation until it has a policy, and either a day with every level or a stage stricter than normal.
 - A policy is refused if one of its stages has no trigger in some month, or if a threshold and the margin add up to over 100.
 - Water above the full level isn't counted. A level above the whole table is refused as a likely slip, and one below it is accepted as empty.

@@ -59,13 +59,15 @@ A list that has more to come has a `next`, to pass as `?after=`. In a report, a 
 - **Ranks** compare usable water, and the mean daily inflow of the last 30 days, with the same date in each earlier year. The percentile is the share of those years that were lower, with a tie as half.
 - **Similar years** are the three closest over those 30 days, by the mean gap in usable water plus the gap in inflow.
 - **The stages** are `normal`, `watch`, `warning`, `severe` and `emergency`. A trigger is crossed when its measure (`fullness`, `storage_percentile` or `inflow_percentile`) is under its threshold in one of its months. A percentile is only acted on with `min_years` earlier years behind it, which is 5 unless the policy says otherwise.
-- **A stage eases** after `recovery_days` days in a row that have every reading, and are at least `recovery_margin` points over every trigger of a stricter stage than the one it eases to. That includes stages that the zone never reached.
+- **A percentile waits** until the first day on which it has a value with that many years behind it, and never again. Storage and inflow wait separately. Until then its triggers show as `waiting`, and neither tighten a stage nor hold one. If all of a day's triggers are waiting, the day doesn't count toward a recovery, and has no recommendation where that would be normal.
+- **A stage eases** after `recovery_days` days in a row that have every reading, and are at least `recovery_margin` points over every trigger of a stricter stage than the one it eases to. That includes stages that the zone never reached, but not triggers that are waiting.
 
 ## Before you replace a zone's reservoirs or policy
 That's a correction, so the zone's whole past is worked out again with it. Confirm the current stage first if it should stand.
 - **A stage that hasn't been confirmed can vanish with no recovery.** At 45% full, lowering a threshold from 50 to 44 ends it. So does adding a reservoir that has no table for the days on which it was triggered.
 - **A drought that was lifted can come back,** if its trigger is still on record and its recovery no longer is. Adding a pond with an old table and no old readings does that, until there's a new recovery. Starting the pond's table on the day of its first reading avoids it.
 - **The zone loses its ranks** and similar years for the years in which an added reservoir has no readings.
+- **A percentile's wait is worked out again.** Losing those years, or raising `min_years`, can leave it waiting. Even a confirmed stage then eases after a recovery that goes by the other triggers alone.
 
 ## What's proved, and what's tested
 A proof can't see which rows a SQL statement reads or writes. So these are proved for whatever rows the database returns, and for the requests that succeed:

@@ -7,7 +7,7 @@ import time { Date }
 import ./history { History }
 import ./ranking
 import ./stages { Evidence, Stage, Standing }
-import ./triggers { Measure, Policy, Status }
+import ./triggers { Measure, Policy, Starts, Status }
 import ./values { Percent }
 
 pub data TriggerView is Json { stage: Stage, measure: Measure, below: Percent, status: Status }
@@ -87,7 +87,7 @@ spec fn Facts.stage(self, day: Int) -> Stage {
 spec fn Facts.shows(self, day: Int, evidence: Evidence) -> Bool {
   evidence.confirmed == @confirmed_on(day) and every stage: Stage {
     (Int(evidence.triggered) <= Int(stage)) == @policy.allows(@past, @date(day), stage)
-      and (evidence.is_complete and Int(evidence.held) <= Int(stage))
+      and (evidence.can_count and Int(evidence.held) <= Int(stage))
         == @policy.counts_toward(@past, @date(day), stage)
   }
 }
@@ -106,16 +106,18 @@ spec fn Facts.agrees_with(self, other: Facts, last: Int) -> Bool {
 fn daily_evidence(
   policy: Policy,
   past: History,
+  starts: Starts,
   confirmed: [ConfirmedStage],
   last: Date,
 ) -> List<Evidence> {
+  proved require every day in past.first.through(last) { starts.is_right_on(policy, past, day) }
   spec facts = Facts { policy, past, confirmed }
   claim result.size == max(facts.position(last) + 1, 0)
   claim every i, each in result { facts.shows(i, each) }
 
   days = past.first.through(last)
   prove every i, each in days { each == facts.date(i) } by { time.epoch_day_round_trip(each) }
-  var evidence = days.map(each => policy.evidence(past, each))
+  var evidence = days.map(each => policy.evidence(past, starts, each))
   for done, confirmation in confirmed {
     invariant every i, each in evidence {
       each.confirmed == confirmed[..done].last_where(other => facts.position(other.day) == i)?.stage
@@ -128,7 +130,8 @@ fn daily_evidence(
 }
 
 // Works through the whole history, since a stage can outlast its trigger by any length of time.
-// With no storage on record there's no recommendation, since "normal" would be false comfort.
+// With no storage on record, or with every trigger waiting, "normal" would be false comfort, so
+// there's no recommendation instead.
 pub fn recommend(
   policy: Policy,
   past: History,
@@ -224,7 +227,8 @@ pub fn recommend(
 
   days = past.first.through(day)
   prove every i, each in days { each == facts.date(i) } by { time.epoch_day_round_trip(each) }
-  evidence = daily_evidence(policy, past, confirmed, day)
+  starts = policy.starts(past, day)
+  evidence = daily_evidence(policy, past, starts, confirmed, day)
   replayed = stages.replay(evidence, policy.recovery_days)
   proof a_replay_follows_the_rules(facts, evidence, replayed, evidence.size)
   prove facts.date(today) == day
@@ -254,11 +258,14 @@ pub fn recommend(
   proof a_stage_has_a_reason(facts, today)
 
   stage = (try replayed.last()).stage
-  if stage == :normal and days.all(each => past.storage(each) is none) { return none }
+  measures = policy.measures(past, starts, day)
+  in_force = policy.triggers.filter(trigger => trigger.months.has(day.month))
+  if stage == :normal {
+    if in_force.all(trigger => measures.is_waiting(trigger.measure)) { return none }
+    if days.all(each => past.storage(each) is none) { return none }
+  }
 
   last_different = replayed.find_last_where(earlier => earlier.stage != stage) else -1
-  measures = policy.measures(past, day)
-  in_force = policy.triggers.filter(trigger => trigger.months.has(day.month))
   Recommendation {
     stage,
     since: days[last_different + 1],

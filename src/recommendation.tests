@@ -97,10 +97,63 @@ fn Team.fill_to(self, percent: Int, from: Str, to: Str, reservoir: Int = 1) {
   }
 }
 
+// The stage, the recovery days counted, and the status of the policy's first trigger.
+fn Team.outcome(self, day: Str) -> (Stage, Int, Status) {
+  found = json.decode<Recommendation>(@report(day).json_at("recommendation"))
+  (found.stage, found.recovery_days_counted, found.triggers[0].status)
+}
+
 test "a young zone eases once it has refilled" {
   with_ranked_zone([1], team => {
     team.fill_to(50, "2025-06-01", "2025-06-01")
     team.fill_to(80, "2025-06-02", "2025-06-04")
-    expect team.stage("2025-06-04") == "normal"
+    expect team.outcome("2025-06-03") == (:watch, 2, :waiting)
+    expect team.outcome("2025-06-04") == (:normal, 0, :waiting)
+  })
+}
+
+test "once a percentile has had a value, a gap in an earlier year holds the stage" {
+  with_ranked_zone([1], team => {
+    team.fill_to(90, "2023-06-01", "2023-06-01")
+    team.fill_to(90, "2024-06-01", "2024-06-04")
+    team.fill_to(70, "2025-06-01", "2025-06-04")
+    expect team.outcome("2025-06-01") == (:emergency, 0, :crossed)
+    expect team.outcome("2025-06-04") == (:emergency, 0, :unknown)
+  })
+}
+
+test "a zone whose triggers are all waiting isn't called normal" {
+  with_ranked_zone([1], team => {
+    team.set_triggers([low_rank])
+    team.fill_to(0, "2025-06-01", "2025-06-04")
+    expect team.report().json_at("recommendation") == "null"
+    seen = `{"day":"2025-06-04","stage":"normal"}`
+    refusal = add_account("dee", :duty_manager).post("/zones/1/confirmations", seen)
+    expect refusal.status() == 409 and refusal.text_at("code") == "not_recommended"
+  })
+}
+
+test "a day whose triggers are all waiting doesn't count toward a recovery" {
+  with_ranked_zone([1], team => {
+    team.fill_to(50, "2025-06-01", "2025-06-01")
+    seen = `{"day":"2025-06-01","stage":"watch"}`
+    expect add_account("dee", :duty_manager).post("/zones/1/confirmations", seen).status() == 201
+    team.set_triggers([low_rank])
+    team.fill_to(80, "2025-06-02", "2025-06-04")
+    expect team.outcome("2025-06-04") == (:watch, 0, :waiting)
+  })
+}
+
+test "a trigger for another month is nothing to go by" {
+  with_ranked_zone([1], team => {
+    in_may = `{"stage":"emergency","measure":"fullness","below":60,"months":[5]}`
+    team.set_triggers([low_rank, in_may])
+    team.fill_to(80, "2025-05-30", "2025-06-04")
+    expect team.stage("2025-05-31") == "normal"
+    expect team.report("2025-06-01").json_at("recommendation") == "null"
+
+    team.fill_to(50, "2025-05-30", "2025-05-30")
+    expect team.outcome("2025-05-31") == (:emergency, 1, :waiting)
+    expect team.outcome("2025-06-04") == (:emergency, 0, :waiting)
   })
 }

@@ -15,7 +15,7 @@ pub fn stricter(a: Stage, b: Stage) -> Stage {
 
 // What one day says about the stage.
 pub data Evidence {
-  is_complete: Bool,  // Every reservoir's level and inflow was read.
+  can_count: Bool,  // Every level and inflow was read, and some trigger isn't waiting.
   triggered: Stage,  // The strictest stage with a trigger that's crossed.
   held: Stage,  // The strictest stage with a trigger that the zone isn't shown to be clear of.
   confirmed: Stage? = none,  // The last stage that was confirmed for this day.
@@ -26,7 +26,7 @@ pub type RecoveryDays = Int where 1 <= it <= 366
 // Whether the days up to `last` make a sustained recovery to `stage`.
 pub spec fn has_recovered(days: [Evidence], last: Int, needed: Int, stage: Stage) -> Bool {
   0 <= last + 1 - needed and last < days.size and every i in last + 1 - needed..last + 1 {
-    days[i].is_complete and Int(days[i].held) <= Int(stage)
+    days[i].can_count and Int(days[i].held) <= Int(stage)
   }
 }
 
@@ -41,7 +41,7 @@ fn recovered_to(days: [Evidence], last: Int, needed: RecoveryDays) -> Stage? {
   if last + 1 < needed { return none }
   var mildest = Stage.normal
   for i in last + 1 - needed..last + 1 {
-    if not days[i].is_complete { return none }
+    if not days[i].can_count { return none }
     mildest = stricter(mildest, days[i].held)
   }
 
@@ -107,7 +107,7 @@ pub fn replay(days: [Evidence], needed: RecoveryDays) -> List<Standing> {
   // beyond what was confirmed for that day.
   claim every gap in 0..days.size {
     every day in gap..min(gap + needed, days.size) {
-      days[gap].is_complete
+      days[gap].can_count
         or Int(result[day].stage) >= Int(days[day].confirmed else eve_of(result, day).stage)
     }
   }
@@ -127,12 +127,12 @@ pub fn replay(days: [Evidence], needed: RecoveryDays) -> List<Standing> {
 // How many days in a row, up to the last, count toward easing this stage.
 pub fn days_recovered(days: [Evidence], stage: Stage) -> Int {
   claim 0 <= result <= days.size
-  claim every day in days[days.size - result..] { day.is_complete and Int(day.held) < Int(stage) }
+  claim every day in days[days.size - result..] { day.can_count and Int(day.held) < Int(stage) }
   claim if days.get(days.size - result - 1) is some(eve) {
-    not eve.is_complete or Int(eve.held) >= Int(stage)
+    not eve.can_count or Int(eve.held) >= Int(stage)
   }
 
-  setback = days.find_last_where(day => not day.is_complete or stage.is_at_most(day.held))
+  setback = days.find_last_where(day => not day.can_count or stage.is_at_most(day.held))
     else return days.size
   days.size - 1 - setback
 }

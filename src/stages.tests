@@ -2,11 +2,11 @@
 // is over stage 2's trigger, but not by the margin.
 fn days_of(story: Str) -> List<Evidence> {
   story.bytes.map(mark => match mark {
-    '?' => Evidence { is_complete: false, triggered: :normal, held: :normal }
-    'm' => Evidence { is_complete: true, triggered: :normal, held: :warning }
+    '?' => Evidence { can_count: false, triggered: :normal, held: :normal }
+    'm' => Evidence { can_count: true, triggered: :normal, held: :warning }
     else => {
       stage = Stage.all[mark - '0']
-      Evidence { is_complete: true, triggered: stage, held: stage }
+      Evidence { can_count: true, triggered: stage, held: stage }
     }
   })
 }

@@ -66,6 +66,8 @@ pub data Measures {
   storage_percentile: Percent?,
   inflow_percentile: Percent?,
   has_every_level: Bool,
+  is_storage_waiting: Bool,
+  is_inflow_waiting: Bool,
 }
 
 pub fn Measures.value(self, measure: Measure) -> Percent? {
@@ -76,13 +78,21 @@ pub fn Measures.value(self, measure: Measure) -> Percent? {
   }
 }
 
+pub fn Measures.is_waiting(self, measure: Measure) -> Bool {
+  match measure {
+    :fullness => false
+    :storage_percentile => @is_storage_waiting
+    :inflow_percentile => @is_inflow_waiting
+  }
+}
+
 fn Policy.percentile(self, rank: Rank?) -> Percent? {
   found = try rank
   if found.years() >= @min_years { found.percentile } else { none }
 }
 
 // What a trigger on this measure goes by, in hundredths of a percent, if it can be judged at all.
-spec fn Policy.value_on(self, past: History, day: Date, measure: Measure) -> Int? {
+pub spec fn Policy.value_on(self, past: History, day: Date, measure: Measure) -> Int? {
   stock = past.on(day).stock
   match measure {
     :fullness => if stock is :unknown { none } else { stock.most() * 10_000 / stock.capacity() }
@@ -112,36 +122,96 @@ pub spec fn Policy.is_all_waiting(self, past: History, day: Date) -> Bool {
   }
 }
 
-pub fn Policy.measures(self, past: History, day: Date) -> Measures {
+fn Policy.value(self, past: History, day: Date, measure: Measure) -> Percent? {
+  claim result?.units == @value_on(past, day, measure)
+
+  most = past.on(day).stock.upper_bound()
+  match measure {
+    :fullness => most?.fullness()
+    :storage_percentile => @percentile(ranking.of_volume(past, day, (try most).usable))
+    :inflow_percentile => @percentile(ranking.of_inflow(past, day))
+  }
+}
+
+// The first day on which each percentile has a value, if there is one.
+pub type Starts { storage: Date?, inflow: Date? }
+
+fn Starts.is_waiting(self, day: Date, measure: Measure) -> Bool {
+  start = match measure {
+    :fullness => return false
+    :storage_percentile => @storage
+    :inflow_percentile => @inflow
+  }
+
+  time.days_between(day, start else return true) > 0
+}
+
+pub spec fn Starts.is_right_on(self, policy: Policy, past: History, day: Date) -> Bool {
+  every measure: Measure {
+    @is_waiting(day, measure) == policy.is_waiting(past, day, measure)
+  }
+}
+
+fn Policy.start_of(self, past: History, last: Date, measure: Measure) -> Date? {
+  claim if result is some(start) { @value_on(past, start, measure) is not none }
+  claim every day: Date {
+    if time.epoch_day(day) <= time.epoch_day(last) and @value_on(past, day, measure) is not none {
+      result is some(start) and time.epoch_day(start) <= time.epoch_day(day)
+    }
+  }
+
+  days = past.first.through(last)
+  prove every day: Date {
+    if time.epoch_day(day) <= time.epoch_day(last) and @value_on(past, day, measure) is not none {
+      days.has(day)
+    }
+  }
+
+  days.first_where(day => @value(past, day, measure) is not none)
+}
+
+pub fn Policy.starts(self, past: History, last: Date) -> Starts {
+  claim every day: Date {
+    if time.epoch_day(day) <= time.epoch_day(last) { result.is_right_on(self, past, day) }
+  }
+
+  Starts {
+    storage: @start_of(past, last, :storage_percentile),
+    inflow: @start_of(past, last, :inflow_percentile),
+  }
+}
+
+pub fn Policy.measures(self, past: History, starts: Starts, day: Date) -> Measures {
+  proved require starts.is_right_on(self, past, day)
   claim every measure: Measure {
     result.value(measure)?.units == @value_on(past, day, measure)
+      and result.is_waiting(measure) == @is_waiting(past, day, measure)
   }
 
   claim result.has_every_level == (past.on(day).stock is :measured(_))
 
-  stock = past.on(day).stock
-  most = stock.upper_bound()
   Measures {
-    fullness: most?.fullness(),
-    storage_percentile: if most is some(stored) {
-      @percentile(ranking.of_volume(past, day, stored.usable))
-    } else {
-      none
-    },
-    inflow_percentile: @percentile(ranking.of_inflow(past, day)),
-    has_every_level: stock is :measured(_),
+    fullness: @value(past, day, :fullness),
+    storage_percentile: @value(past, day, :storage_percentile),
+    inflow_percentile: @value(past, day, :inflow_percentile),
+    has_every_level: past.on(day).stock is :measured(_),
+    is_storage_waiting: starts.is_waiting(day, :storage_percentile),
+    is_inflow_waiting: starts.is_waiting(day, :inflow_percentile),
   }
 }
 
-pub type Status = crossed | within_margin | clear | unknown
+pub type Status = crossed | within_margin | clear | unknown | waiting
 pub Status is Json
 
 spec fn is_under(measures: Measures, trigger: Trigger) -> Bool {
-  measures.value(trigger.measure) is some(value) and value < trigger.below
+  not measures.is_waiting(trigger.measure)
+    and measures.value(trigger.measure) is some(value)
+    and value < trigger.below
 }
 
 spec fn is_clear(measures: Measures, trigger: Trigger, margin: Percent) -> Bool {
-  measures.value(trigger.measure) is some(value)
+  not measures.is_waiting(trigger.measure)
+    and measures.value(trigger.measure) is some(value)
     and value.units >= trigger.below.units + margin.units
     and (measures.has_every_level or trigger.measure == :inflow_percentile)
 }
@@ -150,7 +220,9 @@ pub fn Policy.status(self, trigger: Trigger, measures: Measures) -> Status {
   claim (result == :crossed) == is_under(measures, trigger)
   claim (result == :clear) == is_clear(measures, trigger, @recovery_margin)
   claim (result is :clear | :within_margin) == is_clear(measures, trigger, 0)
+  claim (result == :waiting) == measures.is_waiting(trigger.measure)
 
+  if measures.is_waiting(trigger.measure) { return :waiting }
   value = measures.value(trigger.measure) else return :unknown
   if value < trigger.below { return :crossed }
   if trigger.measure != :inflow_percentile and not measures.has_every_level { return :unknown }
@@ -158,13 +230,18 @@ pub fn Policy.status(self, trigger: Trigger, measures: Measures) -> Status {
 }
 
 fn Policy.weigh(self, measures: Measures, month: time.Month, is_complete: Bool) -> Evidence {
-  claim result.is_complete == is_complete
+  claim result.can_count
+    == (is_complete and any trigger in @triggers {
+      trigger.months.has(month) and not measures.is_waiting(trigger.measure)
+    })
 
-  // No trigger that's crossed is passed over, and no day counts as recovery unless it's clear.
+  // No trigger that's crossed is passed over, and each holds its stage unless it's clear or
+  // waiting.
   claim every trigger in @triggers {
     if trigger.months.has(month) {
       (not is_under(measures, trigger) or Int(result.triggered) >= Int(trigger.stage))
         and (is_clear(measures, trigger, @recovery_margin)
+          or measures.is_waiting(trigger.measure)
           or Int(result.held) >= Int(trigger.stage))
     }
   }
@@ -174,22 +251,25 @@ fn Policy.weigh(self, measures: Measures, month: time.Month, is_complete: Bool) 
     trigger.stage == result.triggered and trigger.months.has(month) and is_under(measures, trigger)
   }
 
-  // Nor is one held once the zone is clear of its triggers.
+  // Nor is one held by a trigger that's clear or waiting.
   claim result.held == :normal or any trigger in @triggers {
     trigger.stage == result.held
       and trigger.months.has(month)
       and not is_clear(measures, trigger, @recovery_margin)
+      and not measures.is_waiting(trigger.measure)
   }
 
-  var triggered = Stage.normal, held = Stage.normal
+  var triggered = Stage.normal, held = Stage.normal, is_all_waiting = true
   for trigger in @triggers {
     if not trigger.months.has(month) { continue }
     status = @status(trigger, measures)
+    if status == :waiting { continue }
+    is_all_waiting = false
     if status == :crossed { triggered = stages.stricter(triggered, trigger.stage) }
     if status != :clear { held = stages.stricter(held, trigger.stage) }
   }
 
-  Evidence { is_complete, triggered, held }
+  Evidence { can_count: is_complete and not is_all_waiting, triggered, held }
 }
 
 // Whether no trigger of a stricter stage than this one is crossed on this day.
@@ -216,17 +296,20 @@ pub spec fn Policy.counts_toward(self, past: History, day: Date, stage: Stage) -
     }
 }
 
-pub fn Policy.evidence(self, past: History, day: Date) -> Evidence {
-  claim result.is_complete
-    == (past.on(day).stock is :measured(_) and past.on(day).inflow is not none)
+pub fn Policy.evidence(self, past: History, starts: Starts, day: Date) -> Evidence {
+  proved require starts.is_right_on(self, past, day)
+  claim result.can_count
+    == (past.on(day).stock is :measured(_)
+      and past.on(day).inflow is not none
+      and not @is_all_waiting(past, day))
   claim result.confirmed is none
   claim every stage: Stage {
     (Int(result.triggered) <= Int(stage)) == @allows(past, day, stage)
   }
 
   claim every stage: Stage {
-    (result.is_complete and Int(result.held) <= Int(stage)) == @counts_toward(past, day, stage)
+    (result.can_count and Int(result.held) <= Int(stage)) == @counts_toward(past, day, stage)
   }
 
-  @weigh(@measures(past, day), day.month, past.on(day).is_complete())
+  @weigh(@measures(past, starts, day), day.month, past.on(day).is_complete())
 }

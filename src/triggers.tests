@@ -10,7 +10,7 @@ const warn_under_half = Trigger { stage: :warning, measure: :fullness, below: 50
 
 // The stages that a day triggers and holds.
 fn judge(policy: Policy, past: History, day: Str) -> (Stage, Stage) {
-  evidence = policy.evidence(past, date(day))
+  evidence = policy.evidence(past, policy.starts(past, date(day)), date(day))
   (evidence.triggered, evidence.held)
 }
 
@@ -43,7 +43,7 @@ test "with a level missing, a trigger is crossed if no level could have avoided 
   }
 }
 
-test "a percentile with too few years behind it neither tightens nor eases" {
+test "a percentile neither tightens nor holds a stage until it has enough years behind it" {
   policy = policy_of([
     Trigger { stage: :watch, measure: :inflow_percentile, below: 20 },
     Trigger { stage: :severe, measure: :storage_percentile, below: 20 },
@@ -57,10 +57,37 @@ test "a percentile with too few years behind it neither tightens nor eases" {
     else => reading(900, 60)
   })
 
-  expect judge(policy, past, "2023-04-15") == (:normal, :severe)
+  expect judge(policy, past, "2023-04-15") == (:normal, :normal)
   expect judge(policy, past, "2024-04-15") == (:watch, :watch)
   expect judge(policy, past, "2025-04-15") == (:severe, :severe)
   expect judge(policy, past, "2026-04-15") == (:normal, :normal)
+}
+
+test "storage and inflow wait separately" {
+  policy = policy_of([
+    Trigger { stage: :severe, measure: :inflow_percentile, below: 20 },
+    Trigger { stage: :watch, measure: :storage_percentile, below: 20 },
+  ])
+
+  // Each year is a record low. The first mean inflow takes 24 days of readings.
+  past = history_of("2022-01-01", "2024-02-01", day => reading(2100 - day.year, 2100 - day.year))
+  expect judge(policy, past, "2023-12-31") == (:normal, :normal)
+  expect judge(policy, past, each("2024-01-01", "2024-01-23")) == (:watch, :watch)
+  expect judge(policy, past, "2024-01-24") == (:severe, :severe)
+}
+
+test "a day with an unread reservoir ends the wait, but not one with no table" {
+  policy = policy_of([Trigger { stage: :severe, measure: :storage_percentile, below: 20 }])
+  unread = Totals { stock: :at_most(Storage { usable: 1000, capacity: 1000 }), inflow: none }
+  for (first_day, held) in [(unread, Stage.severe), (history.no_readings, Stage.normal)] {
+    past = history_of("2022-01-01", "2024-01-02", day => match "{day}" {
+      "2022-01-02" => history.no_readings
+      "2024-01-01" => first_day
+      else => reading(500)
+    })
+
+    expect judge(policy, past, "2024-01-02") == (:normal, held)
+  }
 }
 
 test "a policy that makes no sense has a flaw" {

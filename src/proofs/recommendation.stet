@@ -100,11 +100,11 @@ proof fn a_confirmation_stands_until_a_recovery(facts: Facts, from: Int, to: Int
   }
 }
 
-proof fn judgments_agree(a: Facts, b: Facts, last: Int, day: Date) {
+proof fn values_agree(a: Facts, b: Facts, last: Int, day: Date) {
   require a.agrees_with(b, last) and a.position(day) <= last
-  claim every stage: Stage {
-    a.policy.allows(a.past, day, stage) == b.policy.allows(b.past, day, stage)
-      and a.policy.counts_toward(a.past, day, stage) == b.policy.counts_toward(b.past, day, stage)
+  claim a.past.on(day) == b.past.on(day)
+  claim every measure: Measure {
+    a.policy.value_on(a.past, day, measure) == b.policy.value_on(b.past, day, measure)
   }
 
   history.a_day_never_depends_on_later_ones(a.past, b.past, day)
@@ -117,6 +117,29 @@ proof fn judgments_agree(a: Facts, b: Facts, last: Int, day: Date) {
 
   prove ranking.earlier_storage(a.past, day) == ranking.earlier_storage(b.past, day)
   prove ranking.earlier_inflows(a.past, day) == ranking.earlier_inflows(b.past, day)
+}
+
+proof fn judgments_agree(a: Facts, b: Facts, last: Int, day: Date) {
+  require a.agrees_with(b, last) and a.position(day) <= last
+  claim every stage: Stage {
+    a.policy.allows(a.past, day, stage) == b.policy.allows(b.past, day, stage)
+      and a.policy.counts_toward(a.past, day, stage) == b.policy.counts_toward(b.past, day, stage)
+  }
+
+  values_agree(a, b, last, day)
+  prove every other: Date {
+    if time.epoch_day(other) <= time.epoch_day(day) {
+      every measure: Measure {
+        a.policy.value_on(a.past, other, measure) == b.policy.value_on(b.past, other, measure)
+      }
+    }
+  } by {
+    values_agree(a, b, last, other)
+  }
+
+  prove every measure: Measure {
+    a.policy.is_waiting(a.past, day, measure) == b.policy.is_waiting(b.past, day, measure)
+  }
 }
 
 proof fn stages_agree(a: Facts, b: Facts, last: Int, day: Int) {
