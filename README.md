@@ -81,6 +81,7 @@ A proof can't see which rows a SQL statement reads or writes. So these are prove
   - It doesn't ease on a day with a missing reading, or until a whole recovery after one. The exception is an easing that was confirmed before the reading went missing.
   - Readings and confirmations for later days don't change it, and nor does confirming it.
   - Above normal, the recovery days that it shows are the whole run that counts toward the next stage down.
+- **Waiting.** A report shows a trigger as `waiting` exactly when its measure is a percentile that has had no value up to that day. So on the same policy and records, a measure that has crossed a trigger is never waiting on a later day. A day whose triggers are all waiting isn't part of any recovery, and isn't reported as normal.
 - **Ranks** of storage, recent inflow and the season's inflow go by the same date in each earlier year that has a value. Their counts and percentiles are exact, and triggers act on the same percentiles. A similar year is always an earlier one.
 - **Confirming.** No route saves a confirmation unless the same transaction found that stage recommended for the day that it took as current, or with any fullness but that day's measured one. Only a caller whose role is `duty_manager` is let in as one, and likewise for operators and hydrologists.
 

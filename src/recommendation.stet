@@ -225,6 +225,14 @@ pub fn recommend(
     }
   }
 
+  // A trigger shows as waiting just while its measure is, and it takes a value to cross one.
+  claim if result is some(found) {
+    every shown in found.triggers {
+      (shown.status == :waiting) == policy.is_waiting(past, day, shown.measure)
+        and (shown.status != :crossed or policy.value_on(past, day, shown.measure) is not none)
+    }
+  }
+
   days = past.first.through(day)
   prove every i, each in days { each == facts.date(i) } by { time.epoch_day_round_trip(each) }
   starts = policy.starts(past, day)
@@ -287,6 +295,23 @@ pub proof fn a_stage_never_depends_on_later_days(then: Facts, now: Facts, day: D
   claim then.stage(then.position(day)) == now.stage(then.position(day))
 
   stages_agree(then, now, then.position(day), then.position(day))
+}
+
+// Once a report has shown a measure as crossing a trigger, no later day's shows it as waiting,
+// whatever gaps there are in the earlier years.
+pub proof fn a_crossed_measure_never_waits_again(then: Facts, now: Facts, day: Date, later: Date) {
+  require then.agrees_with(now, then.position(day)) and then.position(day) <= then.position(later)
+  require max(then.confirmed.size, now.confirmed.size) <= Size.max_items()  // as in any real list
+  claim if recommend(then.policy, then.past, then.confirmed, day) is some(first)
+      and recommend(now.policy, now.past, now.confirmed, later) is some(second) {
+    every was in first.triggers {
+      every shown in second.triggers {
+        if was.status == :crossed and shown.measure == was.measure { shown.status != :waiting }
+      }
+    }
+  }
+
+  values_agree(then, now, then.position(day), day)
 }
 
 // Confirming what's recommended changes nothing on that day, so it's no way to skip a recovery.
