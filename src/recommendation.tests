@@ -157,3 +157,14 @@ test "a trigger for another month is nothing to go by" {
     expect team.outcome("2025-06-04") == (:emergency, 0, :waiting)
   })
 }
+
+test "a brim-full reservoir stays normal after a survey finds less capacity" {
+  with_ranked_zone([1], team => {
+    for day in ["2023-06-01", "2024-06-01", "2025-06-01"] { team.fill_to(100, day, day) }
+    surveyed = straight_table.replace("1200000", "1198800")
+    expect team.hydrologist.put("/reservoirs/1/tables/2025-01-01", surveyed).status() == 200
+    expect team.report().json_at("totals.fullness_percent") == "100.00"
+    expect team.report().json_at("storage_rank.percentile") == "0.00"
+    expect team.outcome("2025-06-01") == (:normal, 0, :clear)
+  })
+}
