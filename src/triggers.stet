@@ -4,7 +4,7 @@ import time { Date }
 import ./history { History }
 import ./ranking { Rank }
 import ./stages { Evidence, RecoveryDays, Stage }
-import ./values { Months, Percent }
+import ./values { Hundredths, Months, Percent }
 
 pub type Measure = fullness | storage_percentile | inflow_percentile
 pub Measure is Json
@@ -21,12 +21,16 @@ pub data Trigger is Json {
 
 pub type Triggers = List<Trigger> where 1 <= it.size <= 200
 pub type Years = Int where it >= 1
+pub type PositivePercent = Hundredths where 0 < it <= 100
 
 pub data Policy {
   triggers: Triggers,
   recovery_days: RecoveryDays,
   recovery_margin: Percent = 0,  // How far over a trigger a day has to be to count as recovery.
   min_years: Years = 5,          // How many earlier years a percentile needs before it's acted on.
+
+  // A zone that's this full isn't short of stored water, however low that ranks.
+  ample_fullness: PositivePercent = 95,
 }
 
 pub Policy is Json { is_saved = true }
