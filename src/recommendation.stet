@@ -233,6 +233,24 @@ pub fn recommend(
     }
   }
 
+  // With ample water no storage percentile is crossed, but it takes every level to be clear.
+  claim if result is some(found) {
+    every shown in found.triggers {
+      if policy.is_waived(past, day, shown.measure) and shown.status != :waiting {
+        shown.status == if past.storage(day) is none { :unknown } else { :clear }
+      }
+    }
+  }
+
+  // Whatever the policy, a brim-full zone is never told that it's short of stored water.
+  claim if result is some(found)
+      and past.storage(day) is some(stored)
+      and stored.usable == stored.capacity {
+    every shown in found.triggers {
+      shown.status != :crossed or shown.measure == :inflow_percentile
+    }
+  }
+
   days = past.first.through(day)
   prove every i, each in days { each == facts.date(i) } by { time.epoch_day_round_trip(each) }
   starts = policy.starts(past, day)

@@ -276,11 +276,22 @@ fn Policy.weigh(self, measures: Measures, month: time.Month, is_complete: Bool) 
   Evidence { can_count: is_complete and not is_all_waiting, triggered, held }
 }
 
+// Whether this measure is the storage percentile, on a day when the zone has ample water, or would
+// have with its unread reservoirs full.
+pub spec fn Policy.is_waived(self, past: History, day: Date, measure: Measure) -> Bool {
+  stock = past.on(day).stock
+  measure == :storage_percentile
+    and stock is not :unknown
+    and stock.most() * 10_000 >= @ample_fullness.units * stock.capacity()
+}
+
 // Whether no trigger of a stricter stage than this one is crossed on this day.
 pub spec fn Policy.allows(self, past: History, day: Date, stage: Stage) -> Bool {
   every trigger in @triggers {
     if Int(trigger.stage) > Int(stage) and trigger.months.has(day.month) {
-      not (@value_on(past, day, trigger.measure) is some(value) and value < trigger.below.units)
+      @is_waived(past, day, trigger.measure)
+        or not (@value_on(past, day, trigger.measure) is some(value)
+          and value < trigger.below.units)
     }
   }
 }
@@ -294,6 +305,7 @@ pub spec fn Policy.counts_toward(self, past: History, day: Date, stage: Stage) -
     and every trigger in @triggers {
       if Int(trigger.stage) > Int(stage) and trigger.months.has(day.month) {
         @is_waiting(past, day, trigger.measure)
+          or @is_waived(past, day, trigger.measure)
           or (@value_on(past, day, trigger.measure) is some(value)
             and value >= trigger.below.units + @recovery_margin.units)
       }

@@ -14,6 +14,7 @@ STAGES = ["normal", "watch", "warning", "severe", "emergency"]
 RESURVEY = date(2021, 1, 1)
 OUTLET, FULL = 2500, 19000
 RECOVERY_DAYS, MARGIN, MIN_YEARS = 10, 3, 3
+AMPLE = 35  # The sample has low storage ranks on both sides of this.
 ALL_YEAR = list(range(1, 13))
 TRIGGERS = [
     {"stage": "watch", "measure": "inflow_percentile", "below": 25, "months": ALL_YEAR},
@@ -115,12 +116,18 @@ def waits_until(measure):
     return next(day for day in DAYS if values_on(day)[measure] is not None)
 
 
+def has_a_say(measure, day):
+    if measure == "storage_percentile" and values_on(day)["fullness"] >= AMPLE:
+        return False
+    return day >= waits_until(measure)
+
+
 @cache
 def triggers_on(day):
     """The stage, the threshold and the day's value, for each trigger that's in force.
 
-    One that's waiting is left out. A fullness trigger never is, so every day has some."""
-    in_force = [t for t in TRIGGERS if day.month in t["months"] and day >= waits_until(t["measure"])]
+    Those that have no say are left out. Fullness always has one, so every day has some."""
+    in_force = [t for t in TRIGGERS if day.month in t["months"] and has_a_say(t["measure"], day)]
     return [(STAGES.index(t["stage"]), t["below"], values_on(day)[t["measure"]]) for t in in_force]
 
 
@@ -207,7 +214,7 @@ with service.running() as (hydrologist, operator, manager):
         operator("PATCH", f"/reservoirs/{reservoir}/readings", {"readings": rows})
     hydrologist("POST", "/zones", {"name": "North", "reservoir_ids": ids, "season_starts": [10]})
     policy = {"recovery_days": RECOVERY_DAYS, "recovery_margin": MARGIN, "min_years": MIN_YEARS}
-    hydrologist("PUT", "/zones/1/policy", {**policy, "triggers": TRIGGERS})
+    hydrologist("PUT", "/zones/1/policy", {**policy, "ample_fullness": AMPLE, "triggers": TRIGGERS})
 
     # Check both sides of every change of stage, the leap days, and a spread of others.
     stages = list(expected_stages())
