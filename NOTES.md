@@ -1,18 +1,19 @@
 # Notes
 
 ## Open questions
-- **Should storage be ranked by volume, or by fullness?** Here it's by volume. So after a survey finds 0.1% less capacity, a reservoir that's as brim-full as in every other year ranks as a record low, and crosses its percentile triggers.
+None.
 
 ## Rules that must always hold
 1. Water below the outlets is never counted, and a zone's fullness is its summed usable water over its summed usable capacity, in whole cubic metres.
 2. A stage tightens on the very day that its trigger is crossed.
 3. A stage eases only after a sustained recovery. The latest confirmed stage stands until the readings show one, even if what triggered it has since been withdrawn.
-4. A day with a missing reading never counts toward a recovery, and a missing reading is never taken for zero.
+4. A day with a missing reading never counts toward a recovery, however full the zone is, and a missing reading is never taken for zero.
 5. A day is ranked only against the same dates in earlier years.
 6. Only a duty manager confirms a stage, only the one that's recommended at that moment, and the record of it never changes.
 7. A confirmation takes the place of the earlier ones. Only a crossed trigger can take the stage above it.
 8. A token that has been reported as revoked or replaced no longer works.
 9. A measure that has ever crossed a trigger is never waiting on a later day, so a gap in an earlier year's record can't lift the stage.
+10. No storage percentile trigger is crossed on a day when the zone is at or over `ample_fullness`.
 
 ## Other rules
 - Replacing a zone's reservoirs or its policy is a correction, and applies to the past too.

@@ -60,7 +60,8 @@ A list that has more to come has a `next`, to pass as `?after=`. In a report, a 
 - **Similar years** are the three closest over those 30 days, by the mean gap in usable water plus the gap in inflow.
 - **The stages** are `normal`, `watch`, `warning`, `severe` and `emergency`. A trigger is crossed when its measure (`fullness`, `storage_percentile` or `inflow_percentile`) is under its threshold in one of its months. A percentile is only acted on with `min_years` earlier years behind it, which is 5 unless the policy says otherwise.
 - **A percentile waits** until the first day on which it has a value with that many years behind it, and never again. Storage and inflow wait separately. Until then its triggers show as `waiting`, and neither tighten a stage nor hold one. If all of a day's triggers are waiting, the day doesn't count toward a recovery, and has no recommendation where that would be normal.
-- **A stage eases** after `recovery_days` days in a row that have every reading, and are at least `recovery_margin` points over every trigger of a stricter stage than the one it eases to. That includes stages that the zone never reached, but not triggers that are waiting.
+- **Ample water** sets the storage rank aside. When the zone's fullness is at least the policy's `ample_fullness`, each `storage_percentile` trigger that isn't waiting is `clear`, whatever the rank, the margin or that date's number of earlier years. If a level is missing, and the zone would be that full with its unread reservoirs full, they're `unknown`. `ample_fullness` is over 0 and up to 100, with up to two places, and is 95 unless given. Ranks are reported by volume all the same.
+- **A stage eases** after `recovery_days` days in a row that have every reading, and are at least `recovery_margin` points over every trigger of a stricter stage than the one it eases to. That includes stages that the zone never reached, but not triggers that are waiting or that ample water clears.
 
 ## Before you replace a zone's reservoirs or policy
 That's a correction, so the zone's whole past is worked out again with it. Confirm the current stage first if it should stand.
@@ -74,7 +75,7 @@ A proof can't see which rows a SQL statement reads or writes. So these are prove
 - **Usable water** is the table's volume at the level, less its volume at the outlet, also when either is between two points. There's none at or below the outlet, no more is counted above the full level, and it never rises as the level falls.
 - **A zone's totals** on each day are the sum of all its reservoirs, each counted once, from that day's own reading and the table that was in force. Fullness is the summed water over the summed capacity, rounded down.
 - **A missing reading** leaves the zone's day incomplete. A reservoir with a table but no level counts as full for the triggers, and the report shows no volume for the zone. If one has no table, no storage trigger is judged that day. Inflow totals and means leave out the days that lack one.
-- **The stage in a report** is the mildest that the rules allow, going through every calendar day with the policy's triggers, margin, `recovery_days` and `min_years`, and with each confirmation on its own day. In particular:
+- **The stage in a report** is the mildest that the rules allow, going through every calendar day with the policy's triggers, margin, `recovery_days`, `min_years` and `ample_fullness`, and with each confirmation on its own day. In particular:
   - A zone whose fullness is under one of that month's triggers gets at least that stage, the same day.
   - A stage that was triggered, or the latest to be confirmed, stands until a full recovery ends on that day or a later one, and then it does ease.
   - It's only above the latest confirmation if a trigger that strict was crossed, on some day up to the report's.
@@ -82,12 +83,14 @@ A proof can't see which rows a SQL statement reads or writes. So these are prove
   - Readings and confirmations for later days don't change it, and nor does confirming it.
   - Above normal, the recovery days that it shows are the whole run that counts toward the next stage down.
 - **Waiting.** A report shows a trigger as `waiting` exactly when its measure is a percentile that has had no value up to that day. So on the same policy and records, a measure that has crossed a trigger is never waiting on a later day. A day whose triggers are all waiting isn't part of any recovery, and isn't reported as normal.
+- **Ample water.** At or over `ample_fullness`, a storage percentile trigger that isn't waiting shows as `clear`, or as `unknown` if a level is missing, and never tightens the stage. Whatever the policy, only an inflow trigger can be crossed in a brim-full zone.
 - **Ranks** of storage, recent inflow and the season's inflow go by the same date in each earlier year that has a value. Their counts and percentiles are exact, and triggers act on the same percentiles. A similar year is always an earlier one.
 - **Confirming.** No route saves a confirmation unless the same transaction found that stage recommended for the day that it took as current, or with any fullness but that day's measured one. Only a caller whose role is `duty_manager` is let in as one, and likewise for operators and hydrologists.
 
 Only tested:
 - Every SQL statement, and so finding a zone's reservoirs, tables, readings, policy, confirmations, their order, and the current day.
 - Signing in, ending a token, which role each route takes, and that only an admin can tell who has been given an account.
+- That `ample_fullness` is 95 where a policy, new or saved, leaves it out.
 - That valid requests are accepted, entering and correcting data, races and retries.
 - Which years are most similar, a season's change in storage, the `/season` route, and a report's JSON and its other fields, such as `reservoirs` and `needs_confirmation`.
 

@@ -168,3 +168,51 @@ test "a brim-full reservoir stays normal after a survey finds less capacity" {
     expect team.outcome("2025-06-01") == (:normal, 0, :clear)
   })
 }
+
+test "ample water clears a storage trigger on dates with too few earlier years" {
+  with_ranked_zone([1], team => {
+    team.fill_to(90, "2023-06-01", "2023-06-01")
+    team.fill_to(90, "2024-06-01", "2024-06-04")
+    team.fill_to(70, "2025-06-01", "2025-06-01")
+    team.fill_to(96, "2025-06-02", "2025-06-04")
+    expect team.outcome("2025-06-03") == (:emergency, 2, :clear)
+    expect team.outcome("2025-06-04") == (:normal, 0, :clear)
+
+    // However full the zone is, a missing reading restarts the recovery.
+    expect enter(team.operator, 1, `{"day":"2025-06-03","inflow_m3":null}`).status() == 204
+    expect team.outcome("2025-06-04") == (:emergency, 1, :clear)
+    expect enter(team.operator, 1, `{"day":"2025-06-04","level_mm":null}`).status() == 204
+    expect team.outcome("2025-06-04") == (:emergency, 0, :unknown)
+  })
+}
+
+test "water is ample from exactly the policy's fullness" {
+  with_ranked_zone([1], team => {
+    for day in ["2023-06-01", "2024-06-01"] { team.fill_to(100, day, day) }
+    team.fill_to(95, "2025-06-01", "2025-06-01")
+    expect team.outcome("2024-06-01") == (:normal, 0, :waiting)
+    expect team.stage() == "normal"
+    expect enter(team.operator, 1, `{"day":"2025-06-01","level_mm":10499}`).status() == 204
+    expect team.stage() == "emergency"
+
+    policy = team.viewer.get("/zones/1/policy").body
+    for (ample, status) in [("90", 200), ("0", 400), ("100.01", 400)] {
+      expect team.hydrologist.put("/zones/1/policy", policy.replace("95.00", ample)).status()
+        == status
+      expect team.stage() == "normal"
+    }
+  })
+}
+
+test "a storage trigger is unknown if an unread reservoir could make the water ample" {
+  with_ranked_zone([1, 2], team => {
+    for day in ["2023-06-01", "2024-06-01"] {
+      for id in [1, 2] { team.fill_to(100, day, day, id) }
+    }
+
+    team.fill_to(90, "2025-06-01", "2025-06-01")
+    expect team.outcome("2025-06-01") == (:normal, 0, :unknown)
+    team.fill_to(89, "2025-06-01", "2025-06-01")
+    expect team.outcome("2025-06-01") == (:emergency, 0, :crossed)
+  })
+}

@@ -70,6 +70,7 @@ pub data Measures {
   storage_percentile: Percent?,
   inflow_percentile: Percent?,
   has_every_level: Bool,
+  is_ample: Bool,
   is_storage_waiting: Bool,
   is_inflow_waiting: Bool,
 }
@@ -88,6 +89,10 @@ pub fn Measures.is_waiting(self, measure: Measure) -> Bool {
     :storage_percentile => @is_storage_waiting
     :inflow_percentile => @is_inflow_waiting
   }
+}
+
+fn Measures.is_waived(self, measure: Measure) -> Bool {
+  measure == :storage_percentile and @is_ample
 }
 
 fn Policy.percentile(self, rank: Rank?) -> Percent? {
@@ -190,15 +195,18 @@ pub fn Policy.measures(self, past: History, starts: Starts, day: Date) -> Measur
   claim every measure: Measure {
     result.value(measure)?.units == @value_on(past, day, measure)
       and result.is_waiting(measure) == @is_waiting(past, day, measure)
+      and result.is_waived(measure) == @is_waived(past, day, measure)
   }
 
   claim result.has_every_level == (past.on(day).stock is :measured(_))
 
+  fullness = @value(past, day, :fullness)
   Measures {
-    fullness: @value(past, day, :fullness),
+    fullness,
     storage_percentile: @value(past, day, :storage_percentile),
     inflow_percentile: @value(past, day, :inflow_percentile),
     has_every_level: past.on(day).stock is :measured(_),
+    is_ample: fullness is some(known) and known >= @ample_fullness,
     is_storage_waiting: starts.is_waiting(day, :storage_percentile),
     is_inflow_waiting: starts.is_waiting(day, :inflow_percentile),
   }
@@ -208,14 +216,14 @@ pub type Status = crossed | within_margin | clear | unknown | waiting
 pub Status is Json
 
 spec fn is_under(measures: Measures, trigger: Trigger) -> Bool {
-  not measures.is_waiting(trigger.measure)
-    and measures.value(trigger.measure) is some(value)
-    and value < trigger.below
+  if measures.is_waiting(trigger.measure) or measures.is_waived(trigger.measure) { return false }
+  measures.value(trigger.measure) is some(value) and value < trigger.below
 }
 
 spec fn is_clear(measures: Measures, trigger: Trigger, margin: Percent) -> Bool {
-  not measures.is_waiting(trigger.measure)
-    and measures.value(trigger.measure) is some(value)
+  if measures.is_waiting(trigger.measure) { return false }
+  if measures.is_waived(trigger.measure) { return measures.has_every_level }
+  measures.value(trigger.measure) is some(value)
     and value.units >= trigger.below.units + margin.units
     and (measures.has_every_level or trigger.measure == :inflow_percentile)
 }
@@ -227,6 +235,10 @@ pub fn Policy.status(self, trigger: Trigger, measures: Measures) -> Status {
   claim (result == :waiting) == measures.is_waiting(trigger.measure)
 
   if measures.is_waiting(trigger.measure) { return :waiting }
+  if measures.is_waived(trigger.measure) {
+    return if measures.has_every_level { :clear } else { :unknown }
+  }
+
   value = measures.value(trigger.measure) else return :unknown
   if value < trigger.below { return :crossed }
   if trigger.measure != :inflow_percentile and not measures.has_every_level { return :unknown }

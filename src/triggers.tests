@@ -90,6 +90,13 @@ test "a day with an unread reservoir ends the wait, but not one with no table" {
   }
 }
 
+test "ample water doesn't affect a fullness or an inflow trigger" {
+  trigger = Trigger { stage: :watch, measure: each(:fullness, :inflow_percentile), below: 60 }
+  policy = Policy { ..policy_of([trigger]), ample_fullness: 40 }
+  past = history_of("2022-01-01", "2024-04-15", day => reading(500, 2100 - day.year))
+  expect judge(policy, past, "2024-04-15") == (:watch, :watch)
+}
+
 test "a policy that makes no sense has a flaw" {
   expect policy_of([warn_under_half]).flaw() is none
   expect policy_of([Trigger { ..warn_under_half, stage: :normal }]).flaw() == :normal_trigger
