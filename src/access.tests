@@ -8,7 +8,7 @@ with scenarios
 with Keys, keys.KeyChecks = scenes.test_keys()
 
 // This has every field and measure, so that the test can try them all.
-const full_policy: Str = `{"recovery_days":5,"recovery_margin":5,"min_years":3,"triggers":[{"stage":"warning","measure":"fullness","below":50},{"stage":"warning","measure":"storage_percentile","below":20,"months":[4]},{"stage":"watch","measure":"inflow_percentile","below":20}]}`
+const full_policy: Str = `{"recovery_days":5,"recovery_margin":5,"min_years":3,"ample_fullness":90,"triggers":[{"stage":"warning","measure":"fullness","below":50},{"stage":"warning","measure":"storage_percentile","below":20,"months":[4]},{"stage":"watch","measure":"inflow_percentile","below":20}]}`
 
 fn set_up_team(name: Str) -> Customer {
   hydrologist = add_account("{name} hydrologist", :hydrologist)
