@@ -1,7 +1,7 @@
 # Notes
 
 ## Open questions
-None.
+- **Should a correction be able to put a percentile back to waiting?** Here it can, since the wait and rule 9 go by the records as they stand now. If a withdrawn reading, a new reservoir or a higher `min_years` leaves a measure with no value so far, it has never crossed a trigger. A stage that was confirmed for it then eases after a recovery by the other triggers alone. The alternative is to save the day on which each wait ended, which a mistyped reading would then end for good.
 
 ## Rules that must always hold
 1. Water below the outlets is never counted, and a zone's fullness is its summed usable water over its summed usable capacity, in whole cubic metres.

@@ -64,11 +64,11 @@ A list that has more to come has a `next`, to pass as `?after=`. In a report, a 
 - **A stage eases** after `recovery_days` days in a row that have every reading, and are at least `recovery_margin` points over every trigger of a stricter stage than the one it eases to. That includes stages that the zone never reached, but not triggers that are waiting or that ample water clears.
 
 ## Before you replace a zone's reservoirs or policy
-That's a correction, so the zone's whole past is worked out again with it. Confirm the current stage first if it should stand.
+That's a correction, so the zone's whole past is worked out again with it.
 - **A stage that hasn't been confirmed can vanish with no recovery.** At 45% full, lowering a threshold from 50 to 44 ends it. So does adding a reservoir that has no table for the days on which it was triggered.
 - **A drought that was lifted can come back,** if its trigger is still on record and its recovery no longer is. Adding a pond with an old table and no old readings does that, until there's a new recovery. Starting the pond's table on the day of its first reading avoids it.
 - **The zone loses its ranks** and similar years for the years in which an added reservoir has no readings.
-- **A percentile's wait is worked out again.** Losing those years, or raising `min_years`, can leave it waiting. Even a confirmed stage then eases after a recovery that goes by the other triggers alone.
+- **A percentile's wait is worked out again.** Losing those years, or raising `min_years`, can leave it waiting. Even a confirmed stage then eases after a recovery that goes by the other triggers alone, and that may be on record already.
 
 ## What's proved, and what's tested
 A proof can't see which rows a SQL statement reads or writes. So these are proved for whatever rows the database returns, and for the requests that succeed:

@@ -122,6 +122,19 @@ test "once a percentile has had a value, a gap in an earlier year holds the stag
   })
 }
 
+test "the wait goes by the records as they've been corrected" {
+  with_ranked_zone([1], team => {
+    for day in ["2023-06-01", "2024-06-01"] { team.fill_to(90, day, day) }
+    team.fill_to(70, "2025-06-01", "2025-06-01")
+    seen = `{"day":"2025-06-01","stage":"emergency"}`
+    expect add_account("dee", :duty_manager).post("/zones/1/confirmations", seen).status() == 201
+    team.fill_to(70, "2025-06-02", "2025-06-03")
+    expect enter(team.operator, 1, `{"day":"2023-06-01","level_mm":null}`).status() == 204
+    expect team.outcome("2025-06-02") == (:emergency, 2, :waiting)
+    expect team.outcome("2025-06-03") == (:normal, 0, :waiting)
+  })
+}
+
 test "a zone whose triggers are all waiting isn't called normal" {
   with_ranked_zone([1], team => {
     team.set_triggers([low_rank])
