@@ -169,14 +169,7 @@ fn Policy.start_of(self, past: History, last: Date, measure: Measure) -> Date? {
     }
   }
 
-  days = past.first.through(last)
-  prove every day: Date {
-    if time.epoch_day(day) <= time.epoch_day(last) and @value_on(past, day, measure) is not none {
-      days.has(day)
-    }
-  }
-
-  days.first_where(day => @value(past, day, measure) is not none)
+  past.first.through(last).first_where(day => @value(past, day, measure) is not none)
 }
 
 pub fn Policy.starts(self, past: History, last: Date) -> Starts {
