@@ -1,7 +1,7 @@
 # Notes
 
 ## Open questions
-- **Should a correction be able to put a percentile back to waiting?** Here it can, since the wait and rule 9 go by the records as they stand now. If a withdrawn reading, a new reservoir or a higher `min_years` leaves a measure with no value so far, it has never crossed a trigger. A stage that was confirmed for it then eases after a recovery by the other triggers alone. The alternative is to save the day on which each wait ended, which a mistyped reading would then end for good.
+- **Should a backdated change undo an easing that has been confirmed?** It restarts the recovery, so the stage comes back if its trigger is still on record. If only an earlier confirmation held the stage, rules 7 and 13 pull apart. Here rule 7 wins, and the confirmed easing stands.
 
 ## Rules that must always hold
 1. Water below the outlets is never counted, and a zone's fullness is its summed usable water over its summed usable capacity, in whole cubic metres.
@@ -12,19 +12,30 @@
 6. Only a duty manager confirms a stage, only the one that's recommended at that moment, and the record of it never changes.
 7. A confirmation takes the place of the earlier ones. Only a crossed trigger can take the stage above it.
 8. A token that has been reported as revoked or replaced no longer works.
-9. A measure that has ever crossed a trigger is never waiting on a later day, so a gap in an earlier year's record can't lift the stage.
-10. No storage percentile trigger is crossed on a day when the zone is at or over `ample_fullness`.
+9. A measure that has ever crossed a trigger is never waiting on a later day, so neither a gap in an earlier year's record nor a change can lift the stage. This goes by the records as they stand now.
+10. No storage percentile trigger is crossed on a day when the zone, or its ranked reservoirs, are at or over `ample_fullness`.
+11. Saving, replacing or removing a change never alters the report for a day before it.
+12. A rank always compares the same reservoirs in every year.
+13. A change never eases a stage by itself, and no day before it counts toward a recovery that ends on or after its day.
 
 ## Other rules
-- Replacing a zone's reservoirs or its policy is a correction, and applies to the past too.
-- One reservoir can leave a zone's triggers unjudged. Seven missing inflows in 30 days at a pond do that to the inflow triggers, and a pond with no table does it to the storage triggers.
+- Replacing a zone's undated reservoirs or policy is a correction, and applies to every day before the first change that gives the same thing. Saving, replacing or removing a change is a correction only from its day on.
+- A correction may put a percentile back to waiting. If a withdrawn reading, a replaced reservoir or a higher `min_years` leaves a measure with no value so far, it has never crossed a trigger. A stage that was confirmed for it then eases after a recovery by the other triggers alone.
+- Every change restarts a recovery, even one that gives what the zone already had.
+- A change's ids are listed in rising order, with `ranked_ids` filled in. What it doesn't give is null, and may be sent as null.
+- Saving a change for a day before 1900 gets 400. A path that has no date in it gets 404.
+- The limit of 50 different reservoirs counts the undated ones, and those of changes that are still to come.
+- A reading only puts a day on the zone's record if its reservoir served the zone that day. A zone that has always been normal has been so since its first day on record.
+- A change's days are judged even before the zone's first on record, since its ranked reservoirs' earlier readings can cross a trigger or end a wait there.
+- If the zone would only be ample with an unread reservoir full, a storage percentile trigger is `unknown`, even when the ranked reservoirs were all read and rank well.
+- One reservoir can leave a zone's triggers unjudged. Seven missing inflows in 30 days at a ranked pond do that to the inflow triggers. A pond with no table does it to the fullness triggers, and if it's ranked, to the storage percentile's too.
 - A missing reading restarts a recovery, and entering it late mends the run. A zone whose gaps come more often than every `recovery_days` never eases, however full it is.
 - A stage may ease by several steps at once, as far as every day of the recovery supports.
 - The duty manager only confirms, and can't choose another stage.
 - A reservoir that serves several zones counts in full in each.
 - The volume at an outlet is rounded down, like every other. So with an outlet between two of the table's points, a reservoir's usable water can be over the exact figure, by less than 1 m³.
 - `/healthz` only says that the server is up. While the database is down, other routes get 503.
-- A day is missing a reading if any of the zone's reservoirs lacks its level or its inflow.
+- A day is missing a reading if any reservoir that serves the zone that day, ranked or not, lacks its level or its inflow.
 - With a level missing, a storage trigger is still crossed if it would be with that reservoir full. The report shows no zone total for that day.
 - Storage stops waiting on its first day with a value, even if that takes an unread reservoir as full.
 - A trigger that isn't waiting but can't be judged, for lack of readings or of earlier years, shows as `unknown`. It doesn't tighten the stage, but no day counts toward easing below its stage.
@@ -35,7 +46,7 @@
 - An inflow can't be negative.
 - A batch of readings is saved whole or not at all. A reading names whoever last changed it, which sending the same values again doesn't do. Its earlier values aren't kept.
 - A mean over 30 days or a season needs four days in five to have been read. A year with fewer is left out of that comparison.
-- A season's inflow total leaves out the days that lack one, and says how many. It's ranked by its daily mean. Its change in storage is from the day before it began.
+- A season's inflow total leaves out the days that lack one, and says how many. It's ranked by its daily mean. Its change in storage is from the day before it began, and is null unless the same reservoirs serve the zone on both days.
 - The 29th of February is compared with the 28th in years that don't have it.
 - Of two years that are equally similar, the later comes first.
 - Percentages have two places, and are rounded down.
