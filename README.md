@@ -48,6 +48,7 @@ Levels are whole millimetres and volumes whole cubic metres. An inflow is the da
 | `GET`, `PATCH /reservoirs/:id/readings` | `operator` | Enters or corrects up to 4,000 days, from 1900 to today. A value that's left out is kept, and null withdraws it. `GET` takes `from` and `to` |
 | `GET`, `POST /zones`, and `GET`, `PUT /zones/:id` | `hydrologist` | Up to 50 reservoirs each. `season_starts` is `[3,6,9,12]` unless given; `[10]` is a water year |
 | `GET`, `PUT /zones/:id/policy` | `hydrologist` | Up to 200 triggers, and a recovery of up to 366 days |
+| `GET /zones/:id/changes`, and `PUT`, `DELETE …/changes/:from_day` | `hydrologist` | `reservoir_ids`, a whole `policy` or both, from a day in 1900 or later. The zone needs a policy first. Up to 20, with 50 different reservoirs across all dates |
 | `GET /zones/:id/report` | | Totals, ranks, the season, similar years and the stage, for `?day=` or else the latest day on record |
 | `GET /zones/:id/season` | | The running totals on each day of the season, up to the same day |
 | `GET`, `POST /zones/:id/confirmations` | `duty_manager` | Confirms the current report's day and stage, or gets 409 if either has changed |

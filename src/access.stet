@@ -155,6 +155,13 @@ pub fn policies() -> sql.Rows<Policies> { Policies.rows().read_only() }
 
 pub fn policies_for(_: Hydrologist) -> sql.Writable<Policies, sql.Everyone> { Policies.rows() }
 
+pub type Changes {}
+Changes is tables.Shared { name = "zone_change" }
+
+pub fn changes() -> sql.Rows<Changes> { Changes.rows().read_only() }
+
+pub fn changes_for(_: Hydrologist) -> sql.Writable<Changes, sql.Everyone> { Changes.rows() }
+
 pub type Confirmations {}
 Confirmations is tables.Shared { name = "confirmation" }
 

@@ -100,5 +100,19 @@ pub Migrations is db.Schema {
         alter table account add check (id <> 1 or token_hash is null)
         """,
     ).ignorable(),
+    db.step(
+      "create_zone_change",
+      """
+        create table zone_change (
+          zone_id bigint not null references drought_policy,
+          from_day date not null,
+          reservoir_ids bigint[],
+          ranked_ids bigint[] check (cardinality(ranked_ids) > 0 and ranked_ids <@ reservoir_ids),
+          policy jsonb,
+          primary key (zone_id, from_day),
+          check ((reservoir_ids is null) = (ranked_ids is null)),
+          check (reservoir_ids is not null or policy is not null))
+        """,
+    ),
   ]
 }

@@ -12,6 +12,7 @@ import server/db { Db, Tx }
 import server/http
 import ./access { Role }
 import ./accounts
+import ./changes
 import ./database
 import ./reservoirs
 import ./confirmations
@@ -44,6 +45,7 @@ fn add_routes(edit router: http.Router<Text>) {
   zones.add_routes(edit router)
   reports.add_routes(edit router)
   policies.add_routes(edit router)
+  changes.add_routes(edit router)
   confirmations.add_routes(edit router)
   router.health("/healthz", () => true)
 }

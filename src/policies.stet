@@ -21,9 +21,13 @@ pub fn load(edit tx: Tx, zone_id: Int) -> Policy? {
 
 fn show_policy(_: SignedIn<Text>, edit tx: Tx, id: Int) -> Policy { error.found(load(edit tx, id)) }
 
+pub fn require_sound(policy: Policy) {
+  if policy.flaw() is some(flaw) { fail error.bad_request("{flaw.message}", code: "{flaw}") }
+}
+
 fn put_policy(hydrologist: Hydrologist, edit tx: Tx, id: Int, policy: Policy) -> Policy {
   _ = zones.load(edit tx, id)
-  if policy.flaw() is some(flaw) { fail error.bad_request("{flaw.message}", code: "{flaw}") }
+  require_sound(policy)
   tx.execute("""
     insert into {access.policies_for(hydrologist)} (zone_id, policy) values ({id}, {AsText(policy)})
     on conflict (zone_id) do update set policy = excluded.policy

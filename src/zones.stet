@@ -9,6 +9,7 @@ import server/row
 import server/row_ids { Id }
 import server/verbs { Verbs }
 import ./access { Hydrologist, Zones }
+import ./changes
 import ./values { Months, Name }
 
 pub fn add_routes(edit router: http.Router<Text>) {
@@ -43,8 +44,11 @@ fn list_zones(_: SignedIn<Text>, paging: owned.Wanted<100>) -> Page<Zone> {
 
 fn show_zone(_: SignedIn<Text>, edit tx: Tx, id: Int) -> Zone { load(edit tx, id) }
 
-type ReservoirIds = List<Int>
-  where 1 <= it.size <= 50 and values.has_no_repeats(it), "needs 1 to 50 reservoirs, and no repeats"
+pub const max_reservoirs = 50
+
+pub type ReservoirIds = List<Int>
+  where 1 <= it.size <= max_reservoirs and values.has_no_repeats(it),
+    "needs 1 to 50 reservoirs, and no repeats"
 
 // A season starts on the first of each of `season_starts`, so [10] is a water year from October.
 data NewZone is Json {
@@ -72,7 +76,9 @@ fn replace_zone(hydrologist: Hydrologist, edit tx: Tx, id: Int, new: NewZone) ->
     """)
 
   set_sources(hydrologist, edit tx, id, new.reservoir_ids)
-  load(edit tx, id)
+  zone = load(edit tx, id)
+  changes.require_within_limits(edit tx, zone)
+  zone
 }
 
 fn require_free_name(edit tx: Tx, name: Str, own_id: Int?) {
@@ -82,14 +88,18 @@ fn require_free_name(edit tx: Tx, name: Str, own_id: Int?) {
   }
 }
 
-data Source is Row { zone_id: Int, reservoir_id: Int }
-
-fn set_sources(hydrologist: Hydrologist, edit tx: Tx, zone_id: Int, reservoir_ids: [Int]) {
+// Fails with 400 unless each of these is a reservoir.
+pub fn require_known(edit tx: Tx, reservoir_ids: [Int]) {
   known = tx.all<Int>("select id from {access.reservoirs()} where id = any({reservoir_ids})")
   for id in reservoir_ids {
     error.check(known.has(id), "there's no reservoir {id}", code: "unknown_reservoir")
   }
+}
 
+data Source is Row { zone_id: Int, reservoir_id: Int }
+
+fn set_sources(hydrologist: Hydrologist, edit tx: Tx, zone_id: Int, reservoir_ids: [Int]) {
+  require_known(edit tx, reservoir_ids)
   sources = access.sources_for(hydrologist)
   tx.execute("delete from {sources} where zone_id = {zone_id}")
   _ = tx.insert_all(sources, reservoir_ids.map(reservoir_id => Source { zone_id, reservoir_id }))

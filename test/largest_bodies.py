@@ -25,3 +25,8 @@ with service.running() as (hydrologist, operator, _):
     trigger = {"stage": "emergency", "measure": "storage_percentile", "below": 10.25}
     policy = {"recovery_days": 366, "triggers": [{**trigger, "months": MONTHS}] * 200}
     hydrologist("PUT", "/zones/1/policy", policy, indent=4)
+
+    change = {"reservoir_ids": ids, "ranked_ids": ids, "policy": policy}
+    for year in range(1900, 1920):
+        hydrologist("PUT", f"/zones/1/changes/{year}-01-01", change, indent=4)
+    assert len(operator("GET", "/zones/1/changes")["items"]) == 20

@@ -1,0 +1,27 @@
+// Which reservoirs and policy a zone has on each day.
+import time { Date }
+import ./triggers { Policy }
+
+// The reservoirs that serve a zone, and those of them that its ranks go by. Each is in rising
+// order.
+pub data Lineup { reservoir_ids: List<Int>, ranked_ids: List<Int> }
+
+pub data Change { from_day: Date, lineup: Lineup?, policy: Policy? }
+
+// A zone's changes, oldest first. A proof can't see a query's order, so it's checked here.
+pub type Changes = List<Change>
+  where every j in 0..it.size {
+    every i in 0..j { it[i].from_day < it[j].from_day }
+  }
+
+// `undated` applies until a change gives other reservoirs.
+pub data Schedule { undated: Lineup, changes: Changes }
+
+fn Schedule.lineups(self) -> List<Lineup> {
+  [@undated] + @changes.filter_map(change => change.lineup)
+}
+
+// Every reservoir that the zone has on any day.
+pub fn Schedule.reservoir_ids(self) -> List<Int> {
+  Set.of(@lineups().flat_map(lineup => lineup.reservoir_ids)).keys()
+}
