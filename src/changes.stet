@@ -37,11 +37,18 @@ fn ChangeRow.lineup(self) -> Lineup? {
 }
 
 pub fn load(edit tx: Tx, zone: Zone) -> Schedule {
+  claim if succeeds { result.zone_id == zone.id.value }
+  claim if succeeds {
+    result.undated.reservoir_ids == zone.reservoir_ids
+      and result.undated.ranked_ids == zone.reservoir_ids
+  }
+
   rows = tx.all<ChangeRow>(
     "select * from {access.changes()} where zone_id = {zone.id} order by from_day"
   )
 
   Schedule {
+    zone_id: zone.id.value,
     undated: Lineup { reservoir_ids: zone.reservoir_ids, ranked_ids: zone.reservoir_ids },
     changes: rows.map(saved => Change {
       from_day: saved.from_day,

@@ -8,6 +8,7 @@ import server/owned
 import server/row
 import server/verbs { Verbs }
 import ./access { DutyManager }
+import ./changes
 import ./records { Confirmation }
 import ./reports
 import ./stages { Stage }
@@ -46,7 +47,7 @@ fn confirm(manager: DutyManager, edit tx: Tx, id: Int, seen: Seen) -> Created<Co
   }
 
   past = records.load(edit tx, zone, day).history
-  recommended = reports.recommend(edit tx, id, past, day)?.stage
+  recommended = reports.recommend(edit tx, changes.load(edit tx, zone).up_to(day), past, day)?.stage
     else fail error.conflict("the zone has no recommendation", code: "not_recommended")
   if seen.stage != recommended {
     fail error.conflict("the recommended stage is {recommended}", code: "not_recommended")

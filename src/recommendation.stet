@@ -7,7 +7,7 @@ import time { Date }
 import ./history { History }
 import ./ranking
 import ./stages { Evidence, Stage, Standing }
-import ./triggers { Measure, Policy, Starts, Status }
+import ./triggers { Measure, Plan, Starts, Status }
 import ./values { Percent }
 
 pub data TriggerView is Json { stage: Stage, measure: Measure, below: Percent, status: Status }
@@ -25,7 +25,7 @@ pub data ConfirmedStage is Row { day: Date, stage: Stage }
 // ## The rules, in terms of the records
 // A day is given by its position in the history, so these go through every day of the calendar.
 
-pub spec data Facts { policy: Policy, past: History, confirmed: List<ConfirmedStage> }
+pub spec data Facts { plan: Plan, past: History, confirmed: List<ConfirmedStage> }
 
 spec fn Facts.position(self, day: Date) -> Int { time.epoch_day(day) - time.epoch_day(@past.first) }
 
@@ -33,10 +33,14 @@ spec fn Facts.date(self, position: Int) -> Date {
   time.date_of_epoch_day(time.epoch_day(@past.first) + position)
 }
 
-// Whether the policy's number of days in a row, up to this one, all count toward this stage.
+// Whether the number of days in a row that this day's policy asks for, up to this one, all count
+// toward this stage, and none comes before a change.
 spec fn Facts.has_recovered(self, day: Int, stage: Stage) -> Bool {
-  start = day + 1 - @policy.recovery_days
-  start >= 0 and every i in start..day + 1 { @policy.counts_toward(@past, @date(i), stage) }
+  start = day + 1 - @plan.on(@date(day)).recovery_days
+  start >= 0 and every i in start..day + 1 {
+    @plan.counts_toward(@past, @date(i), stage)
+      and (i == start or not @plan.has_change_on(@date(i)))
+  }
 }
 
 // Confirmations are in the order that they were made, and a day goes by its last.
@@ -53,7 +57,7 @@ spec fn Facts.last_confirmed(self, day: Int) -> Stage {
 
 // Whether this stage is strict enough for a day that begins at the stage `before`.
 spec fn Facts.is_enough(self, day: Int, before: Stage, stage: Stage) -> Bool {
-  @policy.allows(@past, @date(day), stage)
+  @plan.allows(@past, @date(day), stage)
     and (Int(stage) >= Int(before) or @has_recovered(day, stage))
 }
 
@@ -85,18 +89,23 @@ spec fn Facts.stage(self, day: Int) -> Stage {
 
 // Whether this is just what the records say of this day.
 spec fn Facts.shows(self, day: Int, evidence: Evidence) -> Bool {
-  evidence.confirmed == @confirmed_on(day) and every stage: Stage {
-    (Int(evidence.triggered) <= Int(stage)) == @policy.allows(@past, @date(day), stage)
-      and (evidence.can_count and Int(evidence.held) <= Int(stage))
-        == @policy.counts_toward(@past, @date(day), stage)
-  }
+  evidence.confirmed == @confirmed_on(day)
+    and evidence.needed == @plan.on(@date(day)).recovery_days
+    and evidence.has_change == @plan.has_change_on(@date(day))
+    and every stage: Stage {
+      (Int(evidence.triggered) <= Int(stage)) == @plan.allows(@past, @date(day), stage)
+        and (evidence.can_count and Int(evidence.held) <= Int(stage))
+          == @plan.counts_toward(@past, @date(day), stage)
+    }
 }
 
-// Whether these have the same policy, and the same records up to this day.
+// Whether these have the same records, and the same policies and changes, up to this day.
 spec fn Facts.agrees_with(self, other: Facts, last: Int) -> Bool {
-  @policy == other.policy and @past.first == other.past.first and every day in 0..last + 1 {
+  @past.first == other.past.first and every day in 0..last + 1 {
     @past.days.get(day) == other.past.days.get(day)
       and @confirmed_on(day) == other.confirmed_on(day)
+      and @plan.on(@date(day)) == other.plan.on(@date(day))
+      and @plan.has_change_on(@date(day)) == other.plan.has_change_on(@date(day))
   }
 }
 
@@ -104,20 +113,20 @@ spec fn Facts.agrees_with(self, other: Facts, last: Int) -> Bool {
 
 // What each day says, from the first of the history to `last`.
 fn daily_evidence(
-  policy: Policy,
+  plan: Plan,
   past: History,
   starts: Starts,
   confirmed: [ConfirmedStage],
   last: Date,
 ) -> List<Evidence> {
-  proved require every day in past.first.through(last) { starts.is_right_on(policy, past, day) }
-  spec facts = Facts { policy, past, confirmed }
+  proved require every day in past.first.through(last) { starts.is_right_on(plan, past, day) }
+  spec facts = Facts { plan, past, confirmed }
   claim result.size == max(facts.position(last) + 1, 0)
   claim every i, each in result { facts.shows(i, each) }
 
   days = past.first.through(last)
   prove every i, each in days { each == facts.date(i) } by { time.epoch_day_round_trip(each) }
-  var evidence = days.map(each => policy.evidence(past, starts, each))
+  var evidence = days.map(each => plan.evidence(past, starts, each))
   for done, confirmation in confirmed {
     invariant every i, each in evidence {
       each.confirmed == confirmed[..done].last_where(other => facts.position(other.day) == i)?.stage
@@ -133,21 +142,21 @@ fn daily_evidence(
 // With no storage on record, or with every trigger waiting, "normal" would be false comfort, so
 // there's no recommendation instead.
 pub fn recommend(
-  policy: Policy,
+  plan: Plan,
   past: History,
   confirmed: [ConfirmedStage],
   day: Date,
 ) -> Recommendation? {
-  spec facts = Facts { policy, past, confirmed }
+  spec facts = Facts { plan, past, confirmed }
   spec today = facts.position(day)
   claim if result is some(found) { found.stage == facts.stage(today) }
   claim (result is none)
     == (facts.stage(today) == :normal
-      and (policy.is_all_waiting(past, day)
+      and (plan.is_all_waiting(past, day)
         or every i in 0..today + 1 { past.storage(facts.date(i)) is none }))
 
   // A zone that's under a trigger is never told anything milder, and never told nothing.
-  claim every trigger in policy.triggers {
+  claim every trigger in plan.on(day).triggers {
     stock = past.on(day).stock
     is_under = stock.most() * 10_000 < trigger.below.units * stock.capacity()
     if trigger.measure == :fullness
@@ -162,7 +171,7 @@ pub fn recommend(
   // that's confirmed gets around that.
   spec recommended = result?.stage else :normal
   claim every earlier in 0..today + 1 {
-    if not policy.allows(past, facts.date(earlier), recommended) {
+    if not plan.allows(past, facts.date(earlier), recommended) {
       any later in earlier..today + 1 { facts.has_recovered(later, recommended) }
     }
   }
@@ -178,7 +187,7 @@ pub fn recommend(
 
   // It never eases on a day with a missing reading, or until a whole recovery after one, beyond
   // what was confirmed for that day before the reading went missing.
-  claim every gap in today + 1 - policy.recovery_days..today + 1 {
+  claim every gap in today + 1 - plan.on(day).recovery_days..today + 1 {
     past.on(facts.date(gap)).is_complete()
       or Int(recommended) >= Int(facts.stage(today - 1))
       or (facts.confirmed_on(today) is some(signed) and Int(recommended) >= Int(signed))
@@ -192,7 +201,7 @@ pub fn recommend(
   // It takes a crossed trigger to go above the latest confirmation, whatever was confirmed before.
   claim every milder: Stage {
     if Int(facts.last_confirmed(today)) <= Int(milder) < Int(recommended) {
-      any earlier in 0..today + 1 { not policy.allows(past, facts.date(earlier), milder) }
+      any earlier in 0..today + 1 { not plan.allows(past, facts.date(earlier), milder) }
     }
   }
 
@@ -206,20 +215,23 @@ pub fn recommend(
 
   // No day with a missing reading is shown as part of a recovery.
   claim if result is some(found) {
-    found.recovery_days_needed == policy.recovery_days
+    found.recovery_days_needed == plan.on(day).recovery_days
       and every i in today + 1 - found.recovery_days_counted..today + 1 {
         past.on(facts.date(i)).is_complete()
       }
   }
 
-  // It's the whole run of days that count toward the next stage down.
+  // It's the whole run of days that count toward the next stage down, since the latest change.
   claim if result is some(found) {
     setback = today - found.recovery_days_counted
     every milder: Stage {
       if Int(milder) + 1 == Int(found.stage) {
-        (setback < 0 or not policy.counts_toward(past, facts.date(setback), milder))
+        (setback < 0
+            or not plan.counts_toward(past, facts.date(setback), milder)
+            or (setback < today and plan.has_change_on(facts.date(setback + 1))))
           and every i in setback + 1..today + 1 {
-            policy.counts_toward(past, facts.date(i), milder)
+            plan.counts_toward(past, facts.date(i), milder)
+              and (i == setback + 1 or not plan.has_change_on(facts.date(i)))
           }
       }
     }
@@ -228,15 +240,15 @@ pub fn recommend(
   // A trigger shows as waiting just while its measure is, and it takes a value to cross one.
   claim if result is some(found) {
     every shown in found.triggers {
-      (shown.status == :waiting) == policy.is_waiting(past, day, shown.measure)
-        and (shown.status != :crossed or policy.value_on(past, day, shown.measure) is not none)
+      (shown.status == :waiting) == plan.is_waiting(past, day, shown.measure)
+        and (shown.status != :crossed or plan.value_on(past, day, shown.measure) is not none)
     }
   }
 
   // With ample water no storage percentile is crossed, but it takes every level to be clear.
   claim if result is some(found) {
     every shown in found.triggers {
-      if policy.is_waived(past, day, shown.measure) and shown.status != :waiting {
+      if plan.is_waived(past, day, shown.measure) and shown.status != :waiting {
         shown.status == if past.storage(day) is none { :unknown } else { :clear }
       }
     }
@@ -253,17 +265,17 @@ pub fn recommend(
 
   days = past.first.through(day)
   prove every i, each in days { each == facts.date(i) } by { time.epoch_day_round_trip(each) }
-  starts = policy.starts(past, day)
-  evidence = daily_evidence(policy, past, starts, confirmed, day)
-  replayed = stages.replay(evidence, policy.recovery_days)
+  starts = plan.starts(past, day)
+  evidence = daily_evidence(plan, past, starts, confirmed, day)
+  replayed = stages.replay(evidence)
   proof a_replay_follows_the_rules(facts, evidence, replayed, evidence.size)
   prove facts.date(today) == day
-  prove if today >= 0 { policy.allows(past, day, facts.stage(today)) } by {
+  prove if today >= 0 { plan.allows(past, day, facts.stage(today)) } by {
     a_stage_is_enough(facts, today)
   }
 
   prove every earlier in 0..today + 1 {
-    if not policy.allows(past, facts.date(earlier), facts.stage(today)) {
+    if not plan.allows(past, facts.date(earlier), facts.stage(today)) {
       any later in earlier..today + 1 { facts.has_recovered(later, facts.stage(today)) }
     }
   } by {
@@ -284,7 +296,8 @@ pub fn recommend(
   proof a_stage_has_a_reason(facts, today)
 
   stage = (try replayed.last()).stage
-  measures = policy.measures(past, starts, day)
+  measures = plan.measures(past, starts, day)
+  policy = plan.on(day)
   in_force = policy.triggers.filter(trigger => trigger.months.has(day.month))
   if stage == :normal {
     if in_force.all(trigger => measures.is_waiting(trigger.measure)) { return none }
@@ -320,8 +333,8 @@ pub proof fn a_stage_never_depends_on_later_days(then: Facts, now: Facts, day: D
 pub proof fn a_crossed_measure_never_waits_again(then: Facts, now: Facts, day: Date, later: Date) {
   require then.agrees_with(now, then.position(day)) and then.position(day) <= then.position(later)
   require max(then.confirmed.size, now.confirmed.size) <= Size.max_items()  // as in any real list
-  claim if recommend(then.policy, then.past, then.confirmed, day) is some(first)
-      and recommend(now.policy, now.past, now.confirmed, later) is some(second) {
+  claim if recommend(then.plan, then.past, then.confirmed, day) is some(first)
+      and recommend(now.plan, now.past, now.confirmed, later) is some(second) {
     every was in first.triggers {
       every shown in second.triggers {
         if was.status == :crossed and shown.measure == was.measure { shown.status != :waiting }

@@ -6,13 +6,16 @@ import server/db { Tx }
 import server/http { SignedIn }
 import server/verbs { Verbs }
 import ./calendar
+import ./changes
 import ./history { History, Totals }
 import ./policies
 import ./ranking { Rank }
 import ./recommendation { Recommendation }
 import ./records { Confirmation }
+import ./schedule { Schedule }
 import ./seasons { SeasonTotals }
 import ./similar_years { SimilarYear }
+import ./triggers { Plan }
 import ./values { Percent, RecordDay }
 import ./zones { Zone }
 
@@ -39,19 +42,24 @@ fn AsOf.resolve(self, edit tx: Tx, zone: Zone) -> Date {
   day
 }
 
-pub fn recommend(edit tx: Tx, zone_id: Int, past: History, day: Date) -> Recommendation? {
+pub fn recommend(edit tx: Tx, so_far: Schedule, past: History, day: Date) -> Recommendation? {
   claim if succeeds {
-    last policies.load(_, zone_id) returned found
+    last policies.load(_, so_far.zone_id) returned found
       and if found is some(policy) {
-        last records.confirmed_stages(_, zone_id, day) returned confirmed
-          and result == recommendation.recommend(policy, past, confirmed, day)
+        last records.confirmed_stages(_, so_far.zone_id, day) returned confirmed
+          and result == recommendation.recommend(
+            Plan { undated: policy, changes: so_far.changes },
+            past,
+            confirmed,
+            day,
+          )
       } else {
         result is none
       }
   }
 
-  policy = try policies.load(edit tx, zone_id)
-  recommendation.recommend(policy, past, records.confirmed_stages(edit tx, zone_id, day), day)
+  plan = Plan { undated: try policies.load(edit tx, so_far.zone_id), changes: so_far.changes }
+  recommendation.recommend(plan, past, records.confirmed_stages(edit tx, so_far.zone_id, day), day)
 }
 
 data TotalsView {
@@ -88,6 +96,7 @@ data Report {
   zone: Text,
   day: Date,
   days_old: Int,
+  changed_on: Date?,
   is_complete: Bool,
   recommendation: Recommendation?,
   confirmed: Confirmation?,
@@ -109,7 +118,13 @@ fn show_report(_: SignedIn<Text>, edit tx: Tx, id: Int, as_of: AsOf) -> Report {
   claim if succeeds {
     last zones.load(_, id) returned zone
       and last records.load(_, zone, result.day) returned loaded
-      and last recommend(_, id, loaded.history, result.day) returned recommended
+      and last changes.load(_, zone) returned planned
+      and last recommend(
+        _,
+        planned.up_to(result.day),
+        loaded.history,
+        result.day,
+      ) returned recommended
       and result.recommendation == recommended
       and result.totals == totals_view(loaded.history.on(result.day))
       and result.storage_rank == ranking.of_storage(loaded.history, result.day)
@@ -122,12 +137,14 @@ fn show_report(_: SignedIn<Text>, edit tx: Tx, id: Int, as_of: AsOf) -> Report {
   day = as_of.resolve(edit tx, zone)
   loaded = records.load(edit tx, zone, day)
   past = loaded.history
-  recommended = recommend(edit tx, id, past, day)
+  so_far = changes.load(edit tx, zone).up_to(day)
+  recommended = recommend(edit tx, so_far, past, day)
   confirmed = records.last_confirmation(edit tx, id, day)
   Report {
     zone: zone.name,
     day,
     days_old: time.days_between(day, calendar.today()),
+    changed_on: so_far.changes.last()?.from_day,
     is_complete: past.on(day).is_complete(),
     recommendation: recommended,
     confirmed,

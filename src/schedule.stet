@@ -14,8 +14,16 @@ pub type Changes = List<Change>
     every i in 0..j { it[i].from_day < it[j].from_day }
   }
 
-// `undated` applies until a change gives other reservoirs.
-pub data Schedule { undated: Lineup, changes: Changes }
+// A zone's reservoirs. `undated` applies until a change gives others.
+pub data Schedule { zone_id: Int, undated: Lineup, changes: Changes }
+
+// All that a report for this day may go by.
+pub fn Schedule.up_to(self, day: Date) -> Schedule {
+  claim result.zone_id == @zone_id and result.undated == @undated
+  claim result.changes == @changes.filter(change => change.from_day <= day)
+
+  Schedule { ..self, changes: @changes.filter(change => change.from_day <= day) }
+}
 
 fn Schedule.lineups(self) -> List<Lineup> {
   [@undated] + @changes.filter_map(change => change.lineup)

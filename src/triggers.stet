@@ -3,6 +3,7 @@ import json { Json }
 import time { Date }
 import ./history { History }
 import ./ranking { Rank }
+import ./schedule { Changes }
 import ./stages { Evidence, RecoveryDays, Stage }
 import ./values { Hundredths, Months, Percent }
 
@@ -64,6 +65,33 @@ pub fn Policy.flaw(self) -> Flaw? {
   none
 }
 
+// A zone's policies. `undated` applies until a change gives another.
+pub data Plan { undated: Policy, changes: Changes = [] }
+
+pub fn Plan.on(self, day: Date) -> read Policy {
+  claim if every change in @changes { change.policy is none or day < change.from_day } {
+    result == @undated
+  }
+
+  // A policy applies from its own day, until another takes over.
+  claim every change in @changes {
+    is_replaced = any next in @changes {
+      next.policy is not none and change.from_day < next.from_day <= day
+    }
+
+    if change.policy is some(policy) and change.from_day <= day and not is_replaced {
+      result == policy
+    }
+  }
+
+  @changes.last_where(change => change.from_day <= day and change.policy is not none)?.policy
+    else @undated
+}
+
+pub fn Plan.has_change_on(self, day: Date) -> Bool {
+  @changes.any(change => change.from_day == day)
+}
+
 // A day's measures. Unless `has_every_level`, those of storage are the most that they could be.
 pub data Measures {
   fullness: Percent?,
@@ -101,44 +129,44 @@ fn Policy.percentile(self, rank: Rank?) -> Percent? {
 }
 
 // What a trigger on this measure goes by, in hundredths of a percent, if it can be judged at all.
-pub spec fn Policy.value_on(self, past: History, day: Date, measure: Measure) -> Int? {
+pub spec fn Plan.value_on(self, past: History, day: Date, measure: Measure) -> Int? {
   stock = past.on(day).stock
   match measure {
     :fullness => if stock is :unknown { none } else { stock.most() * 10_000 / stock.capacity() }
     :storage_percentile => {
       earlier = ranking.earlier_storage(past, day)
-      if stock is :unknown or earlier.size < @min_years { return none }
+      if stock is :unknown or earlier.size < @on(day).min_years { return none }
       ranking.share_lower(stock.most(), earlier)
     }
     :inflow_percentile => {
       earlier = ranking.earlier_inflows(past, day)
-      if earlier.size < @min_years { return none }
+      if earlier.size < @on(day).min_years { return none }
       ranking.share_lower(try past.recent_inflow(day), earlier)
     }
   }
 }
 
-// A percentile waits until the first day on which it has a value.
-pub spec fn Policy.is_waiting(self, past: History, day: Date, measure: Measure) -> Bool {
+// A percentile waits until the first day on which it has a value, by that day's own policy.
+pub spec fn Plan.is_waiting(self, past: History, day: Date, measure: Measure) -> Bool {
   measure != :fullness and every other: Date {
     if time.epoch_day(other) <= time.epoch_day(day) { @value_on(past, other, measure) is none }
   }
 }
 
-pub spec fn Policy.is_all_waiting(self, past: History, day: Date) -> Bool {
-  every trigger in @triggers {
+pub spec fn Plan.is_all_waiting(self, past: History, day: Date) -> Bool {
+  every trigger in @on(day).triggers {
     if trigger.months.has(day.month) { @is_waiting(past, day, trigger.measure) }
   }
 }
 
-fn Policy.value(self, past: History, day: Date, measure: Measure) -> Percent? {
+fn Plan.value(self, past: History, day: Date, measure: Measure) -> Percent? {
   claim result?.units == @value_on(past, day, measure)
 
   most = past.on(day).stock.upper_bound()
   match measure {
     :fullness => most?.fullness()
-    :storage_percentile => @percentile(ranking.of_volume(past, day, (try most).usable))
-    :inflow_percentile => @percentile(ranking.of_inflow(past, day))
+    :storage_percentile => @on(day).percentile(ranking.of_volume(past, day, (try most).usable))
+    :inflow_percentile => @on(day).percentile(ranking.of_inflow(past, day))
   }
 }
 
@@ -155,13 +183,13 @@ fn Starts.is_waiting(self, day: Date, measure: Measure) -> Bool {
   time.days_between(day, start else return true) > 0
 }
 
-pub spec fn Starts.is_right_on(self, policy: Policy, past: History, day: Date) -> Bool {
+pub spec fn Starts.is_right_on(self, plan: Plan, past: History, day: Date) -> Bool {
   every measure: Measure {
-    @is_waiting(day, measure) == policy.is_waiting(past, day, measure)
+    @is_waiting(day, measure) == plan.is_waiting(past, day, measure)
   }
 }
 
-fn Policy.start_of(self, past: History, last: Date, measure: Measure) -> Date? {
+fn Plan.start_of(self, past: History, last: Date, measure: Measure) -> Date? {
   claim if result is some(start) { @value_on(past, start, measure) is not none }
   claim every day: Date {
     if time.epoch_day(day) <= time.epoch_day(last) and @value_on(past, day, measure) is not none {
@@ -172,7 +200,7 @@ fn Policy.start_of(self, past: History, last: Date, measure: Measure) -> Date? {
   past.first.through(last).first_where(day => @value(past, day, measure) is not none)
 }
 
-pub fn Policy.starts(self, past: History, last: Date) -> Starts {
+pub fn Plan.starts(self, past: History, last: Date) -> Starts {
   claim every day: Date {
     if time.epoch_day(day) <= time.epoch_day(last) { result.is_right_on(self, past, day) }
   }
@@ -183,7 +211,7 @@ pub fn Policy.starts(self, past: History, last: Date) -> Starts {
   }
 }
 
-pub fn Policy.measures(self, past: History, starts: Starts, day: Date) -> Measures {
+pub fn Plan.measures(self, past: History, starts: Starts, day: Date) -> Measures {
   proved require starts.is_right_on(self, past, day)
   claim every measure: Measure {
     result.value(measure)?.units == @value_on(past, day, measure)
@@ -199,7 +227,7 @@ pub fn Policy.measures(self, past: History, starts: Starts, day: Date) -> Measur
     storage_percentile: @value(past, day, :storage_percentile),
     inflow_percentile: @value(past, day, :inflow_percentile),
     has_every_level: past.on(day).stock is :measured(_),
-    is_ample: fullness is some(known) and known >= @ample_fullness,
+    is_ample: fullness is some(known) and known >= @on(day).ample_fullness,
     is_storage_waiting: starts.is_waiting(day, :storage_percentile),
     is_inflow_waiting: starts.is_waiting(day, :inflow_percentile),
   }
@@ -239,6 +267,7 @@ pub fn Policy.status(self, trigger: Trigger, measures: Measures) -> Status {
 }
 
 fn Policy.weigh(self, measures: Measures, month: time.Month, is_complete: Bool) -> Evidence {
+  claim result.needed == @recovery_days
   claim result.can_count
     == (is_complete and any trigger in @triggers {
       trigger.months.has(month) and not measures.is_waiting(trigger.measure)
@@ -278,21 +307,26 @@ fn Policy.weigh(self, measures: Measures, month: time.Month, is_complete: Bool) 
     if status != :clear { held = stages.stricter(held, trigger.stage) }
   }
 
-  Evidence { can_count: is_complete and not is_all_waiting, triggered, held }
+  Evidence {
+    can_count: is_complete and not is_all_waiting,
+    triggered,
+    held,
+    needed: @recovery_days,
+  }
 }
 
 // Whether this measure is the storage percentile, on a day when the zone has ample water, or would
 // have with its unread reservoirs full.
-pub spec fn Policy.is_waived(self, past: History, day: Date, measure: Measure) -> Bool {
+pub spec fn Plan.is_waived(self, past: History, day: Date, measure: Measure) -> Bool {
   stock = past.on(day).stock
   measure == :storage_percentile
     and stock is not :unknown
-    and stock.most() * 10_000 >= @ample_fullness.units * stock.capacity()
+    and stock.most() * 10_000 >= @on(day).ample_fullness.units * stock.capacity()
 }
 
 // Whether no trigger of a stricter stage than this one is crossed on this day.
-pub spec fn Policy.allows(self, past: History, day: Date, stage: Stage) -> Bool {
-  every trigger in @triggers {
+pub spec fn Plan.allows(self, past: History, day: Date, stage: Stage) -> Bool {
+  every trigger in @on(day).triggers {
     if Int(trigger.stage) > Int(stage) and trigger.months.has(day.month) {
       @is_waived(past, day, trigger.measure)
         or not (@value_on(past, day, trigger.measure) is some(value)
@@ -303,26 +337,27 @@ pub spec fn Policy.allows(self, past: History, day: Date, stage: Stage) -> Bool 
 
 // Whether this day has every reading, and is over every stricter stage's triggers by the margin.
 // Those that are waiting are left out, so long as the day has some other trigger to go by.
-pub spec fn Policy.counts_toward(self, past: History, day: Date, stage: Stage) -> Bool {
+pub spec fn Plan.counts_toward(self, past: History, day: Date, stage: Stage) -> Bool {
   past.on(day).stock is :measured(_)
     and past.on(day).inflow is not none
     and not @is_all_waiting(past, day)
-    and every trigger in @triggers {
+    and every trigger in @on(day).triggers {
       if Int(trigger.stage) > Int(stage) and trigger.months.has(day.month) {
         @is_waiting(past, day, trigger.measure)
           or @is_waived(past, day, trigger.measure)
           or (@value_on(past, day, trigger.measure) is some(value)
-            and value >= trigger.below.units + @recovery_margin.units)
+            and value >= trigger.below.units + @on(day).recovery_margin.units)
       }
     }
 }
 
-pub fn Policy.evidence(self, past: History, starts: Starts, day: Date) -> Evidence {
+pub fn Plan.evidence(self, past: History, starts: Starts, day: Date) -> Evidence {
   proved require starts.is_right_on(self, past, day)
   claim result.can_count
     == (past.on(day).stock is :measured(_)
       and past.on(day).inflow is not none
       and not @is_all_waiting(past, day))
+  claim result.needed == @on(day).recovery_days and result.has_change == @has_change_on(day)
   claim result.confirmed is none
   claim every stage: Stage {
     (Int(result.triggered) <= Int(stage)) == @allows(past, day, stage)
@@ -332,5 +367,6 @@ pub fn Policy.evidence(self, past: History, starts: Starts, day: Date) -> Eviden
     (result.can_count and Int(result.held) <= Int(stage)) == @counts_toward(past, day, stage)
   }
 
-  @weigh(@measures(past, starts, day), day.month, past.on(day).is_complete())
+  weighed = @on(day).weigh(@measures(past, starts, day), day.month, past.on(day).is_complete())
+  Evidence { ..weighed, has_change: @has_change_on(day) }
 }

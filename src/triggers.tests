@@ -10,7 +10,8 @@ const warn_under_half = Trigger { stage: :warning, measure: :fullness, below: 50
 
 // The stages that a day triggers and holds.
 fn judge(policy: Policy, past: History, day: Str) -> (Stage, Stage) {
-  evidence = policy.evidence(past, policy.starts(past, date(day)), date(day))
+  plan = Plan { undated: policy }
+  evidence = plan.evidence(past, plan.starts(past, date(day)), date(day))
   (evidence.triggered, evidence.held)
 }
 

@@ -10,12 +10,11 @@ proof fn one_day_follows_the_rules(
 ) {
   require 0 <= day < evidence.size
   require every i, each in evidence { facts.shows(i, each) }
-  require stages.obeys_rules(evidence, day, facts.policy.recovery_days, before, after)
+  require stages.obeys_rules(evidence, day, before, after)
   claim after == facts.mildest(day, before)
 
   prove every stage: Stage {
-    stages.has_recovered(evidence, day, facts.policy.recovery_days, stage)
-      == facts.has_recovered(day, stage)
+    stages.has_recovered(evidence, day, stage) == facts.has_recovered(day, stage)
   }
 }
 
@@ -29,10 +28,9 @@ proof fn a_replay_follows_the_rules(
   require every i, each in evidence { facts.shows(i, each) }
   require every day, standing in replayed {
     eve = stages.eve_of(replayed, day)
-    needed = facts.policy.recovery_days
     start = eve.start_of_next(evidence[day].confirmed)
-    stages.obeys_rules(evidence, day, needed, start, standing.stage)
-      and stages.obeys_rules(evidence, day, needed, eve.by_readings, standing.by_readings)
+    stages.obeys_rules(evidence, day, start, standing.stage)
+      and stages.obeys_rules(evidence, day, eve.by_readings, standing.by_readings)
   }
 
   claim every day in 0..count {
@@ -66,7 +64,7 @@ proof fn a_stage_has_a_reason(facts: Facts, day: Int) {
   claim every milder: Stage {
     if Int(milder) < Int(facts.by_readings(day)) {
       any earlier in 0..day + 1 {
-        not facts.policy.allows(facts.past, facts.date(earlier), milder)
+        not facts.plan.allows(facts.past, facts.date(earlier), milder)
       }
     }
   }
@@ -78,7 +76,7 @@ proof fn a_stage_has_a_reason(facts: Facts, day: Int) {
 
 proof fn a_trigger_stands_until_a_recovery(facts: Facts, from: Int, to: Int, milder: Stage) {
   require 0 <= from <= to
-  require not facts.policy.allows(facts.past, facts.date(from), milder)
+  require not facts.plan.allows(facts.past, facts.date(from), milder)
   claim Int(facts.by_readings(to)) > Int(milder)
     or any day in from..to + 1 { facts.has_recovered(day, milder) }
 
@@ -104,7 +102,7 @@ proof fn values_agree(a: Facts, b: Facts, last: Int, day: Date) {
   require a.agrees_with(b, last) and a.position(day) <= last
   claim a.past.on(day) == b.past.on(day)
   claim every measure: Measure {
-    a.policy.value_on(a.past, day, measure) == b.policy.value_on(b.past, day, measure)
+    a.plan.value_on(a.past, day, measure) == b.plan.value_on(b.past, day, measure)
   }
 
   history.a_day_never_depends_on_later_ones(a.past, b.past, day)
@@ -122,15 +120,15 @@ proof fn values_agree(a: Facts, b: Facts, last: Int, day: Date) {
 proof fn judgments_agree(a: Facts, b: Facts, last: Int, day: Date) {
   require a.agrees_with(b, last) and a.position(day) <= last
   claim every stage: Stage {
-    a.policy.allows(a.past, day, stage) == b.policy.allows(b.past, day, stage)
-      and a.policy.counts_toward(a.past, day, stage) == b.policy.counts_toward(b.past, day, stage)
+    a.plan.allows(a.past, day, stage) == b.plan.allows(b.past, day, stage)
+      and a.plan.counts_toward(a.past, day, stage) == b.plan.counts_toward(b.past, day, stage)
   }
 
   values_agree(a, b, last, day)
   prove every other: Date {
     if time.epoch_day(other) <= time.epoch_day(day) {
       every measure: Measure {
-        a.policy.value_on(a.past, other, measure) == b.policy.value_on(b.past, other, measure)
+        a.plan.value_on(a.past, other, measure) == b.plan.value_on(b.past, other, measure)
       }
     }
   } by {
@@ -138,7 +136,7 @@ proof fn judgments_agree(a: Facts, b: Facts, last: Int, day: Date) {
   }
 
   prove every measure: Measure {
-    a.policy.is_waiting(a.past, day, measure) == b.policy.is_waiting(b.past, day, measure)
+    a.plan.is_waiting(a.past, day, measure) == b.plan.is_waiting(b.past, day, measure)
   }
 }
 
@@ -152,9 +150,9 @@ proof fn stages_agree(a: Facts, b: Facts, last: Int, day: Int) {
     time.epoch_day_round_trip(a.past.first)
     prove every i in 0..day + 1 {
       every stage: Stage {
-        a.policy.allows(a.past, a.date(i), stage) == b.policy.allows(b.past, b.date(i), stage)
-          and a.policy.counts_toward(a.past, a.date(i), stage)
-            == b.policy.counts_toward(b.past, b.date(i), stage)
+        a.plan.allows(a.past, a.date(i), stage) == b.plan.allows(b.past, b.date(i), stage)
+          and a.plan.counts_toward(a.past, a.date(i), stage)
+            == b.plan.counts_toward(b.past, b.date(i), stage)
       }
     } by {
       judgments_agree(a, b, last, a.date(i))

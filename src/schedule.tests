@@ -1,0 +1,160 @@
+// Reports on a zone that has changes.
+import json
+import keys
+import server/scenarios
+import ./samples { date }
+import ./scenes { Team, add_account, enter }
+import ./stages { Stage }
+
+with scenarios
+with Keys, keys.KeyChecks = scenes.test_keys()
+
+// A and B can each hold 1,000,000 m³, and the pond 10,000.
+const a = 1
+const b = 2
+const pond = 3
+
+const lake_table: Str = `{"outlet_level_mm":1000,"full_level_mm":11000,"points":[{"level_mm":0,"volume_m3":0},{"level_mm":12000,"volume_m3":1200000}]}`
+
+const usual_policy: Str = `{"recovery_days":3,"recovery_margin":5,"min_years":2,"triggers":[{"stage":"watch","measure":"fullness","below":60},{"stage":"severe","measure":"storage_percentile","below":10}]}`
+
+// Runs a scene in which zone 1 has A alone, and `usual_policy`.
+fn with_lake(scene: fn(Team)) {
+  scenes.with_zone(team => {
+    hydrologist = team.hydrologist
+    expect scenes.add_reservoir(hydrologist, "Pond") == pond
+    for id in [a, b, pond] {
+      volumes = lake_table.replace("1200000", if id == pond { "12000" } else { "1200000" })
+      expect hydrologist.put("/reservoirs/{id}/tables/2000-01-01", volumes).status() == 200
+    }
+
+    expect hydrologist.put("/zones/1", `{"name":"North","reservoir_ids":[1]}`).status() == 200
+    expect hydrologist.put("/zones/1/policy", usual_policy).status() == 200
+    scene(team)
+  })
+}
+
+// Enters the level that's this full, and an inflow, for one day or for each up to `to`.
+fn Team.gauge(self, id: Int, percent: Int, from: Str, to: Str? = none, inflow: Int = 10) {
+  entries = date(from).through(date(to else from)).map(day => {
+    entry = json.object().put("day", day).put("level_mm", 1000 + 100 * percent)
+    entry.put("inflow_m3", inflow).finish()
+  })
+
+  expect enter(@operator, id, entries.join(",")).status() == 204
+}
+
+fn Team.change(self, day: Str, body: Str) {
+  expect @hydrologist.put("/zones/1/changes/{day}", body).status() == 200
+}
+
+// Gives `usual_policy` from this day, with one piece of its text replaced.
+fn Team.revise(self, day: Str, piece: Str, replacement: Str) {
+  @change(day, `{"policy":` + usual_policy.replace(piece, replacement) + "}")
+}
+
+fn Team.confirm(self, day: Str, stage: Stage) {
+  seen = json.object().put("day", day).put("stage", stage).finish()
+  expect add_account("{stage} {day}", :duty_manager).post("/zones/1/confirmations", seen).status()
+    == 201
+}
+
+// The stage, the day that it began, and the recovery days counted.
+fn Team.standing(self, day: Str) -> Text {
+  found = json.parse(@report(day).body).at("recommendation").decode<Standing>()
+  "{found.stage} since {found.since}, {found.recovery_days_counted} counted"
+}
+
+data Standing is json.Json { stage: Stage, since: Text, recovery_days_counted: Int }
+
+// The status of the storage percentile trigger.
+fn Team.trigger(self, day: Str) -> Text { @report(day).text_at("recommendation.triggers.1.status") }
+
+// ## Policies
+
+test "each day is judged by its own policy" {
+  with_lake(team => {
+    team.gauge(a, 55, "2025-06-01", "2025-06-06")
+    for (day, below) in [("2025-06-03", "50"), ("2025-06-06", "56"), ("2099-01-01", "90")] {
+      team.revise(day, "60", below)
+    }
+
+    expect team.standing("2025-06-02") == "watch since 2025-06-01, 0 counted"
+    expect team.standing("2025-06-03") == "watch since 2025-06-01, 1 counted"
+    expect team.standing("2025-06-04") == "watch since 2025-06-01, 2 counted"
+    expect team.stage("2025-06-05") == "normal"
+    expect team.standing("2025-06-06") == "watch since 2025-06-06, 0 counted"
+    expect team.report("2025-06-02").json_at("changed_on") == "null"
+    expect team.report("2025-06-05").text_at("changed_on") == "2025-06-03"
+    expect team.report().text_at("changed_on") == "2025-06-06"
+    expect team.report().json_at("recommendation.triggers.0.below") == "56.00"
+
+    expect team.hydrologist.delete("/zones/1/changes/2025-06-03").status() == 204
+    expect team.standing("2025-06-05") == "watch since 2025-06-01, 0 counted"
+  })
+}
+
+test "even a change that alters nothing restarts a recovery, confirmed or not" {
+  with_lake(team => {
+    team.gauge(a, 50, "2025-06-01")
+    team.gauge(a, 80, "2025-06-02", "2025-06-04")
+    expect team.stage("2025-06-04") == "normal"
+    if each(false, true) { team.confirm("2025-06-04", :normal) }
+    team.gauge(a, 80, "2025-06-05", "2025-06-06")
+
+    team.change("2025-06-04", `{"reservoir_ids":[1]}`)
+    expect team.standing("2025-06-03") == "watch since 2025-06-01, 2 counted"
+    expect team.standing("2025-06-04") == "watch since 2025-06-01, 1 counted"
+    expect team.standing("2025-06-05") == "watch since 2025-06-01, 2 counted"
+    expect team.stage("2025-06-06") == "normal"
+  })
+}
+
+test "a confirmed easing outlasts a backdated change if no trigger is left on record" {
+  with_lake(team => {
+    team.gauge(a, 50, "2025-06-01")
+    team.confirm("2025-06-01", :watch)
+    team.gauge(a, 80, "2025-06-01", "2025-06-04")
+    team.confirm("2025-06-04", :normal)
+    team.change("2025-06-03", `{"reservoir_ids":[1]}`)
+    expect team.stage("2025-06-03") == "watch" and team.stage("2025-06-04") == "normal"
+  })
+}
+
+test "a policy lasts through a change of reservoirs, and says how long the recovery is" {
+  with_lake(team => {
+    team.gauge(a, 50, "2025-06-01")
+    team.gauge(a, 80, "2025-06-02", "2025-06-06")
+    team.revise("2025-06-03", `"recovery_days":3`, `"recovery_days":2`)
+    team.change("2025-06-04", `{"reservoir_ids":[1]}`)
+    for (day, needed) in [("2025-06-02", 3), ("2025-06-03", 2), ("2025-06-04", 2)] {
+      expect team.standing(day) == "watch since 2025-06-01, 1 counted"
+      expect team.report(day).int_at("recommendation.recovery_days_needed") == needed
+    }
+
+    expect team.stage("2025-06-05") == "normal"
+  })
+}
+
+test "a change that asks for more years can't put a percentile back to waiting" {
+  with_lake(team => {
+    for year in [2023, 2024] { team.gauge(a, 90, "{year}-06-01", "{year}-06-04") }
+    team.gauge(a, 70, "2025-06-01")
+    team.gauge(a, 92, "2025-06-02", "2025-06-04")
+    expect team.stage("2025-06-01") == "severe" and team.stage("2025-06-04") == "normal"
+
+    team.revise("2025-06-02", `"min_years":2`, `"min_years":5`)
+    expect team.stage("2025-06-01") == "severe"
+    expect team.trigger("2025-06-04") == "unknown"
+    expect team.standing("2025-06-04") == "severe since 2025-06-01, 0 counted"
+  })
+}
+
+test "a change that asks for fewer years ends no wait before its day" {
+  with_lake(team => {
+    team.gauge(a, 90, "2024-06-01")
+    team.gauge(a, 70, "2025-06-01", "2025-06-02")
+    team.revise("2025-06-02", `"min_years":2`, `"min_years":1`)
+    expect team.trigger("2025-06-02") == "waiting" and team.stage() == "normal"
+  })
+}
