@@ -23,7 +23,7 @@ fn set_up_team(name: Str) -> Customer {
   expect hydrologist.put("{zone}/policy", full_policy).status() == 200
   ids = json.encode(reservoir_ids + [add_reservoir(hydrologist, "{name} pond")])
   change = `{"reservoir_ids":` + ids + `,"ranked_ids":` + ids + `,"policy":` + full_policy + "}"
-  expect hydrologist.put("{zone}/changes/2027-01-01", change).status() == 200
+  expect hydrologist.put("{zone}/changes/2027-04-01", change).status() == 200
   expect enter(operator, reservoir_ids[0], `{"day":"2027-03-01","level_mm":450}`).status() == 204
   expect manager.post("{zone}/confirmations", `{"day":"2027-03-01","stage":"warning"}`).status()
     == 201

@@ -41,13 +41,14 @@ fn confirm(manager: DutyManager, edit tx: Tx, id: Int, seen: Seen) -> Created<Co
   claim save.calls.size <= 1
 
   zone = zones.load(edit tx, id)
-  day = reports.current_day(edit tx, zone)
+  planned = changes.load(edit tx, zone)
+  day = reports.current_day(edit tx, planned)
   if seen.day != day {
     fail error.conflict("the current report is for another day", code: "not_current")
   }
 
-  past = records.load(edit tx, zone, day).history
-  recommended = reports.recommend(edit tx, changes.load(edit tx, zone).up_to(day), past, day)?.stage
+  past = records.load(edit tx, planned, day).history
+  recommended = reports.recommend(edit tx, id, past, day)?.stage
     else fail error.conflict("the zone has no recommendation", code: "not_recommended")
   if seen.stage != recommended {
     fail error.conflict("the recommended stage is {recommended}", code: "not_recommended")
@@ -59,7 +60,7 @@ fn confirm(manager: DutyManager, edit tx: Tx, id: Int, seen: Seen) -> Created<Co
     fail error.conflict("that has been confirmed already", code: "already_confirmed")
   }
 
-  Created(save(manager, edit tx, id, seen, past.storage(day)?.fullness()))
+  Created(save(manager, edit tx, id, seen, past.own.storage(day)?.fullness()))
 }
 
 // main.stet has the claims on when this may be called.

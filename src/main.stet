@@ -27,15 +27,13 @@ import ./volume_tables
 // day. It records that day's measured fullness, or none.
 claim before confirmations.save(_, _, id, seen, fullness) inside db.change {
   last zones.load(_, id) returned supplied
-    and last reports.current_day(_, supplied) returned day
-    and last records.load(_, supplied, day) returned loaded
     and last changes.load(_, supplied) returned planned
-    and last reports.recommend(_, planned.up_to(day), loaded.history, day) returned some(
-      recommended
-    )
+    and last reports.current_day(_, planned) returned day
+    and last records.load(_, planned, day) returned loaded
+    and last reports.recommend(_, id, loaded.history, day) returned some(recommended)
     and seen.day == day
     and seen.stage == recommended.stage
-    and fullness == loaded.history.storage(day)?.fullness()
+    and fullness == loaded.history.own.storage(day)?.fullness()
 }
 
 claim never uses access.confirmations_for except [confirmations.save]

@@ -8,25 +8,33 @@ import server/row
 import ./access
 import ./history { History, Tally, Totals }
 import ./recommendation { ConfirmedStage }
+import ./schedule { Schedule }
 import ./stages { Stage }
 import ./values { Level, Percent, Volume }
 import ./volume_tables { DatedTables }
-import ./zones { Zone }
+import ./zone_history { ZoneHistory }
 
-// The first and the last day that have a reading or a confirmation. Confirmations count so that
-// withdrawing readings can't leave one outside the history.
+// The first and the last day that have a confirmation, or a reading of a reservoir that served the
+// zone then. Confirmations count so that withdrawing readings can't leave one outside the history.
 pub data Span is Row { first: Date?, last: Date? }
 
-pub fn span(edit tx: Tx, zone: Zone) -> Span {
-  // Asking for each reservoir apart lets the database use the ends of its index.
+pub fn span(edit tx: Tx, planned: Schedule) -> Span {
+  spells = planned.spells()
+
+  // Asking for each spell apart lets the database use the ends of its index.
   row.required(tx.one<Span>("""
     select min(first) as first, max(last) as last from (
-      select
-        (select min(day) from {access.readings()} where reservoir_id = source.id) as first,
-        (select max(day) from {access.readings()} where reservoir_id = source.id) as last
-      from unnest({zone.reservoir_ids}::int8[]) as source (id)
+      select read.first, read.last
+      from unnest(
+        {spells.map(spell => spell.reservoir_id)}::int8[],
+        {spells.map(spell => spell.from)}::date[],
+        {spells.map(spell => spell.to)}::date[]
+      ) as spell (id, from_day, to_day), lateral (
+        select min(day) as first, max(day) as last from {access.readings()}
+        where reservoir_id = spell.id and day between spell.from_day and spell.to_day
+      ) as read
       union all
-      select min(day), max(day) from {access.confirmations()} where zone_id = {zone.id}
+      select min(day), max(day) from {access.confirmations()} where zone_id = {planned.zone_id}
     ) as spans
     """))
 }
@@ -89,48 +97,77 @@ fn reservoir_days(edit tx: Tx, id: Int, days: [Date]) -> List<Totals> {
   daily_totals(tables, load_readings(edit tx, id, days), days)
 }
 
-// `reservoirs` has each one's own totals on the last day, by its id.
-pub data Records { history: History, reservoirs: Map<Int, Totals> }
+// `groups` has the daily totals of each list of reservoirs, and `last_day` has each one's own.
+data Sums { groups: Map<List<Int>, Tally>, last_day: Map<Int, Totals> }
 
-pub fn load(edit tx: Tx, zone: Zone, last: Date) -> Records {
-  // The history has every day from the first on record to `last`.
-  claim if succeeds {
-    any span(_, asked) returned found {
-      identical(asked, zone) and result.history.first == min(found.first else last, last)
+// The parts that are a group's, where each part is of the reservoir at the same position in `ids`.
+spec fn parts_of(group: [Int], ids: [Int], parts: [List<Totals>]) -> [List<Totals>] {
+  range_list(0, parts.size)
+    .filter(i => ids.get(i) is some(id) and group.has(id))
+    .map(i => parts.get(i) else [])
+}
+
+// Adds up each of the schedule's lineups on all of these consecutive days.
+fn add_up(edit tx: Tx, planned: Schedule, days: [Date]) -> Sums {
+  var groups = Map<List<Int>, Tally>(), last_day = Map<Int, Totals>()
+  for lineup in planned.lineups() { groups[lineup.reservoir_ids] = Tally() }
+  for id in planned.reservoir_ids() {
+    own = reservoir_days(edit tx, id, days)
+    last_day[id] = own[own.size - 1]
+    for ids, edit tally in groups {
+      if ids.has(id) { tally.add(own) }
     }
   }
 
-  claim if succeeds and not zone.reservoir_ids.is_empty() {
-    result.history.days.size == time.days_between(result.history.first, last) + 1
+  Sums { groups, last_day }
+}
+
+// `reservoirs` has the last day's, each with its own totals, by its id.
+pub data Records { history: ZoneHistory, reservoirs: Map<Int, Totals> }
+
+pub fn load(edit tx: Tx, planned: Schedule, last: Date) -> Records {
+  spec so_far = planned.up_to(last)
+  claim if succeeds { result.history.schedule == so_far }
+
+  // The history has every day from the first on record to `last`.
+  claim if succeeds {
+    any span(_, asked) returned found {
+      asked == so_far and result.history.own.first == min(found.first else last, last)
+    }
+  }
+
+  claim if succeeds {
+    result.history.own.days.size == time.days_between(result.history.own.first, last) + 1
   }
 
   // Each of the zone's reservoirs is read once, and no other is.
-  claim before reservoir_days(_, id, _) { zone.reservoir_ids.get(reservoir_days.calls.size) == id }
-  claim if succeeds { reservoir_days.calls.size == zone.reservoir_ids.size }
+  claim before reservoir_days(_, id, _) {
+    so_far.reservoir_ids().get(reservoir_days.calls.size) == id
+  }
+
+  claim if succeeds { reservoir_days.calls.size == so_far.reservoir_ids().size }
 
   // It's read for every day of the history.
   claim if succeeds {
-    every reservoir_days(_, _, days) returned _ { days == result.history.first.through(last) }
+    every reservoir_days(_, _, days) returned _ { days == result.history.own.first.through(last) }
   }
 
-  // Each day of the history is the sum of what was read for that day.
+  // Each day of the history is the sum of what was read for that day, of that day's reservoirs.
   claim if succeeds {
     parts = reservoir_days.calls.map(call => call.result else [])
-    every i, totals in result.history.days { totals.is_sum_of(history.on_day(parts, i)) }
+    every i, day in result.history.own.first.through(last) {
+      serving = parts_of(so_far.on(day).reservoir_ids, so_far.reservoir_ids(), parts)
+      result.history.own.days[i].is_sum_of(history.on_day(serving, i))
+    }
   }
 
-  first = min(span(edit tx, zone).first else last, last)
+  schedule = planned.up_to(last)
+  first = min(span(edit tx, schedule).first else last, last)
   days = first.through(last)
-  var tally = Tally(), reservoirs = Map<Int, Totals>()
-  for id in zone.reservoir_ids {
-    invariant tally.parts == reservoir_days.calls.map(call => call.result else [])
-
-    own = reservoir_days(edit tx, id, days)
-    reservoirs[id] = own[own.size - 1]
-    tally.add(own)
-  }
-
-  Records { history: History(first, tally.days), reservoirs }
+  sums = add_up(edit tx, schedule, days)
+  own = List.filled_by(days.size, i => sums.groups[schedule.on(days[i]).reservoir_ids].days[i])
+  reservoirs = Map.of(schedule.on(last).reservoir_ids, id => (id, sums.last_day[id]))
+  Records { history: ZoneHistory { schedule, own: History(first, own) }, reservoirs }
 }
 
 // `fullness_percent` is as it stood then, whatever has been corrected since.

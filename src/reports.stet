@@ -7,7 +7,7 @@ import server/http { SignedIn }
 import server/verbs { Verbs }
 import ./calendar
 import ./changes
-import ./history { History, Totals }
+import ./history { Totals }
 import ./policies
 import ./ranking { Rank }
 import ./recommendation { Recommendation }
@@ -17,7 +17,8 @@ import ./seasons { SeasonTotals }
 import ./similar_years { SimilarYear }
 import ./triggers { Plan }
 import ./values { Percent, RecordDay }
-import ./zones { Zone }
+import ./zone_history { ZoneHistory }
+import ./zones
 
 // For a route that reads a zone's whole history. The largest zone takes a second or two of CPU.
 pub const whole_history = http.Options { cpu: 20s }
@@ -30,36 +31,32 @@ pub fn add_routes(edit router: http.Router<Text>) {
 }
 
 // The zone's latest day on record, since today's readings may not be in yet.
-pub fn current_day(edit tx: Tx, zone: Zone) -> Date {
-  records.span(edit tx, zone).last else calendar.today()
+pub fn current_day(edit tx: Tx, planned: Schedule) -> Date {
+  records.span(edit tx, planned).last else calendar.today()
 }
 
 data AsOf is http.Query { day: RecordDay? = none }
 
-fn AsOf.resolve(self, edit tx: Tx, zone: Zone) -> Date {
-  day = @day else return current_day(edit tx, zone)
+fn AsOf.resolve(self, edit tx: Tx, planned: Schedule) -> Date {
+  day = @day else return current_day(edit tx, planned)
   error.check(day <= calendar.today(), "the day is in the future", code: "future_day")
   day
 }
 
-pub fn recommend(edit tx: Tx, so_far: Schedule, past: History, day: Date) -> Recommendation? {
+pub fn recommend(edit tx: Tx, zone_id: Int, past: ZoneHistory, day: Date) -> Recommendation? {
   claim if succeeds {
-    last policies.load(_, so_far.zone_id) returned found
-      and if found is some(policy) {
-        last records.confirmed_stages(_, so_far.zone_id, day) returned confirmed
-          and result == recommendation.recommend(
-            Plan { undated: policy, changes: so_far.changes },
-            past,
-            confirmed,
-            day,
-          )
+    last policies.load(_, zone_id) returned found
+      and if found is some(undated) {
+        plan = Plan { undated, changes: past.schedule.changes }
+        last records.confirmed_stages(_, zone_id, day) returned confirmed
+          and result == recommendation.recommend(plan, past.own, confirmed, day)
       } else {
         result is none
       }
   }
 
-  plan = Plan { undated: try policies.load(edit tx, so_far.zone_id), changes: so_far.changes }
-  recommendation.recommend(plan, past, records.confirmed_stages(edit tx, so_far.zone_id, day), day)
+  plan = Plan { undated: try policies.load(edit tx, zone_id), changes: past.schedule.changes }
+  recommendation.recommend(plan, past.own, records.confirmed_stages(edit tx, zone_id, day), day)
 }
 
 data TotalsView {
@@ -117,47 +114,42 @@ fn show_report(_: SignedIn<Text>, edit tx: Tx, id: Int, as_of: AsOf) -> Report {
   // It all comes from this zone's history up to the report's day.
   claim if succeeds {
     last zones.load(_, id) returned zone
-      and last records.load(_, zone, result.day) returned loaded
       and last changes.load(_, zone) returned planned
-      and last recommend(
-        _,
-        planned.up_to(result.day),
-        loaded.history,
-        result.day,
-      ) returned recommended
+      and last records.load(_, planned, result.day) returned loaded
+      and last recommend(_, id, loaded.history, result.day) returned recommended
       and result.recommendation == recommended
-      and result.totals == totals_view(loaded.history.on(result.day))
-      and result.storage_rank == ranking.of_storage(loaded.history, result.day)
-      and result.inflow_rank == ranking.of_inflow(loaded.history, result.day)
+      and result.totals == totals_view(loaded.history.own.on(result.day))
+      and result.storage_rank == ranking.of_storage(loaded.history.own, result.day)
+      and result.inflow_rank == ranking.of_inflow(loaded.history.own, result.day)
       and result.season == seasons.totals(loaded.history, result.day, zone.season_starts)
-      and result.similar_years == similar_years.closest(loaded.history, result.day)
+      and result.similar_years == similar_years.closest(loaded.history.own, result.day)
   }
 
   zone = zones.load(edit tx, id)
-  day = as_of.resolve(edit tx, zone)
-  loaded = records.load(edit tx, zone, day)
+  planned = changes.load(edit tx, zone)
+  day = as_of.resolve(edit tx, planned)
+  loaded = records.load(edit tx, planned, day)
   past = loaded.history
-  so_far = changes.load(edit tx, zone).up_to(day)
-  recommended = recommend(edit tx, so_far, past, day)
+  recommended = recommend(edit tx, id, past, day)
   confirmed = records.last_confirmation(edit tx, id, day)
   Report {
     zone: zone.name,
     day,
     days_old: time.days_between(day, calendar.today()),
-    changed_on: so_far.changes.last()?.from_day,
-    is_complete: past.on(day).is_complete(),
+    changed_on: past.schedule.changes.last()?.from_day,
+    is_complete: past.own.on(day).is_complete(),
     recommendation: recommended,
     confirmed,
     needs_confirmation: recommended is not none and recommended?.stage != confirmed?.stage,
-    totals: totals_view(past.on(day)),
+    totals: totals_view(past.own.on(day)),
     reservoirs: loaded.reservoirs.map((source, own) => ReservoirView {
       id: source,
       totals: totals_view(own),
     }),
-    storage_rank: ranking.of_storage(past, day),
-    inflow_rank: ranking.of_inflow(past, day),
+    storage_rank: ranking.of_storage(past.own, day),
+    inflow_rank: ranking.of_inflow(past.own, day),
     season: seasons.totals(past, day, zone.season_starts),
-    similar_years: similar_years.closest(past, day),
+    similar_years: similar_years.closest(past.own, day),
   }
 }
 
@@ -169,11 +161,12 @@ data Season is Json { zone: Text, days: List<SeasonDay> }
 // The running totals on each day of the season so far.
 fn show_season(_: SignedIn<Text>, edit tx: Tx, id: Int, as_of: AsOf) -> Season {
   zone = zones.load(edit tx, id)
-  last = as_of.resolve(edit tx, zone)
-  past = records.load(edit tx, zone, last).history
+  planned = changes.load(edit tx, zone)
+  last = as_of.resolve(edit tx, planned)
+  past = records.load(edit tx, planned, last).history
   days = seasons.start_of(last, zone.season_starts).through(last).map(day => SeasonDay {
     day,
-    totals: totals_view(past.on(day)),
+    totals: totals_view(past.own.on(day)),
     season: seasons.totals(past, day, zone.season_starts),
   })
 

@@ -1,7 +1,9 @@
 // Helpers that make sample data for tests.
 import time { Date }
 import ./history { History, Totals }
+import ./schedule { Lineup, Schedule }
 import ./storage { Storage }
+import ./zone_history { ZoneHistory }
 
 pub fn date(text: Str) -> Date { Date.parse(text) else panic("that isn't a date") }
 
@@ -12,4 +14,10 @@ pub fn reading(usable: Int, inflow: Int = 10) -> Totals {
 
 pub fn history_of(from: Str, to: Str, totals_on: fn(Date) -> Totals) -> History {
   History(date(from), date(from).through(date(to)).map(totals_on))
+}
+
+// A zone that has always had the one reservoir with this history.
+pub fn unchanged(past: History) -> ZoneHistory {
+  undated = Lineup { reservoir_ids: [1], ranked_ids: [1] }
+  ZoneHistory { schedule: Schedule { zone_id: 1, undated, changes: [] }, own: past }
 }

@@ -1,5 +1,6 @@
 // Which reservoirs and policy a zone has on each day.
 import time { Date }
+import ./calendar
 import ./triggers { Policy }
 
 // The reservoirs that serve a zone, and those of them that its ranks go by. Each is in rising
@@ -17,6 +18,26 @@ pub type Changes = List<Change>
 // A zone's reservoirs. `undated` applies until a change gives others.
 pub data Schedule { zone_id: Int, undated: Lineup, changes: Changes }
 
+pub fn Schedule.on(self, day: Date) -> read Lineup {
+  claim if every change in @changes { change.lineup is none or day < change.from_day } {
+    result == @undated
+  }
+
+  // Reservoirs serve from their own day, until others take over.
+  claim every change in @changes {
+    is_replaced = any next in @changes {
+      next.lineup is not none and change.from_day < next.from_day <= day
+    }
+
+    if change.lineup is some(lineup) and change.from_day <= day and not is_replaced {
+      result == lineup
+    }
+  }
+
+  @changes.last_where(change => change.from_day <= day and change.lineup is not none)?.lineup
+    else @undated
+}
+
 // All that a report for this day may go by.
 pub fn Schedule.up_to(self, day: Date) -> Schedule {
   claim result.zone_id == @zone_id and result.undated == @undated
@@ -25,11 +46,31 @@ pub fn Schedule.up_to(self, day: Date) -> Schedule {
   Schedule { ..self, changes: @changes.filter(change => change.from_day <= day) }
 }
 
-fn Schedule.lineups(self) -> List<Lineup> {
+pub fn Schedule.lineups(self) -> List<Lineup> {
   [@undated] + @changes.filter_map(change => change.lineup)
 }
 
 // Every reservoir that the zone has on any day.
 pub fn Schedule.reservoir_ids(self) -> List<Int> {
   Set.of(@lineups().flat_map(lineup => lineup.reservoir_ids)).keys()
+}
+
+// Days on which a reservoir serves a zone, including both ends.
+pub data Spell { reservoir_id: Int, from: Date, to: Date }
+
+const earliest_day = Date { year: 1900, month: 1, day: 1 }
+const latest_day = Date { year: 9999, month: 12, day: 31 }
+
+pub fn Schedule.spells(self) -> List<Spell> {
+  var spells = List<Spell>(), to = latest_day
+  for change in reverse @changes {
+    lineup = change.lineup else continue
+    for id in lineup.reservoir_ids {
+      spells.push(Spell { reservoir_id: id, from: change.from_day, to })
+    }
+
+    to = calendar.shifted(change.from_day, -1)
+  }
+
+  spells + @undated.reservoir_ids.map(id => Spell { reservoir_id: id, from: earliest_day, to })
 }

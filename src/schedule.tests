@@ -158,3 +158,53 @@ test "a change that asks for fewer years ends no wait before its day" {
     expect team.trigger("2025-06-02") == "waiting" and team.stage() == "normal"
   })
 }
+
+// ## Totals
+
+test "each day's totals go by the reservoirs that serve the zone that day" {
+  with_lake(team => {
+    team.gauge(a, 70, "2025-06-01", "2025-06-02")
+    team.gauge(pond, 50, "2025-06-02", "2025-06-03")
+    team.change("2025-06-02", `{"reservoir_ids":[3,1]}`)
+    team.change("2025-06-03", `{"reservoir_ids":[3]}`)
+    for (day, usable, count) in [("01", 700_000, 1), ("02", 705_000, 2), ("03", 5000, 1)] {
+      report = team.report("2025-06-{day}")
+      expect report.json_at("is_complete") == "true" and report.int_at("totals.usable_m3") == usable
+      expect report.int_at("reservoirs.size") == count
+    }
+
+    expect team.report("2025-06-02").int_at("reservoirs.1.id") == pond
+    expect team.report("2025-06-03").int_at("reservoirs.0.totals.usable_m3") == 5000
+  })
+}
+
+test "a reading from outside a reservoir's time in the zone puts no day on its record" {
+  with_lake(team => {
+    team.change("2025-06-05", `{"reservoir_ids":[2]}`)
+    team.gauge(a, 80, "2025-06-05", "2025-06-06")
+    team.gauge(b, 80, "2025-06-01", "2025-06-04")
+    expect team.report().text_at("day") == "2027-03-01"
+
+    team.gauge(a, 80, "2025-06-04")
+    expect team.report().text_at("day") == "2025-06-04"
+    team.gauge(b, 80, "2025-06-05")
+    expect team.report().text_at("day") == "2025-06-05"
+    expect team.standing("2025-06-05") == "normal since 2025-06-04, 0 counted"
+    team.confirm("2025-06-05", :normal)
+  })
+}
+
+test "a season has a change in storage only if it began with the day's reservoirs" {
+  with_lake(team => {
+    team.gauge(a, 80, "2025-05-31")
+    team.gauge(a, 70, "2025-06-01", "2025-06-04", inflow: 200)
+    team.gauge(pond, 50, "2025-05-31", "2025-06-04", inflow: 1000)
+    team.change("2025-06-01", `{"reservoir_ids":[1,3]}`)
+    team.change("2025-06-03", `{"reservoir_ids":[1]}`)
+    season = team.viewer.get("/zones/1/season")
+    expect [0, 1, 2, 3].map(i => season.json_at("days.{i}.season.storage_change_m3"))
+      == ["null", "null", "-100000", "-100000"]
+    expect [0, 1, 2, 3].map(i => season.int_at("days.{i}.season.inflow_m3"))
+      == [1200, 2400, 2600, 2800]
+  })
+}

@@ -5,6 +5,7 @@ import ./calendar
 import ./history { History, Inflow }
 import ./ranking { Rank }
 import ./values { Months }
+import ./zone_history { ZoneHistory }
 
 // The first day of the season that has this day in it.
 pub fn start_of(day: Date, starts: Months) -> Date {
@@ -60,14 +61,16 @@ fn inflow_rank(past: History, day: Date, starts: Months) -> Rank? {
   ranking.rank(mean, earlier.filter_map(other => mean_so_far(past, other, starts)))
 }
 
-fn storage_change(past: History, from: Date, to: Date) -> Int? {
-  (try past.storage(to)).usable - (try past.storage(from)).usable
+// A reservoir that joins or leaves the zone is no gain or loss of water.
+fn storage_change(past: ZoneHistory, from: Date, to: Date) -> Int? {
+  if past.schedule.on(from).reservoir_ids != past.schedule.on(to).reservoir_ids { return none }
+  (try past.own.storage(to)).usable - (try past.own.storage(from)).usable
 }
 
-pub fn totals(past: History, day: Date, starts: Months) -> SeasonTotals {
+pub fn totals(past: ZoneHistory, day: Date, starts: Months) -> SeasonTotals {
   claim result.start == start_of(day, starts)
-  claim result.inflow_rank == inflow_rank(past, day, starts)
-  claim if past.inflow(result.start, day) returns so_far {
+  claim result.inflow_rank == inflow_rank(past.own, day, starts)
+  claim if past.own.inflow(result.start, day) returns so_far {
     result.days_read == so_far.days_read
       and result.days_read + result.days_missing == so_far.days
       and if so_far.days_read == 0 {
@@ -78,13 +81,13 @@ pub fn totals(past: History, day: Date, starts: Months) -> SeasonTotals {
   }
 
   start = start_of(day, starts)
-  inflow = past.inflow(start, day)
+  inflow = past.own.inflow(start, day)
   SeasonTotals {
     start,
     inflow_m3: if inflow.days_read > 0 { inflow.total } else { none },
     days_read: inflow.days_read,
     days_missing: inflow.days - inflow.days_read,
     storage_change_m3: storage_change(past, calendar.shifted(start, -1), day),
-    inflow_rank: inflow_rank(past, day, starts),
+    inflow_rank: inflow_rank(past.own, day, starts),
   }
 }

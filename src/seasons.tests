@@ -1,5 +1,5 @@
 import ./history
-import ./samples { date, history_of, reading }
+import ./samples { date, history_of, reading, unchanged }
 
 test "a season runs from the latest of its starting months" {
   expect start_of(date("2027-02-28"), [12, 3, 9, 6]) == date("2026-12-01")
@@ -13,7 +13,7 @@ test "a gap is reported, and doesn't make a season rank drier" {
     if day == date("2026-12-25") { history.no_readings } else { reading(500 + day.day, 10) }
   })
 
-  so_far = totals(past, date("2027-01-09"), [12, 6])
+  so_far = totals(unchanged(past), date("2027-01-09"), [12, 6])
   expect so_far.inflow_m3 == 390 and so_far.days_read == 39 and so_far.days_missing == 1
   expect so_far.storage_change_m3 == -21
   expect so_far.inflow_rank?.years_equal == 1 and so_far.inflow_rank?.percentile == 50
@@ -21,6 +21,6 @@ test "a gap is reported, and doesn't make a season rank drier" {
 
 test "a season with no readings has no totals" {
   past = history_of("2027-01-09", "2027-01-09", _ => history.no_readings)
-  so_far = totals(past, date("2027-01-09"), [1])
+  so_far = totals(unchanged(past), date("2027-01-09"), [1])
   expect so_far.inflow_m3 is none and so_far.storage_change_m3 is none and so_far.days_missing == 9
 }
