@@ -4,11 +4,12 @@ part proofs/recommendation
 import json { Json }
 import sql { Row }
 import time { Date }
-import ./history { History }
+import ./history
 import ./ranking
 import ./stages { Evidence, Stage, Standing }
 import ./triggers { Measure, Plan, Starts, Status }
 import ./values { Percent }
+import ./zone_history { ZoneHistory }
 
 pub data TriggerView is Json { stage: Stage, measure: Measure, below: Percent, status: Status }
 
@@ -25,12 +26,14 @@ pub data ConfirmedStage is Row { day: Date, stage: Stage }
 // ## The rules, in terms of the records
 // A day is given by its position in the history, so these go through every day of the calendar.
 
-pub spec data Facts { plan: Plan, past: History, confirmed: List<ConfirmedStage> }
+pub spec data Facts { plan: Plan, past: ZoneHistory, confirmed: List<ConfirmedStage> }
 
-spec fn Facts.position(self, day: Date) -> Int { time.epoch_day(day) - time.epoch_day(@past.first) }
+spec fn Facts.position(self, day: Date) -> Int {
+  time.epoch_day(day) - time.epoch_day(@past.own.first)
+}
 
 spec fn Facts.date(self, position: Int) -> Date {
-  time.date_of_epoch_day(time.epoch_day(@past.first) + position)
+  time.date_of_epoch_day(time.epoch_day(@past.own.first) + position)
 }
 
 // Whether the number of days in a row that this day's policy asks for, up to this one, all count
@@ -101,8 +104,8 @@ spec fn Facts.shows(self, day: Int, evidence: Evidence) -> Bool {
 
 // Whether these have the same records, and the same policies and changes, up to this day.
 spec fn Facts.agrees_with(self, other: Facts, last: Int) -> Bool {
-  @past.first == other.past.first and every day in 0..last + 1 {
-    @past.days.get(day) == other.past.days.get(day)
+  @past.own.first == other.past.own.first and every day in 0..last + 1 {
+    @past.own.days.get(day) == other.past.own.days.get(day)
       and @confirmed_on(day) == other.confirmed_on(day)
       and @plan.on(@date(day)) == other.plan.on(@date(day))
       and @plan.has_change_on(@date(day)) == other.plan.has_change_on(@date(day))
@@ -114,17 +117,17 @@ spec fn Facts.agrees_with(self, other: Facts, last: Int) -> Bool {
 // What each day says, from the first of the history to `last`.
 fn daily_evidence(
   plan: Plan,
-  past: History,
+  past: ZoneHistory,
   starts: Starts,
   confirmed: [ConfirmedStage],
   last: Date,
 ) -> List<Evidence> {
-  proved require every day in past.first.through(last) { starts.is_right_on(plan, past, day) }
+  proved require every day in past.own.first.through(last) { starts.is_right_on(plan, past, day) }
   spec facts = Facts { plan, past, confirmed }
   claim result.size == max(facts.position(last) + 1, 0)
   claim every i, each in result { facts.shows(i, each) }
 
-  days = past.first.through(last)
+  days = past.own.first.through(last)
   prove every i, each in days { each == facts.date(i) } by { time.epoch_day_round_trip(each) }
   var evidence = days.map(each => plan.evidence(past, starts, each))
   for done, confirmation in confirmed {
@@ -132,7 +135,7 @@ fn daily_evidence(
       each.confirmed == confirmed[..done].last_where(other => facts.position(other.day) == i)?.stage
     }
 
-    evidence[time.days_between(past.first, confirmation.day)].confirmed = confirmation.stage
+    evidence[time.days_between(past.own.first, confirmation.day)].confirmed = confirmation.stage
   }
 
   evidence
@@ -143,7 +146,7 @@ fn daily_evidence(
 // there's no recommendation instead.
 pub fn recommend(
   plan: Plan,
-  past: History,
+  past: ZoneHistory,
   confirmed: [ConfirmedStage],
   day: Date,
 ) -> Recommendation? {
@@ -153,11 +156,11 @@ pub fn recommend(
   claim (result is none)
     == (facts.stage(today) == :normal
       and (plan.is_all_waiting(past, day)
-        or every i in 0..today + 1 { past.storage(facts.date(i)) is none }))
+        or every i in 0..today + 1 { past.own.storage(facts.date(i)) is none }))
 
   // A zone that's under a trigger is never told anything milder, and never told nothing.
   claim every trigger in plan.on(day).triggers {
-    stock = past.on(day).stock
+    stock = past.own.on(day).stock
     is_under = stock.most() * 10_000 < trigger.below.units * stock.capacity()
     if trigger.measure == :fullness
         and trigger.months.has(day.month)
@@ -188,7 +191,7 @@ pub fn recommend(
   // It never eases on a day with a missing reading, or until a whole recovery after one, beyond
   // what was confirmed for that day before the reading went missing.
   claim every gap in today + 1 - plan.on(day).recovery_days..today + 1 {
-    past.on(facts.date(gap)).is_complete()
+    past.own.on(facts.date(gap)).is_complete()
       or Int(recommended) >= Int(facts.stage(today - 1))
       or (facts.confirmed_on(today) is some(signed) and Int(recommended) >= Int(signed))
   }
@@ -205,11 +208,15 @@ pub fn recommend(
     }
   }
 
-  // The stage has been the same ever since `since`, and no longer.
-  claim if result is some(found) {
+  // The stage has been the same ever since `since`, and no longer. Normal goes back no further than
+  // the zone's first day on record.
+  claim if result is some(found) and past.first_on_record <= day {
     start = facts.position(found.since)
     0 <= start <= today
-      and (start == 0 or facts.stage(start - 1) != found.stage)
+      and (found.stage != :normal or past.first_on_record <= found.since)
+      and (start == 0
+        or facts.stage(start - 1) != found.stage
+        or (found.stage == :normal and found.since == past.first_on_record))
       and every i in start..today + 1 { facts.stage(i) == found.stage }
   }
 
@@ -217,7 +224,7 @@ pub fn recommend(
   claim if result is some(found) {
     found.recovery_days_needed == plan.on(day).recovery_days
       and every i in today + 1 - found.recovery_days_counted..today + 1 {
-        past.on(facts.date(i)).is_complete()
+        past.own.on(facts.date(i)).is_complete()
       }
   }
 
@@ -249,21 +256,21 @@ pub fn recommend(
   claim if result is some(found) {
     every shown in found.triggers {
       if plan.is_waived(past, day, shown.measure) and shown.status != :waiting {
-        shown.status == if past.storage(day) is none { :unknown } else { :clear }
+        shown.status == if past.own.storage(day) is none { :unknown } else { :clear }
       }
     }
   }
 
   // Whatever the policy, a brim-full zone is never told that it's short of stored water.
   claim if result is some(found)
-      and past.storage(day) is some(stored)
+      and past.own.storage(day) is some(stored)
       and stored.usable == stored.capacity {
     every shown in found.triggers {
       shown.status != :crossed or shown.measure == :inflow_percentile
     }
   }
 
-  days = past.first.through(day)
+  days = past.own.first.through(day)
   prove every i, each in days { each == facts.date(i) } by { time.epoch_day_round_trip(each) }
   starts = plan.starts(past, day)
   evidence = daily_evidence(plan, past, starts, confirmed, day)
@@ -301,13 +308,14 @@ pub fn recommend(
   in_force = policy.triggers.filter(trigger => trigger.months.has(day.month))
   if stage == :normal {
     if in_force.all(trigger => measures.is_waiting(trigger.measure)) { return none }
-    if days.all(each => past.storage(each) is none) { return none }
+    if days.all(each => past.own.storage(each) is none) { return none }
   }
 
   last_different = replayed.find_last_where(earlier => earlier.stage != stage) else -1
+  since = days[last_different + 1]
   Recommendation {
     stage,
-    since: days[last_different + 1],
+    since: if stage == :normal { max(since, past.first_on_record) } else { since },
     recovery_days_counted: stages.days_recovered(evidence, stage),
     recovery_days_needed: policy.recovery_days,
     triggers: in_force.map(trigger => TriggerView {

@@ -12,7 +12,7 @@ import ./schedule { Schedule }
 import ./stages { Stage }
 import ./values { Level, Percent, Volume }
 import ./volume_tables { DatedTables }
-import ./zone_history { ZoneHistory }
+import ./zone_history { Ranked, ZoneHistory }
 
 // The first and the last day that have a confirmation, or a reading of a reservoir that served the
 // zone then. Confirmations count so that withdrawing readings can't leave one outside the history.
@@ -37,6 +37,16 @@ pub fn span(edit tx: Tx, planned: Schedule) -> Span {
       select min(day), max(day) from {access.confirmations()} where zone_id = {planned.zone_id}
     ) as spans
     """))
+}
+
+// The first day on which any of these reservoirs was read, whatever zone it served then.
+fn first_reading(edit tx: Tx, ids: [Int]) -> Date? {
+  tx.one<Date>("""
+    select day from unnest({ids}::int8[]) as source (id), lateral (
+      select day from {access.readings()} where reservoir_id = source.id order by day limit 1
+    ) as firsts
+    order by day limit 1
+    """)
 }
 
 data Reading is Row { position: Int, level_mm: Level?, inflow_m3: Volume? }
@@ -98,7 +108,11 @@ fn reservoir_days(edit tx: Tx, id: Int, days: [Date]) -> List<Totals> {
 }
 
 // `groups` has the daily totals of each list of reservoirs, and `last_day` has each one's own.
-data Sums { groups: Map<List<Int>, Tally>, last_day: Map<Int, Totals> }
+data Sums { first: Date, groups: Map<List<Int>, Tally>, last_day: Map<Int, Totals> }
+
+fn Sums.since(self, from: Date, ids: [Int]) -> [Totals] {
+  @groups[ids].days[time.days_between(@first, from)..]
+}
 
 // The parts that are a group's, where each part is of the reservoir at the same position in `ids`.
 spec fn parts_of(group: [Int], ids: [Int], parts: [List<Totals>]) -> [List<Totals>] {
@@ -107,10 +121,15 @@ spec fn parts_of(group: [Int], ids: [Int], parts: [List<Totals>]) -> [List<Total
     .map(i => parts.get(i) else [])
 }
 
-// Adds up each of the schedule's lineups on all of these consecutive days.
-fn add_up(edit tx: Tx, planned: Schedule, days: [Date]) -> Sums {
+// Adds up each lineup's reservoirs, and its ranked ones, on every day from `first` to `last`.
+fn add_up(edit tx: Tx, planned: Schedule, first: Date, last: Date) -> Sums {
+  days = first.through(last)
   var groups = Map<List<Int>, Tally>(), last_day = Map<Int, Totals>()
-  for lineup in planned.lineups() { groups[lineup.reservoir_ids] = Tally() }
+  for lineup in planned.lineups() {
+    groups[lineup.reservoir_ids] = Tally()
+    groups[lineup.ranked_ids] = Tally()
+  }
+
   for id in planned.reservoir_ids() {
     own = reservoir_days(edit tx, id, days)
     last_day[id] = own[own.size - 1]
@@ -119,7 +138,7 @@ fn add_up(edit tx: Tx, planned: Schedule, days: [Date]) -> Sums {
     }
   }
 
-  Sums { groups, last_day }
+  Sums { first, groups, last_day }
 }
 
 // `reservoirs` has the last day's, each with its own totals, by its id.
@@ -132,7 +151,9 @@ pub fn load(edit tx: Tx, planned: Schedule, last: Date) -> Records {
   // The history has every day from the first on record to `last`.
   claim if succeeds {
     any span(_, asked) returned found {
-      asked == so_far and result.history.own.first == min(found.first else last, last)
+      asked == so_far
+        and result.history.first_on_record == min(found.first else last, last)
+        and result.history.own.first <= result.history.first_on_record
     }
   }
 
@@ -147,27 +168,51 @@ pub fn load(edit tx: Tx, planned: Schedule, last: Date) -> Records {
 
   claim if succeeds { reservoir_days.calls.size == so_far.reservoir_ids().size }
 
-  // It's read for every day of the history.
-  claim if succeeds {
-    every reservoir_days(_, _, days) returned _ { days == result.history.own.first.through(last) }
-  }
-
-  // Each day of the history is the sum of what was read for that day, of that day's reservoirs.
+  // It's read for every day of the history, and each day is the sum of what was read for that day,
+  // of that day's reservoirs.
   claim if succeeds {
     parts = reservoir_days.calls.map(call => call.result else [])
-    every i, day in result.history.own.first.through(last) {
-      serving = parts_of(so_far.on(day).reservoir_ids, so_far.reservoir_ids(), parts)
-      result.history.own.days[i].is_sum_of(history.on_day(serving, i))
+    every reservoir_days(_, _, days) returned _ {
+      every i, day in days {
+        serving = parts_of(so_far.on(day).reservoir_ids, so_far.reservoir_ids(), parts)
+        day < result.history.own.first
+          or result.history.own.on(day).is_sum_of(history.on_day(serving, i))
+      }
     }
   }
 
   schedule = planned.up_to(last)
-  first = min(span(edit tx, schedule).first else last, last)
+  first_on_record = min(span(edit tx, schedule).first else last, last)
+  first_reads = schedule.changes.map(change => {
+    first_reading(edit tx, schedule.on(change.from_day).ranked_ids)
+  })
+
+  // What a reservoir read before it joined can cross a trigger before the zone has a record.
+  var first = first_on_record
+  for i, change in schedule.changes {
+    if first_reads[i] is some(day) { first = min(first, max(day, change.from_day)) }
+  }
+
+  starts = first_reads.map(day => min(day else first, first))
+  sums = add_up(edit tx, schedule, starts.min() else first, last)
   days = first.through(last)
-  sums = add_up(edit tx, schedule, days)
-  own = List.filled_by(days.size, i => sums.groups[schedule.on(days[i]).reservoir_ids].days[i])
-  reservoirs = Map.of(schedule.on(last).reservoir_ids, id => (id, sums.last_day[id]))
-  Records { history: ZoneHistory { schedule, own: History(first, own) }, reservoirs }
+  own = List.filled_by(days.size, i => sums.since(first, schedule.on(days[i]).reservoir_ids)[i])
+  ranked = List.filled_by(starts.size, i => {
+    from_day = schedule.changes[i].from_day
+    ids = schedule.on(from_day).ranked_ids
+    Ranked { from_day, history: History(starts[i], sums.since(starts[i], ids)) }
+  })
+
+  Records {
+    history: ZoneHistory {
+      schedule,
+      first_on_record,
+      own: History(first, own),
+      undated: History(first, sums.since(first, schedule.undated.ranked_ids)),
+      ranked,
+    },
+    reservoirs: Map.of(schedule.on(last).reservoir_ids, id => (id, sums.last_day[id])),
+  }
 }
 
 // `fullness_percent` is as it stood then, whatever has been corrected since.

@@ -49,14 +49,14 @@ pub fn recommend(edit tx: Tx, zone_id: Int, past: ZoneHistory, day: Date) -> Rec
       and if found is some(undated) {
         plan = Plan { undated, changes: past.schedule.changes }
         last records.confirmed_stages(_, zone_id, day) returned confirmed
-          and result == recommendation.recommend(plan, past.own, confirmed, day)
+          and result == recommendation.recommend(plan, past, confirmed, day)
       } else {
         result is none
       }
   }
 
   plan = Plan { undated: try policies.load(edit tx, zone_id), changes: past.schedule.changes }
-  recommendation.recommend(plan, past.own, records.confirmed_stages(edit tx, zone_id, day), day)
+  recommendation.recommend(plan, past, records.confirmed_stages(edit tx, zone_id, day), day)
 }
 
 data TotalsView {
@@ -100,6 +100,7 @@ data Report {
   needs_confirmation: Bool,
   totals: TotalsView,
   reservoirs: List<ReservoirView>,
+  ranked_ids: List<Int>,
   storage_rank: Rank?,
   inflow_rank: Rank?,
   season: SeasonTotals,
@@ -119,10 +120,12 @@ fn show_report(_: SignedIn<Text>, edit tx: Tx, id: Int, as_of: AsOf) -> Report {
       and last recommend(_, id, loaded.history, result.day) returned recommended
       and result.recommendation == recommended
       and result.totals == totals_view(loaded.history.own.on(result.day))
-      and result.storage_rank == ranking.of_storage(loaded.history.own, result.day)
-      and result.inflow_rank == ranking.of_inflow(loaded.history.own, result.day)
+      and result.storage_rank
+        == ranking.of_storage(loaded.history.ranked_on(result.day), result.day)
+      and result.inflow_rank == ranking.of_inflow(loaded.history.ranked_on(result.day), result.day)
       and result.season == seasons.totals(loaded.history, result.day, zone.season_starts)
-      and result.similar_years == similar_years.closest(loaded.history.own, result.day)
+      and result.similar_years
+        == similar_years.closest(loaded.history.ranked_on(result.day), result.day)
   }
 
   zone = zones.load(edit tx, id)
@@ -130,6 +133,7 @@ fn show_report(_: SignedIn<Text>, edit tx: Tx, id: Int, as_of: AsOf) -> Report {
   day = as_of.resolve(edit tx, planned)
   loaded = records.load(edit tx, planned, day)
   past = loaded.history
+  ranked = past.ranked_on(day)
   recommended = recommend(edit tx, id, past, day)
   confirmed = records.last_confirmation(edit tx, id, day)
   Report {
@@ -146,10 +150,11 @@ fn show_report(_: SignedIn<Text>, edit tx: Tx, id: Int, as_of: AsOf) -> Report {
       id: source,
       totals: totals_view(own),
     }),
-    storage_rank: ranking.of_storage(past.own, day),
-    inflow_rank: ranking.of_inflow(past.own, day),
+    ranked_ids: past.schedule.on(day).ranked_ids,
+    storage_rank: ranking.of_storage(ranked, day),
+    inflow_rank: ranking.of_inflow(ranked, day),
     season: seasons.totals(past, day, zone.season_starts),
-    similar_years: similar_years.closest(past.own, day),
+    similar_years: similar_years.closest(ranked, day),
   }
 }
 

@@ -19,5 +19,6 @@ pub fn history_of(from: Str, to: Str, totals_on: fn(Date) -> Totals) -> History 
 // A zone that has always had the one reservoir with this history.
 pub fn unchanged(past: History) -> ZoneHistory {
   undated = Lineup { reservoir_ids: [1], ranked_ids: [1] }
-  ZoneHistory { schedule: Schedule { zone_id: 1, undated, changes: [] }, own: past }
+  schedule = Schedule { zone_id: 1, undated, changes: [] }
+  ZoneHistory { schedule, first_on_record: past.first, own: past, undated: past, ranked: [] }
 }

@@ -208,3 +208,133 @@ test "a season has a change in storage only if it began with the day's reservoir
       == [1200, 2400, 2600, 2800]
   })
 }
+
+// ## Ranks
+
+const with_pond: Str = `{"reservoir_ids":[1,3],"ranked_ids":[1]}`
+
+test "a pond joins a zone, which keeps its ranks and its past" {
+  with_lake(team => {
+    for (year, percent) in [(2023, 90), (2024, 80), (2025, 70)] {
+      team.gauge(a, percent, "{year}-06-01")
+    }
+
+    team.gauge(pond, 50, "2025-06-01")
+    before = team.report("2024-06-01").body
+    team.change("2025-01-01", with_pond)
+    report = team.report("2025-06-01")
+    expect report.int_at("totals.usable_m3") == 705_000
+    expect report.json_at("totals.fullness_percent") == "69.80"
+    expect report.json_at("storage_rank")
+      == `{"value_m3":700000,"years_lower":0,"years_equal":0,"years_higher":2,"percentile":0.00}`
+    expect team.stage() == "severe"
+    expect report.json_at("ranked_ids") == "[1]" and report.text_at("changed_on") == "2025-01-01"
+
+    earlier = team.report("2024-06-01")
+    expect earlier.body == before and earlier.json_at("totals.fullness_percent") == "80.00"
+    expect team.stage("2024-06-01") == "normal" and earlier.json_at("changed_on") == "null"
+  })
+}
+
+test "a reservoir that takes over is ranked against its own earlier years" {
+  with_lake(team => {
+    for day in ["2023-06-01", "2024-06-01"] { team.gauge(a, 70, day) }
+    team.gauge(a, 10, "2025-06-02")
+    for (year, percent) in [(2023, 65), (2024, 90), (2025, 80)] {
+      team.gauge(b, percent, "{year}-06-01")
+    }
+
+    team.change("2025-01-01", `{"reservoir_ids":[2]}`)
+    report = team.report()
+    expect report.text_at("day") == "2025-06-01" and report.json_at("is_complete") == "true"
+    expect report.json_at("totals.fullness_percent") == "80.00"
+    expect team.standing("2025-06-01") == "normal since 2023-06-01, 0 counted"
+    expect report.json_at("storage_rank")
+      == `{"value_m3":800000,"years_lower":1,"years_equal":0,"years_higher":1,"percentile":50.00}`
+    expect team.report("2024-06-01").json_at("totals.fullness_percent") == "70.00"
+
+    // Years from before the zone's own record count too, and don't lengthen that.
+    team.gauge(b, 95, "2010-06-01")
+    expect team.report().int_at("storage_rank.years_higher") == 2
+    expect team.standing("2025-06-01") == "normal since 2023-06-01, 0 counted"
+  })
+}
+
+test "an unranked pond counts in the totals, but not in the ranks or the similar years" {
+  with_lake(team => {
+    for (year, inflow) in [(2023, 100), (2024, 300), (2025, 200)] {
+      team.gauge(a, 80, "{year}-05-01", "{year}-06-10", inflow)
+    }
+
+    team.gauge(pond, 50, "2025-06-06", "2025-06-10", inflow: 1000)
+    team.change("2025-06-06", with_pond)
+    report = team.report("2025-06-10")
+    for rank in ["inflow_rank", "season.inflow_rank"] {
+      expect report.int_at("{rank}.value_m3") == 200
+      expect report.json_at("{rank}.percentile") == "50.00"
+    }
+
+    expect report.int_at("season.inflow_m3") == 7000 and report.int_at("season.days_missing") == 0
+    expect report.json_at("season.storage_change_m3") == "null"
+    expect report.int_at("similar_years.size") == 2
+    for i, year in [2024, 2023] {
+      expect report.int_at("similar_years.{i}.year") == year
+      expect report.int_at("similar_years.{i}.difference_m3") == 3000
+      expect report.json_at("similar_years.{i}.fullness_percent") == "80.00"
+    }
+
+    expect enter(team.operator, pond, `{"day":"2025-06-10","level_mm":null}`).status() == 204
+    unread = team.report("2025-06-10")
+    expect unread.json_at("is_complete") == "false"
+    expect unread.json_at("totals.fullness_percent") == "null"
+    expect unread.text_at("recommendation.triggers.0.status") == "unknown"
+    expect unread.int_at("storage_rank.value_m3") == 800_000
+    expect unread.json_at("storage_rank.percentile") == "50.00"
+    expect team.trigger("2025-06-10") == "clear"
+  })
+}
+
+test "each day of a season is ranked by its own reservoirs" {
+  with_lake(team => {
+    for year in [2024, 2025] {
+      team.gauge(a, 80, "{year}-06-01", "{year}-06-02", inflow: 100)
+      team.gauge(b, 80, "{year}-06-01", "{year}-06-02", inflow: 7)
+    }
+
+    team.change("2025-06-02", `{"reservoir_ids":[2]}`)
+    season = team.viewer.get("/zones/1/season")
+    expect [0, 1].map(i => season.int_at("days.{i}.season.inflow_rank.value_m3")) == [100, 7]
+  })
+}
+
+test "ranking a pond with no record holds the stage, and doesn't put the rank back to waiting" {
+  with_lake(team => {
+    for year in [2023, 2024] { team.gauge(a, 90, "{year}-06-01", "{year}-06-05") }
+    team.gauge(a, 70, "2025-06-01")
+    team.gauge(a, 92, "2025-06-02", "2025-06-05")
+    team.gauge(pond, 50, "2025-06-02", "2025-06-05")
+    team.change("2025-06-02", `{"reservoir_ids":[1,3]}`)
+    expect team.report().json_at("ranked_ids") == "[1,3]"
+    expect team.report().json_at("storage_rank") == "null"
+    expect team.trigger("2025-06-05") == "unknown"
+    expect team.standing("2025-06-05") == "severe since 2025-06-01, 0 counted"
+
+    team.change("2025-06-02", with_pond)
+    expect team.stage("2025-06-03") == "severe" and team.stage("2025-06-04") == "normal"
+  })
+}
+
+test "a stage that's triggered before the zone's first day on record stands after it" {
+  with_lake(team => {
+    for (year, inflow) in [(2023, 100), (2024, 100), (2025, 1)] {
+      team.gauge(b, 80, "{year}-05-01", "{year}-05-31", inflow)
+    }
+
+    team.change("2025-06-01", `{"reservoir_ids":[2]}`)
+    team.revise("2025-05-01", "storage_percentile", "inflow_percentile")
+    team.gauge(b, 80, "2025-07-01")
+    expect team.stage("2025-06-01") == "severe"
+    expect team.standing("2025-07-01") == "severe since 2025-06-01, 0 counted"
+    expect team.trigger("2025-07-01") == "unknown"
+  })
+}

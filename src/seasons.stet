@@ -69,7 +69,7 @@ fn storage_change(past: ZoneHistory, from: Date, to: Date) -> Int? {
 
 pub fn totals(past: ZoneHistory, day: Date, starts: Months) -> SeasonTotals {
   claim result.start == start_of(day, starts)
-  claim result.inflow_rank == inflow_rank(past.own, day, starts)
+  claim result.inflow_rank == inflow_rank(past.ranked_on(day), day, starts)
   claim if past.own.inflow(result.start, day) returns so_far {
     result.days_read == so_far.days_read
       and result.days_read + result.days_missing == so_far.days
@@ -88,6 +88,6 @@ pub fn totals(past: ZoneHistory, day: Date, starts: Months) -> SeasonTotals {
     days_read: inflow.days_read,
     days_missing: inflow.days - inflow.days_read,
     storage_change_m3: storage_change(past, calendar.shifted(start, -1), day),
-    inflow_rank: inflow_rank(past.own, day, starts),
+    inflow_rank: inflow_rank(past.ranked_on(day), day, starts),
   }
 }

@@ -1,11 +1,11 @@
 // A zone's trigger thresholds, and how a day stands against them.
 import json { Json }
 import time { Date }
-import ./history { History }
 import ./ranking { Rank }
 import ./schedule { Changes }
 import ./stages { Evidence, RecoveryDays, Stage }
 import ./values { Hundredths, Months, Percent }
+import ./zone_history { ZoneHistory }
 
 pub type Measure = fullness | storage_percentile | inflow_percentile
 pub Measure is Json
@@ -92,12 +92,13 @@ pub fn Plan.has_change_on(self, day: Date) -> Bool {
   @changes.any(change => change.from_day == day)
 }
 
-// A day's measures. Unless `has_every_level`, those of storage are the most that they could be.
+// A day's measures. With a level missing, those of storage are the most that they could be.
 pub data Measures {
   fullness: Percent?,
   storage_percentile: Percent?,
   inflow_percentile: Percent?,
   has_every_level: Bool,
+  has_ranked_levels: Bool,
   is_ample: Bool,
   is_storage_waiting: Bool,
   is_inflow_waiting: Bool,
@@ -119,6 +120,14 @@ pub fn Measures.is_waiting(self, measure: Measure) -> Bool {
   }
 }
 
+fn Measures.is_exact(self, measure: Measure) -> Bool {
+  match measure {
+    :fullness => @has_every_level
+    :storage_percentile => @has_ranked_levels
+    :inflow_percentile => true
+  }
+}
+
 fn Measures.is_waived(self, measure: Measure) -> Bool {
   measure == :storage_percentile and @is_ample
 }
@@ -129,44 +138,52 @@ fn Policy.percentile(self, rank: Rank?) -> Percent? {
 }
 
 // What a trigger on this measure goes by, in hundredths of a percent, if it can be judged at all.
-pub spec fn Plan.value_on(self, past: History, day: Date, measure: Measure) -> Int? {
-  stock = past.on(day).stock
+pub spec fn Plan.value_on(self, past: ZoneHistory, day: Date, measure: Measure) -> Int? {
+  ranked = past.ranked_on(day)
   match measure {
-    :fullness => if stock is :unknown { none } else { stock.most() * 10_000 / stock.capacity() }
+    :fullness => {
+      stock = past.own.on(day).stock
+      if stock is :unknown { none } else { stock.most() * 10_000 / stock.capacity() }
+    }
     :storage_percentile => {
-      earlier = ranking.earlier_storage(past, day)
+      stock = ranked.on(day).stock
+      earlier = ranking.earlier_storage(ranked, day)
       if stock is :unknown or earlier.size < @on(day).min_years { return none }
       ranking.share_lower(stock.most(), earlier)
     }
     :inflow_percentile => {
-      earlier = ranking.earlier_inflows(past, day)
+      earlier = ranking.earlier_inflows(ranked, day)
       if earlier.size < @on(day).min_years { return none }
-      ranking.share_lower(try past.recent_inflow(day), earlier)
+      ranking.share_lower(try ranked.recent_inflow(day), earlier)
     }
   }
 }
 
-// A percentile waits until the first day on which it has a value, by that day's own policy.
-pub spec fn Plan.is_waiting(self, past: History, day: Date, measure: Measure) -> Bool {
+// A percentile waits until the first day on which it has a value, by that day's own policy and
+// ranked reservoirs.
+pub spec fn Plan.is_waiting(self, past: ZoneHistory, day: Date, measure: Measure) -> Bool {
   measure != :fullness and every other: Date {
     if time.epoch_day(other) <= time.epoch_day(day) { @value_on(past, other, measure) is none }
   }
 }
 
-pub spec fn Plan.is_all_waiting(self, past: History, day: Date) -> Bool {
+pub spec fn Plan.is_all_waiting(self, past: ZoneHistory, day: Date) -> Bool {
   every trigger in @on(day).triggers {
     if trigger.months.has(day.month) { @is_waiting(past, day, trigger.measure) }
   }
 }
 
-fn Plan.value(self, past: History, day: Date, measure: Measure) -> Percent? {
+fn Plan.value(self, past: ZoneHistory, day: Date, measure: Measure) -> Percent? {
   claim result?.units == @value_on(past, day, measure)
 
-  most = past.on(day).stock.upper_bound()
+  ranked = past.ranked_on(day)
   match measure {
-    :fullness => most?.fullness()
-    :storage_percentile => @on(day).percentile(ranking.of_volume(past, day, (try most).usable))
-    :inflow_percentile => @on(day).percentile(ranking.of_inflow(past, day))
+    :fullness => past.own.on(day).stock.upper_bound()?.fullness()
+    :storage_percentile => {
+      most = try ranked.on(day).stock.upper_bound()
+      @on(day).percentile(ranking.of_volume(ranked, day, most.usable))
+    }
+    :inflow_percentile => @on(day).percentile(ranking.of_inflow(ranked, day))
   }
 }
 
@@ -183,13 +200,13 @@ fn Starts.is_waiting(self, day: Date, measure: Measure) -> Bool {
   time.days_between(day, start else return true) > 0
 }
 
-pub spec fn Starts.is_right_on(self, plan: Plan, past: History, day: Date) -> Bool {
+pub spec fn Starts.is_right_on(self, plan: Plan, past: ZoneHistory, day: Date) -> Bool {
   every measure: Measure {
     @is_waiting(day, measure) == plan.is_waiting(past, day, measure)
   }
 }
 
-fn Plan.start_of(self, past: History, last: Date, measure: Measure) -> Date? {
+fn Plan.start_of(self, past: ZoneHistory, last: Date, measure: Measure) -> Date? {
   claim if result is some(start) { @value_on(past, start, measure) is not none }
   claim every day: Date {
     if time.epoch_day(day) <= time.epoch_day(last) and @value_on(past, day, measure) is not none {
@@ -197,10 +214,10 @@ fn Plan.start_of(self, past: History, last: Date, measure: Measure) -> Date? {
     }
   }
 
-  past.first.through(last).first_where(day => @value(past, day, measure) is not none)
+  past.own.first.through(last).first_where(day => @value(past, day, measure) is not none)
 }
 
-pub fn Plan.starts(self, past: History, last: Date) -> Starts {
+pub fn Plan.starts(self, past: ZoneHistory, last: Date) -> Starts {
   claim every day: Date {
     if time.epoch_day(day) <= time.epoch_day(last) { result.is_right_on(self, past, day) }
   }
@@ -211,7 +228,7 @@ pub fn Plan.starts(self, past: History, last: Date) -> Starts {
   }
 }
 
-pub fn Plan.measures(self, past: History, starts: Starts, day: Date) -> Measures {
+pub fn Plan.measures(self, past: ZoneHistory, starts: Starts, day: Date) -> Measures {
   proved require starts.is_right_on(self, past, day)
   claim every measure: Measure {
     result.value(measure)?.units == @value_on(past, day, measure)
@@ -219,14 +236,16 @@ pub fn Plan.measures(self, past: History, starts: Starts, day: Date) -> Measures
       and result.is_waived(measure) == @is_waived(past, day, measure)
   }
 
-  claim result.has_every_level == (past.on(day).stock is :measured(_))
+  claim result.has_every_level == (past.own.on(day).stock is :measured(_))
+  claim result.has_ranked_levels == (past.ranked_on(day).on(day).stock is :measured(_))
 
   fullness = @value(past, day, :fullness)
   Measures {
     fullness,
     storage_percentile: @value(past, day, :storage_percentile),
     inflow_percentile: @value(past, day, :inflow_percentile),
-    has_every_level: past.on(day).stock is :measured(_),
+    has_every_level: past.own.on(day).stock is :measured(_),
+    has_ranked_levels: past.ranked_on(day).on(day).stock is :measured(_),
     is_ample: fullness is some(known) and known >= @on(day).ample_fullness,
     is_storage_waiting: starts.is_waiting(day, :storage_percentile),
     is_inflow_waiting: starts.is_waiting(day, :inflow_percentile),
@@ -246,7 +265,8 @@ spec fn is_clear(measures: Measures, trigger: Trigger, margin: Percent) -> Bool 
   if measures.is_waived(trigger.measure) { return measures.has_every_level }
   measures.value(trigger.measure) is some(value)
     and value.units >= trigger.below.units + margin.units
-    and (measures.has_every_level or trigger.measure == :inflow_percentile)
+    and (measures.has_every_level or trigger.measure != :fullness)
+    and (measures.has_ranked_levels or trigger.measure != :storage_percentile)
 }
 
 pub fn Policy.status(self, trigger: Trigger, measures: Measures) -> Status {
@@ -262,7 +282,7 @@ pub fn Policy.status(self, trigger: Trigger, measures: Measures) -> Status {
 
   value = measures.value(trigger.measure) else return :unknown
   if value < trigger.below { return :crossed }
-  if trigger.measure != :inflow_percentile and not measures.has_every_level { return :unknown }
+  if not measures.is_exact(trigger.measure) { return :unknown }
   if value < trigger.below + @recovery_margin { :within_margin } else { :clear }
 }
 
@@ -317,15 +337,15 @@ fn Policy.weigh(self, measures: Measures, month: time.Month, is_complete: Bool) 
 
 // Whether this measure is the storage percentile, on a day when the zone has ample water, or would
 // have with its unread reservoirs full.
-pub spec fn Plan.is_waived(self, past: History, day: Date, measure: Measure) -> Bool {
-  stock = past.on(day).stock
+pub spec fn Plan.is_waived(self, past: ZoneHistory, day: Date, measure: Measure) -> Bool {
+  stock = past.own.on(day).stock
   measure == :storage_percentile
     and stock is not :unknown
     and stock.most() * 10_000 >= @on(day).ample_fullness.units * stock.capacity()
 }
 
 // Whether no trigger of a stricter stage than this one is crossed on this day.
-pub spec fn Plan.allows(self, past: History, day: Date, stage: Stage) -> Bool {
+pub spec fn Plan.allows(self, past: ZoneHistory, day: Date, stage: Stage) -> Bool {
   every trigger in @on(day).triggers {
     if Int(trigger.stage) > Int(stage) and trigger.months.has(day.month) {
       @is_waived(past, day, trigger.measure)
@@ -337,9 +357,9 @@ pub spec fn Plan.allows(self, past: History, day: Date, stage: Stage) -> Bool {
 
 // Whether this day has every reading, and is over every stricter stage's triggers by the margin.
 // Those that are waiting are left out, so long as the day has some other trigger to go by.
-pub spec fn Plan.counts_toward(self, past: History, day: Date, stage: Stage) -> Bool {
-  past.on(day).stock is :measured(_)
-    and past.on(day).inflow is not none
+pub spec fn Plan.counts_toward(self, past: ZoneHistory, day: Date, stage: Stage) -> Bool {
+  past.own.on(day).stock is :measured(_)
+    and past.own.on(day).inflow is not none
     and not @is_all_waiting(past, day)
     and every trigger in @on(day).triggers {
       if Int(trigger.stage) > Int(stage) and trigger.months.has(day.month) {
@@ -351,11 +371,11 @@ pub spec fn Plan.counts_toward(self, past: History, day: Date, stage: Stage) -> 
     }
 }
 
-pub fn Plan.evidence(self, past: History, starts: Starts, day: Date) -> Evidence {
+pub fn Plan.evidence(self, past: ZoneHistory, starts: Starts, day: Date) -> Evidence {
   proved require starts.is_right_on(self, past, day)
   claim result.can_count
-    == (past.on(day).stock is :measured(_)
-      and past.on(day).inflow is not none
+    == (past.own.on(day).stock is :measured(_)
+      and past.own.on(day).inflow is not none
       and not @is_all_waiting(past, day))
   claim result.needed == @on(day).recovery_days and result.has_change == @has_change_on(day)
   claim result.confirmed is none
@@ -367,6 +387,6 @@ pub fn Plan.evidence(self, past: History, starts: Starts, day: Date) -> Evidence
     (result.can_count and Int(result.held) <= Int(stage)) == @counts_toward(past, day, stage)
   }
 
-  weighed = @on(day).weigh(@measures(past, starts, day), day.month, past.on(day).is_complete())
+  weighed = @on(day).weigh(@measures(past, starts, day), day.month, past.own.on(day).is_complete())
   Evidence { ..weighed, has_change: @has_change_on(day) }
 }

@@ -1,5 +1,5 @@
-import ./history { Totals }
-import ./samples { date, history_of, reading }
+import ./history { History, Totals }
+import ./samples { date, history_of, reading, unchanged }
 import ./storage { Storage }
 
 fn policy_of(take triggers: Triggers) -> Policy {
@@ -11,7 +11,7 @@ const warn_under_half = Trigger { stage: :warning, measure: :fullness, below: 50
 // The stages that a day triggers and holds.
 fn judge(policy: Policy, past: History, day: Str) -> (Stage, Stage) {
   plan = Plan { undated: policy }
-  evidence = plan.evidence(past, plan.starts(past, date(day)), date(day))
+  evidence = plan.evidence(unchanged(past), plan.starts(unchanged(past), date(day)), date(day))
   (evidence.triggered, evidence.held)
 }
 

@@ -100,21 +100,24 @@ proof fn a_confirmation_stands_until_a_recovery(facts: Facts, from: Int, to: Int
 
 proof fn values_agree(a: Facts, b: Facts, last: Int, day: Date) {
   require a.agrees_with(b, last) and a.position(day) <= last
-  claim a.past.on(day) == b.past.on(day)
+  claim a.past.own.on(day) == b.past.own.on(day)
   claim every measure: Measure {
     a.plan.value_on(a.past, day, measure) == b.plan.value_on(b.past, day, measure)
   }
 
-  history.a_day_never_depends_on_later_ones(a.past, b.past, day)
-  prove every other in ranking.earlier_dates(a.past, day) {
-    a.past.storage(other) == b.past.storage(other)
-      and a.past.recent_inflow(other) == b.past.recent_inflow(other)
+  ours = a.past.ranked_on(day)
+  theirs = b.past.ranked_on(day)
+  history.a_day_never_depends_on_later_ones(a.past.own, b.past.own, day)
+  history.a_day_never_depends_on_later_ones(ours, theirs, day)
+  prove every other in ranking.earlier_dates(ours, day) {
+    ours.storage(other) == theirs.storage(other)
+      and ours.recent_inflow(other) == theirs.recent_inflow(other)
   } by {
-    history.a_day_never_depends_on_later_ones(a.past, b.past, other)
+    history.a_day_never_depends_on_later_ones(ours, theirs, other)
   }
 
-  prove ranking.earlier_storage(a.past, day) == ranking.earlier_storage(b.past, day)
-  prove ranking.earlier_inflows(a.past, day) == ranking.earlier_inflows(b.past, day)
+  prove ranking.earlier_storage(ours, day) == ranking.earlier_storage(theirs, day)
+  prove ranking.earlier_inflows(ours, day) == ranking.earlier_inflows(theirs, day)
 }
 
 proof fn judgments_agree(a: Facts, b: Facts, last: Int, day: Date) {
@@ -147,7 +150,7 @@ proof fn stages_agree(a: Facts, b: Facts, last: Int, day: Int) {
 
   if day >= 0 {
     stages_agree(a, b, last, day - 1)
-    time.epoch_day_round_trip(a.past.first)
+    time.epoch_day_round_trip(a.past.own.first)
     prove every i in 0..day + 1 {
       every stage: Stage {
         a.plan.allows(a.past, a.date(i), stage) == b.plan.allows(b.past, b.date(i), stage)
