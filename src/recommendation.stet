@@ -252,11 +252,11 @@ pub fn recommend(
     }
   }
 
-  // With ample water no storage percentile is crossed, but it takes every level to be clear.
+  // With ample water no storage percentile is crossed, but it takes the levels to be clear.
   claim if result is some(found) {
     every shown in found.triggers {
       if plan.is_waived(past, day, shown.measure) and shown.status != :waiting {
-        shown.status == if past.own.storage(day) is none { :unknown } else { :clear }
+        shown.status == if plan.is_surely_ample(past, day) { :clear } else { :unknown }
       }
     }
   }

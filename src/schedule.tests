@@ -338,3 +338,53 @@ test "a stage that's triggered before the zone's first day on record stands afte
     expect team.trigger("2025-07-01") == "unknown"
   })
 }
+
+// ## Ample water
+
+// A, which alone is ranked, was brim-full on the last two firsts of June. B has joined it since.
+fn with_two_lakes(scene: fn(Team)) {
+  with_lake(team => {
+    for day in ["2023-06-01", "2024-06-01"] { team.gauge(a, 100, day) }
+    team.change("2025-01-01", `{"reservoir_ids":[1,2],"ranked_ids":[1]}`)
+    scene(team)
+  })
+}
+
+test "water is ample if either the whole zone or its ranked reservoirs are full enough" {
+  with_two_lakes(team => {
+    for (in_a, in_b, fullness, status, stage) in [
+      (96, 40, "68.00", "clear", "normal"),
+      (92, 40, "66.00", "crossed", "severe"),
+      (92, 98, "95.00", "clear", "normal"),
+    ] {
+      team.gauge(a, in_a, "2025-06-01")
+      team.gauge(b, in_b, "2025-06-01")
+      expect team.report().json_at("totals.fullness_percent") == fullness
+      expect team.trigger("2025-06-01") == status and team.stage() == stage
+    }
+  })
+}
+
+test "ample water only clears a trigger if its own levels were read" {
+  with_two_lakes(team => {
+    for (in_a, status) in [(95, "clear"), (94, "unknown"), (90, "unknown"), (89, "crossed")] {
+      team.gauge(a, in_a, "2025-06-01")
+      expect team.trigger("2025-06-01") == status
+    }
+
+    team.gauge(b, 10, "2025-06-01")
+    expect enter(team.operator, a, `{"day":"2025-06-01","level_mm":null}`).status() == 204
+    expect team.trigger("2025-06-01") == "unknown"
+  })
+}
+
+test "an unranked reservoir with no table doesn't hide a low rank" {
+  with_two_lakes(team => {
+    for day in ["1900-01-01", "2000-01-01"] {
+      expect team.hydrologist.delete("/reservoirs/{b}/tables/{day}").status() == 204
+    }
+
+    team.gauge(a, 94, "2025-06-01")
+    expect team.trigger("2025-06-01") == "crossed" and team.stage() == "severe"
+  })
+}

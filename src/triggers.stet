@@ -1,9 +1,11 @@
 // A zone's trigger thresholds, and how a day stands against them.
 import json { Json }
 import time { Date }
+import ./history { Stock }
 import ./ranking { Rank }
 import ./schedule { Changes }
 import ./stages { Evidence, RecoveryDays, Stage }
+import ./storage { Storage }
 import ./values { Hundredths, Months, Percent }
 import ./zone_history { ZoneHistory }
 
@@ -100,6 +102,7 @@ pub data Measures {
   has_every_level: Bool,
   has_ranked_levels: Bool,
   is_ample: Bool,
+  is_surely_ample: Bool,  // It's ample without taking any unread reservoir as full.
   is_storage_waiting: Bool,
   is_inflow_waiting: Bool,
 }
@@ -130,6 +133,10 @@ fn Measures.is_exact(self, measure: Measure) -> Bool {
 
 fn Measures.is_waived(self, measure: Measure) -> Bool {
   measure == :storage_percentile and @is_ample
+}
+
+fn Policy.is_ample(self, stored: Storage?) -> Bool {
+  stored is some(known) and known.fullness() >= @ample_fullness
 }
 
 fn Policy.percentile(self, rank: Rank?) -> Percent? {
@@ -238,15 +245,19 @@ pub fn Plan.measures(self, past: ZoneHistory, starts: Starts, day: Date) -> Meas
 
   claim result.has_every_level == (past.own.on(day).stock is :measured(_))
   claim result.has_ranked_levels == (past.ranked_on(day).on(day).stock is :measured(_))
+  claim result.is_surely_ample == @is_surely_ample(past, day)
 
-  fullness = @value(past, day, :fullness)
+  policy = @on(day)
+  whole = past.own.on(day).stock
+  ranked = past.ranked_on(day).on(day).stock
   Measures {
-    fullness,
+    fullness: @value(past, day, :fullness),
     storage_percentile: @value(past, day, :storage_percentile),
     inflow_percentile: @value(past, day, :inflow_percentile),
-    has_every_level: past.own.on(day).stock is :measured(_),
-    has_ranked_levels: past.ranked_on(day).on(day).stock is :measured(_),
-    is_ample: fullness is some(known) and known >= @on(day).ample_fullness,
+    has_every_level: whole is :measured(_),
+    has_ranked_levels: ranked is :measured(_),
+    is_ample: policy.is_ample(whole.upper_bound()) or policy.is_ample(ranked.upper_bound()),
+    is_surely_ample: policy.is_ample(whole.exact()) or policy.is_ample(ranked.exact()),
     is_storage_waiting: starts.is_waiting(day, :storage_percentile),
     is_inflow_waiting: starts.is_waiting(day, :inflow_percentile),
   }
@@ -262,7 +273,7 @@ spec fn is_under(measures: Measures, trigger: Trigger) -> Bool {
 
 spec fn is_clear(measures: Measures, trigger: Trigger, margin: Percent) -> Bool {
   if measures.is_waiting(trigger.measure) { return false }
-  if measures.is_waived(trigger.measure) { return measures.has_every_level }
+  if measures.is_waived(trigger.measure) { return measures.is_surely_ample }
   measures.value(trigger.measure) is some(value)
     and value.units >= trigger.below.units + margin.units
     and (measures.has_every_level or trigger.measure != :fullness)
@@ -277,7 +288,7 @@ pub fn Policy.status(self, trigger: Trigger, measures: Measures) -> Status {
 
   if measures.is_waiting(trigger.measure) { return :waiting }
   if measures.is_waived(trigger.measure) {
-    return if measures.has_every_level { :clear } else { :unknown }
+    return if measures.is_surely_ample { :clear } else { :unknown }
   }
 
   value = measures.value(trigger.measure) else return :unknown
@@ -335,13 +346,24 @@ fn Policy.weigh(self, measures: Measures, month: time.Month, is_complete: Bool) 
   }
 }
 
-// Whether this measure is the storage percentile, on a day when the zone has ample water, or would
-// have with its unread reservoirs full.
+spec fn Policy.could_be_ample(self, stock: Stock) -> Bool {
+  stock is not :unknown and stock.most() * 10_000 >= @ample_fullness.units * stock.capacity()
+}
+
+// Whether this measure is the storage percentile, on a day when the whole zone or its ranked
+// reservoirs have ample water, or would have with those that are unread full.
 pub spec fn Plan.is_waived(self, past: ZoneHistory, day: Date, measure: Measure) -> Bool {
-  stock = past.own.on(day).stock
   measure == :storage_percentile
-    and stock is not :unknown
-    and stock.most() * 10_000 >= @on(day).ample_fullness.units * stock.capacity()
+    and (@on(day).could_be_ample(past.own.on(day).stock)
+      or @on(day).could_be_ample(past.ranked_on(day).on(day).stock))
+}
+
+// Whether one of the two has ample water with all its own levels read.
+pub spec fn Plan.is_surely_ample(self, past: ZoneHistory, day: Date) -> Bool {
+  whole = past.own.on(day).stock
+  ranked = past.ranked_on(day).on(day).stock
+  (whole is :measured(_) and @on(day).could_be_ample(whole))
+    or (ranked is :measured(_) and @on(day).could_be_ample(ranked))
 }
 
 // Whether no trigger of a stricter stage than this one is crossed on this day.
@@ -355,6 +377,15 @@ pub spec fn Plan.allows(self, past: ZoneHistory, day: Date, stage: Stage) -> Boo
   }
 }
 
+// Whether ample water sets this trigger aside, or else its measure is over it by the margin.
+spec fn Plan.clears(self, past: ZoneHistory, day: Date, trigger: Trigger) -> Bool {
+  if @is_waived(past, day, trigger.measure) { return @is_surely_ample(past, day) }
+  @value_on(past, day, trigger.measure) is some(value)
+    and value >= trigger.below.units + @on(day).recovery_margin.units
+    and (trigger.measure != :storage_percentile
+      or past.ranked_on(day).on(day).stock is :measured(_))
+}
+
 // Whether this day has every reading, and is over every stricter stage's triggers by the margin.
 // Those that are waiting are left out, so long as the day has some other trigger to go by.
 pub spec fn Plan.counts_toward(self, past: ZoneHistory, day: Date, stage: Stage) -> Bool {
@@ -363,10 +394,7 @@ pub spec fn Plan.counts_toward(self, past: ZoneHistory, day: Date, stage: Stage)
     and not @is_all_waiting(past, day)
     and every trigger in @on(day).triggers {
       if Int(trigger.stage) > Int(stage) and trigger.months.has(day.month) {
-        @is_waiting(past, day, trigger.measure)
-          or @is_waived(past, day, trigger.measure)
-          or (@value_on(past, day, trigger.measure) is some(value)
-            and value >= trigger.below.units + @on(day).recovery_margin.units)
+        @is_waiting(past, day, trigger.measure) or @clears(past, day, trigger)
       }
     }
 }
