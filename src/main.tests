@@ -23,7 +23,13 @@ table Gauge | level: Int? {
   broken    | none
 }
 
-type Sources = both | first | second
+table Sources | ids: List<Int> {
+  both        | [1, 2]
+  first       | [1]
+  second      | [2]
+}
+
+type Gives = reservoirs(Sources) | policy(Recovery) | everything(Sources, Recovery)
 
 type Action =
   | fill(from: Day, to: Day, gauge: Gauge)
@@ -31,6 +37,8 @@ type Action =
   | withdraw_inflow(reservoir: Id, day: Day)
   | set_sources(zone: Id, sources: Sources)
   | set_recovery(zone: Id, days: Recovery)
+  | set_change(zone: Id, day: Day, gives: Gives)
+  | remove_change(zone: Id, day: Day)
   | confirm(zone: Id)
 
 type Actions = List<Action> where 6 <= it.size <= 14
@@ -40,7 +48,28 @@ fn date_of(day: Int) -> Text { "2027-02-0{day}" }
 // ## The model
 
 data Signed { day: Int, stage: Stage }
-data ModelZone { sources: List<Int>, recovery_days: Int, signed: List<Signed> = [] }
+data ModelChange { sources: List<Int>? = none, recovery_days: Int? = none }
+
+data ModelZone {
+  sources: List<Int>,
+  recovery_days: Int,
+  signed: List<Signed> = [],
+  changes: Map<Int, ModelChange> = Map(),
+}
+
+data Terms { sources: List<Int>, recovery_days: Int, changed_on: Int? = none }
+
+fn ModelZone.on(self, day: Int) -> Terms {
+  var terms = Terms { sources: @sources, recovery_days: @recovery_days }
+  for earlier in 1..=day {
+    change = @changes.get(earlier) else continue
+    terms.changed_on = earlier
+    if change.sources is some(ids) { terms.sources = ids }
+    if change.recovery_days is some(days) { terms.recovery_days = days }
+  }
+
+  terms
+}
 
 // Readings are kept by reservoir and day.
 data Model {
@@ -50,13 +79,13 @@ data Model {
 }
 
 fn Model.is_complete(self, supplied: ModelZone, day: Int) -> Bool {
-  supplied.sources.all(id => @levels.has((id, day)) and @inflows.has((id, day)))
+  supplied.on(day).sources.all(id => @levels.has((id, day)) and @inflows.has((id, day)))
 }
 
 // The strictest stage whose threshold, with this margin added, the zone is sure to be under.
 fn Model.called_for(self, supplied: ModelZone, day: Int, margin: Int) -> Int {
-  percent =
-    supplied.sources.sum(id => @levels.get((id, day)) else 1000) / (10 * supplied.sources.size)
+  sources = supplied.on(day).sources
+  percent = sources.sum(id => @levels.get((id, day)) else 1000) / (10 * sources.size)
   if percent < 20 + margin { return Int(Stage.emergency) }
   if percent < 50 + margin { Int(Stage.warning) } else { Int(Stage.normal) }
 }
@@ -65,7 +94,9 @@ fn Model.called_for(self, supplied: ModelZone, day: Int, margin: Int) -> Int {
 fn Model.eased(self, supplied: ModelZone, start: Int, from: Int, last: Int) -> Int {
   var stage = start
   for day in from..=last {
-    recovery = List.filled_by(supplied.recovery_days, back => day - back)
+    terms = supplied.on(day)
+    recovery = List.filled_by(terms.recovery_days, back => day - back)
+    if terms.changed_on is some(changed) and recovery.any(each => each < changed) { continue }
     while recovery.all(
       each => @is_complete(supplied, each) and @called_for(supplied, each, 5) < stage
     ) {
@@ -85,7 +116,7 @@ fn Model.stage(self, supplied: ModelZone, last: Int) -> Stage? {
 
   for day in 1..=last {
     stage = max(stage, @eased(supplied, @called_for(supplied, day, 0), day, last))
-    if supplied.sources.all(id => @levels.has((id, day))) { has_storage = true }
+    if supplied.on(day).sources.all(id => @levels.has((id, day))) { has_storage = true }
   }
 
   if has_storage or stage > 0 { Stage.all[stage] } else { none }
@@ -93,7 +124,7 @@ fn Model.stage(self, supplied: ModelZone, last: Int) -> Stage? {
 
 fn Model.current_day(self, supplied: ModelZone) -> Int? {
   for day in reverse 1..8 {
-    is_read = supplied.sources.any(id => @levels.has((id, day)) or @inflows.has((id, day)))
+    is_read = supplied.on(day).sources.any(id => @levels.has((id, day)) or @inflows.has((id, day)))
     if is_read or supplied.signed.any(signed => signed.day == day) { return day }
   }
 
@@ -122,6 +153,31 @@ fn Model.set_inflow(edit self, team: Team, id: Int, day: Int, is_read: Bool) {
   if is_read { @inflows.add((id, day)) } else { _ = @inflows.swap_remove((id, day)) }
 }
 
+fn policy_of(recovery_days: Int) -> Text {
+  simple_policy.replace(`"recovery_days":5`, `"recovery_days":` + "{recovery_days}")
+}
+
+fn Model.set_change(edit self, team: Team, id: Int, day: Int, gives: Gives) {
+  change = match gives {
+    :reservoirs(sources) => ModelChange { sources: sources.ids }
+    :policy(days) => ModelChange { recovery_days: days }
+    :everything(sources, days) => ModelChange { sources: sources.ids, recovery_days: days }
+  }
+
+  policy = change.recovery_days.map(days => policy_of(days)) else "null"
+  body = `{"reservoir_ids":` + json.encode(change.sources) + `,"policy":` + policy + "}"
+  expect team.hydrologist.put("/zones/{id}/changes/{date_of(day)}", body).status() == 200
+  @zones[id].changes[day] = change
+}
+
+// Checks that an edit leaves every byte of the report for the eve of this day as it was.
+fn keeps_the_past(team: Team, id: Int, day: Int, edit_change: fn()) {
+  path = "/zones/{id}/report?day={if day == 1 { "2027-01-31" } else { date_of(day - 1) }}"
+  before = team.viewer.get(path).body
+  edit_change()
+  expect team.viewer.get(path).body == before
+}
+
 // Tries every stage. Only the recommended one is accepted, and not twice in a row.
 fn Model.confirm(edit self, manager: TestClient, id: Int) {
   day = @current_day(@zones[id]) else return
@@ -146,20 +202,20 @@ fn Model.act(edit self, team: Team, manager: TestClient, action: Action) {
     :set_level(id, day, gauge) => @set_level(team, id, day, gauge)
     :withdraw_inflow(id, day) => @set_inflow(team, id, day, false)
     :set_sources(id, sources) => {
-      @zones[id].sources = match sources {
-        :both => [1, 2]
-        :first => [1]
-        :second => [2]
-      }
-
+      @zones[id].sources = sources.ids
       body = json.object().put("name", "{id}").put("reservoir_ids", @zones[id].sources).finish()
       expect team.hydrologist.put("/zones/{id}", body).status() == 200
     }
     :set_recovery(id, days) => {
       @zones[id].recovery_days = days
-      policy = simple_policy.replace(`"recovery_days":5`, `"recovery_days":` + "{days}")
-      expect team.hydrologist.put("/zones/{id}/policy", policy).status() == 200
+      expect team.hydrologist.put("/zones/{id}/policy", policy_of(days)).status() == 200
     }
+    :set_change(id, day, gives) =>
+      keeps_the_past(team, id, day, () => @set_change(team, id, day, gives))
+    :remove_change(id, day) => keeps_the_past(team, id, day, () => {
+      expect team.hydrologist.delete("/zones/{id}/changes/{date_of(day)}").status()
+        == if @zones[id].changes.swap_remove(day) is none { 404 } else { 204 }
+    })
     :confirm(id) => @confirm(manager, id)
   }
 }
@@ -175,6 +231,8 @@ fn Model.compare(self, viewer: TestClient, id: Int) {
     signed = supplied.signed.last_where(each => each.day <= day)
     expect report.at("is_complete").bool() == @is_complete(supplied, day)
     expect report.at("recommendation").decode<Staged?>()?.stage == @stage(supplied, day)
+    expect report.at("ranked_ids").decode<List<Int>>() == supplied.on(day).sources
+    expect report.at("changed_on").opt_text() == supplied.on(day).changed_on.map(date_of)
     expect report.at("confirmed").decode<Staged?>()?.stage == signed?.stage
   }
 }
@@ -229,5 +287,16 @@ test "with a gap in its recovery, a lifted stage is back only if its trigger is 
     :confirm(2),
     :withdraw_inflow(2, 2),
     :set_level(2, 1, each(Gauge.all)),
+  ])
+}
+
+test "a drought outlasts the reservoir that caused it, until a recovery after the change" {
+  play([
+    :fill(1, 7, :high),
+    :set_level(2, 2, :very_low),
+    :set_change(2, 3, :everything(:first, 3)),
+    :set_change(2, each(4, 5, 6), :policy(2)),
+    :set_change(1, 2, :reservoirs(:second)),
+    :remove_change(1, 2),
   ])
 }
