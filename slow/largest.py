@@ -14,9 +14,10 @@ from pathlib import Path
 sys.path.insert(0, str(Path(__file__).resolve().parent.parent / "test"))
 from support import service
 
-RESERVOIRS, TABLES, POINTS, BATCH, TRIGGERS = 50, 50, 2000, 4000, 200
+RESERVOIRS, TABLES, POINTS, BATCH, TRIGGERS, CHANGES = 50, 50, 2000, 4000, 200, 20
 LOWEST, HIGHEST, MOST = -1_000_000, 9_000_000, 500_000_000_000
 DAYS = [str(date(1900, 1, 1) + timedelta(n)) for n in range(45_656)]  # to the end of 2024
+NEXT = "2025-01-01"
 
 
 def timed(call, *request):
@@ -50,7 +51,8 @@ with service.running() as (hydrologist, operator, manager):
         ids = list(pool.map(add_reservoir, range(RESERVOIRS)))
     hydrologist("POST", "/zones", {"name": "All", "reservoir_ids": ids, "season_starts": [1]})
     triggers = [{"stage": "severe", "measure": "storage_percentile", "below": 10}] * TRIGGERS
-    hydrologist("PUT", "/zones/1/policy", {"recovery_days": 366, "triggers": triggers})
+    policy = {"recovery_days": 366, "triggers": triggers}
+    hydrologist("PUT", "/zones/1/policy", policy)
 
     assert len(timed(manager, "GET", "/reservoirs/1/tables")["items"]) == TABLES
     assert len(timed(manager, "GET", "/reservoirs/1/readings")["items"]) == 1000
@@ -65,3 +67,24 @@ with service.running() as (hydrologist, operator, manager):
     with ThreadPoolExecutor(8) as pool:
         for other in pool.map(lambda _: timed(manager, "GET", "/zones/1/report"), range(8)):
             assert other["totals"] == report["totals"]
+
+    # No two lists of reservoirs are the same, so each has to be added up over all the years.
+    for n in range(CHANGES):
+        serving = ids[:n] + ids[n + 1 :]
+        change = {"reservoir_ids": serving, "ranked_ids": serving[:-1], "policy": policy}
+        hydrologist("PUT", f"/zones/1/changes/{1905 + 6 * n}-01-01", change)
+
+    assert len(timed(manager, "GET", "/zones/1/changes")["items"]) == CHANGES
+    timed(hydrologist, "PUT", "/zones/1", {"name": "All", "reservoir_ids": ids, "season_starts": [1]})
+    assert len(timed(manager, "GET", "/zones/1/season")["days"]) == 366
+    operator("PATCH", f"/reservoirs/{ids[0]}/readings", {"readings": [{**readings[0], "day": NEXT}]})
+    timed(manager, "POST", "/zones/1/confirmations", {"day": NEXT, "stage": "normal"})
+    last = f"/zones/1/report?day={DAYS[-1]}"
+    report = timed(manager, "GET", last)
+    assert report["totals"]["usable_m3"] == (RESERVOIRS - 1) * MOST
+    assert report["storage_rank"]["value_m3"] == (RESERVOIRS - 2) * MOST
+    assert report["storage_rank"]["years_equal"] == 124
+    with ThreadPoolExecutor(8) as pool:
+        for other in pool.map(lambda _: timed(manager, "GET", last), range(8)):
+            assert other["totals"] == report["totals"]
+    timed(hydrologist, "DELETE", "/zones/1/changes/1905-01-01")
