@@ -114,6 +114,15 @@ fn Sums.since(self, from: Date, ids: [Int]) -> [Totals] {
   @groups[ids].days[time.days_between(@first, from)..]
 }
 
+// Takes each day from the reservoirs that served the zone that day.
+fn Sums.served(self, planned: Schedule, first: Date, last: Date) -> History {
+  days = first.through(last)
+  History(
+    first,
+    List.filled_by(days.size, i => @since(first, planned.on(days[i]).reservoir_ids)[i]),
+  )
+}
+
 // The parts that are a group's, where each part is of the reservoir at the same position in `ids`.
 spec fn parts_of(group: [Int], ids: [Int], parts: [List<Totals>]) -> [List<Totals>] {
   range_list(0, parts.size)
@@ -195,8 +204,8 @@ pub fn load(edit tx: Tx, planned: Schedule, last: Date) -> Records {
 
   starts = first_reads.map(day => min(day else first, first))
   sums = add_up(edit tx, schedule, starts.min() else first, last)
-  days = first.through(last)
-  own = List.filled_by(days.size, i => sums.since(first, schedule.on(days[i]).reservoir_ids)[i])
+  undated = History(first, sums.since(first, schedule.undated.ranked_ids))
+  own = if schedule.changes.is_empty() { undated } else { sums.served(schedule, first, last) }
   ranked = List.filled_by(starts.size, i => {
     from_day = schedule.changes[i].from_day
     ids = schedule.on(from_day).ranked_ids
@@ -204,13 +213,7 @@ pub fn load(edit tx: Tx, planned: Schedule, last: Date) -> Records {
   })
 
   Records {
-    history: ZoneHistory {
-      schedule,
-      first_on_record,
-      own: History(first, own),
-      undated: History(first, sums.since(first, schedule.undated.ranked_ids)),
-      ranked,
-    },
+    history: ZoneHistory { schedule, first_on_record, own, undated, ranked },
     reservoirs: Map.of(schedule.on(last).reservoir_ids, id => (id, sums.last_day[id])),
   }
 }

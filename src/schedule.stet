@@ -17,6 +17,7 @@ pub type Changes = List<Change>
 
 // A zone's reservoirs. `undated` applies until a change gives others.
 pub data Schedule { zone_id: Int, undated: Lineup, changes: Changes }
+  where @undated.ranked_ids == @undated.reservoir_ids
 
 pub fn Schedule.on(self, day: Date) -> read Lineup {
   claim if every change in @changes { change.lineup is none or day < change.from_day } {
