@@ -47,7 +47,7 @@ fn confirm(manager: DutyManager, edit tx: Tx, id: Int, seen: Seen) -> Created<Co
     fail error.conflict("the current report is for another day", code: "not_current")
   }
 
-  past = records.load(edit tx, planned, day).history
+  past = records.load(edit tx, planned.up_to(day), day).history
   recommended = reports.recommend(edit tx, id, past, day)?.stage
     else fail error.conflict("the zone has no recommendation", code: "not_recommended")
   if seen.stage != recommended {

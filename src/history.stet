@@ -233,9 +233,14 @@ pub fn History.recent_inflow(self, day: Date) -> Int? {
   try @recent_inflows.get(@position(day))
 }
 
+// Whether these are the same up to this day.
+pub spec fn History.agrees_with(self, other: History, day: Date) -> Bool {
+  @first == other.first
+    and every i in 0..time.days_between(@first, day) + 1 { @days.get(i) == other.days.get(i) }
+}
+
 pub proof fn a_day_never_depends_on_later_ones(a: History, b: History, day: Date) {
-  require a.first == b.first
-  require every i in 0..time.days_between(a.first, day) + 1 { a.days.get(i) == b.days.get(i) }
+  require a.agrees_with(b, day)
   claim a.on(day) == b.on(day) and a.recent_inflow(day) == b.recent_inflow(day)
 
   last = time.days_between(a.first, day)

@@ -29,7 +29,7 @@ claim before confirmations.save(_, _, id, seen, fullness) inside db.change {
   last zones.load(_, id) returned supplied
     and last changes.load(_, supplied) returned planned
     and last reports.current_day(_, planned) returned day
-    and last records.load(_, planned, day) returned loaded
+    and last records.load(_, planned.up_to(day), day) returned loaded
     and last reports.recommend(_, id, loaded.history, day) returned some(recommended)
     and seen.day == day
     and seen.stage == recommended.stage

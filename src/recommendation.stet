@@ -107,6 +107,7 @@ spec fn Facts.agrees_with(self, other: Facts, last: Int) -> Bool {
   @past.own.first == other.past.own.first and every day in 0..last + 1 {
     @past.own.days.get(day) == other.past.own.days.get(day)
       and @confirmed_on(day) == other.confirmed_on(day)
+      and @past.ranked_on(@date(day)).agrees_with(other.past.ranked_on(@date(day)), @date(day))
       and @plan.on(@date(day)) == other.plan.on(@date(day))
       and @plan.has_change_on(@date(day)) == other.plan.has_change_on(@date(day))
   }
@@ -196,7 +197,24 @@ pub fn recommend(
       or (facts.confirmed_on(today) is some(signed) and Int(recommended) >= Int(signed))
   }
 
-  // Nor does it outlast a recovery.
+  // Nor does it ease on the day of a change, or until a whole recovery from that day, beyond what
+  // was confirmed before the change was saved. No day before a change is shown as part of a
+  // recovery.
+  claim every change in plan.changes {
+    days_since = today + 1 - facts.position(change.from_day)
+    days_since < 1
+      or days_since >= plan.on(day).recovery_days
+      or Int(recommended) >= Int(facts.stage(today - 1))
+      or (facts.confirmed_on(today) is some(signed)
+        and Int(recommended) >= max(Int(signed), Int(facts.by_readings(today - 1))))
+  }
+
+  claim every change in plan.changes {
+    days_since = today + 1 - facts.position(change.from_day)
+    days_since < 1 or (result?.recovery_days_counted else 0) <= days_since
+  }
+
+  // It never outlasts a recovery.
   claim every stage: Stage {
     if facts.has_recovered(today, stage) { Int(recommended) <= Int(stage) }
   }
@@ -301,11 +319,18 @@ pub fn recommend(
   }
 
   proof a_stage_has_a_reason(facts, today)
+  proof fullness_speaks_for_itself(plan, past, day, facts.stage(today))
+  proof easing_takes_a_whole_recovery(facts, day)
+  proof a_run_is_counted(facts, evidence, today, facts.stage(today))
 
   stage = (try replayed.last()).stage
   measures = plan.measures(past, starts, day)
   policy = plan.on(day)
   in_force = policy.triggers.filter(trigger => trigger.months.has(day.month))
+  prove in_force.all(trigger => measures.is_waiting(trigger.measure))
+    == plan.is_all_waiting(past, day)
+  prove measures.is_ample == plan.is_waived(past, day, :storage_percentile)
+  prove measures.fullness?.units == plan.value_on(past, day, :fullness)
   if stage == :normal {
     if in_force.all(trigger => measures.is_waiting(trigger.measure)) { return none }
     if days.all(each => past.own.storage(each) is none) { return none }
@@ -350,7 +375,7 @@ pub proof fn a_crossed_measure_never_waits_again(then: Facts, now: Facts, day: D
     }
   }
 
-  values_agree(then, now, then.position(day), day)
+  if then.position(day) >= 0 { values_agree(then, now, then.position(day), day) }
 }
 
 // Confirming what's recommended changes nothing on that day, so it's no way to skip a recovery.

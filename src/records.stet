@@ -108,113 +108,199 @@ fn reservoir_days(edit tx: Tx, id: Int, days: [Date]) -> List<Totals> {
 }
 
 // `groups` has the daily totals of each list of reservoirs, and `last_day` has each one's own.
-data Sums { first: Date, groups: Map<List<Int>, Tally>, last_day: Map<Int, Totals> }
-
-fn Sums.since(self, from: Date, ids: [Int]) -> [Totals] {
-  @groups[ids].days[time.days_between(@first, from)..]
-}
-
-// Takes each day from the reservoirs that served the zone that day.
-fn Sums.served(self, planned: Schedule, first: Date, last: Date) -> History {
-  days = first.through(last)
-  History(
-    first,
-    List.filled_by(days.size, i => @since(first, planned.on(days[i]).reservoir_ids)[i]),
-  )
-}
+data Sums { first: Date, last: Date, groups: Map<List<Int>, Tally>, last_day: Map<Int, Totals> }
 
 // The parts that are a group's, where each part is of the reservoir at the same position in `ids`.
 spec fn parts_of(group: [Int], ids: [Int], parts: [List<Totals>]) -> [List<Totals>] {
-  range_list(0, parts.size)
-    .filter(i => ids.get(i) is some(id) and group.has(id))
-    .map(i => parts.get(i) else [])
+  part = parts.last() else return []
+  earlier = parts_of(group, ids, parts[..parts.size - 1])
+  if ids.get(parts.size - 1) is some(id) and group.has(id) { earlier + [part] } else { earlier }
 }
 
 // Adds up each lineup's reservoirs, and its ranked ones, on every day from `first` to `last`.
 fn add_up(edit tx: Tx, planned: Schedule, first: Date, last: Date) -> Sums {
-  days = first.through(last)
+  claim if succeeds { result.first == first and result.last == last }
+
+  // Each of the zone's reservoirs is read once, for every one of these days, and no other is.
+  claim before reservoir_days(_, id, days) {
+    planned.reservoir_ids().get(reservoir_days.calls.size) == id and days == first.through(last)
+  }
+
+  claim if succeeds { reservoir_days.calls.size == planned.reservoir_ids().size }
+
+  // Each day of a group is the sum of what was read for that day, of just the group's reservoirs.
+  claim if succeeds {
+    parts = reservoir_days.calls.map(call => call.result else [])
+    every group, tally in result.groups {
+      every i, totals in tally.days {
+        totals.is_sum_of(history.on_day(parts_of(group, planned.reservoir_ids(), parts), i))
+      }
+    }
+  }
+
   var groups = Map<List<Int>, Tally>(), last_day = Map<Int, Totals>()
   for lineup in planned.lineups() {
+    invariant every _, tally in groups { tally.parts.is_empty() }
+
     groups[lineup.reservoir_ids] = Tally()
     groups[lineup.ranked_ids] = Tally()
   }
 
-  for id in planned.reservoir_ids() {
-    own = reservoir_days(edit tx, id, days)
-    last_day[id] = own[own.size - 1]
-    for ids, edit tally in groups {
-      if ids.has(id) { tally.add(own) }
+  days = first.through(last)
+  ids = planned.reservoir_ids()
+  for done, id in ids {
+    invariant reservoir_days.calls.size == done
+    invariant every group, tally in groups {
+      tally.parts == parts_of(group, ids, reservoir_days.calls.map(call => call.result else []))
     }
+
+    spec before = reservoir_days.calls.map(call => call.result else [])
+    own = reservoir_days(edit tx, id, days)
+    prove reservoir_days.calls.map(call => call.result else []) == before + [own]
+    prove ids.get(before.size) == id
+    prove every group, _ in groups {
+      parts_of(group, ids, before + [own])
+        == if group.has(id) {
+          parts_of(group, ids, before) + [own]
+        } else {
+          parts_of(group, ids, before)
+        }
+    }
+
+    last_day[id] = own[own.size - 1]
+    add_to_groups(edit groups, id, own)
   }
 
-  Sums { first, groups, last_day }
+  Sums { first, last, groups, last_day }
+}
+
+fn add_to_groups(edit groups: Map<List<Int>, Tally>, id: Int, part: [Totals]) {
+  claim every group, tally in groups {
+    (old groups).get(group) is some(was)
+      and tally.parts == if group.has(id) { was.parts + [part] } else { was.parts }
+  }
+
+  for group, edit tally in groups {
+    invariant every other, sum in groups {
+      (old groups).get(other) is some(was)
+        and sum.parts
+          == if other.has(id) and not _rest.has(other) { was.parts + [part] } else { was.parts }
+    }
+
+    if group.has(id) { tally.add(part) }
+  }
+}
+
+// Whether the day at this position in `past` has these reservoirs' totals for that day.
+spec fn Sums.gives(self, past: History, position: Int, ids: [Int]) -> Bool {
+  @groups.get(ids)?.days.get(time.days_between(@first, past.first) + position)
+    == past.days.get(position)
+}
+
+// Whether `past` runs to the last day, and has the totals of the same reservoirs on every day.
+spec fn Sums.is_history_of(self, past: History, ids: [Int]) -> Bool {
+  past.days.size == time.days_between(past.first, @last) + 1
+    and every i in 0..past.days.size { @gives(past, i, ids) }
+}
+
+fn Sums.since(self, first: Date, ids: [Int]) -> [Totals] {
+  @groups[ids].days[time.days_between(@first, first)..time.days_between(@first, @last) + 1]
+}
+
+fn Sums.history_of(self, first: Date, ids: [Int]) -> History {
+  claim result.first == first and @is_history_of(result, ids)
+
+  History(first, @since(first, ids))
+}
+
+// Whether `past` runs to the last day, and has on each the reservoirs that served the zone then.
+spec fn Sums.is_served_by(self, past: History, planned: Schedule) -> Bool {
+  past.days.size == time.days_between(past.first, @last) + 1
+    and every i, day in past.first.through(@last) { @gives(past, i, planned.on(day).reservoir_ids) }
+}
+
+fn Sums.served(self, first: Date, planned: Schedule) -> History {
+  require first <= @last
+  claim result.first == first and @is_served_by(result, planned)
+
+  days = first.through(@last)
+  totals = List.filled_by(days.size, i => @since(first, planned.on(days[i]).reservoir_ids)[i])
+  History(first, totals)
+}
+
+// The zone's own history begins at `first`, and that of each change's ranked reservoirs at its
+// start.
+fn Sums.zone_history(
+  self,
+  planned: Schedule,
+  first_on_record: Date,
+  first: Date,
+  starts: [Date],
+) -> ZoneHistory {
+  require starts.size == planned.changes.size
+  claim result.schedule == planned and result.first_on_record == first_on_record
+  claim result.own.first == first and @is_served_by(result.own, planned)
+
+  // Whichever day is ranked, all of its years have the same reservoirs, which are that day's.
+  claim every day: Date {
+    @is_history_of(result.ranked_on(day), planned.on(day).ranked_ids)
+  }
+
+  undated = @history_of(first, planned.undated.ranked_ids)
+  own = if planned.changes.is_empty() { undated } else { @served(first, planned) }
+  ranked = List.filled_by(starts.size, i => {
+    from_day = planned.changes[i].from_day
+    Ranked { from_day, history: @history_of(starts[i], planned.on(from_day).ranked_ids) }
+  })
+
+  ZoneHistory { schedule: planned, first_on_record, own, undated, ranked }
 }
 
 // `reservoirs` has the last day's, each with its own totals, by its id.
 pub data Records { history: ZoneHistory, reservoirs: Map<Int, Totals> }
 
-pub fn load(edit tx: Tx, planned: Schedule, last: Date) -> Records {
-  spec so_far = planned.up_to(last)
+pub fn load(edit tx: Tx, so_far: Schedule, last: Date) -> Records {
+  // No report can go by a change that comes after its day.
+  proved require every change in so_far.changes { change.from_day <= last }
   claim if succeeds { result.history.schedule == so_far }
 
   // The history has every day from the first on record to `last`.
   claim if succeeds {
     any span(_, asked) returned found {
-      asked == so_far
+      identical(asked, so_far)
         and result.history.first_on_record == min(found.first else last, last)
         and result.history.own.first <= result.history.first_on_record
     }
   }
 
+  // Each day has its own reservoirs' totals, and is ranked by the same reservoirs in every year.
   claim if succeeds {
-    result.history.own.days.size == time.days_between(result.history.own.first, last) + 1
-  }
-
-  // Each of the zone's reservoirs is read once, and no other is.
-  claim before reservoir_days(_, id, _) {
-    so_far.reservoir_ids().get(reservoir_days.calls.size) == id
-  }
-
-  claim if succeeds { reservoir_days.calls.size == so_far.reservoir_ids().size }
-
-  // It's read for every day of the history, and each day is the sum of what was read for that day,
-  // of that day's reservoirs.
-  claim if succeeds {
-    parts = reservoir_days.calls.map(call => call.result else [])
-    every reservoir_days(_, _, days) returned _ {
-      every i, day in days {
-        serving = parts_of(so_far.on(day).reservoir_ids, so_far.reservoir_ids(), parts)
-        day < result.history.own.first
-          or result.history.own.on(day).is_sum_of(history.on_day(serving, i))
+    last add_up(_, so_far, _, last) returned sums
+      and sums.last == last
+      and sums.is_served_by(result.history.own, so_far)
+      and every day: Date {
+        sums.is_history_of(result.history.ranked_on(day), so_far.on(day).ranked_ids)
       }
-    }
   }
 
-  schedule = planned.up_to(last)
-  first_on_record = min(span(edit tx, schedule).first else last, last)
-  first_reads = schedule.changes.map(change => {
-    first_reading(edit tx, schedule.on(change.from_day).ranked_ids)
+  first_on_record = min(span(edit tx, so_far).first else last, last)
+  first_reads = so_far.changes.map(change => {
+    first_reading(edit tx, so_far.on(change.from_day).ranked_ids)
   })
 
   // What a reservoir read before it joined can cross a trigger before the zone has a record.
   var first = first_on_record
-  for i, change in schedule.changes {
+  for i, change in so_far.changes {
+    invariant first <= first_on_record
+
     if first_reads[i] is some(day) { first = min(first, max(day, change.from_day)) }
   }
 
   starts = first_reads.map(day => min(day else first, first))
-  sums = add_up(edit tx, schedule, starts.min() else first, last)
-  undated = History(first, sums.since(first, schedule.undated.ranked_ids))
-  own = if schedule.changes.is_empty() { undated } else { sums.served(schedule, first, last) }
-  ranked = List.filled_by(starts.size, i => {
-    from_day = schedule.changes[i].from_day
-    ids = schedule.on(from_day).ranked_ids
-    Ranked { from_day, history: History(starts[i], sums.since(starts[i], ids)) }
-  })
-
+  sums = add_up(edit tx, so_far, starts.min() else first, last)
   Records {
-    history: ZoneHistory { schedule, first_on_record, own, undated, ranked },
-    reservoirs: Map.of(schedule.on(last).reservoir_ids, id => (id, sums.last_day[id])),
+    history: sums.zone_history(so_far, first_on_record, first, starts),
+    reservoirs: Map.of(so_far.on(last).reservoir_ids, id => (id, sums.last_day[id])),
   }
 }
 

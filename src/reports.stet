@@ -116,10 +116,11 @@ fn show_report(_: SignedIn<Text>, edit tx: Tx, id: Int, as_of: AsOf) -> Report {
   claim if succeeds {
     last zones.load(_, id) returned zone
       and last changes.load(_, zone) returned planned
-      and last records.load(_, planned, result.day) returned loaded
+      and last records.load(_, planned.up_to(result.day), result.day) returned loaded
       and last recommend(_, id, loaded.history, result.day) returned recommended
       and result.recommendation == recommended
       and result.totals == totals_view(loaded.history.own.on(result.day))
+      and result.ranked_ids == loaded.history.schedule.on(result.day).ranked_ids
       and result.storage_rank
         == ranking.of_storage(loaded.history.ranked_on(result.day), result.day)
       and result.inflow_rank == ranking.of_inflow(loaded.history.ranked_on(result.day), result.day)
@@ -131,7 +132,7 @@ fn show_report(_: SignedIn<Text>, edit tx: Tx, id: Int, as_of: AsOf) -> Report {
   zone = zones.load(edit tx, id)
   planned = changes.load(edit tx, zone)
   day = as_of.resolve(edit tx, planned)
-  loaded = records.load(edit tx, planned, day)
+  loaded = records.load(edit tx, planned.up_to(day), day)
   past = loaded.history
   ranked = past.ranked_on(day)
   recommended = recommend(edit tx, id, past, day)
@@ -168,7 +169,7 @@ fn show_season(_: SignedIn<Text>, edit tx: Tx, id: Int, as_of: AsOf) -> Season {
   zone = zones.load(edit tx, id)
   planned = changes.load(edit tx, zone)
   last = as_of.resolve(edit tx, planned)
-  past = records.load(edit tx, planned, last).history
+  past = records.load(edit tx, planned.up_to(last), last).history
   days = seasons.start_of(last, zone.season_starts).through(last).map(day => SeasonDay {
     day,
     totals: totals_view(past.own.on(day)),

@@ -6,6 +6,7 @@ import ./triggers { Policy }
 // The reservoirs that serve a zone, and those of them that its ranks go by. Each is in rising
 // order.
 pub data Lineup { reservoir_ids: List<Int>, ranked_ids: List<Int> }
+  where every id in @ranked_ids { @reservoir_ids.has(id) }
 
 pub data Change { from_day: Date, lineup: Lineup?, policy: Policy? }
 
@@ -47,13 +48,54 @@ pub fn Schedule.up_to(self, day: Date) -> Schedule {
   Schedule { ..self, changes: @changes.filter(change => change.from_day <= day) }
 }
 
+// So saving, replacing or removing a change gives the report for an earlier day nothing new.
+pub proof fn a_change_never_reaches_back(then: Schedule, now: Schedule, changed: Date, day: Date) {
+  require then.zone_id == now.zone_id and then.undated == now.undated and day < changed
+  require then.changes.filter(change => change.from_day != changed)
+    == now.changes.filter(change => change.from_day != changed)
+  claim then.up_to(day) == now.up_to(day)
+
+  earlier_changes_are_others(then.changes, changed, day)
+  earlier_changes_are_others(now.changes, changed, day)
+}
+
+proof fn earlier_changes_are_others(changes: [Change], changed: Date, day: Date) {
+  require day < changed
+  claim changes.filter(change => change.from_day <= day)
+    == changes.filter(change => change.from_day != changed).filter(change => change.from_day <= day)
+}
+
 pub fn Schedule.lineups(self) -> List<Lineup> {
+  claim every day: Date { result.has(@on(day)) }
+
   [@undated] + @changes.filter_map(change => change.lineup)
 }
 
 // Every reservoir that the zone has on any day.
 pub fn Schedule.reservoir_ids(self) -> List<Int> {
-  Set.of(@lineups().flat_map(lineup => lineup.reservoir_ids)).keys()
+  claim every day: Date {
+    every id in @on(day).reservoir_ids { result.has(id) }
+  }
+
+  claim every j in 0..result.size {
+    every i in 0..j { result[i] != result[j] }
+  }
+
+  lineups = @lineups()
+  ids = lineups.flat_map(lineup => lineup.reservoir_ids)
+  prove every lineup in lineups {
+    every id in lineup.reservoir_ids { ids.has(id) }
+  }
+
+  distinct_ids = Set.of(ids).keys()
+  prove every id in ids { distinct_ids.has(id) }
+  prove every day: Date {
+    every id in @on(day).reservoir_ids { ids.has(id) }
+  } by {
+    prove lineups.has(@on(day))
+  }
+
+  distinct_ids
 }
 
 // Days on which a reservoir serves a zone, including both ends.

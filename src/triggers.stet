@@ -71,23 +71,24 @@ pub fn Policy.flaw(self) -> Flaw? {
 pub data Plan { undated: Policy, changes: Changes = [] }
 
 pub fn Plan.on(self, day: Date) -> read Policy {
-  claim if every change in @changes { change.policy is none or day < change.from_day } {
-    result == @undated
+  @changes.last_where(change => change.from_day <= day and change.policy is not none)?.policy
+    else @undated
+}
+
+pub proof fn a_policy_applies_until_the_next(plan: Plan, day: Date) {
+  claim if every change in plan.changes { change.policy is none or day < change.from_day } {
+    plan.on(day) == plan.undated
   }
 
-  // A policy applies from its own day, until another takes over.
-  claim every change in @changes {
-    is_replaced = any next in @changes {
+  claim every change in plan.changes {
+    is_replaced = any next in plan.changes {
       next.policy is not none and change.from_day < next.from_day <= day
     }
 
     if change.policy is some(policy) and change.from_day <= day and not is_replaced {
-      result == policy
+      plan.on(day) == policy
     }
   }
-
-  @changes.last_where(change => change.from_day <= day and change.policy is not none)?.policy
-    else @undated
 }
 
 pub fn Plan.has_change_on(self, day: Date) -> Bool {
@@ -170,7 +171,9 @@ pub spec fn Plan.value_on(self, past: ZoneHistory, day: Date, measure: Measure) 
 // ranked reservoirs.
 pub spec fn Plan.is_waiting(self, past: ZoneHistory, day: Date, measure: Measure) -> Bool {
   measure != :fullness and every other: Date {
-    if time.epoch_day(other) <= time.epoch_day(day) { @value_on(past, other, measure) is none }
+    if time.epoch_day(past.own.first) <= time.epoch_day(other) <= time.epoch_day(day) {
+      @value_on(past, other, measure) is none
+    }
   }
 }
 
@@ -214,9 +217,14 @@ pub spec fn Starts.is_right_on(self, plan: Plan, past: ZoneHistory, day: Date) -
 }
 
 fn Plan.start_of(self, past: ZoneHistory, last: Date, measure: Measure) -> Date? {
-  claim if result is some(start) { @value_on(past, start, measure) is not none }
+  claim if result is some(start) {
+    time.epoch_day(past.own.first) <= time.epoch_day(start)
+      and @value_on(past, start, measure) is not none
+  }
+
   claim every day: Date {
-    if time.epoch_day(day) <= time.epoch_day(last) and @value_on(past, day, measure) is not none {
+    if time.epoch_day(past.own.first) <= time.epoch_day(day) <= time.epoch_day(last)
+        and @value_on(past, day, measure) is not none {
       result is some(start) and time.epoch_day(start) <= time.epoch_day(day)
     }
   }
@@ -400,6 +408,7 @@ pub spec fn Plan.counts_toward(self, past: ZoneHistory, day: Date, stage: Stage)
 }
 
 pub fn Plan.evidence(self, past: ZoneHistory, starts: Starts, day: Date) -> Evidence {
+  proved require time.epoch_day(past.own.first) <= time.epoch_day(day)
   proved require starts.is_right_on(self, past, day)
   claim result.can_count
     == (past.own.on(day).stock is :measured(_)

@@ -98,13 +98,100 @@ proof fn a_confirmation_stands_until_a_recovery(facts: Facts, from: Int, to: Int
   }
 }
 
+// Whether the stage is no milder than its eve's, or than a confirmation and the readings call for.
+spec fn Facts.has_held(self, day: Int) -> Bool {
+  Int(@stage(day)) >= Int(@stage(day - 1))
+    or (@confirmed_on(day) is some(signed)
+      and Int(@stage(day)) >= max(Int(signed), Int(@by_readings(day - 1))))
+}
+
+proof fn easing_takes_a_whole_recovery(facts: Facts, day: Date) {
+  spec today = facts.position(day)
+  spec needed = facts.plan.on(day).recovery_days
+  claim every gap in today + 1 - needed..today + 1 {
+    facts.past.own.on(facts.date(gap)).is_complete() or facts.has_held(today)
+  }
+
+  claim every change in facts.plan.changes {
+    not (1 <= today + 1 - facts.position(change.from_day) < needed) or facts.has_held(today)
+  }
+
+  claim every stage: Stage {
+    if facts.has_recovered(today, stage) { Int(facts.stage(today)) <= Int(stage) }
+  }
+
+  prove facts.date(today) == day
+  prove facts.has_held(today) or facts.has_recovered(today, facts.stage(today))
+  prove every change in facts.plan.changes {
+    facts.date(facts.position(change.from_day)) == change.from_day
+      and facts.plan.has_change_on(change.from_day)
+  }
+
+  prove every stage: Stage {
+    if facts.has_recovered(today, stage) {
+      facts.plan.counts_toward(facts.past, day, stage) and facts.plan.allows(facts.past, day, stage)
+    }
+  }
+}
+
+proof fn a_run_is_counted(facts: Facts, evidence: [Evidence], today: Int, stage: Stage) {
+  require evidence.size == max(today + 1, 0) and evidence.size <= Size.max_items()
+  require every i, each in evidence { facts.shows(i, each) }
+
+  spec setback = today - stages.days_recovered(evidence, stage)
+  claim every i in setback + 1..today + 1 { facts.past.own.on(facts.date(i)).is_complete() }
+  claim every change in facts.plan.changes {
+    not (setback + 1 < facts.position(change.from_day) <= today)
+  }
+
+  claim every milder: Stage {
+    if Int(milder) + 1 == Int(stage) {
+      (setback < 0
+          or not facts.plan.counts_toward(facts.past, facts.date(setback), milder)
+          or (setback < today and facts.plan.has_change_on(facts.date(setback + 1))))
+        and every i in setback + 1..today + 1 {
+          facts.plan.counts_toward(facts.past, facts.date(i), milder)
+            and (i == setback + 1 or not facts.plan.has_change_on(facts.date(i)))
+        }
+    }
+  }
+
+  prove every i in setback + 1..today + 1 {
+    evidence[i].can_count and facts.plan.counts_toward(facts.past, facts.date(i), :emergency)
+  }
+
+  prove every change in facts.plan.changes {
+    facts.date(facts.position(change.from_day)) == change.from_day
+      and facts.plan.has_change_on(change.from_day)
+  }
+}
+
+proof fn fullness_speaks_for_itself(plan: Plan, past: ZoneHistory, day: Date, stage: Stage) {
+  spec stock = past.own.on(day).stock
+  claim every trigger in plan.on(day).triggers {
+    if trigger.measure == :fullness
+        and trigger.months.has(day.month)
+        and stock.most() * 10_000 < trigger.below.units * stock.capacity() {
+      stock is not :unknown
+        and (Int(stage) >= Int(trigger.stage) or not plan.allows(past, day, stage))
+    }
+  }
+
+  claim if past.own.storage(day) is some(stored) and stored.usable == stored.capacity {
+    plan.value_on(past, day, :fullness) == 10_000 and plan.is_waived(past, day, :storage_percentile)
+  }
+}
+
 proof fn values_agree(a: Facts, b: Facts, last: Int, day: Date) {
-  require a.agrees_with(b, last) and a.position(day) <= last
-  claim a.past.own.on(day) == b.past.own.on(day)
+  require a.agrees_with(b, last) and 0 <= a.position(day) <= last
+  claim a.past.own.on(day) == b.past.own.on(day) and a.plan.on(day) == b.plan.on(day)
+  claim a.past.ranked_on(day).on(day) == b.past.ranked_on(day).on(day)
   claim every measure: Measure {
     a.plan.value_on(a.past, day, measure) == b.plan.value_on(b.past, day, measure)
   }
 
+  time.epoch_day_round_trip(day)
+  prove a.date(a.position(day)) == day
   ours = a.past.ranked_on(day)
   theirs = b.past.ranked_on(day)
   history.a_day_never_depends_on_later_ones(a.past.own, b.past.own, day)
@@ -121,7 +208,7 @@ proof fn values_agree(a: Facts, b: Facts, last: Int, day: Date) {
 }
 
 proof fn judgments_agree(a: Facts, b: Facts, last: Int, day: Date) {
-  require a.agrees_with(b, last) and a.position(day) <= last
+  require a.agrees_with(b, last) and 0 <= a.position(day) <= last
   claim every stage: Stage {
     a.plan.allows(a.past, day, stage) == b.plan.allows(b.past, day, stage)
       and a.plan.counts_toward(a.past, day, stage) == b.plan.counts_toward(b.past, day, stage)
@@ -129,7 +216,7 @@ proof fn judgments_agree(a: Facts, b: Facts, last: Int, day: Date) {
 
   values_agree(a, b, last, day)
   prove every other: Date {
-    if time.epoch_day(other) <= time.epoch_day(day) {
+    if time.epoch_day(a.past.own.first) <= time.epoch_day(other) <= time.epoch_day(day) {
       every measure: Measure {
         a.plan.value_on(a.past, other, measure) == b.plan.value_on(b.past, other, measure)
       }
