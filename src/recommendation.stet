@@ -294,10 +294,7 @@ pub fn recommend(
   evidence = daily_evidence(plan, past, starts, confirmed, day)
   replayed = stages.replay(evidence)
   proof a_replay_follows_the_rules(facts, evidence, replayed, evidence.size)
-  prove facts.date(today) == day
-  prove if today >= 0 { plan.allows(past, day, facts.stage(today)) } by {
-    a_stage_is_enough(facts, today)
-  }
+  prove if today >= 0 { plan.allows(past, day, facts.stage(today)) }
 
   prove every earlier in 0..today + 1 {
     if not plan.allows(past, facts.date(earlier), facts.stage(today)) {

@@ -81,20 +81,9 @@ pub fn Schedule.reservoir_ids(self) -> List<Int> {
     every i in 0..j { result[i] != result[j] }
   }
 
-  lineups = @lineups()
-  ids = lineups.flat_map(lineup => lineup.reservoir_ids)
-  prove every lineup in lineups {
-    every id in lineup.reservoir_ids { ids.has(id) }
-  }
-
+  ids = @lineups().flat_map(lineup => lineup.reservoir_ids)
   distinct_ids = Set.of(ids).keys()
   prove every id in ids { distinct_ids.has(id) }
-  prove every day: Date {
-    every id in @on(day).reservoir_ids { ids.has(id) }
-  } by {
-    prove lineups.has(@on(day))
-  }
-
   distinct_ids
 }
 

@@ -80,6 +80,13 @@ proof fn a_trigger_stands_until_a_recovery(facts: Facts, from: Int, to: Int, mil
   claim Int(facts.by_readings(to)) > Int(milder)
     or any day in from..to + 1 { facts.has_recovered(day, milder) }
 
+  // Naming the last day's recovery keeps the search short.
+  prove facts.is_enough(to, facts.by_readings(to - 1), facts.by_readings(to))
+  prove if facts.has_recovered(to, facts.by_readings(to))
+      and Int(facts.by_readings(to)) <= Int(milder) {
+    facts.has_recovered(to, milder)
+  }
+
   if from < to {
     a_trigger_stands_until_a_recovery(facts, from, to - 1, milder)
   }
@@ -156,10 +163,6 @@ proof fn a_run_is_counted(facts: Facts, evidence: [Evidence], today: Int, stage:
     }
   }
 
-  prove every i in setback + 1..today + 1 {
-    evidence[i].can_count and facts.plan.counts_toward(facts.past, facts.date(i), :emergency)
-  }
-
   prove every change in facts.plan.changes {
     facts.date(facts.position(change.from_day)) == change.from_day
       and facts.plan.has_change_on(change.from_day)
@@ -194,7 +197,6 @@ proof fn values_agree(a: Facts, b: Facts, last: Int, day: Date) {
   prove a.date(a.position(day)) == day
   ours = a.past.ranked_on(day)
   theirs = b.past.ranked_on(day)
-  history.a_day_never_depends_on_later_ones(a.past.own, b.past.own, day)
   history.a_day_never_depends_on_later_ones(ours, theirs, day)
   prove every other in ranking.earlier_dates(ours, day) {
     ours.storage(other) == theirs.storage(other)
