@@ -1,4 +1,4 @@
-// Which reservoirs and policy a zone has on each day.
+// A zone's dated changes, and which reservoirs they give it on each day.
 import time { Date }
 import ./calendar
 import ./triggers { Policy }
