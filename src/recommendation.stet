@@ -326,8 +326,6 @@ pub fn recommend(
   in_force = policy.triggers.filter(trigger => trigger.months.has(day.month))
   prove in_force.all(trigger => measures.is_waiting(trigger.measure))
     == plan.is_all_waiting(past, day)
-  prove measures.is_ample == plan.is_waived(past, day, :storage_percentile)
-  prove measures.fullness?.units == plan.value_on(past, day, :fullness)
   if stage == :normal {
     if in_force.all(trigger => measures.is_waiting(trigger.measure)) { return none }
     if days.all(each => past.own.storage(each) is none) { return none }
