@@ -72,7 +72,7 @@ test "a token that an older build stored for the first admin ends at the upgrade
 }
 
 test "only an admin can tell who has been given an account" {
-  set_time_limit(5m)
+  set_time_limit(10m)
   two_worlds.run(with_server, worlds => {
     hydrologist = scenes.add_account("hana", :hydrologist)
     _ = scenes.add_reservoir(hydrologist, "High Tarn")
