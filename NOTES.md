@@ -1,13 +1,13 @@
 # Notes
 
 ## Open questions
-- **Should a backdated change undo an easing that has been confirmed?** It restarts the recovery, so the stage comes back if its trigger is still on record. If only an earlier confirmation held the stage, rules 7 and 13 pull apart. Here rule 7 wins, and the confirmed easing stands.
+- **Should a day with an estimated level count toward a recovery?** Here it doesn't, since SPEC.md and rule 4 say that a day with a missing reading never does, and the ticket for estimates doesn't mention recoveries. So an estimate can tighten a stage, but the stage can't ease until the gauge has been back for a whole recovery.
 
 ## Rules that must always hold
 1. Water below the outlets is never counted, and a zone's fullness is its summed usable water over its summed usable capacity, in whole cubic metres.
 2. A stage tightens on the very day that its trigger is crossed.
 3. A stage eases only after a sustained recovery. The latest confirmed stage stands until the readings show one, even if what triggered it has since been withdrawn.
-4. A day with a missing reading never counts toward a recovery, however full the zone is, and a missing reading is never taken for zero.
+4. A day with a missing reading never counts toward a recovery, however full the zone is, and a missing reading is never taken for zero. A level that's only estimated is still a missing reading.
 5. A day is ranked only against the same dates in earlier years.
 6. Only a duty manager confirms a stage, only the one that's recommended at that moment, and the record of it never changes.
 7. A confirmation takes the place of the earlier ones. Only a crossed trigger can take the stage above it.
@@ -16,12 +16,15 @@
 10. No storage percentile trigger is crossed on a day when the zone, or its ranked reservoirs, are at or over `ample_fullness`.
 11. Saving, replacing or removing a change never alters the report for a day before it.
 12. A rank always compares the same reservoirs in every year.
-13. A change never eases a stage by itself, and no day before it counts toward a recovery that ends on or after its day.
+13. A change never eases a stage by itself, and no day before it counts toward a recovery that ends on or after its day. The exception is a confirmed easing from a stage that only an earlier confirmation held, which a backdated change doesn't undo (rule 7).
+14. An estimate never overrides a level that was read.
+15. A report always says which reservoirs' levels for its day are estimates.
 
 ## Other rules
 - Replacing a zone's undated reservoirs or policy is a correction, and applies to every day before the first change that gives the same thing. Saving, replacing or removing a change is a correction only from its day on.
 - A correction may put a percentile back to waiting. If a withdrawn reading, a replaced reservoir or a higher `min_years` leaves a measure with no value so far, it has never crossed a trigger. A stage that was confirmed for it then eases after a recovery by the other triggers alone.
 - Every change restarts a recovery, even one that gives what the zone already had.
+- A backdated change restarts even a recovery whose easing has been confirmed. The stage comes back if its trigger is still on record. If only an earlier confirmation held it, the confirmed easing stands.
 - A change's ids are listed in rising order, with `ranked_ids` filled in. What it doesn't give is null, and may be sent as null.
 - Saving a change for a day before 1900 gets 400. A path that has no date in it gets 404.
 - The limit of 50 different reservoirs counts the undated ones, and those of changes that are still to come.
@@ -35,14 +38,17 @@
 - A reservoir that serves several zones counts in full in each.
 - The volume at an outlet is rounded down, like every other. So with an outlet between two of the table's points, a reservoir's usable water can be over the exact figure, by less than 1 m³.
 - `/healthz` only says that the server is up. While the database is down, other routes get 503.
-- A day is missing a reading if any reservoir that serves the zone that day, ranked or not, lacks its level or its inflow.
-- With a level missing, a storage trigger is still crossed if it would be with that reservoir full. The report shows no zone total for that day.
+- A day is missing a reading if any reservoir that serves the zone that day, ranked or not, lacks its level or its inflow. Its report has `is_complete` false, even if an estimate gives it a fullness.
+- Triggers and ample water go by an estimate as they do by a level, so a reservoir that has one isn't taken as full. A trigger can then show as `clear` on a day that doesn't count toward a recovery.
+- A day with all its own readings can count toward a recovery even if it's ranked against earlier years' estimates.
+- Only `estimated_ids` marks an estimate in a report. Earlier years, the days of `/season` and a confirmation's fullness have no such mark.
+- With a level neither read nor estimated, a storage trigger is still crossed if it would be with that reservoir full. The report shows no zone total for that day.
 - Storage stops waiting on its first day with a value, even if that takes an unread reservoir as full.
 - A trigger that isn't waiting but can't be judged, for lack of readings or of earlier years, shows as `unknown`. It doesn't tighten the stage, but no day counts toward easing below its stage.
-- A zone has no recommendation until it has a policy, and either a day with every level or a stage stricter than normal.
+- A zone has no recommendation until it has a policy, and either a day with every level read or estimated, or a stage stricter than normal.
 - A policy is refused if one of its stages has no trigger in some month, or if a threshold and the margin add up to over 100.
 - Water above the full level isn't counted. A level above the whole table is refused as a likely slip, and one below it is accepted as empty.
-- A level is refused for a day that has no table. If a later edit to the tables leaves a saved level without one, or above its top, it counts as missing.
+- A level is refused for a day that has no table. If a later edit to the tables leaves a saved level without one, or above its top, it counts as missing, and that day's estimate is still ignored. An estimate that's left so isn't used, but keeps its day on record, as a level does.
 - An inflow can't be negative.
 - A batch of readings is saved whole or not at all. A reading names whoever last changed it, which sending the same values again doesn't do. Its earlier values aren't kept.
 - A mean over 30 days or a season needs four days in five to have been read. A year with fewer is left out of that comparison.
