@@ -114,5 +114,18 @@ pub Migrations is db.Schema {
           check (reservoir_ids is not null or policy is not null))
         """,
     ),
+    db.step(
+      "add_estimated_level",
+      """
+        alter table reading
+          add column estimated_level_mm bigint,
+          drop constraint reading_check,
+          add constraint reading_has_a_value
+            check (level_mm is not null or estimated_level_mm is not null or inflow_m3 is not null)
+            not valid
+        """,
+    ),
+    // This reads every row, so it's kept out of the step that locks the table.
+    db.step("validate_readings", "alter table reading validate constraint reading_has_a_value"),
   ]
 }

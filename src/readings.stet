@@ -1,4 +1,4 @@
-// The routes for daily levels and inflows.
+// The routes for daily levels, estimates of them, and inflows.
 import error
 import json { Json }
 import sql { Row }
@@ -22,9 +22,15 @@ pub fn add_routes(edit router: http.Router<Text>) {
   })
 }
 
-// A value that's left out stays as it was, so a day's level and inflow can be entered apart. A null
-// withdraws it.
-data Entry is Json { day: RecordDay, level_mm: Level??, inflow_m3: Volume?? }
+// A value that's left out stays as it was, so a day's values can be entered apart. A null withdraws
+// it.
+data Entry is Json {
+  day: RecordDay,
+  level_mm: Level??,
+  estimated_level_mm: Level??,
+  inflow_m3: Volume??,
+}
+
 type Entries = List<Entry> where 1 <= it.size <= max_entries
 data Batch is Json { readings: Entries }
 
@@ -32,14 +38,23 @@ data ReadingRow is Row {
   reservoir_id: Int,
   day: Date,
   level_mm: Level?,
+  estimated_level_mm: Level?,
   inflow_m3: Volume?,
   entered_by: Int,
 }
 
+fn ReadingRow.values(self) -> (Level?, Level?, Volume?) {
+  (@level_mm, @estimated_level_mm, @inflow_m3)
+}
+
 fn check_entry(entry: Entry, tables: DatedTables, today: Date) {
   error.check(entry.day <= today, "the day is in the future", code: "future_day")
-  some(some(level)) = entry.level_mm else return
-  volumes = volume_tables.in_force(tables, entry.day)
+  if entry.level_mm is some(some(level)) { check_level(level, tables, entry.day) }
+  if entry.estimated_level_mm is some(some(level)) { check_level(level, tables, entry.day) }
+}
+
+fn check_level(level: Level, tables: DatedTables, day: Date) {
+  volumes = volume_tables.in_force(tables, day)
     else fail error.conflict("the reservoir has no table for that day", code: "no_table")
   error.check(
     level <= volumes.top(),
@@ -77,25 +92,24 @@ fn enter_readings(operator: Operator, edit tx: Tx, id: Int, batch: Batch) {
     reservoir_id: id,
     day: entry.day,
     level_mm: entry.level_mm else earlier.get(entry.day)?.level_mm,
+    estimated_level_mm: entry.estimated_level_mm else earlier.get(entry.day)?.estimated_level_mm,
     inflow_m3: entry.inflow_m3 else earlier.get(entry.day)?.inflow_m3,
     entered_by: operator.account_id,
   })
 
   // A reading that's sent as it already stands keeps its author and its time.
-  merged.retain(reading => {
-    was = earlier.get(reading.day)
-    reading.level_mm != was?.level_mm or reading.inflow_m3 != was?.inflow_m3
-  })
+  merged.retain(reading => reading.values() != earlier.get(reading.day)?.values())
 
   changed = merged.map(reading => reading.day)
   tx.execute("delete from {readings} where reservoir_id = {id} and day = any({changed}::date[])")
-  merged.retain(reading => reading.level_mm is not none or reading.inflow_m3 is not none)
+  merged.retain(reading => reading.values() is not (none, none, none))
   _ = tx.insert_all(readings, merged)
 }
 
 data ReadingView is Row {
   day: Date,
   level_mm: Level?,
+  estimated_level_mm: Level?,
   inflow_m3: Volume?,
   entered_by: Int,
   entered_at: Moment,

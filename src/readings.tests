@@ -1,6 +1,9 @@
 import keys
 import tasks
 import server/scenarios { TestClient, kill, start, wait }
+import server/test_db
+import ./database { Migrations }
+import ./main
 import ./scenes { add_account, add_reservoir, enter, with_server }
 
 with scenarios
@@ -48,6 +51,8 @@ test "a batch with one bad entry saves nothing" {
       (`{"day":"2027-03-02","level_mm":450}`, "future_day"),
       (`{"day":"2027-02-01","inflow_m3":1}`, "repeated_day"),
       (`{"day":"2027-02-02","level_mm":1101}`, "above_table"),
+      (`{"day":"2027-02-02","level_mm":450,"estimated_level_mm":1101}`, "above_table"),
+      (`{"day":"2027-02-02","level_mm":1101,"estimated_level_mm":450}`, "above_table"),
     ] {
       refused = enter(operator, 1, good + bad)
       expect refused.text_at("code") == code and refused.text_at("field") == "readings[1]"
@@ -60,9 +65,10 @@ test "a batch with one bad entry saves nothing" {
   })
 }
 
-test "a level needs a table, but may be below its lowest point" {
+test "a level or an estimate needs a table, but may be below its lowest point" {
   with_reservoir((operator, hydrologist) => {
-    entry = `{"day":"2027-02-01","level_mm":-900}`
+    field = each("level_mm", "estimated_level_mm")
+    entry = json.object().put("day", "2027-02-01").put(field, -900).finish()
     expect enter(operator, 1, entry).status() == 204
     expect enter(operator, 9, entry).status() == 404
     expect hydrologist.delete("/reservoirs/1/tables/1900-01-01").status() == 204
@@ -70,12 +76,18 @@ test "a level needs a table, but may be below its lowest point" {
   })
 }
 
-test "a level and an inflow that are entered at once are both kept" {
+test "a level, an estimate and an inflow that are entered at once are all kept" {
   with_reservoir((operator, _) => {
-    operators = [operator, add_account("olga", :operator)]
-    entries = [`{"day":"2027-03-01","level_mm":450}`, `{"day":"2027-03-01","inflow_m3":7}`]
-    expect tasks.map_index(2, i => enter(operators[i], 1, entries[i]).status()) == [204, 204]
+    operators = [operator, add_account("olga", :operator), add_account("otto", :operator)]
+    entries = [
+      `{"day":"2027-03-01","level_mm":450}`,
+      `{"day":"2027-03-01","estimated_level_mm":400}`,
+      `{"day":"2027-03-01","inflow_m3":7}`,
+    ]
+
+    expect tasks.map_index(3, i => enter(operators[i], 1, entries[i]).status()) == [204, 204, 204]
     expect operator.get(path).int_at("items.0.level_mm") == 450
+    expect operator.get(path).int_at("items.0.estimated_level_mm") == 400
     expect operator.get(path).int_at("items.0.inflow_m3") == 7
   })
 }
@@ -112,6 +124,20 @@ test "today is the authority's day, and not UTC's" {
   })
 }
 
+test "a reading that an older build saved carries on, and can be given an estimate" {
+  add_lake: Sql = "insert into reservoir (name) values ('High Tarn')"
+  add_reading: Sql = "insert into reading values (1, '2027-02-01', 450, 7, 1)"
+  test_db.run(main.main, Migrations.steps[..13], inserts: [add_lake, add_reading], () => {
+    operator = add_account("omar", :operator)
+    expect operator.get(path).contains(`"level_mm":450,"estimated_level_mm":null,"inflow_m3":7`)
+
+    hydrologist = add_account("hana", :hydrologist)
+    expect hydrologist.put("/reservoirs/1/tables/2000-01-01", scenes.simple_table).status() == 200
+    expect enter(operator, 1, `{"day":"2027-02-01","estimated_level_mm":400}`).status() == 204
+    expect operator.get(path).contains(`"level_mm":450,"estimated_level_mm":400,"inflow_m3":7`)
+  })
+}
+
 // What an entry says of one value. There are few of each, so that entries often repeat.
 table Given | value: Int?? {
   left_out  | none
@@ -121,11 +147,18 @@ table Given | value: Int?? {
 }
 
 type OneOfTwo = Int where 0 <= it <= 1
-data Edit { operator: OneOfTwo, days: [(Given, Given); 2] }
+data Edit { operator: OneOfTwo, days: [(Given, Given, Given); 2] }
 type Edits = List<Edit> where 3 <= it.size <= 8
 
-data Sent is Json { day: Text, level_mm: Int??, inflow_m3: Int?? }
-data Listed is Json { level_mm: Int?, inflow_m3: Int?, entered_by: Int, entered_at: Moment }
+data Sent is Json { day: Text, level_mm: Int??, estimated_level_mm: Int??, inflow_m3: Int?? }
+
+data Listed is Json {
+  level_mm: Int?,
+  estimated_level_mm: Int?,
+  inflow_m3: Int?,
+  entered_by: Int,
+  entered_at: Moment,
+}
 
 fn listed_on(client: TestClient, day: Str) -> Listed? {
   json.decode<List<Listed>>(client.get("{path}?from={day}&to={day}").json_at("items")).first()
@@ -139,7 +172,13 @@ test "a reading has the values last given, and names whoever last changed them" 
     for change in edits {
       before = days.map(day => listed_on(omar, day))
       entries = List.filled_by(2, i => {
-        Sent { day: days[i], level_mm: change.days[i].0.value, inflow_m3: change.days[i].1.value }
+        (level, estimate, inflow) = change.days[i]
+        Sent {
+          day: days[i],
+          level_mm: level.value,
+          estimated_level_mm: estimate.value,
+          inflow_m3: inflow.value,
+        }
       })
 
       batch = json.object().put("readings", entries).finish()
@@ -147,8 +186,11 @@ test "a reading has the values last given, and names whoever last changed them" 
       for i, sent in entries {
         (was, now) = (before[i], listed_on(omar, sent.day))
         expect now?.level_mm == (sent.level_mm else was?.level_mm)
+        expect now?.estimated_level_mm == (sent.estimated_level_mm else was?.estimated_level_mm)
         expect now?.inflow_m3 == (sent.inflow_m3 else was?.inflow_m3)
-        if now?.level_mm == was?.level_mm and now?.inflow_m3 == was?.inflow_m3 {
+        if now?.level_mm == was?.level_mm
+            and now?.estimated_level_mm == was?.estimated_level_mm
+            and now?.inflow_m3 == was?.inflow_m3 {
           expect now == was
         } else if now is some(saved) {
           expect saved.entered_by == 3 + change.operator

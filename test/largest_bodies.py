@@ -19,7 +19,8 @@ with service.running() as (hydrologist, operator, _):
     hydrologist("PUT", "/reservoirs/1/tables/1900-01-01", table, indent=4)
 
     days = [date(1900, 1, 1) + timedelta(n) for n in range(4000)]
-    readings = [{"day": day, "level_mm": LOWEST, "inflow_m3": MOST} for day in days]
+    values = {"level_mm": LOWEST, "estimated_level_mm": LOWEST, "inflow_m3": MOST}
+    readings = [{"day": day, **values} for day in days]
     operator("PATCH", "/reservoirs/1/readings", {"readings": readings}, indent=4)
 
     trigger = {"stage": "emergency", "measure": "storage_percentile", "below": 10.25}
