@@ -3,20 +3,30 @@ import time { Date }
 import ./storage { Storage, VolumeTable }
 import ./values { Level }
 
-// What's known of a day's storage. `at_most` takes each reservoir without a level to be full, so a
-// broken gauge on a pond can't hide an empty lake. `unknown` means that one has no table.
-pub type Stock = measured(Storage) | at_most(Storage) | unknown
+// What's known of a day's storage. `estimated` has an estimate for each level that wasn't read.
+// `at_most` takes each reservoir with neither to be full, so a broken gauge on a pond can't hide an
+// empty lake. `unknown` means that one has no table.
+pub type Stock = measured(Storage) | estimated(Storage) | at_most(Storage) | unknown
 
-pub fn stock_of(volumes: read VolumeTable?, level: Level?) -> Stock {
+pub fn stock_of(volumes: read VolumeTable?, level: Level?, estimate: Level? = none) -> Stock {
   claim if level is none { result is not :measured(_) }
   claim if result is :measured(stored) {
     volumes is some(known) and level is some(height) and known.usable(height) == stored.usable
   }
 
+  claim if result is :estimated(stored) {
+    volumes is some(known) and estimate is some(height) and known.usable(height) == stored.usable
+  }
+
   claim (result is :unknown) == (volumes is none)
   claim (result is :measured(_))
     == (volumes is some(known) and level is some(height) and height <= known.top())
-  claim if result is :measured(stored) | :at_most(stored) {
+  claim (result is :estimated(_))
+    == (level is none
+      and volumes is some(known)
+      and estimate is some(height)
+      and height <= known.top())
+  claim if result is :measured(stored) | :estimated(stored) | :at_most(stored) {
     volumes is some(known) and stored.capacity == known.capacity()
   }
 
@@ -25,20 +35,33 @@ pub fn stock_of(volumes: read VolumeTable?, level: Level?) -> Stock {
 
   known = volumes else return :unknown
   capacity = known.capacity()
-  if level is some(height) and known.usable(height) is some(usable) {
-    return :measured(Storage { usable, capacity })
+  if (level else estimate) is some(height) and known.usable(height) is some(usable) {
+    stored = Storage { usable, capacity }
+    return if level is none { :estimated(stored) } else { :measured(stored) }
   }
 
   :at_most(Storage { usable: capacity, capacity })
 }
 
+// That goes even for a level that the table no longer covers.
+pub proof fn an_estimate_never_overrides_a_level(
+  volumes: VolumeTable?,
+  level: Level,
+  estimate: Level,
+) {
+  claim stock_of(volumes, level, estimate) == stock_of(volumes, level, none)
+}
+
+// Whether every level was read or estimated.
+pub fn Stock.has_levels(self) -> Bool { self is :measured(_) | :estimated(_) }
+
 pub fn Stock.exact(self) -> Storage? {
-  if self is :measured(stored) { stored } else { none }
+  if self is :measured(stored) | :estimated(stored) { stored } else { none }
 }
 
 pub fn Stock.upper_bound(self) -> Storage? {
   match self {
-    :measured(stored) | :at_most(stored) => stored
+    :measured(stored) | :estimated(stored) | :at_most(stored) => stored
     :unknown => none
   }
 }
@@ -46,7 +69,8 @@ pub fn Stock.upper_bound(self) -> Storage? {
 fn Stock.plus(self, other: Stock) -> Stock {
   (some(ours), some(theirs)) = (@upper_bound(), other.upper_bound()) else return :unknown
   total = ours.plus(theirs)
-  if self is :measured(_) and other is :measured(_) { :measured(total) } else { :at_most(total) }
+  if self is :measured(_) and other is :measured(_) { return :measured(total) }
+  if @has_levels() and other.has_levels() { :estimated(total) } else { :at_most(total) }
 }
 
 // One day at a reservoir, or at several together.
@@ -54,21 +78,27 @@ pub data Totals { stock: Stock, inflow: Int? }
 
 pub const no_readings = Totals { stock: :unknown, inflow: none }
 
+// An estimate isn't a reading, so a day that needs one can't count toward a recovery.
 pub fn Totals.is_complete(self) -> Bool { @stock is :measured(_) and @inflow is not none }
 
 // The most usable water that there can be.
 pub spec fn Stock.most(self) -> Int {
-  if self is :measured(stored) | :at_most(stored) { stored.usable } else { 0 }
+  if self is :measured(stored) | :estimated(stored) | :at_most(stored) { stored.usable } else { 0 }
 }
 
 pub spec fn Stock.capacity(self) -> Int {
-  if self is :measured(stored) | :at_most(stored) { stored.capacity } else { 0 }
+  if self is :measured(stored) | :estimated(stored) | :at_most(stored) {
+    stored.capacity
+  } else {
+    0
+  }
 }
 
 // Whether these are the totals of all the parts together. What one part lacks, the whole lacks.
 pub spec fn Totals.is_sum_of(self, parts: [Totals]) -> Bool {
   has_every_table = every part in parts { part.stock is not :unknown }
   has_every_level = every part in parts { part.stock is :measured(_) }
+  has_every_volume = every part in parts { part.stock is :measured(_) | :estimated(_) }
   has_every_inflow = every part in parts { part.inflow is not none }
   storage_adds_up = @stock.most() == parts.sum(part => part.stock.most())
     and @stock.capacity() == parts.sum(part => part.stock.capacity())
@@ -76,6 +106,7 @@ pub spec fn Totals.is_sum_of(self, parts: [Totals]) -> Bool {
 
   (@stock is not :unknown) == has_every_table
     and (@stock is :measured(_)) == has_every_level
+    and (@stock is :measured(_) | :estimated(_)) == has_every_volume
     and (@inflow is not none) == has_every_inflow
     and (storage_adds_up or not has_every_table)
     and (inflow_adds_up or not has_every_inflow)
@@ -214,7 +245,11 @@ pub fn History.on(self, day: Date) -> Totals {
 }
 
 pub fn History.storage(self, day: Date) -> Storage? {
-  claim if @on(day).stock is :measured(stored) { result == stored } else { result is none }
+  claim if @on(day).stock is :measured(stored) | :estimated(stored) {
+    result == stored
+  } else {
+    result is none
+  }
 
   @on(day).stock.exact()
 }

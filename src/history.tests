@@ -16,6 +16,20 @@ test "a reservoir without a level is taken to be at most full, and never empty" 
   expect stock_of(none, 30) == :unknown
 }
 
+test "an estimate stands in for a level that wasn't read, and marks any total that it's in" {
+  points = [Point { level_mm: 0, volume_m3: 0 }, Point { level_mm: 100, volume_m3: 100 }]
+  volumes = VolumeTable(points, 20, 100)
+  guessed = stock_of(volumes, none, 50)
+
+  expect guessed == :estimated(Storage { usable: 30, capacity: 80 })
+  expect stock_of(volumes, 30, 50).plus(guessed)
+    == :estimated(Storage { usable: 40, capacity: 160 })
+  expect guessed.plus(stock_of(volumes, none)) == :at_most(Storage { usable: 110, capacity: 160 })
+  expect stock_of(volumes, none, 101) == stock_of(volumes, none)
+  expect stock_of(volumes, 101, 50) == stock_of(volumes, none)
+  expect stock_of(none, none, 50) == :unknown
+}
+
 test "recent inflow is the mean of the days that were read, if there are 24 in 30" {
   past = history_of("2026-01-01", "2026-01-31", day => {
     match day.day {

@@ -24,7 +24,7 @@ import ./readings
 import ./volume_tables
 
 // A stage is only confirmed if the same transaction found it recommended, on the zone's current
-// day. It records that day's measured fullness, or none.
+// day. It records that day's fullness, measured or estimated, or else none.
 claim before confirmations.save(_, _, id, seen, fullness) inside db.change {
   last zones.load(_, id) returned supplied
     and last changes.load(_, supplied) returned planned

@@ -49,14 +49,20 @@ fn first_reading(edit tx: Tx, ids: [Int]) -> Date? {
     """)
 }
 
-data Reading is Row { position: Int, level_mm: Level?, inflow_m3: Volume? }
+data Reading is Row {
+  position: Int,
+  level_mm: Level?,
+  estimated_level_mm: Level?,
+  inflow_m3: Volume?,
+}
 
 // One reservoir's readings on these consecutive days, each with its day's position among them.
 fn load_readings(edit tx: Tx, id: Int, days: [Date]) -> List<Reading> {
   require not days.is_empty()
 
   tx.all<Reading>("""
-    select day - {days[0]}::date as position, level_mm, inflow_m3 from {access.readings()}
+    select day - {days[0]}::date as position, level_mm, estimated_level_mm, inflow_m3
+    from {access.readings()}
     where reservoir_id = {id} and day between {days[0]} and {days[days.size - 1]}
     """)
 }
@@ -68,7 +74,7 @@ fn daily_totals(tables: DatedTables, readings: [Reading], days: [Date]) -> List<
   claim every i, totals in result {
     volumes = volume_tables.in_force(tables, days[i])
     reading = readings.last_where(each => each.position == i)
-    totals.stock == history.stock_of(volumes, reading?.level_mm)
+    totals.stock == history.stock_of(volumes, reading?.level_mm, reading?.estimated_level_mm)
       and totals.inflow == reading?.inflow_m3
   }
 
@@ -89,7 +95,11 @@ fn daily_totals(tables: DatedTables, readings: [Reading], days: [Date]) -> List<
   }
 
   List.filled_by(days.size, i => Totals {
-    stock: history.stock_of(volume_tables.in_force(tables, days[i]), by_day[i]?.level_mm),
+    stock: history.stock_of(
+      volume_tables.in_force(tables, days[i]),
+      by_day[i]?.level_mm,
+      by_day[i]?.estimated_level_mm,
+    ),
     inflow: by_day[i]?.inflow_m3,
   })
 }

@@ -73,7 +73,7 @@ fn totals_view(totals: Totals) -> TotalsView {
   claim (result.usable_capacity_m3 else 0) == totals.stock.capacity()
 
   // The most that there could be is never shown as if it had been measured.
-  claim if totals.stock is :measured(stored) {
+  claim if totals.stock is :measured(stored) | :estimated(stored) {
     result.usable_m3 == stored.usable and result.fullness_percent == stored.fullness()
   } else {
     result.usable_m3 is none and result.fullness_percent is none
@@ -100,6 +100,7 @@ data Report {
   needs_confirmation: Bool,
   totals: TotalsView,
   reservoirs: List<ReservoirView>,
+  estimated_ids: List<Int>,
   ranked_ids: List<Int>,
   storage_rank: Rank?,
   inflow_rank: Rank?,
@@ -151,6 +152,8 @@ fn show_report(_: SignedIn<Text>, edit tx: Tx, id: Int, as_of: AsOf) -> Report {
       id: source,
       totals: totals_view(own),
     }),
+    estimated_ids: past.schedule.on(day).reservoir_ids
+      .filter(source => loaded.reservoirs[source].stock is :estimated(_)),
     ranked_ids: past.schedule.on(day).ranked_ids,
     storage_rank: ranking.of_storage(ranked, day),
     inflow_rank: ranking.of_inflow(ranked, day),

@@ -35,6 +35,9 @@ pub fn add_account(name: Str, role: Role) -> TestClient {
 // full level of 1000. So a level of 450 is 45% full.
 pub const simple_table: Str = `{"outlet_level_mm":0,"full_level_mm":1000,"points":[{"level_mm":-50,"volume_m3":0},{"level_mm":1100,"volume_m3":11500}]}`
 
+// It can hold 1,000,000 m³, and is p% full at a level of 1000 + 100p.
+pub const lake_table: Str = `{"outlet_level_mm":1000,"full_level_mm":11000,"points":[{"level_mm":0,"volume_m3":0},{"level_mm":12000,"volume_m3":1200000}]}`
+
 // Adds a reservoir that has always had `simple_table`, and returns its id.
 pub fn add_reservoir(hydrologist: TestClient, name: Str) -> Int {
   id = hydrologist.post("/reservoirs", json.object().put("name", name).finish()).int_at("id")

@@ -3,7 +3,7 @@ import json
 import keys
 import server/scenarios
 import ./samples { date }
-import ./scenes { Team, add_account, enter }
+import ./scenes { Team, add_account, enter, lake_table }
 import ./stages { Stage }
 
 with scenarios
@@ -13,8 +13,6 @@ with Keys, keys.KeyChecks = scenes.test_keys()
 const a = 1
 const b = 2
 const pond = 3
-
-const lake_table: Str = `{"outlet_level_mm":1000,"full_level_mm":11000,"points":[{"level_mm":0,"volume_m3":0},{"level_mm":12000,"volume_m3":1200000}]}`
 
 const usual_policy: Str = `{"recovery_days":3,"recovery_margin":5,"min_years":2,"triggers":[{"stage":"watch","measure":"fullness","below":60},{"stage":"severe","measure":"storage_percentile","below":10}]}`
 

@@ -95,7 +95,8 @@ pub fn Plan.has_change_on(self, day: Date) -> Bool {
   @changes.any(change => change.from_day == day)
 }
 
-// A day's measures. With a level missing, those of storage are the most that they could be.
+// A day's measures. With a level neither read nor estimated, those of storage are the most that
+// they could be.
 pub data Measures {
   fullness: Percent?,
   storage_percentile: Percent?,
@@ -251,8 +252,8 @@ pub fn Plan.measures(self, past: ZoneHistory, starts: Starts, day: Date) -> Meas
       and result.is_waived(measure) == @is_waived(past, day, measure)
   }
 
-  claim result.has_every_level == (past.own.on(day).stock is :measured(_))
-  claim result.has_ranked_levels == (past.ranked_on(day).on(day).stock is :measured(_))
+  claim result.has_every_level == past.own.on(day).stock.has_levels()
+  claim result.has_ranked_levels == past.ranked_on(day).on(day).stock.has_levels()
   claim result.is_surely_ample == @is_surely_ample(past, day)
 
   policy = @on(day)
@@ -262,8 +263,8 @@ pub fn Plan.measures(self, past: ZoneHistory, starts: Starts, day: Date) -> Meas
     fullness: @value(past, day, :fullness),
     storage_percentile: @value(past, day, :storage_percentile),
     inflow_percentile: @value(past, day, :inflow_percentile),
-    has_every_level: whole is :measured(_),
-    has_ranked_levels: ranked is :measured(_),
+    has_every_level: whole.has_levels(),
+    has_ranked_levels: ranked.has_levels(),
     is_ample: policy.is_ample(whole.upper_bound()) or policy.is_ample(ranked.upper_bound()),
     is_surely_ample: policy.is_ample(whole.exact()) or policy.is_ample(ranked.exact()),
     is_storage_waiting: starts.is_waiting(day, :storage_percentile),
@@ -366,12 +367,12 @@ pub spec fn Plan.is_waived(self, past: ZoneHistory, day: Date, measure: Measure)
       or @on(day).could_be_ample(past.ranked_on(day).on(day).stock))
 }
 
-// Whether one of the two has ample water with all its own levels read.
+// Whether one of the two has ample water with all its own levels read or estimated.
 pub spec fn Plan.is_surely_ample(self, past: ZoneHistory, day: Date) -> Bool {
   whole = past.own.on(day).stock
   ranked = past.ranked_on(day).on(day).stock
-  (whole is :measured(_) and @on(day).could_be_ample(whole))
-    or (ranked is :measured(_) and @on(day).could_be_ample(ranked))
+  (whole.has_levels() and @on(day).could_be_ample(whole))
+    or (ranked.has_levels() and @on(day).could_be_ample(ranked))
 }
 
 // Whether no trigger of a stricter stage than this one is crossed on this day.
@@ -390,8 +391,7 @@ spec fn Plan.clears(self, past: ZoneHistory, day: Date, trigger: Trigger) -> Boo
   if @is_waived(past, day, trigger.measure) { return @is_surely_ample(past, day) }
   @value_on(past, day, trigger.measure) is some(value)
     and value >= trigger.below.units + @on(day).recovery_margin.units
-    and (trigger.measure != :storage_percentile
-      or past.ranked_on(day).on(day).stock is :measured(_))
+    and (trigger.measure != :storage_percentile or past.ranked_on(day).on(day).stock.has_levels())
 }
 
 // Whether this day has every reading, and is over every stricter stage's triggers by the margin.
