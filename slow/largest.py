@@ -1,7 +1,7 @@
 #!/usr/bin/env python3
 """Sends each route the largest input that the limits allow, and prints how long the reports take.
 
-It takes about a minute. After a build, run it on an empty database:
+It takes a minute or two. After a build, run it on an empty database:
 
     PORT=8099 PROGRAM=tmp/main DATA=$(mktemp -d) kit/bin/with-database slow/largest.py
 """
@@ -87,4 +87,18 @@ with service.running() as (hydrologist, operator, manager):
     with ThreadPoolExecutor(8) as pool:
         for other in pool.map(lambda _: timed(manager, "GET", last), range(8)):
             assert other["totals"] == report["totals"]
+
+    # Every level gives way to an estimate of the same height.
+    def estimate(reservoir):
+        entries = [{"day": day, "level_mm": None, "estimated_level_mm": HIGHEST} for day in DAYS]
+        for at in range(0, len(DAYS), BATCH):
+            batch = {"readings": entries[at : at + BATCH]}
+            operator("PATCH", f"/reservoirs/{reservoir}/readings", batch)
+
+    with ThreadPoolExecutor(3) as pool:
+        list(pool.map(estimate, ids))
+    estimated = timed(manager, "GET", last)
+    assert estimated["estimated_ids"] == sorted(serving)
+    for field in "totals", "storage_rank", "season", "similar_years":
+        assert estimated[field] == report[field], field
     timed(hydrologist, "DELETE", "/zones/1/changes/1905-01-01")

@@ -34,6 +34,7 @@ type Gives = reservoirs(Sources) | policy(Recovery) | everything(Sources, Recove
 type Action =
   | fill(from: Day, to: Day, gauge: Gauge)
   | set_level(reservoir: Id, day: Day, gauge: Gauge)
+  | set_estimate(reservoir: Id, day: Day, gauge: Gauge)
   | withdraw_inflow(reservoir: Id, day: Day)
   | set_sources(zone: Id, sources: Sources)
   | set_recovery(zone: Id, days: Recovery)
@@ -75,7 +76,16 @@ fn ModelZone.on(self, day: Int) -> Terms {
 data Model {
   zones: Map<Int, ModelZone>,
   levels: Map<(Int, Int), Int> = Map(),
+  estimates: Map<(Int, Int), Int> = Map(),
   inflows: Set<(Int, Int)> = Set(),
+}
+
+fn Model.level(self, id: Int, day: Int) -> Int? {
+  @levels.get((id, day)) else @estimates.get((id, day))
+}
+
+fn Model.estimated_ids(self, supplied: ModelZone, day: Int) -> List<Int> {
+  supplied.on(day).sources.filter(id => @estimates.has((id, day)) and not @levels.has((id, day)))
 }
 
 fn Model.is_complete(self, supplied: ModelZone, day: Int) -> Bool {
@@ -85,7 +95,7 @@ fn Model.is_complete(self, supplied: ModelZone, day: Int) -> Bool {
 // The strictest stage whose threshold, with this margin added, the zone is sure to be under.
 fn Model.called_for(self, supplied: ModelZone, day: Int, margin: Int) -> Int {
   sources = supplied.on(day).sources
-  percent = sources.sum(id => @levels.get((id, day)) else 1000) / (10 * sources.size)
+  percent = sources.sum(id => @level(id, day) else 1000) / (10 * sources.size)
   if percent < 20 + margin { return Int(Stage.emergency) }
   if percent < 50 + margin { Int(Stage.warning) } else { Int(Stage.normal) }
 }
@@ -116,7 +126,7 @@ fn Model.stage(self, supplied: ModelZone, last: Int) -> Stage? {
 
   for day in 1..=last {
     stage = max(stage, @eased(supplied, @called_for(supplied, day, 0), day, last))
-    if supplied.on(day).sources.all(id => @levels.has((id, day))) { has_storage = true }
+    if supplied.on(day).sources.all(id => @level(id, day) is not none) { has_storage = true }
   }
 
   if has_storage or stage > 0 { Stage.all[stage] } else { none }
@@ -124,7 +134,8 @@ fn Model.stage(self, supplied: ModelZone, last: Int) -> Stage? {
 
 fn Model.current_day(self, supplied: ModelZone) -> Int? {
   for day in reverse 1..8 {
-    is_read = supplied.on(day).sources.any(id => @levels.has((id, day)) or @inflows.has((id, day)))
+    is_read =
+      supplied.on(day).sources.any(id => @level(id, day) is not none or @inflows.has((id, day)))
     if is_read or supplied.signed.any(signed => signed.day == day) { return day }
   }
 
@@ -132,6 +143,16 @@ fn Model.current_day(self, supplied: ModelZone) -> Int? {
 }
 
 // ## Driving both
+
+fn Model.set_estimate(edit self, team: Team, id: Int, day: Int, gauge: Gauge) {
+  entry = `{"day":"` + date_of(day) + `","estimated_level_mm":` + json.encode(gauge.level) + "}"
+  expect enter(team.operator, id, entry).status() == 204
+  if gauge.level is some(known) {
+    @estimates[(id, day)] = known
+  } else {
+    _ = @estimates.swap_remove((id, day))
+  }
+}
 
 fn Model.set_level(edit self, team: Team, id: Int, day: Int, gauge: Gauge) {
   level = if gauge.level is some(known) { "{known}" } else { "null" }
@@ -200,6 +221,7 @@ fn Model.act(edit self, team: Team, manager: TestClient, action: Action) {
       }
     }
     :set_level(id, day, gauge) => @set_level(team, id, day, gauge)
+    :set_estimate(id, day, gauge) => @set_estimate(team, id, day, gauge)
     :withdraw_inflow(id, day) => @set_inflow(team, id, day, false)
     :set_sources(id, sources) => {
       @zones[id].sources = sources.ids
@@ -231,6 +253,7 @@ fn Model.compare(self, viewer: TestClient, id: Int) {
     signed = supplied.signed.last_where(each => each.day <= day)
     expect report.at("is_complete").bool() == @is_complete(supplied, day)
     expect report.at("recommendation").decode<Staged?>()?.stage == @stage(supplied, day)
+    expect report.at("estimated_ids").decode<List<Int>>() == @estimated_ids(supplied, day)
     expect report.at("ranked_ids").decode<List<Int>>() == supplied.on(day).sources
     expect report.at("changed_on").opt_text() == supplied.on(day).changed_on.map(date_of)
     expect report.at("confirmed").decode<Staged?>()?.stage == signed?.stage
@@ -287,6 +310,17 @@ test "with a gap in its recovery, a lifted stage is back only if its trigger is 
     :confirm(2),
     :withdraw_inflow(2, 2),
     :set_level(2, 1, each(Gauge.all)),
+  ])
+}
+
+test "a stage that was confirmed on an estimate stands after that's overridden or withdrawn" {
+  play([
+    :set_estimate(2, 1, :very_low),
+    :confirm(2),
+    each(Action.fill(1, 1, :high), Action.set_estimate(2, 1, :broken)),
+    :fill(2, 7, :high),
+    :set_level(2, 2, :broken),
+    :set_estimate(2, 2, :high),
   ])
 }
 

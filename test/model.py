@@ -30,8 +30,9 @@ POLICY = {
     "triggers": TRIGGERS,
 }
 
-# A reservoir is known by its size. The newest has a short record.
-LAKE, TARN, POND, NEWEST = SIZES = 1_000_003, 70_001, 997, 500_009
+# A reservoir is known by its size. The newest has a short record. Only the remote one has
+# estimates, and its gauge is often out for seven weeks.
+LAKE, TARN, POND, NEWEST, REMOTE = SIZES = 1_000_003, 70_001, 997, 500_009, 800_011
 NEWEST_READ = date(2020, 9, 1)
 
 # Each zone's undated reservoirs, and its changes. Most of those fall in a drought or a recovery.
@@ -55,6 +56,10 @@ ZONES = {
         },
     ),
     "taken over": ((NEWEST,), {date(2021, 7, 1): {"reservoirs": (LAKE, NEWEST), "ranked": (LAKE,)}}),
+    "estimated": (
+        (TARN, REMOTE),
+        {date(2023, 9, 1): {"reservoirs": (TARN, REMOTE), "ranked": (TARN,)}},
+    ),
 }
 
 Terms = namedtuple("Terms", "serving ranked policy changed_on")
@@ -79,6 +84,7 @@ def points(size, day):
 
 
 def make_readings(size):
+    """Each day's level, inflow and estimate."""
     rng = random.Random(size)
     readings = {}
     for n, day in enumerate(DAYS):
@@ -88,6 +94,11 @@ def make_readings(size):
         level = round(11000 + 4500 * wetness + rng.uniform(-200, 200))
         inflow = round(size * (2.2 + wetness) * rng.random() / 20)
         readings[day] = [None if rng.random() < 0.01 else value for value in (level, inflow)]
+        is_out = size == REMOTE and n % 170 >= 121
+        has_estimate = size == REMOTE and rng.random() < (0.9 if is_out else 0.3)
+        readings[day].append(level + rng.randint(-900, 900) if has_estimate else None)
+        if is_out:
+            readings[day][0] = None
     return {day: read for day, read in readings.items() if size != NEWEST or day >= NEWEST_READ}
 
 
@@ -106,12 +117,22 @@ def usable(size, day, level):
 
 
 def column(group, day, which):
-    return [READINGS[size].get(day, [None, None])[which] for size in group]
+    return [READINGS[size].get(day, [None] * 3)[which] for size in group]
+
+
+def levels_used(group, day):
+    pairs = zip(column(group, day, 0), column(group, day, 2))
+    return [estimate if level is None else level for level, estimate in pairs]
+
+
+def estimated(group, day):
+    found = zip(group, column(group, day, 0), column(group, day, 2))
+    return [size for size, level, estimate in found if level is None and estimate is not None]
 
 
 @cache
 def most_storage(group, day):
-    levels = [FULL if level is None else level for level in column(group, day, 0)]
+    levels = [FULL if level is None else level for level in levels_used(group, day)]
     return sum(usable(size, day, level) for size, level in zip(group, levels))
 
 
@@ -121,7 +142,7 @@ def most_fullness(group, day):
 
 
 def storage(group, day):
-    return None if None in column(group, day, 0) else most_storage(group, day)
+    return None if None in levels_used(group, day) else most_storage(group, day)
 
 
 def inflow(group, day):
@@ -183,7 +204,7 @@ def status(zone, trigger, day):
     if value is not None and value < trigger["below"]:
         return "crossed"
     gauged = {"fullness": serving, "storage_percentile": ranked, "inflow_percentile": ()}[measure]
-    if value is None or None in column(gauged, day, 0):
+    if value is None or None in levels_used(gauged, day):
         return "unknown"
     return "clear" if value >= trigger["below"] + policy["recovery_margin"] else "within_margin"
 
@@ -269,6 +290,7 @@ def check(report, zone, day, stages_so_far):
     serving, ranked, _, changed_on = terms(zone, day)
     assert report["changed_on"] == (changed_on and str(changed_on)), report
     assert [each["id"] for each in report["reservoirs"]] == ids_of(serving), report
+    assert report["estimated_ids"] == ids_of(estimated(serving, day)), report
     assert report["ranked_ids"] == ids_of(ranked), report
     assert report["totals"]["usable_m3"] == storage(serving, day), report
     for rank, measure in [
@@ -314,7 +336,10 @@ with service.running() as (hydrologist, operator, manager):
             rows = [{"level_mm": mm, "volume_m3": m3} for mm, m3 in points(size, since)]
             table = {"outlet_level_mm": OUTLET, "full_level_mm": FULL, "points": rows}
             hydrologist("PUT", f"/reservoirs/{reservoir}/tables/{since}", table)
-        rows = [{"day": d, "level_mm": mm, "inflow_m3": m3} for d, (mm, m3) in READINGS[size].items()]
+        rows = [
+            {"day": day, "level_mm": mm, "inflow_m3": m3, "estimated_level_mm": estimate}
+            for day, (mm, m3, estimate) in READINGS[size].items()
+        ]
         operator("PATCH", f"/reservoirs/{reservoir}/readings", {"readings": rows})
 
     for zone, (_, changes) in ZONES.items():
