@@ -49,6 +49,7 @@ pub proof fn an_estimate_never_overrides_a_level(
   level: Level,
   estimate: Level,
 ) {
+  require volumes?.capacity() != 0  // VolumeTable.new refuses any other.
   claim stock_of(volumes, level, estimate) == stock_of(volumes, level, none)
 }
 

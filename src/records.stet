@@ -148,6 +148,12 @@ fn add_up(edit tx: Tx, planned: Schedule, first: Date, last: Date) -> Sums {
     }
   }
 
+  // Each reservoir's own totals are the last day of what was read for it.
+  claim if succeeds {
+    parts = reservoir_days.calls.map(call => call.result else [])
+    every i, id in planned.reservoir_ids() { result.last_day.get(id) == parts.get(i)?.last() }
+  }
+
   var groups = Map<List<Int>, Tally>(), last_day = Map<Int, Totals>()
   for lineup in planned.lineups() {
     invariant every _, tally in groups { tally.parts.is_empty() }
@@ -162,6 +168,10 @@ fn add_up(edit tx: Tx, planned: Schedule, first: Date, last: Date) -> Sums {
     invariant reservoir_days.calls.size == done
     invariant every group, tally in groups {
       tally.parts == parts_of(group, ids, reservoir_days.calls.map(call => call.result else []))
+    }
+
+    invariant every i, part in reservoir_days.calls.map(call => call.result else []) {
+      last_day.get(ids[i]) == part.last()
     }
 
     spec before = reservoir_days.calls.map(call => call.result else [])
@@ -266,6 +276,12 @@ fn Sums.zone_history(
   ZoneHistory { schedule: planned, first_on_record, own, undated, ranked }
 }
 
+fn Sums.last_day_of(self, ids: [Int]) -> Map<Int, Totals> {
+  claim every id in ids { result.get(id) == @last_day.get(id) }
+
+  Map.of(ids, id => (id, @last_day[id]))
+}
+
 // `reservoirs` has the last day's, each with its own totals, by its id.
 pub data Records { history: ZoneHistory, reservoirs: Map<Int, Totals> }
 
@@ -293,6 +309,13 @@ pub fn load(edit tx: Tx, so_far: Schedule, last: Date) -> Records {
       }
   }
 
+  // Each reservoir that serves the zone on the last day has its own totals.
+  claim if succeeds {
+    last add_up(_, so_far, _, last) returned sums and every id in so_far.on(last).reservoir_ids {
+      result.reservoirs.get(id) == sums.last_day.get(id)
+    }
+  }
+
   first_on_record = min(span(edit tx, so_far).first else last, last)
   first_reads = so_far.changes.map(change => {
     first_reading(edit tx, so_far.on(change.from_day).ranked_ids)
@@ -310,7 +333,7 @@ pub fn load(edit tx: Tx, so_far: Schedule, last: Date) -> Records {
   sums = add_up(edit tx, so_far, starts.min() else first, last)
   Records {
     history: sums.zone_history(so_far, first_on_record, first, starts),
-    reservoirs: Map.of(so_far.on(last).reservoir_ids, id => (id, sums.last_day[id])),
+    reservoirs: sums.last_day_of(so_far.on(last).reservoir_ids),
   }
 }
 

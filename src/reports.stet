@@ -130,6 +130,15 @@ fn show_report(_: SignedIn<Text>, edit tx: Tx, id: Int, as_of: AsOf) -> Report {
         == similar_years.closest(loaded.history.ranked_on(result.day), result.day)
   }
 
+  // It names each of the zone's reservoirs whose level for the day is an estimate, and no other.
+  claim if succeeds {
+    last records.load(_, _, result.day) returned loaded and every source: Int {
+      result.estimated_ids.has(source)
+        == (loaded.history.schedule.on(result.day).reservoir_ids.has(source)
+          and loaded.reservoirs.get(source)?.stock is some(:estimated(_)))
+    }
+  }
+
   zone = zones.load(edit tx, id)
   planned = changes.load(edit tx, zone)
   day = as_of.resolve(edit tx, planned)
