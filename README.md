@@ -51,6 +51,18 @@ call $dee GET /zones/1/report    # The totals have both, and High Tarn is still 
 
 Once the pond has `min_years` years on record, save another change that leaves out `ranked_ids`, to rank both. Any sooner, percentile triggers that have stopped waiting become `unknown`, and can hold a stage until there are enough years.
 
+### Estimating a level while a gauge is out
+An operator enters `estimated_level_mm` just as they would `level_mm`.
+
+```sh
+call $omar PATCH /reservoirs/1/readings '{"readings":[{"day":"2026-04-16","estimated_level_mm":12900,"inflow_m3":8000}]}'
+call $omar PATCH /reservoirs/2/readings '{"readings":[{"day":"2026-04-16","level_mm":1500,"inflow_m3":100}]}'
+
+call $dee GET /zones/1/report    # 43.99% full, and `estimated_ids` is [1]
+```
+
+An estimate can tighten a stage, but its day is still missing a reading. So it doesn't count toward a recovery until the real level is entered.
+
 ## Routes
 Levels are whole millimetres and volumes whole cubic metres. An inflow is the day's volume. Any account, including a `viewer`, may read everything but the accounts.
 
@@ -60,7 +72,7 @@ Levels are whole millimetres and volumes whole cubic metres. An inflow is the da
 | `POST`, `DELETE /accounts/:id/token` | `admin` | Replaces or revokes a token. Account 1 gets 409: its only token is `ADMIN_TOKEN`, so change that and restart |
 | `GET`, `POST /reservoirs` | `hydrologist` | |
 | `GET /reservoirs/:id/tables`, and `PUT`, `DELETE …/tables/:from_day` | `hydrologist` | Level-to-volume tables. Each applies until the next. Up to 50, of 2,000 points |
-| `GET`, `PATCH /reservoirs/:id/readings` | `operator` | Enters or corrects up to 4,000 days, from 1900 to today. A value that's left out is kept, and null withdraws it. `GET` takes `from` and `to` |
+| `GET`, `PATCH /reservoirs/:id/readings` | `operator` | Enters or corrects up to 4,000 days, from 1900 to today, each with any of `level_mm`, `estimated_level_mm` and `inflow_m3`. A value that's left out is kept, and null withdraws it. `GET` takes `from` and `to` |
 | `GET`, `POST /zones`, and `GET`, `PUT /zones/:id` | `hydrologist` | The undated reservoirs, up to 50. `season_starts` is `[3,6,9,12]` unless given; `[10]` is a water year |
 | `GET`, `PUT /zones/:id/policy` | `hydrologist` | The undated policy. Up to 200 triggers, and a recovery of up to 366 days |
 | `GET /zones/:id/changes`, and `PUT`, `DELETE …/changes/:from_day` | `hydrologist` | `reservoir_ids` with any `ranked_ids`, a whole `policy`, or both, from a day in 1900 or later, which may be in the future. The zone needs a policy first. Up to 20, with 50 different reservoirs across all dates |
@@ -74,12 +86,13 @@ A list that has more to come has a `next`, to pass as `?after=`. In a report, a 
 - **A change's** reservoirs or policy apply from its day until the next change that gives the same thing. Before any does, the undated ones apply. Each day is totalled by the reservoirs that serve the zone that day, and judged by that day's policy. `changed_on` is the day of the latest change up to the report's.
 - **Ranked reservoirs** are a change's `ranked_ids`, or else all that serve the zone. A day's ranks, percentile triggers and similar years are worked out as if the zone had always been just that day's ranked reservoirs, with their readings from before they joined.
 - **Usable water** is what lies between the outlet and the full level, on straight lines between the table's points. The volumes at the level and at the outlet are each rounded down. **Fullness** is the zone's summed usable water over its summed usable capacity.
+- **An estimate** stands in when a reservoir has no `level_mm` for a day, in totals, fullness, ranks, the season, similar years and triggers, and in earlier years too. It isn't used if it's left without a table, or above the top. `estimated_ids` lists the zone's reservoirs whose estimate was used for the report's day, and `is_complete` is false if there are any.
 - **Ranks** compare usable water, and the mean daily inflow of the last 30 days, with the same date in each earlier year. The percentile is the share of those years that were lower, with a tie as half.
 - **Similar years** are the three closest over those 30 days, by the mean gap in usable water plus the gap in inflow.
 - **The stages** are `normal`, `watch`, `warning`, `severe` and `emergency`. A trigger is crossed when its measure (`fullness`, `storage_percentile` or `inflow_percentile`) is under its threshold in one of its months. A percentile is only acted on with `min_years` earlier years behind it, which is 5 unless the policy says otherwise.
 - **A percentile waits** until the first day on which it has a value with that many years behind it, by that day's own policy and ranked reservoirs, and never again. A later change that leaves too few years makes it `unknown`. Storage and inflow wait separately. Until then its triggers show as `waiting`, and neither tighten a stage nor hold one. If all of a day's triggers are waiting, the day doesn't count toward a recovery, and has no recommendation where that would be normal.
-- **Ample water** sets the storage rank aside. When the fullness of the whole zone, or of its ranked reservoirs, is at least the policy's `ample_fullness`, each `storage_percentile` trigger that isn't waiting is `clear`, whatever the rank, the margin or that date's number of earlier years. If neither is that full with all its own levels read, but one would be with its unread reservoirs full, they're `unknown`. `ample_fullness` is over 0 and up to 100, with up to two places, and is 95 unless given. Ranks are reported by volume all the same.
-- **A stage eases** after `recovery_days` days in a row that have every reading, and are at least `recovery_margin` points over every trigger of a stricter stage than the one it eases to. That includes stages that the zone never reached, but not triggers that are waiting or that ample water clears. A stage carries over a change, and every change restarts a recovery: only days from the change on count, and the policy then in force says how many are needed.
+- **Ample water** sets the storage rank aside. When the fullness of the whole zone, or of its ranked reservoirs, is at least the policy's `ample_fullness`, each `storage_percentile` trigger that isn't waiting is `clear`, whatever the rank, the margin or that date's number of earlier years. If neither is that full with all its own levels read or estimated, but one would be with its other reservoirs full, they're `unknown`. `ample_fullness` is over 0 and up to 100, with up to two places, and is 95 unless given. Ranks are reported by volume all the same.
+- **A stage eases** after `recovery_days` days in a row that have every reading, with none estimated, and are at least `recovery_margin` points over every trigger of a stricter stage than the one it eases to. That includes stages that the zone never reached, but not triggers that are waiting or that ample water clears. A stage carries over a change, and every change restarts a recovery: only days from the change on count, and the policy then in force says how many are needed.
 
 ## Before you replace a zone's undated reservoirs or policy
 That's a correction, so the zone's past is worked out again with it. A change that's backdated does the same from its own day on. For a reservoir that's commissioned or retired, or a plan that's revised, save a change from the day that it happens.
@@ -93,7 +106,8 @@ A proof can't see which rows a SQL statement reads or writes. So these are prove
 - **Usable water** is the table's volume at the level, less its volume at the outlet, also when either is between two points. There's none at or below the outlet, no more is counted above the full level, and it never rises as the level falls.
 - **A change's** reservoirs and policy apply from its day until the next that gives the same thing. A report's totals, ranks, season, similar years and stage are worked out from the changes up to its day alone. Saving, replacing or removing a later one leaves those changes as they were.
 - **A zone's totals** on each day are the sum of the reservoirs that serve it that day, each counted once, from that day's own reading and the table that was in force. Fullness is the summed water over the summed capacity, rounded down.
-- **A missing reading** leaves the zone's day incomplete. A reservoir with a table but no level counts as full for the triggers, and the report shows no volume for the zone. If one has no table, no fullness trigger is judged that day, and if it's ranked, the storage percentile has no value. Inflow totals and means leave out the days that lack one.
+- **An estimate** is used exactly when the day has no level, and has a table whose top it isn't above. It's converted as a level is, and makes no difference to a day that has one. `estimated_ids` has just the reservoirs serving the zone whose estimate was used for the report's day.
+- **A missing reading** leaves the zone's day incomplete, even if it has an estimate. A reservoir with a table but no level or estimate to use counts as full for the triggers, and the report shows no volume for the zone. If one has no table, no fullness trigger is judged that day, and if it's ranked, the storage percentile has no value. Inflow totals and means leave out the days that lack one.
 - **The stage in a report** is the mildest that the rules allow, going through every calendar day of the history with that day's policy's triggers, margin, `recovery_days`, `min_years` and `ample_fullness`, and with each confirmation on its own day. In particular:
   - A zone whose fullness is under one of that month's triggers gets at least that stage, the same day.
   - A stage that was triggered, or the latest to be confirmed, stands until a full recovery ends on that day or a later one, and then it does ease.
@@ -103,9 +117,9 @@ A proof can't see which rows a SQL statement reads or writes. So these are prove
   - Readings, confirmations and changes for later days don't change it, so long as the histories that are loaded begin on the same days. Nor does confirming it.
   - Above normal, the recovery days that it shows are the whole run that counts toward the next stage down, and none comes before the latest change.
 - **Waiting.** A report shows a trigger as `waiting` exactly when its measure is a percentile that has had no value in the history up to that day, by each day's own policy and ranked reservoirs. So while the past stays as it is, a measure that has crossed a trigger is never waiting on a later day, whatever changes come after. A day whose triggers are all waiting isn't part of any recovery, and isn't reported as normal.
-- **Ample water.** With the zone or its ranked reservoirs at or over `ample_fullness`, a storage percentile trigger that isn't waiting shows as `clear`, or as `unknown` if neither is with all its levels read, and never tightens the stage. Whatever the policy, only an inflow trigger can be crossed in a brim-full zone.
+- **Ample water.** With the zone or its ranked reservoirs at or over `ample_fullness`, a storage percentile trigger that isn't waiting shows as `clear`, or as `unknown` if neither is with all its levels read or estimated, and never tightens the stage. Whatever the policy, only an inflow trigger can be crossed in a brim-full zone.
 - **Ranks** of storage, recent inflow and the season's inflow go by the same date in each earlier year that has a value. Every year of a rank is the sum of the same reservoirs, which are that day's ranked ones. Their counts and percentiles are exact, and triggers act on the same percentiles. A similar year is always an earlier one.
-- **Confirming.** No route saves a confirmation unless the same transaction found that stage recommended for the day that it took as current, or with any fullness but that day's measured one. Only a caller whose role is `duty_manager` is let in as one, and likewise for operators and hydrologists.
+- **Confirming.** No route saves a confirmation unless the same transaction found that stage recommended for the day that it took as current, or with any fullness but that day's own, measured or estimated. Only a caller whose role is `duty_manager` is let in as one, and likewise for operators and hydrologists.
 
 Only tested:
 - Every SQL statement, and so finding a zone's reservoirs, tables, readings, policy, changes, confirmations, their order, the first day on record and the current day.
@@ -113,10 +127,10 @@ Only tested:
 - The rules that a change has to meet, and the limits of 20 changes and 50 reservoirs.
 - Signing in, ending a token, which role each route takes, and that only an admin can tell who has been given an account.
 - That `ample_fullness` is 95 where a policy, new or saved, leaves it out.
-- That valid requests are accepted, entering and correcting data, races and retries.
-- Which years are most similar, a season's change in storage, the `/season` route, and a report's JSON and its other fields, such as `reservoirs`, `changed_on` and `needs_confirmation`.
+- That valid requests are accepted, entering, checking and correcting readings, estimates and other data, races and retries.
+- Which years are most similar, a season's change in storage, the `/season` route, the order of `estimated_ids`, and a report's JSON and its other fields, such as `reservoirs`, `changed_on` and `needs_confirmation`.
 
-src/main.tests compares two zones with a plain model over generated edits, changes and confirmations, and test/model.py compares the built program with another over ten years, for zones with and without changes. slow/largest.py runs 50 reservoirs over 125 years, where a report takes about 3 seconds, or 4 with 20 changes.
+src/main.tests compares two zones with a plain model over generated edits, estimates, changes and confirmations, and test/model.py compares the built program with another over ten years, for zones with and without changes and estimates. slow/largest.py runs 50 reservoirs over 125 years, where a report takes about 3 seconds, or 4 with 20 changes.
 
 Checked at run time: the range of every input, that no sum overflows, that a reservoir's tables and a zone's changes are loaded in order, that ranked reservoirs serve the zone, that the readings and confirmations loaded fall within the history, and (by the database) that a confirmation is never changed or deleted.
 
