@@ -54,7 +54,11 @@ pub proof fn an_estimate_never_overrides_a_level(
 }
 
 // Whether every level was read or estimated.
-pub fn Stock.has_levels(self) -> Bool { self is :measured(_) | :estimated(_) }
+pub fn Stock.has_levels(self) -> Bool {
+  claim result == (@exact() is not none)
+
+  self is :measured(_) | :estimated(_)
+}
 
 pub fn Stock.exact(self) -> Storage? {
   if self is :measured(stored) | :estimated(stored) { stored } else { none }
