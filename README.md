@@ -104,31 +104,37 @@ That's a correction, so the zone's past is worked out again with it. A change th
 ## What's proved, and what's tested
 A proof can't see which rows a SQL statement reads or writes. So these are proved for whatever rows the database returns, and for the requests that succeed:
 - **Usable water** is the table's volume at the level, less its volume at the outlet, also when either is between two points. There's none at or below the outlet, no more is counted above the full level, and it never rises as the level falls.
-- **A change's** reservoirs and policy apply from its day until the next that gives the same thing. A report's totals, ranks, season, similar years and stage are worked out from the changes up to its day alone. Saving, replacing or removing a later one leaves those changes as they were.
+- **A change's** reservoirs and policy apply from its day until the next that gives the same thing. A report's totals, ranks, season, similar years and stage are worked out from the changes up to its day alone.
 - **A zone's totals** on each day are the sum of the reservoirs that serve it that day, each counted once, from that day's own reading and the table that was in force. Fullness is the summed water over the summed capacity, rounded down.
-- **An estimate** is used exactly when the day has no level, and has a table whose top it isn't above. It's converted as a level is, and makes no difference to a day that has one. `estimated_ids` has just the reservoirs serving the zone whose estimate was used for the report's day.
+- **An estimate** never overrides a level that was read. With no level, it's used and converted as a level is, unless the day has no table or it's above the table's top. `estimated_ids` has just the reservoirs serving the zone whose estimate was used for the report's day.
 - **A missing reading** leaves the zone's day incomplete, even if it has an estimate. A reservoir with a table but no level or estimate to use counts as full for the triggers, and the report shows no volume for the zone. If one has no table, no fullness trigger is judged that day, and if it's ranked, the storage percentile has no value. Inflow totals and means leave out the days that lack one.
-- **The stage in a report** is the mildest that the rules allow, going through every calendar day of the history with that day's policy's triggers, margin, `recovery_days`, `min_years` and `ample_fullness`, and with each confirmation on its own day. In particular:
+- **The stage in a report** is the mildest that the rules allow. Every calendar day is judged by its own policy, and each confirmation counts on its own day. In particular:
   - A zone whose fullness is under one of that month's triggers gets at least that stage, the same day.
   - A stage that was triggered, or the latest to be confirmed, stands until a full recovery ends on that day or a later one, and then it does ease.
   - It's only above the latest confirmation if a trigger that strict was crossed, on some day up to the report's.
   - It doesn't ease on a day with a missing reading, or until a whole recovery after one. The exception is an easing that was confirmed before the reading went missing.
   - Nor does it ease on or after a change until there's been a whole recovery from the change's day. The exception is an easing that was confirmed, which holds only as far as the readings allow.
-  - Readings, confirmations and changes for later days don't change it, so long as the histories that are loaded begin on the same days. Nor does confirming it.
+  - Confirming it doesn't change it. Nor do readings, confirmations and changes for later days, so long as they don't move the day from which the records are loaded, which is only tested.
   - Above normal, the recovery days that it shows are the whole run that counts toward the next stage down, and none comes before the latest change.
-- **Waiting.** A report shows a trigger as `waiting` exactly when its measure is a percentile that has had no value in the history up to that day, by each day's own policy and ranked reservoirs. So while the past stays as it is, a measure that has crossed a trigger is never waiting on a later day, whatever changes come after. A day whose triggers are all waiting isn't part of any recovery, and isn't reported as normal.
-- **Ample water.** With the zone or its ranked reservoirs at or over `ample_fullness`, a storage percentile trigger that isn't waiting shows as `clear`, or as `unknown` if neither is with all its levels read or estimated, and never tightens the stage. Whatever the policy, only an inflow trigger can be crossed in a brim-full zone.
-- **Ranks** of storage, recent inflow and the season's inflow go by the same date in each earlier year that has a value. Every year of a rank is the sum of the same reservoirs, which are that day's ranked ones. Their counts and percentiles are exact, and triggers act on the same percentiles. A similar year is always an earlier one.
-- **Confirming.** No route saves a confirmation unless the same transaction found that stage recommended for the day that it took as current, or with any fullness but that day's own, measured or estimated. Only a caller whose role is `duty_manager` is let in as one, and likewise for operators and hydrologists.
+- **Waiting.** A report shows a trigger as `waiting` exactly when its measure is a percentile that has never yet had a value with `min_years` years behind it. So a measure that has crossed a trigger is never waiting on a later day, whatever changes come after. A day whose triggers are all waiting isn't part of any recovery, and isn't reported as normal.
+- **Ample water.** With the zone or its ranked reservoirs at or over `ample_fullness`, a storage percentile trigger never tightens the stage. Unless it's waiting, it shows as `clear`, or as `unknown` if the water is only ample with an unread reservoir taken as full. Whatever the policy, only an inflow trigger can be crossed in a brim-full zone.
+- **Ranks** of storage, recent inflow and the season's inflow go by the same date in each earlier year that has a value. Every year of a rank is the sum of the same reservoirs, which are that day's ranked ones. Their counts are exact, their percentiles are rounded down to two places, and triggers act on the same percentiles. A similar year is always an earlier one.
+- **Confirming.** A confirmation is only saved if its stage is the one recommended for the current day at that moment. It records that day's fullness, read or estimated.
+- **Roles.** A route that asks for a duty manager, an operator or a hydrologist lets in that role alone.
+
+These proofs don't promise that a stage only eases when the water rises. They go by the records as they stand now, so a correction can lift even a confirmed stage at once. And a recovery goes by the triggers, which can stop holding a stage for other reasons:
+- A percentile moves when an earlier year has a gap on those dates, or is given estimates. So either can lift a stage, if `min_years` years have a value. For a gap, that's an open bug in REVIEWS.md.
+- A trigger that's waiting holds nothing, even if it's a stage's only trigger for the month.
 
 Only tested:
-- Every SQL statement, and so finding a zone's reservoirs, tables, readings, policy, changes, confirmations, their order, the first day on record and the current day.
-- That the histories begin early enough for every ranked reading and every day that could cross a trigger, and that a later change doesn't move their beginnings.
+- Every SQL statement, and finding and loading a zone's reservoirs, tables, readings, policy, changes, confirmations, their order, the first day on record and the current day.
+- That the records are loaded from early enough to have every ranked reading and every day that could cross a trigger, and that a later change doesn't move that start.
 - The rules that a change has to meet, and the limits of 20 changes and 50 reservoirs.
 - Signing in, ending a token, which role each route takes, and that only an admin can tell who has been given an account.
 - That `ample_fullness` is 95 where a policy, new or saved, leaves it out.
 - That valid requests are accepted, entering, checking and correcting readings, estimates and other data, races and retries.
-- Which years are most similar, a season's change in storage, the `/season` route, the order of `estimated_ids`, and a report's JSON and its other fields, such as `reservoirs`, `changed_on` and `needs_confirmation`.
+- Which triggers a report lists, and their statuses, apart from what's said above of waiting and ample water.
+- Which years are most similar, a season's change in storage, the `/season` route, the order of `estimated_ids`, and a report's JSON and its other fields, such as `is_complete`, `reservoirs`, `changed_on` and `needs_confirmation`.
 
 src/main.tests compares two zones with a plain model over generated edits, estimates, changes and confirmations, and test/model.py compares the built program with another over ten years, for zones with and without changes and estimates. slow/largest.py runs 50 reservoirs over 125 years, where a report takes about 3 seconds, or 4 with 20 changes.
 
