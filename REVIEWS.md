@@ -42,3 +42,50 @@ All of it ran on the built program and Postgres, and found nothing else.
 - Two copies on one database, racing to enter a day's three values, confirm a stage, take a name, and pass the limits on tables and changes. A token revoked on one stopped working on the other.
 - A kill during 4,000-day batches, and a restart. Each batch that was answered was kept, and none was kept in part.
 - The largest zone, with random levels, estimates and inflows from 1900 to today. A report took 2.9 s, or 4.2 s with 20 changes, and a confirmation 4.4 s while readings came in. Sixteen reports at once took up to 18 s and under 1 GB, and kept a small zone's waiting for 9 s.
+
+## 2027-01-08, second review, at 79d37cb
+One more bug was found. The code hasn't changed since the review above, so its bug is still open. Tables, days and the usual policy are as they are there.
+
+### Bug: running dry counts as a recovery, and lifts a confirmed emergency
+**Input.** The zone has one reservoir, and the policy from the ticket on percentile triggers:
+
+```json
+{"recovery_days":3,"recovery_margin":5,"min_years":2,"triggers":[
+  {"stage":"watch","measure":"fullness","below":60},
+  {"stage":"emergency","measure":"storage_percentile","below":10}]}
+```
+
+These are its levels in mm, each with an inflow of 0. The outlet is at 1,000 mm.
+
+| Year | 1 June | 2 June | 3 June | 4 June |
+|-|-|-|-|-|
+| 2023 | 10,000 | 10,000 | 10,000 | 10,000 |
+| 2024 | 1,200 | 1,000 | 1,000 | 1,000 |
+| 2025 | 1,100 | 900 | 700 | 500 |
+
+On 1 June 2025 the zone is 1% full, and emergency is confirmed. Enter the next three days, and ask for the report.
+
+**The right answer** is emergency since 1 June. SPEC.md and rule 3 in NOTES.md say that a stage eases only after a sustained recovery. Here the level fell every day to its lowest on record, nothing flowed in, and there's no usable water left. With 2 to 4 June 2024 a millimetre higher, the program does say emergency.
+
+**The program** said watch since 4 June, with a fullness of 0, a storage percentile of 25 and the emergency trigger `clear`. Confirming watch got 201. With only the emergency trigger in the policy, it said normal, and confirming that got 201.
+
+No reading on those dates is missing, estimated or corrected, so this isn't the bug above. README.md's rules for ties and for easing lead to the program's answer. A long record doesn't prevent it: with 3 empty years in 30, an empty reservoir was `clear` of a trigger below 5, with no margin. Inflow is alike: 30 days of none were `clear` of a trigger below 10, when one of two earlier years had none.
+
+### For the owner to decide
+Each of these was seen, and could hurt a user. The numbers go on from the list above.
+
+11. **Should a gap in this year's inflows be able to lift a stage?** The only trigger is severe below an inflow percentile of 10. From April to June, 2023 and 2024 have 100 m³ a day. In 2025 it's 0 from 1 April, but for 2,700 on 30 May, and severe is confirmed on 31 May. 1 to 4 June lack an inflow, and 5 to 7 June have 0. The gap raises the mean from 90 to 103, so 7 June is normal, and that can be confirmed. With the gap filled by zeros, it's severe.
+12. **Should the build from before estimates still start on an upgraded database?** It does, and it erases estimates. In the last ticket's case 1, B's estimate was entered first, and then its inflow through a copy of 08d33be, which answered 204. The estimate was gone, and the report went from severe to normal. README.md doesn't say to stop older copies before an upgrade.
+13. **Should a new drought need a new confirmation?** Severe is confirmed at 20% on 1 June 2022. The zone is then at 90% for three years, and nobody confirms normal. At 20% on 1 June 2025 it's severe since that day, and `needs_confirmation` turns from true to false.
+14. **Should a ranked pond make an empty zone's water ample?** The only trigger is severe below a storage percentile of 10. A pond was full on 1 June 2023 and 2024. A lake a hundred times its size joins it, unranked, as README.md advises. With the pond at 95% and the lake empty, the zone is 0.94% full, the trigger is `clear` and the stage is normal.
+15. **Should a `PUT` drop what it leaves out, without warning?** A is 70%, and a change adds B at 10%, so the zone is at warning. Saving a policy from the same day replaces that change, so B is gone and the zone is normal. Renaming a zone without `season_starts` likewise ends its water year, and one season's inflow went from 24,500 to 200.
+16. **Should an admin be able to act as someone else?** An admin replaced a duty manager's token, and confirmed a stage with the new one. The lasting record names the manager.
+
+### What was tried
+All of it ran on the built program and Postgres, and found no other bug.
+- Upgrades from the databases of four earlier builds: f950c99, 025f881, 2c1c821 and 08d33be. About 590 replies from each were the same afterwards, but for new fields. A token that the first had stored for account 1 stopped working. A dump and restore kept the reports and the guards on confirmations.
+- Database connections cut at random during 450 writes, each retried with its idempotency key. Each was saved just once.
+- 1,905 reports while the zone's readings, table, policy and changes were being replaced. Each matched a state that the zone had been in.
+- Midnight passing in a running server, a reading on 1900-01-01, changes and tables from that day and from 9999-12-31, and the largest table repeated with one key.
+- Sixteen imports at once, and 40 zones confirmed at once. The largest zone, with 20 changes and 200 triggers, was reported in about a second.
+- Confirming the largest zones while another zone's readings came in. One took under a second, at 30 readings a second. Six at once took up to 28 s, and some got 503. At about 1,000 readings a second, one run used up Postgres's memory for locks, and two in five writes got 503.
