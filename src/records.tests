@@ -2,13 +2,10 @@
 import json
 import keys
 import server/scenarios
-import ./scenes { Team, add_account, enter, lake_table }
+import ./scenes { Team, a, add_account, b, enter, lake_table }
 
 with scenarios
 with Keys, keys.KeyChecks = scenes.test_keys()
-
-const a = 1
-const b = 2
 
 const by_fullness: Str = `{"recovery_days":2,"triggers":[{"stage":"watch","measure":"fullness","below":60},{"stage":"warning","measure":"fullness","below":45},{"stage":"severe","measure":"fullness","below":30}]}`
 
@@ -28,16 +25,10 @@ fn with_lakes(ids: [Int], scene: fn(Team)) {
   })
 }
 
-// Enters an inflow, and in this field the level that's this full.
-fn Team.give(self, id: Int, field: Str, percent: Int, day: Str) {
-  entry = json.object().put("day", day).put(field, 1000 + 100 * percent).put("inflow_m3", 10)
-  expect enter(@operator, id, entry.finish()).status() == 204
-}
-
-fn Team.gauge(self, id: Int, percent: Int, day: Str) { @give(id, "level_mm", percent, day) }
-
+// Enters an estimate of the level that's this full, and an inflow.
 fn Team.estimate(self, id: Int, percent: Int, day: Str) {
-  @give(id, "estimated_level_mm", percent, day)
+  entry = json.object().put("day", day).put("estimated_level_mm", 1000 + 100 * percent)
+  expect enter(@operator, id, entry.put("inflow_m3", 10).finish()).status() == 204
 }
 
 // Replaces the table with one that ends at the full level.

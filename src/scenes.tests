@@ -9,6 +9,7 @@ import ./access { Role }
 import ./database
 import ./main
 import ./samples { date }
+import ./stages { Stage }
 
 const admin_token: Str = "the admin's token for tests"
 
@@ -91,3 +92,60 @@ pub fn with_policy(scene: fn(Team)) {
 }
 
 pub fn Team.stage(self, day: Str = "") -> Text { @report(day).text_at("recommendation.stage") }
+
+// ## A zone with a lake
+
+// A and B can each hold 1,000,000 m³, and the pond 10,000.
+pub const a = 1
+pub const b = 2
+pub const pond = 3
+
+pub const usual_policy: Str = `{"recovery_days":3,"recovery_margin":5,"min_years":2,"triggers":[{"stage":"watch","measure":"fullness","below":60},{"stage":"severe","measure":"storage_percentile","below":10}]}`
+
+// Runs a scene in which zone 1 has A alone, and `usual_policy`.
+pub fn with_lake(scene: fn(Team)) {
+  with_zone(team => {
+    hydrologist = team.hydrologist
+    expect add_reservoir(hydrologist, "Pond") == pond
+    for id in [a, b, pond] {
+      volumes = lake_table.replace("1200000", if id == pond { "12000" } else { "1200000" })
+      expect hydrologist.put("/reservoirs/{id}/tables/2000-01-01", volumes).status() == 200
+    }
+
+    expect hydrologist.put("/zones/1", `{"name":"North","reservoir_ids":[1]}`).status() == 200
+    expect hydrologist.put("/zones/1/policy", usual_policy).status() == 200
+    scene(team)
+  })
+}
+
+// Enters the level that's this full, and an inflow, for one day or for each up to `to`.
+pub fn Team.gauge(self, id: Int, percent: Int, from: Str, to: Str? = none, inflow: Int = 10) {
+  entries = date(from).through(date(to else from)).map(day => {
+    entry = json.object().put("day", day).put("level_mm", 1000 + 100 * percent)
+    entry.put("inflow_m3", inflow).finish()
+  })
+
+  expect enter(@operator, id, entries.join(",")).status() == 204
+}
+
+pub fn Team.try_to_confirm(self, day: Str, stage: Stage) -> Int {
+  seen = json.object().put("day", day).put("stage", stage).finish()
+  add_account("{stage} {day}", :duty_manager).post("/zones/1/confirmations", seen).status()
+}
+
+pub fn Team.confirm(self, day: Str, stage: Stage) { expect @try_to_confirm(day, stage) == 201 }
+
+// The stage, the day that it began, and the recovery days counted.
+pub fn Team.standing(self, day: Str) -> Text {
+  found = json.parse(@report(day).body).at("recommendation").decode<Standing>()
+  "{found.stage} since {found.since}, {found.recovery_days_counted} counted"
+}
+
+data Standing is json.Json { stage: Stage, since: Text, recovery_days_counted: Int }
+
+// The status of the policy's last trigger, which is the one on a percentile.
+pub fn Team.trigger(self, day: Str) -> Text {
+  report = @report(day)
+  last = report.int_at("recommendation.triggers.size") - 1
+  report.text_at("recommendation.triggers.{last}.status")
+}

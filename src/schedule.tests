@@ -1,46 +1,10 @@
 // Reports on a zone that has changes.
-import json
 import keys
 import server/scenarios
-import ./samples { date }
-import ./scenes { Team, add_account, enter, lake_table }
-import ./stages { Stage }
+import ./scenes { Team, a, b, enter, pond, usual_policy, with_lake }
 
 with scenarios
 with Keys, keys.KeyChecks = scenes.test_keys()
-
-// A and B can each hold 1,000,000 m³, and the pond 10,000.
-const a = 1
-const b = 2
-const pond = 3
-
-const usual_policy: Str = `{"recovery_days":3,"recovery_margin":5,"min_years":2,"triggers":[{"stage":"watch","measure":"fullness","below":60},{"stage":"severe","measure":"storage_percentile","below":10}]}`
-
-// Runs a scene in which zone 1 has A alone, and `usual_policy`.
-fn with_lake(scene: fn(Team)) {
-  scenes.with_zone(team => {
-    hydrologist = team.hydrologist
-    expect scenes.add_reservoir(hydrologist, "Pond") == pond
-    for id in [a, b, pond] {
-      volumes = lake_table.replace("1200000", if id == pond { "12000" } else { "1200000" })
-      expect hydrologist.put("/reservoirs/{id}/tables/2000-01-01", volumes).status() == 200
-    }
-
-    expect hydrologist.put("/zones/1", `{"name":"North","reservoir_ids":[1]}`).status() == 200
-    expect hydrologist.put("/zones/1/policy", usual_policy).status() == 200
-    scene(team)
-  })
-}
-
-// Enters the level that's this full, and an inflow, for one day or for each up to `to`.
-fn Team.gauge(self, id: Int, percent: Int, from: Str, to: Str? = none, inflow: Int = 10) {
-  entries = date(from).through(date(to else from)).map(day => {
-    entry = json.object().put("day", day).put("level_mm", 1000 + 100 * percent)
-    entry.put("inflow_m3", inflow).finish()
-  })
-
-  expect enter(@operator, id, entries.join(",")).status() == 204
-}
 
 fn Team.change(self, day: Str, body: Str) {
   expect @hydrologist.put("/zones/1/changes/{day}", body).status() == 200
@@ -50,23 +14,6 @@ fn Team.change(self, day: Str, body: Str) {
 fn Team.revise(self, day: Str, piece: Str, replacement: Str) {
   @change(day, `{"policy":` + usual_policy.replace(piece, replacement) + "}")
 }
-
-fn Team.confirm(self, day: Str, stage: Stage) {
-  seen = json.object().put("day", day).put("stage", stage).finish()
-  expect add_account("{stage} {day}", :duty_manager).post("/zones/1/confirmations", seen).status()
-    == 201
-}
-
-// The stage, the day that it began, and the recovery days counted.
-fn Team.standing(self, day: Str) -> Text {
-  found = json.parse(@report(day).body).at("recommendation").decode<Standing>()
-  "{found.stage} since {found.since}, {found.recovery_days_counted} counted"
-}
-
-data Standing is json.Json { stage: Stage, since: Text, recovery_days_counted: Int }
-
-// The status of the storage percentile trigger.
-fn Team.trigger(self, day: Str) -> Text { @report(day).text_at("recommendation.triggers.1.status") }
 
 // ## Policies
 
