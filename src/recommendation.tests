@@ -1,7 +1,7 @@
 import keys
 import server/scenarios
 import ./samples { date }
-import ./scenes { Team, add_account, enter, with_policy }
+import ./scenes { Team, a, add_account, enter, with_lake, with_policy }
 
 with scenarios
 with Keys, keys.KeyChecks = scenes.test_keys()
@@ -227,5 +227,46 @@ test "a storage trigger is unknown if an unread reservoir could make the water a
     expect team.outcome("2025-06-01") == (:normal, 0, :unknown)
     team.fill_to(89, "2025-06-01", "2025-06-01")
     expect team.outcome("2025-06-01") == (:emergency, 0, :crossed)
+  })
+}
+
+// ## Running dry
+
+const inflow_policy: Str = `{"recovery_days":3,"recovery_margin":5,"min_years":2,"triggers":[{"stage":"severe","measure":"inflow_percentile","below":10}]}`
+
+fn Team.set_policy(self, policy: Str) {
+  expect @hydrologist.put("/zones/1/policy", policy).status() == 200
+}
+
+test "a lake that runs dry stays at the bottom, though an earlier year was empty too" {
+  with_lake(team => {
+    team.gauge(a, 90, "2023-06-01", "2023-06-04")
+    team.gauge(a, 2, "2024-06-01")
+    team.gauge(a, 0, "2024-06-02", "2024-06-04")
+    team.gauge(a, 1, "2025-06-01")
+    team.confirm("2025-06-01", :severe)
+    for (day, percent) in [(2, -1), (3, -3), (4, -5)] { team.gauge(a, percent, "2025-06-0{day}") }
+
+    expect team.standing("2025-06-04") == "severe since 2025-06-01, 0 counted"
+    expect team.trigger("2025-06-04") == "crossed"
+    expect team.report().json_at("storage_rank")
+      == `{"value_m3":0,"years_lower":0,"years_equal":1,"years_higher":1,"percentile":0.00}`
+    expect team.try_to_confirm("2025-06-04", :watch) == 409
+  })
+}
+
+test "thirty days of no inflow are no recovery, though they rank as before" {
+  with_lake(team => {
+    team.set_policy(inflow_policy)
+    for (year, inflow) in [(2023, 100), (2024, 0), (2025, 0)] {
+      team.gauge(a, 50, "{year}-05-03", "{year}-06-04", inflow)
+    }
+
+    team.gauge(a, 50, "2024-05-03", inflow: 3000)
+    expect team.trigger("2025-06-01") == "crossed"
+    expect team.standing("2025-06-04") == "severe since 2025-05-26, 0 counted"
+    expect team.trigger("2025-06-04") == "within_margin"
+    expect team.report().json_at("inflow_rank")
+      == `{"value_m3":0,"years_lower":0,"years_equal":1,"years_higher":1,"percentile":25.00}`
   })
 }
