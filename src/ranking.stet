@@ -106,6 +106,9 @@ pub fn of_volume(past: History, day: Date, usable: Int) -> Rank? {
 pub fn of_storage(past: History, day: Date) -> Rank? {
   claim is_rank_of(result, past.storage(day)?.usable, earlier_storage(past, day))
 
+  // An empty zone is at the very bottom, whatever the earlier years held.
+  claim if result is some(found) and past.storage(day)?.usable == 0 { found.percentile == 0 }
+
   of_volume(past, day, (try past.storage(day)).usable)
 }
 

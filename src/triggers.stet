@@ -427,3 +427,38 @@ pub fn Plan.evidence(self, past: ZoneHistory, starts: Starts, day: Date) -> Evid
   weighed = @on(day).weigh(@measures(past, starts, day), day.month, past.own.on(day).is_complete())
   Evidence { ..weighed, has_change: @has_change_on(day) }
 }
+
+// ## Days that are no recovery
+
+// Whether this trigger stands between the zone and a milder stage on this day.
+pub spec fn Plan.bars(self, past: ZoneHistory, day: Date, trigger: Trigger, milder: Stage) -> Bool {
+  @on(day).triggers.has(trigger)
+    and trigger.months.has(day.month)
+    and Int(milder) < Int(trigger.stage)
+    and not @is_waiting(past, day, trigger.measure)
+}
+
+// However dry the earlier years were, having no water or no inflow doesn't get past a trigger on
+// it.
+pub proof fn running_dry_is_no_recovery(
+  plan: Plan,
+  past: ZoneHistory,
+  day: Date,
+  trigger: Trigger,
+  milder: Stage,
+) {
+  require plan.bars(past, day, trigger, milder)
+
+  spec ranked = past.ranked_on(day)
+  claim if trigger.measure == :storage_percentile
+      and ranked.storage(day)?.usable == 0
+      and trigger.below > 0
+      and not plan.is_waived(past, day, trigger.measure) {
+    not plan.counts_toward(past, day, milder)
+      and (plan.value_on(past, day, trigger.measure) is none or not plan.allows(past, day, milder))
+  }
+
+  claim if trigger.measure == :inflow_percentile and ranked.recent_inflow(day) == 0 {
+    not plan.counts_toward(past, day, milder)
+  }
+}
