@@ -19,6 +19,7 @@
 13. A change never eases a stage by itself, and no day before it counts toward a recovery that ends on or after its day. The exception is a confirmed easing from a stage that only an earlier confirmation held, which a backdated change doesn't undo (rule 7).
 14. An estimate never overrides a level that was read.
 15. A report always says which reservoirs' levels for its day are estimates.
+16. A tie with an empty year never lifts an empty zone's rank.
 
 ## Other rules
 - Replacing a zone's undated reservoirs or policy is a correction, and applies to every day before the first change that gives the same thing. Saving, replacing or removing a change is a correction only from its day on.

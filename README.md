@@ -87,7 +87,8 @@ A list that has more to come has a `next`, to pass as `?after=`. In a report, a 
 - **Ranked reservoirs** are a change's `ranked_ids`, or else all that serve the zone. A day's ranks, percentile triggers and similar years are worked out as if the zone had always been just that day's ranked reservoirs, with their readings from before they joined.
 - **Usable water** is what lies between the outlet and the full level, on straight lines between the table's points. The volumes at the level and at the outlet are each rounded down. **Fullness** is the zone's summed usable water over its summed usable capacity.
 - **An estimate** stands in when a reservoir has no `level_mm` for a day, in totals, fullness, ranks, the season, similar years and triggers, and in earlier years too. It isn't used if it's left without a table, or above the top. `estimated_ids` lists the zone's reservoirs whose estimate was used for the report's day, and `is_complete` is false if there are any.
-- **Ranks** compare usable water, and the mean daily inflow of the last 30 days, with the same date in each earlier year. The percentile is the share of those years that were lower, with a tie as half.
+- **Ranks** compare usable water, and the mean daily inflow of the last 30 days, with the same date in each earlier year. The percentile is the share of those years that were lower, with a tie as half. Storage with no usable water has percentile 0, whatever the ties.
+- **No inflow is no recovery.** While the ranked reservoirs' 30-day mean is 0, an inflow trigger that would be `clear` is `within_margin`. Its rank still counts ties as half, since some rivers dry up every summer.
 - **Similar years** are the three closest over those 30 days, by the mean gap in usable water plus the gap in inflow.
 - **The stages** are `normal`, `watch`, `warning`, `severe` and `emergency`. A trigger is crossed when its measure (`fullness`, `storage_percentile` or `inflow_percentile`) is under its threshold in one of its months. A percentile is only acted on with `min_years` earlier years behind it, which is 5 unless the policy says otherwise.
 - **A percentile waits** until the first day on which it has a value with that many years behind it, by that day's own policy and ranked reservoirs, and never again. A later change that leaves too few years makes it `unknown`. Storage and inflow wait separately. Until then its triggers show as `waiting`, and neither tighten a stage nor hold one. If all of a day's triggers are waiting, the day doesn't count toward a recovery, and has no recommendation where that would be normal.

@@ -25,8 +25,13 @@ pub spec fn share_lower(value: Int, earlier: [Int]) -> Int {
   (10_000 * lower + 5000 * tied) / earlier.size
 }
 
-// Whether `found` is this value's rank among `earlier`. It takes both to have a rank.
-pub spec fn is_rank_of(found: Rank?, value: Int?, earlier: [Int]) -> Bool {
+// No usable water is as low as storage can go, so a tie with an empty year doesn't raise it.
+pub spec fn storage_share(usable: Int, earlier: [Int]) -> Int {
+  if usable == 0 { 0 } else { share_lower(usable, earlier) }
+}
+
+// Whether `found` has this value's counts among `earlier`. It takes both to have a rank.
+spec fn has_counts_of(found: Rank?, value: Int?, earlier: [Int]) -> Bool {
   ranked = found else return value is none or earlier.is_empty()
   value is some(known)
     and not earlier.is_empty()
@@ -35,7 +40,20 @@ pub spec fn is_rank_of(found: Rank?, value: Int?, earlier: [Int]) -> Bool {
     and ranked.years_equal == earlier.count(other => other == known)
     and ranked.years_higher == earlier.count(other => other > known)
     and ranked.years() == earlier.size
-    and ranked.percentile.units == share_lower(known, earlier)
+}
+
+pub spec fn is_rank_of(found: Rank?, value: Int?, earlier: [Int]) -> Bool {
+  has_counts_of(found, value, earlier)
+    and if found is some(ranked) {
+      ranked.percentile.units == share_lower(ranked.value_m3, earlier)
+    }
+}
+
+pub spec fn is_storage_rank_of(found: Rank?, usable: Int?, earlier: [Int]) -> Bool {
+  has_counts_of(found, usable, earlier)
+    and if found is some(ranked) {
+      ranked.percentile.units == storage_share(ranked.value_m3, earlier)
+    }
 }
 
 pub fn rank(value: Int, earlier: [Int]) -> Rank? {
@@ -58,11 +76,19 @@ pub fn rank(value: Int, earlier: [Int]) -> Rank? {
   }
 }
 
+fn storage_rank(usable: Int, earlier: [Int]) -> Rank? {
+  claim is_storage_rank_of(result, usable, earlier)
+
+  found = try rank(usable, earlier)
+  if usable == 0 { Rank { ..found, percentile: 0 } } else { found }
+}
+
 // So a trigger that's crossed with an ungauged reservoir taken as full is crossed at its true
 // level.
 pub proof fn less_water_never_ranks_higher(less: Int, more: Int, earlier: [Int]) {
   require less <= more
   claim share_lower(less, earlier) <= share_lower(more, earlier)
+  claim if less >= 0 { storage_share(less, earlier) <= storage_share(more, earlier) }
 }
 
 // This date in each earlier year of the history, oldest first.
@@ -98,13 +124,13 @@ pub spec fn earlier_inflows(past: History, day: Date) -> [Int] {
 
 // Where this much usable water would stand on this day.
 pub fn of_volume(past: History, day: Date, usable: Int) -> Rank? {
-  claim is_rank_of(result, usable, earlier_storage(past, day))
+  claim is_storage_rank_of(result, usable, earlier_storage(past, day))
 
-  rank(usable, earlier_dates(past, day).filter_map(other => past.storage(other)?.usable))
+  storage_rank(usable, earlier_dates(past, day).filter_map(other => past.storage(other)?.usable))
 }
 
 pub fn of_storage(past: History, day: Date) -> Rank? {
-  claim is_rank_of(result, past.storage(day)?.usable, earlier_storage(past, day))
+  claim is_storage_rank_of(result, past.storage(day)?.usable, earlier_storage(past, day))
 
   // An empty zone is at the very bottom, whatever the earlier years held.
   claim if result is some(found) and past.storage(day)?.usable == 0 { found.percentile == 0 }

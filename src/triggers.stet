@@ -105,6 +105,7 @@ pub data Measures {
   has_ranked_levels: Bool,
   is_ample: Bool,
   is_surely_ample: Bool,  // It's ample without taking any unread reservoir as full.
+  has_no_inflow: Bool,    // The ranked reservoirs' recent inflow is 0.
   is_storage_waiting: Bool,
   is_inflow_waiting: Bool,
 }
@@ -137,6 +138,11 @@ fn Measures.is_waived(self, measure: Measure) -> Bool {
   measure == :storage_percentile and @is_ample
 }
 
+// Some rivers dry up every summer, so no inflow can rank well. It's still no recovery.
+fn Measures.is_dry(self, measure: Measure) -> Bool {
+  measure == :inflow_percentile and @has_no_inflow
+}
+
 fn Policy.is_ample(self, stored: Storage?) -> Bool {
   stored is some(known) and known.fullness() >= @ample_fullness
 }
@@ -158,7 +164,7 @@ pub spec fn Plan.value_on(self, past: ZoneHistory, day: Date, measure: Measure) 
       stock = ranked.on(day).stock
       earlier = ranking.earlier_storage(ranked, day)
       if stock is :unknown or earlier.size < @on(day).min_years { return none }
-      ranking.share_lower(stock.most(), earlier)
+      ranking.storage_share(stock.most(), earlier)
     }
     :inflow_percentile => {
       earlier = ranking.earlier_inflows(ranked, day)
@@ -255,6 +261,7 @@ pub fn Plan.measures(self, past: ZoneHistory, starts: Starts, day: Date) -> Meas
   claim result.has_every_level == past.own.on(day).stock.has_levels()
   claim result.has_ranked_levels == past.ranked_on(day).on(day).stock.has_levels()
   claim result.is_surely_ample == @is_surely_ample(past, day)
+  claim result.has_no_inflow == (past.ranked_on(day).recent_inflow(day) == 0)
 
   policy = @on(day)
   whole = past.own.on(day).stock
@@ -267,6 +274,7 @@ pub fn Plan.measures(self, past: ZoneHistory, starts: Starts, day: Date) -> Meas
     has_ranked_levels: ranked.has_levels(),
     is_ample: policy.is_ample(whole.upper_bound()) or policy.is_ample(ranked.upper_bound()),
     is_surely_ample: policy.is_ample(whole.exact()) or policy.is_ample(ranked.exact()),
+    has_no_inflow: past.ranked_on(day).recent_inflow(day) == 0,
     is_storage_waiting: starts.is_waiting(day, :storage_percentile),
     is_inflow_waiting: starts.is_waiting(day, :inflow_percentile),
   }
@@ -280,7 +288,7 @@ spec fn is_under(measures: Measures, trigger: Trigger) -> Bool {
   measures.value(trigger.measure) is some(value) and value < trigger.below
 }
 
-spec fn is_clear(measures: Measures, trigger: Trigger, margin: Percent) -> Bool {
+spec fn is_over(measures: Measures, trigger: Trigger, margin: Percent) -> Bool {
   if measures.is_waiting(trigger.measure) { return false }
   if measures.is_waived(trigger.measure) { return measures.is_surely_ample }
   measures.value(trigger.measure) is some(value)
@@ -289,10 +297,14 @@ spec fn is_clear(measures: Measures, trigger: Trigger, margin: Percent) -> Bool 
     and (measures.has_ranked_levels or trigger.measure != :storage_percentile)
 }
 
+spec fn is_clear(measures: Measures, trigger: Trigger, margin: Percent) -> Bool {
+  is_over(measures, trigger, margin) and not measures.is_dry(trigger.measure)
+}
+
 pub fn Policy.status(self, trigger: Trigger, measures: Measures) -> Status {
   claim (result == :crossed) == is_under(measures, trigger)
   claim (result == :clear) == is_clear(measures, trigger, @recovery_margin)
-  claim (result is :clear | :within_margin) == is_clear(measures, trigger, 0)
+  claim (result is :clear | :within_margin) == is_over(measures, trigger, 0)
   claim (result == :waiting) == measures.is_waiting(trigger.measure)
 
   if measures.is_waiting(trigger.measure) { return :waiting }
@@ -303,7 +315,8 @@ pub fn Policy.status(self, trigger: Trigger, measures: Measures) -> Status {
   value = measures.value(trigger.measure) else return :unknown
   if value < trigger.below { return :crossed }
   if not measures.is_exact(trigger.measure) { return :unknown }
-  if value < trigger.below + @recovery_margin { :within_margin } else { :clear }
+  if value < trigger.below + @recovery_margin { return :within_margin }
+  if measures.is_dry(trigger.measure) { :within_margin } else { :clear }
 }
 
 fn Policy.weigh(self, measures: Measures, month: time.Month, is_complete: Bool) -> Evidence {
@@ -386,12 +399,14 @@ pub spec fn Plan.allows(self, past: ZoneHistory, day: Date, stage: Stage) -> Boo
   }
 }
 
-// Whether ample water sets this trigger aside, or else its measure is over it by the margin.
+// Whether ample water sets this trigger aside, or else its measure is over it by the margin. An
+// inflow trigger also takes some inflow.
 spec fn Plan.clears(self, past: ZoneHistory, day: Date, trigger: Trigger) -> Bool {
   if @is_waived(past, day, trigger.measure) { return @is_surely_ample(past, day) }
   @value_on(past, day, trigger.measure) is some(value)
     and value >= trigger.below.units + @on(day).recovery_margin.units
     and (trigger.measure != :storage_percentile or past.ranked_on(day).on(day).stock.has_levels())
+    and (trigger.measure != :inflow_percentile or past.ranked_on(day).recent_inflow(day) != 0)
 }
 
 // Whether this day has every reading, and is over every stricter stage's triggers by the margin.

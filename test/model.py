@@ -173,6 +173,8 @@ def percentile(value, measure, group, day, min_years):
     earlier = known(measure(group, other) for other in same_dates(day))
     if value is None or len(earlier) < min_years:
         return None
+    if measure is storage and value == 0:
+        return 0
     halves = sum((other < value) + (other <= value) for other in earlier)
     return Fraction(50 * halves, len(earlier))
 
@@ -206,7 +208,10 @@ def status(zone, trigger, day):
     gauged = {"fullness": serving, "storage_percentile": ranked, "inflow_percentile": ()}[measure]
     if value is None or None in levels_used(gauged, day):
         return "unknown"
-    return "clear" if value >= trigger["below"] + policy["recovery_margin"] else "within_margin"
+    if value < trigger["below"] + policy["recovery_margin"]:
+        return "within_margin"
+    is_dry = measure == "inflow_percentile" and recent_inflow(ranked, day) == 0
+    return "within_margin" if is_dry else "clear"
 
 
 @cache

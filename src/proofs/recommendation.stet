@@ -189,6 +189,7 @@ proof fn values_agree(a: Facts, b: Facts, last: Int, day: Date) {
   require a.agrees_with(b, last) and 0 <= a.position(day) <= last
   claim a.past.own.on(day) == b.past.own.on(day) and a.plan.on(day) == b.plan.on(day)
   claim a.past.ranked_on(day).on(day) == b.past.ranked_on(day).on(day)
+  claim a.past.ranked_on(day).recent_inflow(day) == b.past.ranked_on(day).recent_inflow(day)
   claim every measure: Measure {
     a.plan.value_on(a.past, day, measure) == b.plan.value_on(b.past, day, measure)
   }
