@@ -270,3 +270,43 @@ test "thirty days of no inflow are no recovery, though they rank as before" {
       == `{"value_m3":0,"years_lower":0,"years_equal":1,"years_higher":1,"percentile":25.00}`
   })
 }
+
+// ## The second look
+
+// Severe is below percentile 40, with no margin. 1 to 4 June are 50% in 2022 and 90% in 2023.
+fn with_two_years(scene: fn(Team)) {
+  with_lake(team => {
+    no_margin = scenes.usual_policy.replace(`"recovery_margin":5`, `"recovery_margin":0`)
+    team.set_policy(no_margin.replace(`"below":10`, `"below":40`))
+    team.gauge(a, 50, "2022-06-01", "2022-06-04")
+    team.gauge(a, 90, "2023-06-01", "2023-06-04")
+    scene(team)
+  })
+}
+
+test "a gap in a wetter year doesn't lift a stage" {
+  with_two_years(team => {
+    team.gauge(a, 90, "2024-06-01")
+    team.gauge(a, 80, "2025-06-01")
+    expect team.report().json_at("storage_rank.percentile") == "33.33"
+    team.confirm("2025-06-01", :severe)
+    for day in 2..=4 { team.gauge(a, 81 - day, "2025-06-0{day}") }
+
+    expect team.standing("2025-06-04") == "severe since 2025-06-01, 0 counted"
+    expect team.trigger("2025-06-04") == "unknown"
+    expect team.report().json_at("storage_rank")
+      == `{"value_m3":770000,"years_lower":1,"years_equal":0,"years_higher":1,"percentile":50.00}`
+
+    team.gauge(a, 70, "2024-06-02")
+    expect team.trigger("2025-06-04") == "clear" and team.stage() == "normal"
+  })
+}
+
+test "the second look goes back 90 days, and never tightens a stage" {
+  with_two_years(team => {
+    team.gauge(a, 90, "2024-03-03")
+    team.gauge(a, 80, "2025-06-01", "2025-06-02")
+    expect team.trigger("2025-06-01") == "unknown" and team.stage("2025-06-01") == "normal"
+    expect team.trigger("2025-06-02") == "clear" and team.stage("2025-06-02") == "normal"
+  })
+}
