@@ -104,3 +104,38 @@ test "a policy that makes no sense has a flaw" {
   expect policy_of([Trigger { ..warn_under_half, below: 95.01 }]).flaw() == :unreachable_recovery
   expect policy_of([Trigger { ..warn_under_half, months: [4] }]).flaw() == :uncovered_month
 }
+
+// ## Gaps
+
+type Tenths = Int where 0 <= it <= 9
+type Gap = Int where 0 <= it <= 90
+
+// A year whose water and inflow start at `start` hundred on 1 March, and fall daily to 28 June.
+// Its last `gap` days may go unread.
+data DrySeason { start: Tenths, daily_fall: Tenths, gap: Gap }
+
+type DrySeasons = List<DrySeason> where 3 <= it.size <= 6
+
+// The last season is this year's, which has no gap.
+fn dry_seasons(seasons: DrySeasons, has_gaps: Bool) -> History {
+  history_of("2020-03-01", "{2019 + seasons.size}-06-28", day => {
+    season = seasons[day.year - 2020]
+    elapsed = time.days_between(date("{day.year}-03-01"), day)
+    gap = if has_gaps and day.year < 2019 + seasons.size { season.gap } else { 0 }
+    amount = max(100 * season.start - season.daily_fall * elapsed, 0)
+    if 0 <= elapsed < 120 - gap { reading(amount, amount) } else { history.no_readings }
+  })
+}
+
+test "while the water falls, a gap in earlier years never frees a stage" (
+  seasons: DrySeasons,
+  measure: Measure,
+) {
+  day = "{2019 + seasons.size}-06-28"
+  (whole, patchy) = (dry_seasons(seasons, false), dry_seasons(seasons, true))
+  for below in [Percent(20), 40, 60, 80] {
+    policy = policy_of([Trigger { stage: :severe, measure, below }])
+    (_, held) = judge(policy, whole, day)
+    expect held.is_at_most(judge(policy, patchy, day).1)
+  }
+}
