@@ -8,11 +8,11 @@
 2. A stage tightens on the very day that its trigger is crossed.
 3. A stage eases only after a sustained recovery. The latest confirmed stage stands until the readings show one, even if what triggered it has since been withdrawn.
 4. A day with a missing reading never counts toward a recovery, however full the zone is, and a missing reading is never taken for zero. A level that's only estimated is still a missing reading.
-5. A day is ranked only against the same dates in earlier years.
+5. A day is ranked only against the same dates in earlier years. The second look may fill a year's gap from the 90 days before, since it only holds a stage.
 6. Only a duty manager confirms a stage, only the one that's recommended at that moment, and the record of it never changes.
 7. A confirmation takes the place of the earlier ones. Only a crossed trigger can take the stage above it.
 8. A token that has been reported as revoked or replaced no longer works.
-9. A measure that has ever crossed a trigger is never waiting on a later day, so neither a gap in an earlier year's record nor a change can lift the stage. This goes by the records as they stand now.
+9. A measure that has ever crossed a trigger is never waiting on a later day, so neither a gap in an earlier year's record nor a change can lift the stage that way. Nor can a gap lift it by raising a percentile, as far as the second look can tell. That's a guess, which misses a year with no value in the 90 days before, a year that got wetter during its gap, and up to six days missing from an earlier year's mean. This goes by the records as they stand now.
 10. No storage percentile trigger is crossed on a day when the zone, or its ranked reservoirs, are at or over `ample_fullness`.
 11. Saving, replacing or removing a change never alters the report for a day before it.
 12. A rank always compares the same reservoirs in every year.
@@ -20,6 +20,7 @@
 14. An estimate never overrides a level that was read.
 15. A report always says which reservoirs' levels for its day are estimates.
 16. A tie with an empty year never lifts an empty zone's rank.
+17. A day never counts toward easing below the stage of a trigger that fails its second look.
 
 ## Other rules
 - Replacing a zone's undated reservoirs or policy is a correction, and applies to every day before the first change that gives the same thing. Saving, replacing or removing a change is a correction only from its day on.
@@ -47,6 +48,8 @@
 - Storage stops waiting on its first day with a value, even if that takes an unread reservoir as full.
 - A trigger that isn't waiting but can't be judged, for lack of readings or of earlier years, shows as `unknown`. It doesn't tighten the stage, but no day counts toward easing below its stage.
 - A zone has no recommendation until it has a policy, and either a day with every level read or estimated, or a stage stricter than normal.
+- In the second look, an earlier year's latest usable water is from one day on which every ranked reservoir has a level or an estimate. That day may be in the year before.
+- An inflow trigger that fails its second look is `unknown`, and not `within_margin`, even while the mean is 0.
 - A policy is refused if one of its stages has no trigger in some month, or if a threshold and the margin add up to over 100.
 - Water above the full level isn't counted. A level above the whole table is refused as a likely slip, and one below it is accepted as empty.
 - A level is refused for a day that has no table. If a later edit to the tables leaves a saved level without one, or above its top, it counts as missing, and that day's estimate is still ignored. An estimate that's left so isn't used, but keeps its day on record, as a level does.

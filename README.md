@@ -93,7 +93,15 @@ A list that has more to come has a `next`, to pass as `?after=`. In a report, a 
 - **The stages** are `normal`, `watch`, `warning`, `severe` and `emergency`. A trigger is crossed when its measure (`fullness`, `storage_percentile` or `inflow_percentile`) is under its threshold in one of its months. A percentile is only acted on with `min_years` earlier years behind it, which is 5 unless the policy says otherwise.
 - **A percentile waits** until the first day on which it has a value with that many years behind it, by that day's own policy and ranked reservoirs, and never again. A later change that leaves too few years makes it `unknown`. Storage and inflow wait separately. Until then its triggers show as `waiting`, and neither tighten a stage nor hold one. If all of a day's triggers are waiting, the day doesn't count toward a recovery, and has no recommendation where that would be normal.
 - **Ample water** sets the storage rank aside. When the fullness of the whole zone, or of its ranked reservoirs, is at least the policy's `ample_fullness`, each `storage_percentile` trigger that isn't waiting is `clear`, whatever the rank, the margin or that date's number of earlier years. If neither is that full with all its own levels read or estimated, but one would be with its other reservoirs full, they're `unknown`. `ample_fullness` is over 0 and up to 100, with up to two places, and is 95 unless given. Ranks are reported by volume all the same.
-- **A stage eases** after `recovery_days` days in a row that have every reading, with none estimated, and are at least `recovery_margin` points over every trigger of a stricter stage than the one it eases to. That includes stages that the zone never reached, but not triggers that are waiting or that ample water clears. A stage carries over a change, and every change restarts a recovery: only days from the change on count, and the policy then in force says how many are needed.
+- **A second look** keeps a gap in the record from clearing a percentile trigger. If its rank would make it `clear`, the day is ranked again, and each earlier year with no value for the date takes the ranked reservoirs' latest from the 90 days before. A year with none stays out. Unless that percentile also reaches the threshold plus the margin, the trigger is `unknown`. A second look never crosses a trigger, alters a reported rank or counts toward `min_years`, and ample water clears a trigger without one.
+- **A stage eases** after `recovery_days` days in a row that have every reading, with none estimated, and are `clear` of every trigger of a stricter stage than the one it eases to, which takes being at least `recovery_margin` points over it. That includes stages that the zone never reached, but not triggers that are waiting, and ample water needs no margin. A stage carries over a change, and every change restarts a recovery: only days from the change on count, and the policy then in force says how many are needed.
+
+## What a second look can miss
+It's a guess at an earlier year's gap, so enter that year's readings if you have them.
+- **A gap can still lift a stage** if the year has no value in the 90 days before, or if it got wetter during the gap, so that its latest value is too low.
+- **It can hold a stage needlessly** if that year got drier during the gap.
+- **It takes any value that a year does have,** even an estimate, or a mean with up to six days missing.
+- **It never tightens a stage,** so a gap can still hide a trigger that would have been crossed.
 
 ## Before you replace a zone's undated reservoirs or policy
 That's a correction, so the zone's past is worked out again with it. A change that's backdated does the same from its own day on. For a reservoir that's commissioned or retired, or a plan that's revised, save a change from the day that it happens.
@@ -124,7 +132,7 @@ A proof can't see which rows a SQL statement reads or writes. So these are prove
 - **Roles.** A route that asks for a duty manager, an operator or a hydrologist lets in that role alone.
 
 These proofs don't promise that a stage only eases when the water rises. They go by the records as they stand now, so a correction can lift even a confirmed stage at once. And a recovery goes by the triggers, which can stop holding a stage for other reasons:
-- A percentile moves when an earlier year has a gap on those dates, or is given estimates. So either can lift a stage, if `min_years` years have a value. For a gap, that's an open bug in REVIEWS.md.
+- A percentile moves when an earlier year is given estimates, or has a gap that the second look misses. So either can lift a stage, if `min_years` years have a value.
 - A trigger that's waiting holds nothing, even if it's a stage's only trigger for the month.
 
 Only tested:

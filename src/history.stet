@@ -273,6 +273,43 @@ pub fn History.recent_inflow(self, day: Date) -> Int? {
   try @recent_inflows.get(@position(day))
 }
 
+// How old a value may be, and still stand in for a day that has none.
+const stand_in_days = 90
+
+// The value at this position, or else the nearest that's recent enough to stand in for it.
+fn latest(last: Int, value_at: fn(Int) -> Int?) -> Int? {
+  for position in reverse last - stand_in_days..last + 1 {
+    if value_at(position) is some(value) { return value }
+  }
+
+  none
+}
+
+// Whether `found` is the last of these values that's from this position or the 90 before it.
+spec fn is_latest(found: Int?, values: [Int?], last: Int) -> Bool {
+  if found is none {
+    return every i in last - 90..last + 1 { (values.get(i) else none) is none }
+  }
+
+  any i in last - 90..last + 1 {
+    (values.get(i) else none) == found
+      and every j in i + 1..last + 1 { (values.get(j) else none) is none }
+  }
+}
+
+pub fn History.latest_storage(self, day: Date) -> Int? {
+  spec usable = @days.map(totals => totals.stock.exact()?.usable)
+  claim is_latest(result, usable, time.days_between(@first, day))
+
+  latest(@position(day), i => @days.get(i)?.stock.exact()?.usable)
+}
+
+pub fn History.latest_inflow(self, day: Date) -> Int? {
+  claim is_latest(result, @recent_inflows, time.days_between(@first, day))
+
+  latest(@position(day), i => try @recent_inflows.get(i))
+}
+
 // Whether these are the same up to this day.
 pub spec fn History.agrees_with(self, other: History, day: Date) -> Bool {
   @first == other.first
@@ -282,7 +319,9 @@ pub spec fn History.agrees_with(self, other: History, day: Date) -> Bool {
 pub proof fn a_day_never_depends_on_later_ones(a: History, b: History, day: Date) {
   require a.agrees_with(b, day)
   claim a.on(day) == b.on(day) and a.recent_inflow(day) == b.recent_inflow(day)
+  claim a.latest_storage(day) == b.latest_storage(day)
+  claim a.latest_inflow(day) == b.latest_inflow(day)
 
   last = time.days_between(a.first, day)
-  prove window_mean(a.days, last) == window_mean(b.days, last)
+  prove every i in 0..last + 1 { window_mean(a.days, i) == window_mean(b.days, i) }
 }

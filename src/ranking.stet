@@ -158,3 +158,35 @@ pub proof fn other_dates_never_move_a_rank(a: History, b: History, day: Date) {
 
   claim of_storage(a, day) == of_storage(b, day)
 }
+
+// ## The second look
+// A year that lacks a value for the date drops out of the rank, which raises the percentile if it
+// was a wet one. So here such a year has its latest value instead, if that's recent enough.
+
+pub fn second_look_at_storage(past: History, day: Date) -> Percent? {
+  spec earlier = earlier_dates(past, day).filter_map(other => past.latest_storage(other))
+  claim if past.storage(day) is some(stored) and not earlier.is_empty() {
+    result?.units == storage_share(stored.usable, earlier)
+  } else {
+    result is none
+  }
+
+  storage_rank(
+    (try past.storage(day)).usable,
+    earlier_dates(past, day).filter_map(other => past.latest_storage(other)),
+  )?.percentile
+}
+
+pub fn second_look_at_inflow(past: History, day: Date) -> Percent? {
+  spec earlier = earlier_dates(past, day).filter_map(other => past.latest_inflow(other))
+  claim if past.recent_inflow(day) is some(mean) and not earlier.is_empty() {
+    result?.units == share_lower(mean, earlier)
+  } else {
+    result is none
+  }
+
+  rank(
+    try past.recent_inflow(day),
+    earlier_dates(past, day).filter_map(other => past.latest_inflow(other)),
+  )?.percentile
+}

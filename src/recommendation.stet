@@ -4,7 +4,7 @@ part proofs/recommendation
 import json { Json }
 import sql { Row }
 import time { Date }
-import ./history
+import ./history { History }
 import ./ranking
 import ./stages { Evidence, Stage, Standing }
 import ./triggers { Measure, Plan, Starts, Status }

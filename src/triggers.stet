@@ -101,6 +101,8 @@ pub data Measures {
   fullness: Percent?,
   storage_percentile: Percent?,
   inflow_percentile: Percent?,
+  storage_second_look: Percent?,
+  inflow_second_look: Percent?,
   has_every_level: Bool,
   has_ranked_levels: Bool,
   is_ample: Bool,
@@ -136,6 +138,17 @@ fn Measures.is_exact(self, measure: Measure) -> Bool {
 
 fn Measures.is_waived(self, measure: Measure) -> Bool {
   measure == :storage_percentile and @is_ample
+}
+
+// Whether a percentile reaches this bar at its second look. Fullness doesn't need one.
+fn Measures.passes_second_look(self, measure: Measure, bar: Hundredths) -> Bool {
+  percentile = match measure {
+    :fullness => return true
+    :storage_percentile => @storage_second_look
+    :inflow_percentile => @inflow_second_look
+  }
+
+  percentile is some(value) and value >= bar
 }
 
 // Some rivers dry up every summer, so no inflow can rank well. It's still no recovery.
@@ -204,6 +217,16 @@ fn Plan.value(self, past: ZoneHistory, day: Date, measure: Measure) -> Percent? 
   }
 }
 
+// A second look is slow across long gaps, so a measure only gets one if it has a trigger.
+fn Plan.second_look(self, past: ZoneHistory, day: Date, measure: Measure) -> Percent? {
+  if not @on(day).triggers.any(trigger => trigger.measure == measure) { return none }
+  match measure {
+    :fullness => none
+    :storage_percentile => ranking.second_look_at_storage(past.ranked_on(day), day)
+    :inflow_percentile => ranking.second_look_at_inflow(past.ranked_on(day), day)
+  }
+}
+
 // The first day on which each percentile has a value, if there is one.
 pub type Starts { storage: Date?, inflow: Date? }
 
@@ -261,6 +284,8 @@ pub fn Plan.measures(self, past: ZoneHistory, starts: Starts, day: Date) -> Meas
   claim result.has_every_level == past.own.on(day).stock.has_levels()
   claim result.has_ranked_levels == past.ranked_on(day).on(day).stock.has_levels()
   claim result.is_surely_ample == @is_surely_ample(past, day)
+  claim result.storage_second_look == @second_look(past, day, :storage_percentile)
+  claim result.inflow_second_look == @second_look(past, day, :inflow_percentile)
   claim result.has_no_inflow == (past.ranked_on(day).recent_inflow(day) == 0)
 
   policy = @on(day)
@@ -270,6 +295,8 @@ pub fn Plan.measures(self, past: ZoneHistory, starts: Starts, day: Date) -> Meas
     fullness: @value(past, day, :fullness),
     storage_percentile: @value(past, day, :storage_percentile),
     inflow_percentile: @value(past, day, :inflow_percentile),
+    storage_second_look: @second_look(past, day, :storage_percentile),
+    inflow_second_look: @second_look(past, day, :inflow_percentile),
     has_every_level: whole.has_levels(),
     has_ranked_levels: ranked.has_levels(),
     is_ample: policy.is_ample(whole.upper_bound()) or policy.is_ample(ranked.upper_bound()),
@@ -297,14 +324,24 @@ spec fn is_over(measures: Measures, trigger: Trigger, margin: Percent) -> Bool {
     and (measures.has_ranked_levels or trigger.measure != :storage_percentile)
 }
 
+// Whether its rank would clear this trigger, but the second look doesn't bear that out.
+spec fn is_in_doubt(measures: Measures, trigger: Trigger, margin: Percent) -> Bool {
+  is_over(measures, trigger, margin)
+    and not measures.is_waived(trigger.measure)
+    and not measures.passes_second_look(trigger.measure, trigger.below + margin)
+}
+
 spec fn is_clear(measures: Measures, trigger: Trigger, margin: Percent) -> Bool {
-  is_over(measures, trigger, margin) and not measures.is_dry(trigger.measure)
+  is_over(measures, trigger, margin)
+    and not is_in_doubt(measures, trigger, margin)
+    and not measures.is_dry(trigger.measure)
 }
 
 pub fn Policy.status(self, trigger: Trigger, measures: Measures) -> Status {
   claim (result == :crossed) == is_under(measures, trigger)
   claim (result == :clear) == is_clear(measures, trigger, @recovery_margin)
-  claim (result is :clear | :within_margin) == is_over(measures, trigger, 0)
+  claim (result is :clear | :within_margin)
+    == (is_over(measures, trigger, 0) and not is_in_doubt(measures, trigger, @recovery_margin))
   claim (result == :waiting) == measures.is_waiting(trigger.measure)
 
   if measures.is_waiting(trigger.measure) { return :waiting }
@@ -315,7 +352,9 @@ pub fn Policy.status(self, trigger: Trigger, measures: Measures) -> Status {
   value = measures.value(trigger.measure) else return :unknown
   if value < trigger.below { return :crossed }
   if not measures.is_exact(trigger.measure) { return :unknown }
-  if value < trigger.below + @recovery_margin { return :within_margin }
+  bar = trigger.below + @recovery_margin
+  if value < bar { return :within_margin }
+  if not measures.passes_second_look(trigger.measure, bar) { return :unknown }
   if measures.is_dry(trigger.measure) { :within_margin } else { :clear }
 }
 
@@ -399,13 +438,26 @@ pub spec fn Plan.allows(self, past: ZoneHistory, day: Date, stage: Stage) -> Boo
   }
 }
 
-// Whether ample water sets this trigger aside, or else its measure is over it by the margin. An
-// inflow trigger also takes some inflow.
+// Whether this trigger's second look falls short of its threshold and the margin.
+pub spec fn Plan.fails_second_look(self, past: ZoneHistory, day: Date, trigger: Trigger) -> Bool {
+  percentile = match trigger.measure {
+    :fullness => return false
+    :storage_percentile => ranking.second_look_at_storage(past.ranked_on(day), day)
+    :inflow_percentile => ranking.second_look_at_inflow(past.ranked_on(day), day)
+  }
+
+  not (percentile is some(value)
+    and value.units >= trigger.below.units + @on(day).recovery_margin.units)
+}
+
+// Whether ample water sets this trigger aside, or else its measure is over it by the margin, at a
+// second look too. An inflow trigger also takes some inflow.
 spec fn Plan.clears(self, past: ZoneHistory, day: Date, trigger: Trigger) -> Bool {
   if @is_waived(past, day, trigger.measure) { return @is_surely_ample(past, day) }
   @value_on(past, day, trigger.measure) is some(value)
     and value >= trigger.below.units + @on(day).recovery_margin.units
     and (trigger.measure != :storage_percentile or past.ranked_on(day).on(day).stock.has_levels())
+    and not @fails_second_look(past, day, trigger)
     and (trigger.measure != :inflow_percentile or past.ranked_on(day).recent_inflow(day) != 0)
 }
 
@@ -476,4 +528,17 @@ pub proof fn running_dry_is_no_recovery(
   claim if trigger.measure == :inflow_percentile and ranked.recent_inflow(day) == 0 {
     not plan.counts_toward(past, day, milder)
   }
+}
+
+// Only ample water gets past a trigger without a second look.
+pub proof fn a_failed_second_look_is_no_recovery(
+  plan: Plan,
+  past: ZoneHistory,
+  day: Date,
+  trigger: Trigger,
+  milder: Stage,
+) {
+  require plan.bars(past, day, trigger, milder) and plan.fails_second_look(past, day, trigger)
+  claim not plan.counts_toward(past, day, milder)
+    or (trigger.measure == :storage_percentile and plan.is_surely_ample(past, day))
 }

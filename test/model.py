@@ -141,6 +141,7 @@ def most_fullness(group, day):
     return Fraction(100 * most_storage(group, day), sum(usable(s, day, FULL) for s in group))
 
 
+@cache
 def storage(group, day):
     return None if None in levels_used(group, day) else most_storage(group, day)
 
@@ -169,8 +170,14 @@ def same_dates(day):
         yield date(year, 2, 28) if is_missing else day.replace(year=year)
 
 
-def percentile(value, measure, group, day, min_years):
-    earlier = known(measure(group, other) for other in same_dates(day))
+@cache
+def latest(measure, group, day):
+    return next(iter(known(measure(group, each) for each in days_up_to(day, 91))), None)
+
+
+def percentile(value, measure, group, day, min_years, fills_gaps=False):
+    found = (latest(measure, group, d) if fills_gaps else measure(group, d) for d in same_dates(day))
+    earlier = known(found)
     if value is None or len(earlier) < min_years:
         return None
     if measure is storage and value == 0:
@@ -195,6 +202,12 @@ def waits_until(zone, measure):
     return next(day for day in DAYS if values_on(zone, day)[measure] is not None)
 
 
+def second_look(measure, group, day):
+    if measure == "storage_percentile":
+        return percentile(storage(group, day), storage, group, day, 1, fills_gaps=True)
+    return percentile(recent_inflow(group, day), recent_inflow, group, day, 1, fills_gaps=True)
+
+
 def status(zone, trigger, day):
     serving, ranked, policy, _ = terms(zone, day)
     measure, value = trigger["measure"], values_on(zone, day)[trigger["measure"]]
@@ -208,8 +221,11 @@ def status(zone, trigger, day):
     gauged = {"fullness": serving, "storage_percentile": ranked, "inflow_percentile": ()}[measure]
     if value is None or None in levels_used(gauged, day):
         return "unknown"
-    if value < trigger["below"] + policy["recovery_margin"]:
+    bar = trigger["below"] + policy["recovery_margin"]
+    if value < bar:
         return "within_margin"
+    if measure != "fullness" and second_look(measure, ranked, day) < bar:
+        return "unknown"
     is_dry = measure == "inflow_percentile" and recent_inflow(ranked, day) == 0
     return "within_margin" if is_dry else "clear"
 

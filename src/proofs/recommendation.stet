@@ -210,6 +210,20 @@ proof fn values_agree(a: Facts, b: Facts, last: Int, day: Date) {
   prove ranking.earlier_inflows(ours, day) == ranking.earlier_inflows(theirs, day)
 }
 
+proof fn second_looks_agree(ours: History, theirs: History, day: Date) {
+  require ours.agrees_with(theirs, day)
+  claim ranking.second_look_at_storage(ours, day) == ranking.second_look_at_storage(theirs, day)
+  claim ranking.second_look_at_inflow(ours, day) == ranking.second_look_at_inflow(theirs, day)
+
+  history.a_day_never_depends_on_later_ones(ours, theirs, day)
+  prove every other in ranking.earlier_dates(ours, day) {
+    ours.latest_storage(other) == theirs.latest_storage(other)
+      and ours.latest_inflow(other) == theirs.latest_inflow(other)
+  } by {
+    history.a_day_never_depends_on_later_ones(ours, theirs, other)
+  }
+}
+
 proof fn judgments_agree(a: Facts, b: Facts, last: Int, day: Date) {
   require a.agrees_with(b, last) and 0 <= a.position(day) <= last
   claim every stage: Stage {
@@ -218,6 +232,8 @@ proof fn judgments_agree(a: Facts, b: Facts, last: Int, day: Date) {
   }
 
   values_agree(a, b, last, day)
+  prove a.date(a.position(day)) == day
+  second_looks_agree(a.past.ranked_on(day), b.past.ranked_on(day), day)
   prove every other: Date {
     if time.epoch_day(a.past.own.first) <= time.epoch_day(other) <= time.epoch_day(day) {
       every measure: Measure {
