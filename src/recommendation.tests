@@ -310,3 +310,39 @@ test "the second look goes back 90 days, and never tightens a stage" {
     expect team.trigger("2025-06-02") == "clear" and team.stage("2025-06-02") == "normal"
   })
 }
+
+// Severe is confirmed after two months with no inflow but 2,700 m³ on 30 May. Earlier years had 100
+// a day. Then 1 to 4 June have no inflow entered, and 5 to 7 June have 0.
+fn with_unread_inflows(scene: fn(Team)) {
+  with_lake(team => {
+    team.set_policy(inflow_policy)
+    for year in [2023, 2024] {
+      team.gauge(a, 50, "{year}-04-01", "{year}-06-30", inflow: 100)
+    }
+
+    team.gauge(a, 50, "2025-04-01", "2025-05-31", inflow: 0)
+    team.gauge(a, 50, "2025-05-30", inflow: 2700)
+    team.confirm("2025-05-31", :severe)
+    for day in 1..=4 {
+      entry = json.object().put("day", "2025-06-0{day}").put("level_mm", 6000)
+      expect enter(team.operator, a, entry.finish()).status() == 204
+    }
+
+    team.gauge(a, 50, "2025-06-05", "2025-06-07", inflow: 0)
+    scene(team)
+  })
+}
+
+test "unread inflows that raise this year's mean don't lift a stage" {
+  with_unread_inflows(team => {
+    expect team.standing("2025-06-07") == "severe since 2025-04-24, 0 counted"
+    expect team.trigger("2025-06-07") == "unknown"
+    expect team.report().json_at("inflow_rank")
+      == `{"value_m3":103,"years_lower":2,"years_equal":0,"years_higher":0,"percentile":100.00}`
+
+    team.gauge(a, 50, "2025-05-30", inflow: 3000)
+    expect team.report().int_at("inflow_rank.value_m3") == 115
+    expect team.trigger("2025-06-07") == "clear"
+    expect team.standing("2025-06-07") == "normal since 2025-06-07, 0 counted"
+  })
+}
