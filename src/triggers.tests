@@ -139,3 +139,30 @@ test "while the water falls, a gap in earlier years never frees a stage" (
     expect held.is_at_most(judge(policy, patchy, day).1)
   }
 }
+
+// A day's inflow at one reservoir, in hundreds, and whether it was read.
+data Gauged { inflow: Tenths, is_read: Bool }
+
+fn Gauged.totals(self) -> Totals {
+  Totals { ..reading(250), inflow: if @is_read { 100 * @inflow } else { none } }
+}
+
+// Two reservoirs' inflows on each of up to six days, which is as many as a mean can do without.
+type LastDays = List<(Gauged, Gauged)> where it.size <= 6
+
+test "a record low inflow is never clear, whichever of this year's inflows go unread" (
+  usual: Tenths,
+  last_days: LastDays,
+) {
+  true_total = 100 * usual * (30 - last_days.size)
+    + last_days.sum(((first, second)) => 100 * (first.inflow + second.inflow))
+  past = history_of("2024-01-01", "2025-01-30", day => {
+    if day.year == 2024 { return reading(500, true_total / 30 + 1) }
+    (first, second) = last_days.get(30 - day.day) else return reading(500, 100 * usual)
+    first.totals().plus(second.totals())
+  })
+
+  trigger = Trigger { stage: :severe, measure: :inflow_percentile, below: 10 }
+  (_, held) = judge(Policy { ..policy_of([trigger]), min_years: 1 }, past, "2025-01-30")
+  expect held == :severe
+}
