@@ -7,7 +7,7 @@
 1. Water below the outlets is never counted, and a zone's fullness is its summed usable water over its summed usable capacity, in whole cubic metres.
 2. A stage tightens on the very day that its trigger is crossed.
 3. A stage eases only after a sustained recovery. The latest confirmed stage stands until the readings show one, even if what triggered it has since been withdrawn.
-4. A day with a missing reading never counts toward a recovery, however full the zone is, and a missing reading is never taken for zero. A level that's only estimated is still a missing reading.
+4. A day with a missing reading never counts toward a recovery, however full the zone is, and a level that's only estimated is still a missing reading. Nor is a missing reading ever taken for zero, except for the day's own mean inflow in the second look, since that only holds a stage.
 5. A day is ranked only against the same dates in earlier years. The second look may fill a year's gap from the 90 days before, since it only holds a stage.
 6. Only a duty manager confirms a stage, only the one that's recommended at that moment, and the record of it never changes.
 7. A confirmation takes the place of the earlier ones. Only a crossed trigger can take the stage above it.
@@ -49,6 +49,7 @@
 - A trigger that isn't waiting but can't be judged, for lack of readings or of earlier years, shows as `unknown`. It doesn't tighten the stage, but no day counts toward easing below its stage.
 - A zone has no recommendation until it has a policy, and either a day with every level read or estimated, or a stage stricter than normal.
 - In the second look, an earlier year's latest usable water is from one day on which every ranked reservoir has a level or an estimate. That day may be in the year before.
+- In the second look, the day's own mean counts every inflow that was read at a ranked reservoir, even on a day when another's wasn't.
 - An inflow trigger that fails its second look is `unknown`, and not `within_margin`, even while the mean is 0.
 - A policy is refused if one of its stages has no trigger in some month, or if a threshold and the margin add up to over 100.
 - Water above the full level isn't counted. A level above the whole table is refused as a likely slip, and one below it is accepted as empty.

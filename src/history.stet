@@ -79,12 +79,19 @@ fn Stock.plus(self, other: Stock) -> Stock {
 }
 
 // One day at a reservoir, or at several together.
-pub data Totals { stock: Stock, inflow: Int? }
+pub data Totals {
+  stock: Stock,
+  inflow: Int?,
+  partial_inflow: Int = 0,  // What was read at the others, if one of them lacks its inflow.
+}
 
 pub const no_readings = Totals { stock: :unknown, inflow: none }
 
 // An estimate isn't a reading, so a day that needs one can't count toward a recovery.
 pub fn Totals.is_complete(self) -> Bool { @stock is :measured(_) and @inflow is not none }
+
+// All the inflow that was read. None is negative, so that's the least there can have been.
+pub fn Totals.least_inflow(self) -> Int { @inflow else @partial_inflow }
 
 // The most usable water that there can be.
 pub spec fn Stock.most(self) -> Int {
@@ -115,6 +122,7 @@ pub spec fn Totals.is_sum_of(self, parts: [Totals]) -> Bool {
     and (@inflow is not none) == has_every_inflow
     and (storage_adds_up or not has_every_table)
     and (inflow_adds_up or not has_every_inflow)
+    and @least_inflow() == parts.sum(part => part.least_inflow())
 }
 
 pub fn Totals.plus(self, other: Totals) -> Totals {
@@ -131,13 +139,13 @@ pub fn Totals.plus(self, other: Totals) -> Totals {
     @inflow is some(a) and other.inflow is some(b) and total == a + b
   }
 
-  inflow: Int? = if @inflow is some(ours) and other.inflow is some(theirs) {
-    ours + theirs
-  } else {
-    none
+  stock = @stock.plus(other.stock)
+  total = @least_inflow() + other.least_inflow()
+  if @inflow is none or other.inflow is none {
+    return Totals { stock, inflow: none, partial_inflow: total }
   }
 
-  Totals { stock: @stock.plus(other.stock), inflow }
+  Totals { stock, inflow: total }
 }
 
 // Daily totals, added up one reservoir at a time so that only one's days need be in memory.
@@ -273,6 +281,24 @@ pub fn History.recent_inflow(self, day: Date) -> Int? {
   try @recent_inflows.get(@position(day))
 }
 
+// The least that the window's mean could be, whatever the inflows that weren't read.
+pub spec fn History.least_mean(self, day: Date) -> Int {
+  last = time.days_between(@first, day)
+  range_list(last - 29, last + 1).sum(i => @days.get(i)?.least_inflow() else 0) / 30
+}
+
+pub fn History.least_recent_inflow(self, day: Date) -> Int {
+  claim result == @least_mean(day)
+
+  last = @position(day)
+  var total = 0
+  for position in last + 1 - window_days..=last {
+    total += @days.get(position)?.least_inflow() else continue
+  }
+
+  total / window_days
+}
+
 // How old a value may be, and still stand in for a day that has none.
 const stand_in_days = 90
 
@@ -321,6 +347,7 @@ pub proof fn a_day_never_depends_on_later_ones(a: History, b: History, day: Date
   claim a.on(day) == b.on(day) and a.recent_inflow(day) == b.recent_inflow(day)
   claim a.latest_storage(day) == b.latest_storage(day)
   claim a.latest_inflow(day) == b.latest_inflow(day)
+  claim a.least_mean(day) == b.least_mean(day)
 
   last = time.days_between(a.first, day)
   prove every i in 0..last + 1 { window_mean(a.days, i) == window_mean(b.days, i) }

@@ -9,9 +9,13 @@ test "a reservoir without a level is taken to be at most full, and never empty" 
 
   expect gauged.plus(gauged)
     == Totals { stock: :measured(Storage { usable: 20, capacity: 160 }), inflow: 10 }
-  expect gauged.plus(ungauged)
-    == Totals { stock: :at_most(Storage { usable: 90, capacity: 160 }), inflow: none }
-  expect gauged.plus(no_readings) == no_readings
+  expect gauged.plus(ungauged) == Totals {
+    stock: :at_most(Storage { usable: 90, capacity: 160 }),
+    inflow: none,
+    partial_inflow: 5,
+  }
+
+  expect gauged.plus(no_readings) == Totals { ..no_readings, partial_inflow: 5 }
   expect stock_of(volumes, 101) == ungauged.stock
   expect stock_of(none, 30) == :unknown
 }
@@ -54,6 +58,6 @@ test "a tally lacks whatever one of its reservoirs lacks, wherever that one come
   expect tally.days == [
     Totals { stock: :measured(Storage { usable: 207, capacity: 3000 }), inflow: 21 },
     Totals { stock: :at_most(Storage { usable: 1400, capacity: 3000 }), inflow: 21 },
-    no_readings,
+    Totals { ..no_readings, partial_inflow: 20 },
   ]
 }

@@ -163,13 +163,21 @@ pub proof fn other_dates_never_move_a_rank(a: History, b: History, day: Date) {
 // A year that lacks a value for the date drops out of the rank, which raises the percentile if it
 // was a wet one. So here such a year has its latest value instead, if that's recent enough.
 
+pub spec fn second_storage_share(past: History, day: Date) -> Int? {
+  earlier = earlier_dates(past, day).filter_map(other => past.latest_storage(other))
+  if earlier.is_empty() { return none }
+  storage_share((try past.storage(day)).usable, earlier)
+}
+
+// Leaving out this year's unread days can raise its mean too, so here it's the least it could be.
+pub spec fn second_inflow_share(past: History, day: Date) -> Int? {
+  earlier = earlier_dates(past, day).filter_map(other => past.latest_inflow(other))
+  if earlier.is_empty() or past.recent_inflow(day) is none { return none }
+  share_lower(past.least_mean(day), earlier)
+}
+
 pub fn second_look_at_storage(past: History, day: Date) -> Percent? {
-  spec earlier = earlier_dates(past, day).filter_map(other => past.latest_storage(other))
-  claim if past.storage(day) is some(stored) and not earlier.is_empty() {
-    result?.units == storage_share(stored.usable, earlier)
-  } else {
-    result is none
-  }
+  claim result?.units == second_storage_share(past, day)
 
   storage_rank(
     (try past.storage(day)).usable,
@@ -178,15 +186,11 @@ pub fn second_look_at_storage(past: History, day: Date) -> Percent? {
 }
 
 pub fn second_look_at_inflow(past: History, day: Date) -> Percent? {
-  spec earlier = earlier_dates(past, day).filter_map(other => past.latest_inflow(other))
-  claim if past.recent_inflow(day) is some(mean) and not earlier.is_empty() {
-    result?.units == share_lower(mean, earlier)
-  } else {
-    result is none
-  }
+  claim result?.units == second_inflow_share(past, day)
 
+  if past.recent_inflow(day) is none { return none }
   rank(
-    try past.recent_inflow(day),
+    past.least_recent_inflow(day),
     earlier_dates(past, day).filter_map(other => past.latest_inflow(other)),
   )?.percentile
 }

@@ -1,7 +1,7 @@
 import keys
 import server/scenarios
 import ./samples { date }
-import ./scenes { Team, a, add_account, enter, with_lake, with_policy }
+import ./scenes { Team, a, add_account, b, enter, with_lake, with_policy }
 
 with scenarios
 with Keys, keys.KeyChecks = scenes.test_keys()
@@ -344,5 +344,23 @@ test "unread inflows that raise this year's mean don't lift a stage" {
     expect team.report().int_at("inflow_rank.value_m3") == 115
     expect team.trigger("2025-06-07") == "clear"
     expect team.standing("2025-06-07") == "normal since 2025-06-07, 0 counted"
+  })
+}
+
+test "the second look counts one reservoir's inflow on a day when another's is unread" {
+  with_lake(team => {
+    expect team.hydrologist.put("/zones/1", `{"name":"North","reservoir_ids":[1,2]}`).status()
+      == 200
+    team.set_policy(inflow_policy)
+    for year in 2023..=2025 {
+      team.gauge(a, 50, "{year}-06-01", "{year}-06-30", inflow: 100)
+      team.gauge(b, 50, "{year}-06-01", "{year}-06-30", inflow: 0)
+    }
+
+    unread = `{"day":"2025-06-10","inflow_m3":null}`
+    expect enter(team.operator, b, unread).status() == 204
+    expect team.trigger("2025-06-30") == "clear"
+    expect enter(team.operator, a, unread).status() == 204
+    expect team.trigger("2025-06-30") == "unknown"
   })
 }

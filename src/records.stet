@@ -76,6 +76,7 @@ fn daily_totals(tables: DatedTables, readings: [Reading], days: [Date]) -> List<
     reading = readings.last_where(each => each.position == i)
     totals.stock == history.stock_of(volumes, reading?.level_mm, reading?.estimated_level_mm)
       and totals.inflow == reading?.inflow_m3
+      and totals.least_inflow() == (reading?.inflow_m3 else 0)
   }
 
   // A gap is never filled in, with zero or from another day.

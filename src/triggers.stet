@@ -440,14 +440,13 @@ pub spec fn Plan.allows(self, past: ZoneHistory, day: Date, stage: Stage) -> Boo
 
 // Whether this trigger's second look falls short of its threshold and the margin.
 pub spec fn Plan.fails_second_look(self, past: ZoneHistory, day: Date, trigger: Trigger) -> Bool {
-  percentile = match trigger.measure {
+  share = match trigger.measure {
     :fullness => return false
-    :storage_percentile => ranking.second_look_at_storage(past.ranked_on(day), day)
-    :inflow_percentile => ranking.second_look_at_inflow(past.ranked_on(day), day)
+    :storage_percentile => ranking.second_storage_share(past.ranked_on(day), day)
+    :inflow_percentile => ranking.second_inflow_share(past.ranked_on(day), day)
   }
 
-  not (percentile is some(value)
-    and value.units >= trigger.below.units + @on(day).recovery_margin.units)
+  not (share is some(value) and value >= trigger.below.units + @on(day).recovery_margin.units)
 }
 
 // Whether ample water sets this trigger aside, or else its measure is over it by the margin, at a

@@ -205,7 +205,8 @@ def waits_until(zone, measure):
 def second_look(measure, group, day):
     if measure == "storage_percentile":
         return percentile(storage(group, day), storage, group, day, 1, fills_gaps=True)
-    return percentile(recent_inflow(group, day), recent_inflow, group, day, 1, fills_gaps=True)
+    least = sum(sum(known(column(group, each, 1))) for each in days_up_to(day, 30)) // 30
+    return percentile(least, recent_inflow, group, day, 1, fills_gaps=True)
 
 
 def status(zone, trigger, day):

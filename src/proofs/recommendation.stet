@@ -212,8 +212,8 @@ proof fn values_agree(a: Facts, b: Facts, last: Int, day: Date) {
 
 proof fn second_looks_agree(ours: History, theirs: History, day: Date) {
   require ours.agrees_with(theirs, day)
-  claim ranking.second_look_at_storage(ours, day) == ranking.second_look_at_storage(theirs, day)
-  claim ranking.second_look_at_inflow(ours, day) == ranking.second_look_at_inflow(theirs, day)
+  claim ranking.second_storage_share(ours, day) == ranking.second_storage_share(theirs, day)
+  claim ranking.second_inflow_share(ours, day) == ranking.second_inflow_share(theirs, day)
 
   history.a_day_never_depends_on_later_ones(ours, theirs, day)
   prove every other in ranking.earlier_dates(ours, day) {
