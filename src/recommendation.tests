@@ -364,3 +364,46 @@ test "the second look counts one reservoir's inflow on a day when another's is u
     expect team.trigger("2025-06-30") == "unknown"
   })
 }
+
+// ## Unknown water
+
+// Checks that there's nothing for the duty manager to go by, or to confirm.
+fn Team.expect_no_recommendation(self, day: Str) {
+  expect @report(day).json_at("recommendation") == "null"
+  expect @report(day).json_at("needs_confirmation") == "false"
+  expect @try_to_confirm(day, :normal) == 409
+}
+
+test "a zone isn't called normal while a gauge is out" {
+  with_lake(team => {
+    expect team.hydrologist.put("/zones/1", `{"name":"North","reservoir_ids":[1,2]}`).status()
+      == 200
+    for id in [a, b] { team.gauge(id, 70, "2025-06-01") }
+    team.gauge(a, 21, "2025-06-02")
+    team.expect_no_recommendation("2025-06-02")
+    expect team.stage("2025-06-01") == "normal"
+    team.expect_no_recommendation("2026-12-01")
+
+    estimate = `{"day":"2025-06-02","estimated_level_mm":11000}`
+    expect enter(team.operator, b, estimate).status() == 204
+    expect team.report().json_at("totals.fullness_percent") == "60.50"
+    expect team.standing("2025-06-02") == "normal since 2025-06-01, 0 counted"
+
+    expect enter(team.operator, b, estimate.replace("11000", "null")).status() == 204
+    team.gauge(a, 19, "2025-06-02")
+    expect team.report().json_at("totals.fullness_percent") == "null"
+    expect team.standing("2025-06-02") == "watch since 2025-06-02, 0 counted"
+  })
+}
+
+test "a zone isn't called normal on a day when no trigger can be judged, and `since` runs on" {
+  with_ranked_zone([1], team => {
+    team.set_triggers([low_rank])
+    for year in 2023..=2025 { team.gauge(a, 70, "{year}-06-01") }
+    team.gauge(a, 5, "2025-06-02")
+    team.expect_no_recommendation("2025-06-02")
+
+    for year in 2023..=2025 { team.gauge(a, 70, "{year}-06-03") }
+    expect team.standing("2025-06-03") == "normal since 2023-06-01, 0 counted"
+  })
+}
