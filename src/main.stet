@@ -36,6 +36,11 @@ claim before confirmations.save(_, _, id, seen, fullness) inside db.change {
     and fullness == loaded.history.own.storage(day)?.fullness()
 }
 
+// No record says that a zone was normal without saying how full it was.
+claim before confirmations.save(_, _, _, seen, fullness) inside db.change {
+  seen.stage != :normal or fullness is not none
+}
+
 claim never uses access.confirmations_for except [confirmations.save]
 
 fn add_routes(edit router: http.Router<Text>) {

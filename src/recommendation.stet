@@ -159,6 +159,12 @@ pub fn recommend(
       and (plan.is_all_waiting(past, day)
         or every i in 0..today + 1 { past.own.storage(facts.date(i)) is none }))
 
+  // Nobody is told that all is well unless the day's water is known, and a trigger was judged.
+  claim if result is some(found) and found.stage == :normal {
+    past.own.storage(day) is not none
+      and any shown in found.triggers { shown.status is not :waiting | :unknown }
+  }
+
   // A zone that's under a trigger is never told anything milder, and never told nothing.
   claim every trigger in plan.on(day).triggers {
     stock = past.own.on(day).stock
