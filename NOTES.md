@@ -21,6 +21,7 @@
 15. A report always says which reservoirs' levels for its day are estimates.
 16. A tie with an empty year never lifts an empty zone's rank.
 17. A day never counts toward easing below the stage of a trigger that fails its second look.
+18. Normal is never recommended or confirmed for a day whose fullness is unknown.
 
 ## Other rules
 - Replacing a zone's undated reservoirs or policy is a correction, and applies to every day before the first change that gives the same thing. Saving, replacing or removing a change is a correction only from its day on.
@@ -47,7 +48,7 @@
 - With a level neither read nor estimated, a storage trigger is still crossed if it would be with that reservoir full. The report shows no zone total for that day.
 - Storage stops waiting on its first day with a value, even if that takes an unread reservoir as full.
 - A trigger that isn't waiting but can't be judged, for lack of readings or of earlier years, shows as `unknown`. It doesn't tighten the stage, but no day counts toward easing below its stage.
-- A zone has no recommendation until it has a policy, and either a day with every level read or estimated, or a stage stricter than normal.
+- A zone has no recommendation until it has a policy.
 - In the second look, an earlier year's latest usable water is from one day on which every ranked reservoir has a level or an estimate. That day may be in the year before.
 - In the second look, the day's own mean counts every inflow that was read at a ranked reservoir, even on a day when another's wasn't.
 - An inflow trigger that fails its second look is `unknown`, and not `within_margin`, even while the mean is 0.

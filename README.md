@@ -91,10 +91,11 @@ A list that has more to come has a `next`, to pass as `?after=`. In a report, a 
 - **No inflow is no recovery.** While the ranked reservoirs' 30-day mean is 0, an inflow trigger that would be `clear` is `within_margin`. Its rank still counts ties as half, since some rivers dry up every summer.
 - **Similar years** are the three closest over those 30 days, by the mean gap in usable water plus the gap in inflow.
 - **The stages** are `normal`, `watch`, `warning`, `severe` and `emergency`. A trigger is crossed when its measure (`fullness`, `storage_percentile` or `inflow_percentile`) is under its threshold in one of its months. A percentile is only acted on with `min_years` earlier years behind it, which is 5 unless the policy says otherwise.
-- **A percentile waits** until the first day on which it has a value with that many years behind it, by that day's own policy and ranked reservoirs, and never again. A later change that leaves too few years makes it `unknown`. Storage and inflow wait separately. Until then its triggers show as `waiting`, and neither tighten a stage nor hold one. If all of a day's triggers are waiting, the day doesn't count toward a recovery, and has no recommendation where that would be normal.
+- **A percentile waits** until the first day on which it has a value with that many years behind it, by that day's own policy and ranked reservoirs, and never again. A later change that leaves too few years makes it `unknown`. Storage and inflow wait separately. Until then its triggers show as `waiting`, and neither tighten a stage nor hold one. If all of a day's triggers are waiting, the day doesn't count toward a recovery.
 - **Ample water** sets the storage rank aside. When the fullness of the whole zone, or of its ranked reservoirs, is at least the policy's `ample_fullness`, each `storage_percentile` trigger that isn't waiting is `clear`, whatever the rank, the margin or that date's number of earlier years. If neither is that full with all its own levels read or estimated, but one would be with its other reservoirs full, they're `unknown`. `ample_fullness` is over 0 and up to 100, with up to two places, and is 95 unless given. Ranks are reported by volume all the same.
 - **A second look** keeps a gap in the record from clearing a percentile trigger. If its rank would make it `clear`, the day is ranked again, and each earlier year with no value for the date takes the ranked reservoirs' latest from the 90 days before. A year with none stays out. The day's own mean is then the least it could be: all the inflow read in its 30 days, divided by 30 and rounded down. Unless that percentile also reaches the threshold plus the margin, the trigger is `unknown`. A second look never crosses a trigger, alters a reported rank or counts toward `min_years`, and ample water clears a trigger without one.
 - **A stage eases** after `recovery_days` days in a row that have every reading, with none estimated, and are `clear` of every trigger of a stricter stage than the one it eases to, which takes being at least `recovery_margin` points over it. That includes stages that the zone never reached, but not triggers that are waiting, and ample water needs no margin. A stage carries over a change, and every change restarts a recovery: only days from the change on count, and the policy then in force says how many are needed.
+- **Normal is only recommended** for a day that has a fullness, read or estimated, and some trigger that's neither `waiting` nor `unknown`. Otherwise, where it would be normal, the recommendation is null, `needs_confirmation` is false, and confirming gets 409. Stricter stages are still reported, and `since` runs on through such days.
 
 ## What a second look can miss
 It's a guess at an earlier year's gap, so enter that year's readings if you have them.

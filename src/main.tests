@@ -119,17 +119,17 @@ fn Model.eased(self, supplied: ModelZone, start: Int, from: Int, last: Int) -> I
 
 // The strictest that's left of each day's trigger and of the latest confirmation.
 fn Model.stage(self, supplied: ModelZone, last: Int) -> Stage? {
-  var stage = 0, has_storage = false
+  var stage = 0
   if supplied.signed.last_where(each => each.day <= last) is some(signed) {
     stage = @eased(supplied, Int(signed.stage), signed.day, last)
   }
 
   for day in 1..=last {
     stage = max(stage, @eased(supplied, @called_for(supplied, day, 0), day, last))
-    if supplied.on(day).sources.all(id => @level(id, day) is not none) { has_storage = true }
   }
 
-  if has_storage or stage > 0 { Stage.all[stage] } else { none }
+  has_fullness = supplied.on(last).sources.all(id => @level(id, last) is not none)
+  if has_fullness or stage > 0 { Stage.all[stage] } else { none }
 }
 
 fn Model.current_day(self, supplied: ModelZone) -> Int? {

@@ -143,7 +143,7 @@ fn daily_evidence(
 }
 
 // Works through the whole history, since a stage can outlast its trigger by any length of time.
-// With no storage on record, or with every trigger waiting, "normal" would be false comfort, so
+// On a day with no fullness, or no trigger that can be judged, "normal" would be false comfort, so
 // there's no recommendation instead.
 pub fn recommend(
   plan: Plan,
@@ -156,8 +156,9 @@ pub fn recommend(
   claim if result is some(found) { found.stage == facts.stage(today) }
   claim (result is none)
     == (facts.stage(today) == :normal
-      and (plan.is_all_waiting(past, day)
-        or every i in 0..today + 1 { past.own.storage(facts.date(i)) is none }))
+      and (past.own.storage(day) is none or every trigger in plan.on(day).triggers {
+        not trigger.months.has(day.month) or not plan.can_judge(past, day, trigger)
+      }))
 
   // Nobody is told that all is well unless the day's water is known, and a trigger was judged.
   claim if result is some(found) and found.stage == :normal {
@@ -330,11 +331,11 @@ pub fn recommend(
   measures = plan.measures(past, starts, day)
   policy = plan.on(day)
   in_force = policy.triggers.filter(trigger => trigger.months.has(day.month))
-  prove in_force.all(trigger => measures.is_waiting(trigger.measure))
-    == plan.is_all_waiting(past, day)
   if stage == :normal {
-    if in_force.all(trigger => measures.is_waiting(trigger.measure)) { return none }
-    if days.all(each => past.own.storage(each) is none) { return none }
+    if past.own.storage(day) is none { return none }
+    if in_force.all(trigger => policy.status(trigger, measures) is :waiting | :unknown) {
+      return none
+    }
   }
 
   last_different = replayed.find_last_where(earlier => earlier.stage != stage) else -1

@@ -224,7 +224,9 @@ test "a storage trigger is unknown if an unread reservoir could make the water a
     }
 
     team.fill_to(90, "2025-06-01", "2025-06-01")
-    expect team.outcome("2025-06-01") == (:normal, 0, :unknown)
+    team.expect_no_recommendation("2025-06-01")
+    for id in [1, 2] { team.fill_to(50, "2025-05-31", "2025-05-31", id) }
+    expect team.outcome("2025-06-01") == (:watch, 0, :unknown)
     team.fill_to(89, "2025-06-01", "2025-06-01")
     expect team.outcome("2025-06-01") == (:emergency, 0, :crossed)
   })
@@ -351,7 +353,7 @@ test "the second look counts one reservoir's inflow on a day when another's is u
   with_lake(team => {
     expect team.hydrologist.put("/zones/1", `{"name":"North","reservoir_ids":[1,2]}`).status()
       == 200
-    team.set_policy(inflow_policy)
+    team.set_policy(scenes.usual_policy.replace("storage_percentile", "inflow_percentile"))
     for year in 2023..=2025 {
       team.gauge(a, 50, "{year}-06-01", "{year}-06-30", inflow: 100)
       team.gauge(b, 50, "{year}-06-01", "{year}-06-30", inflow: 0)

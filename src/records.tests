@@ -37,11 +37,12 @@ fn Team.shorten_table(self, id: Int) {
   expect @hydrologist.put("/reservoirs/{id}/tables/2000-01-01", shorter).status() == 200
 }
 
-// The fullness, the stage and `estimated_ids`.
+// The fullness, the stage or else null, and `estimated_ids`.
 fn Team.summary(self, day: Str = "") -> Text {
   report = @report(day)
   fullness = report.json_at("totals.fullness_percent")
-  "{fullness} {report.text_at("recommendation.stage")} {report.json_at("estimated_ids")}"
+  stage = if report.json_at("recommendation") == "null" { "null" } else { @stage(day) }
+  "{fullness} {stage} {report.json_at("estimated_ids")}"
 }
 
 test "an estimate shows a drought that a broken gauge hid, and can be confirmed" {
@@ -49,7 +50,7 @@ test "an estimate shows a drought that a broken gauge hid, and can be confirmed"
     for id in [a, b] { team.gauge(id, 70, "2025-05-31") }
     team.gauge(a, 21, "2025-06-01")
     expect enter(team.operator, b, `{"day":"2025-06-01","inflow_m3":10}`).status() == 204
-    expect team.summary() == "null normal []"
+    expect team.summary() == "null null []"
 
     team.estimate(b, 25, "2025-06-01")
     expect team.summary() == "23.00 severe [2]"
@@ -149,7 +150,7 @@ test "an estimate doesn't take the place of a level that's left above the table"
     team.gauge(a, 105, "2025-06-01")
     team.estimate(a, 20, "2025-06-01")
     team.shorten_table(a)
-    expect team.summary() == "null normal []"
+    expect team.summary() == "null null []"
   })
 }
 

@@ -232,9 +232,13 @@ test "an unranked pond counts in the totals, but not in the ranks or the similar
     unread = team.report("2025-06-10")
     expect unread.json_at("is_complete") == "false"
     expect unread.json_at("totals.fullness_percent") == "null"
-    expect unread.text_at("recommendation.triggers.0.status") == "unknown"
+    expect unread.json_at("recommendation") == "null"
     expect unread.int_at("storage_rank.value_m3") == 800_000
     expect unread.json_at("storage_rank.percentile") == "50.00"
+
+    // At a stricter stage the triggers are shown, and the pond doesn't affect the rank's.
+    team.gauge(a, 50, "2025-06-09")
+    expect team.report("2025-06-10").text_at("recommendation.triggers.0.status") == "unknown"
     expect team.trigger("2025-06-10") == "clear"
   })
 }
@@ -312,6 +316,8 @@ test "water is ample if either the whole zone or its ranked reservoirs are full 
 
 test "ample water only clears a trigger if its own levels were read" {
   with_two_lakes(team => {
+    // The zone is at watch, so that its triggers are shown while a level is missing.
+    for id in [a, b] { team.gauge(id, 50, "2025-05-31") }
     for (in_a, status) in [(95, "clear"), (94, "unknown"), (90, "unknown"), (89, "crossed")] {
       team.gauge(a, in_a, "2025-06-01")
       expect team.trigger("2025-06-01") == status

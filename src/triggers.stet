@@ -287,6 +287,9 @@ pub fn Plan.measures(self, past: ZoneHistory, starts: Starts, day: Date) -> Meas
   claim result.storage_second_look == @second_look(past, day, :storage_percentile)
   claim result.inflow_second_look == @second_look(past, day, :inflow_percentile)
   claim result.has_no_inflow == (past.ranked_on(day).recent_inflow(day) == 0)
+  claim every trigger in @on(day).triggers {
+    (@on(day).status(trigger, result) is :waiting | :unknown) == not @can_judge(past, day, trigger)
+  }
 
   policy = @on(day)
   whole = past.own.on(day).stock
@@ -447,6 +450,22 @@ pub spec fn Plan.fails_second_look(self, past: ZoneHistory, day: Date, trigger: 
   }
 
   not (share is some(value) and value >= trigger.below.units + @on(day).recovery_margin.units)
+}
+
+// Whether the records say how this day stands against this trigger.
+pub spec fn Plan.can_judge(self, past: ZoneHistory, day: Date, trigger: Trigger) -> Bool {
+  if @is_waiting(past, day, trigger.measure) { return false }
+  if @is_waived(past, day, trigger.measure) { return @is_surely_ample(past, day) }
+  value = @value_on(past, day, trigger.measure) else return false
+  is_exact = match trigger.measure {
+    :fullness => past.own.on(day).stock.has_levels()
+    :storage_percentile => past.ranked_on(day).on(day).stock.has_levels()
+    :inflow_percentile => true
+  }
+
+  is_past_margin = value >= trigger.below.units + @on(day).recovery_margin.units
+  value < trigger.below.units
+    or (is_exact and not (is_past_margin and @fails_second_look(past, day, trigger)))
 }
 
 // Whether ample water sets this trigger aside, or else its measure is over it by the margin, at a

@@ -287,10 +287,11 @@ def first_on_record(zone):
 
 
 def check_recommendation(found, zone, day, stages_so_far):
-    if day < first_on_record(zone):
+    stage = stages_so_far[-1]
+    is_judged = any(shown not in ("waiting", "unknown") for _, shown in triggers_on(zone, day))
+    if stage == "normal" and (storage(terms(zone, day).serving, day) is None or not is_judged):
         assert found is None, (found, day)
         return
-    stage = stages_so_far[-1]
     unchanged = len(list(takewhile(lambda other: other == stage, reversed(stages_so_far))))
     milder, counted = STAGES.index(stage) - 1, 0
     while milder >= 0 and counts_toward(zone, milder, day - timedelta(counted), day):
