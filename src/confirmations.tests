@@ -1,7 +1,7 @@
 import keys
 import tasks
 import server/scenarios { Reply, TestClient, kill, start }
-import ./scenes { add_account, add_reservoir, enter, with_policy }
+import ./scenes { a, add_account, add_reservoir, enter, with_lake, with_policy }
 
 with scenarios
 with Keys, keys.KeyChecks = scenes.test_keys()
@@ -106,6 +106,34 @@ test "a confirmation records no fullness while a level is missing" {
     expect enter(team.operator, 1, `{"day":"2027-03-01","level_mm":450}`).status() == 204
     saved = send(add_account("dee", :duty_manager), "2027-03-01", :warning)
     expect saved.json_at("fullness_percent") == "null"
+  })
+}
+
+test "a new drought needs confirming, though the last one had the same stage" {
+  with_lake(team => {
+    team.gauge(a, 50, "2025-06-01")
+    team.confirm("2025-06-01", :watch)
+    team.gauge(a, 50, "2025-06-02")
+    expect team.report().json_at("needs_confirmation") == "false"
+    team.gauge(a, 90, "2025-06-03", "2025-06-05")
+    expect team.stage() == "normal" and team.report().json_at("needs_confirmation") == "true"
+
+    team.gauge(a, 50, "2025-06-06")
+    expect team.standing("2025-06-06") == "watch since 2025-06-06, 0 counted"
+    expect team.report().json_at("needs_confirmation") == "true"
+    team.confirm("2025-06-06", :watch)
+    expect team.report().json_at("needs_confirmation") == "false"
+  })
+}
+
+test "normal needs no confirming again after a drought that nobody confirmed" {
+  with_lake(team => {
+    team.gauge(a, 90, "2025-06-01")
+    team.confirm("2025-06-01", :normal)
+    team.gauge(a, 50, "2025-06-02")
+    team.gauge(a, 90, "2025-06-03", "2025-06-05")
+    expect team.standing("2025-06-05") == "normal since 2025-06-05, 0 counted"
+    expect team.report().json_at("needs_confirmation") == "false"
   })
 }
 
