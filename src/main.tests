@@ -132,6 +132,17 @@ fn Model.stage(self, supplied: ModelZone, last: Int) -> Stage? {
   if has_fullness or stage > 0 { Stage.all[stage] } else { none }
 }
 
+// A drought's confirmation only lasts for as long as its stage does, without a break.
+fn Model.needs_confirmation(self, supplied: ModelZone, day: Int) -> Bool {
+  stage = @stage(supplied, day) else return false
+  signed = supplied.signed.last_where(each => each.day <= day) else return true
+  for earlier in signed.day..day {
+    if stage != :normal and @stage(supplied, earlier) != stage { return true }
+  }
+
+  signed.stage != stage
+}
+
 fn Model.current_day(self, supplied: ModelZone) -> Int? {
   for day in reverse 1..8 {
     is_read =
@@ -257,6 +268,7 @@ fn Model.compare(self, viewer: TestClient, id: Int) {
     expect report.at("ranked_ids").decode<List<Int>>() == supplied.on(day).sources
     expect report.at("changed_on").opt_text() == supplied.on(day).changed_on.map(date_of)
     expect report.at("confirmed").decode<Staged?>()?.stage == signed?.stage
+    expect report.at("needs_confirmation").bool() == @needs_confirmation(supplied, day)
   }
 }
 
@@ -322,6 +334,10 @@ test "a stage that was confirmed on an estimate stands after that's overridden o
     :set_level(2, 2, :broken),
     :set_estimate(2, 2, :high),
   ])
+}
+
+test "a confirmation lapses once the stage has moved either way" {
+  play([:fill(1, 1, :low), :confirm(2), :fill(2, 3, each(Gauge.all)), :fill(4, 7, :low)])
 }
 
 test "a drought outlasts the reservoir that caused it, until a recovery after the change" {

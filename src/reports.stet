@@ -139,6 +139,19 @@ fn show_report(_: SignedIn<Text>, edit tx: Tx, id: Int, as_of: AsOf) -> Report {
     }
   }
 
+  // A stage is flagged unless it's the latest to be confirmed, and for a drought, since it began.
+  claim if succeeds {
+    last records.last_confirmation(_, id, result.day) returned latest
+      and if result.recommendation is some(found) {
+        is_confirmed = latest is some(signed)
+          and signed.stage == found.stage
+          and (found.stage == :normal or found.since <= signed.day)
+        result.needs_confirmation != is_confirmed
+      } else {
+        not result.needs_confirmation
+      }
+  }
+
   zone = zones.load(edit tx, id)
   planned = changes.load(edit tx, zone)
   day = as_of.resolve(edit tx, planned)
