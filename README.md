@@ -96,6 +96,7 @@ A list that has more to come has a `next`, to pass as `?after=`. In a report, a 
 - **A second look** keeps a gap in the record from clearing a percentile trigger. If its rank would make it `clear`, the day is ranked again, and each earlier year with no value for the date takes the ranked reservoirs' latest from the 90 days before. A year with none stays out. The day's own mean is then the least it could be: all the inflow read in its 30 days, divided by 30 and rounded down. Unless that percentile also reaches the threshold plus the margin, the trigger is `unknown`. A second look never crosses a trigger, alters a reported rank or counts toward `min_years`, and ample water clears a trigger without one.
 - **A stage eases** after `recovery_days` days in a row that have every reading, with none estimated, and are `clear` of every trigger of a stricter stage than the one it eases to, which takes being at least `recovery_margin` points over it. That includes stages that the zone never reached, but not triggers that are waiting, and ample water needs no margin. A stage carries over a change, and every change restarts a recovery: only days from the change on count, and the policy then in force says how many are needed.
 - **Normal is only recommended** for a day that has a fullness, read or estimated, and some trigger that's neither `waiting` nor `unknown`. Otherwise, where it would be normal, the recommendation is null, `needs_confirmation` is false, and confirming gets 409. Stricter stages are still reported, and `since` runs on through such days.
+- **`needs_confirmation`** is true if the recommended stage isn't the latest to be confirmed. For a stage stricter than normal, it's also true if that confirmation is for a day before `since`.
 
 ## What a second look can miss
 It's a guess at an earlier year's gap, so enter that year's readings if you have them.

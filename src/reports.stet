@@ -59,6 +59,13 @@ pub fn recommend(edit tx: Tx, zone_id: Int, past: ZoneHistory, day: Date) -> Rec
   recommendation.recommend(plan, past, records.confirmed_stages(edit tx, zone_id, day), day)
 }
 
+// A drought that has come back is a new one, even if nobody confirmed the end of the last.
+fn needs_confirmation(recommended: Recommendation?, confirmed: Confirmation?) -> Bool {
+  found = recommended else return false
+  latest = confirmed else return true
+  latest.stage != found.stage or (found.stage != :normal and latest.day < found.since)
+}
+
 data TotalsView {
   usable_m3: Int?,
   usable_capacity_m3: Int?,
@@ -168,7 +175,7 @@ fn show_report(_: SignedIn<Text>, edit tx: Tx, id: Int, as_of: AsOf) -> Report {
     is_complete: past.own.on(day).is_complete(),
     recommendation: recommended,
     confirmed,
-    needs_confirmation: recommended is not none and recommended?.stage != confirmed?.stage,
+    needs_confirmation: needs_confirmation(recommended, confirmed),
     totals: totals_view(past.own.on(day)),
     reservoirs: loaded.reservoirs.map((source, own) => ReservoirView {
       id: source,
