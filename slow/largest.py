@@ -50,7 +50,8 @@ with service.running() as (hydrologist, operator, manager):
     with ThreadPoolExecutor(3) as pool:
         ids = list(pool.map(add_reservoir, range(RESERVOIRS)))
     hydrologist("POST", "/zones", {"name": "All", "reservoir_ids": ids, "season_starts": [1]})
-    triggers = [{"stage": "severe", "measure": "storage_percentile", "below": 10}] * TRIGGERS
+    measures = ["storage_percentile", "inflow_percentile"] * (TRIGGERS // 2)
+    triggers = [{"stage": "severe", "measure": measure, "below": 10} for measure in measures]
     policy = {"recovery_days": 366, "triggers": triggers}
     hydrologist("PUT", "/zones/1/policy", policy)
 
@@ -77,7 +78,11 @@ with service.running() as (hydrologist, operator, manager):
     assert len(timed(manager, "GET", "/zones/1/changes")["items"]) == CHANGES
     timed(hydrologist, "PUT", "/zones/1", {"name": "All", "reservoir_ids": ids, "season_starts": [1]})
     assert len(timed(manager, "GET", "/zones/1/season")["days"]) == 366
-    operator("PATCH", f"/reservoirs/{ids[0]}/readings", {"readings": [{**readings[0], "day": NEXT}]})
+    next_day = {"readings": [{**readings[0], "day": NEXT}]}
+    operator("PATCH", f"/reservoirs/{ids[0]}/readings", next_day)
+    assert timed(manager, "GET", "/zones/1/report")["recommendation"] is None
+    for reservoir in ids[1:]:
+        operator("PATCH", f"/reservoirs/{reservoir}/readings", next_day)
     timed(manager, "POST", "/zones/1/confirmations", {"day": NEXT, "stage": "normal"})
     last = f"/zones/1/report?day={DAYS[-1]}"
     report = timed(manager, "GET", last)

@@ -22,6 +22,8 @@ TRIGGERS = [
     {"stage": "severe", "measure": "fullness", "below": 20, "months": ALL_YEAR},
     {"stage": "emergency", "measure": "fullness", "below": 12.5, "months": ALL_YEAR},
 ]
+# These are low enough that a tie with a dry year would clear the percentiles.
+LOWER_TRIGGERS = [{**trigger, "below": 5} for trigger in TRIGGERS[:2]]
 POLICY = {
     "recovery_days": 10,
     "recovery_margin": 3,
@@ -31,8 +33,9 @@ POLICY = {
 }
 
 # A reservoir is known by its size. The newest has a short record. Only the remote one has
-# estimates, and its gauge is often out for seven weeks.
-LAKE, TARN, POND, NEWEST, REMOTE = SIZES = 1_000_003, 70_001, 997, 500_009, 800_011
+# estimates, and its gauge is often out for seven weeks. The shallow one runs dry, and goes unread
+# for months.
+LAKE, TARN, POND, NEWEST, REMOTE, SHALLOW = SIZES = 1_000_003, 70_001, 997, 500_009, 800_011, 30_011
 NEWEST_READ = date(2020, 9, 1)
 
 # Each zone's undated reservoirs, and its changes. Most of those fall in a drought or a recovery.
@@ -60,6 +63,7 @@ ZONES = {
         (TARN, REMOTE),
         {date(2023, 9, 1): {"reservoirs": (TARN, REMOTE), "ranked": (TARN,)}},
     ),
+    "dry": ((SHALLOW,), {date(2020, 1, 1): {"policy": {**POLICY, "triggers": LOWER_TRIGGERS}}}),
 }
 
 Terms = namedtuple("Terms", "serving ranked policy changed_on")
@@ -93,12 +97,16 @@ def make_readings(size):
             wetness = 0.6 * wetness + 0.7 * math.sin(n / 50)
         level = round(11000 + 4500 * wetness + rng.uniform(-200, 200))
         inflow = round(size * (2.2 + wetness) * rng.random() / 20)
+        if size == SHALLOW:
+            level, inflow = level - 6000, inflow if wetness > 0 else 0
         readings[day] = [None if rng.random() < 0.01 else value for value in (level, inflow)]
         is_out = size == REMOTE and n % 170 >= 121
         has_estimate = size == REMOTE and rng.random() < (0.9 if is_out else 0.3)
         readings[day].append(level + rng.randint(-900, 900) if has_estimate else None)
         if is_out:
             readings[day][0] = None
+        if size == SHALLOW and n % 500 >= 380:
+            readings[day] = [None] * 3
     return {day: read for day, read in readings.items() if size != NEWEST or day >= NEWEST_READ}
 
 
@@ -233,7 +241,7 @@ def status(zone, trigger, day):
 
 @cache
 def triggers_on(zone, day):
-    """The stage and the status of each trigger that's in force. Fullness always has some."""
+    """The stage and the status of each trigger that's in force."""
     in_force = [t for t in terms(zone, day).policy["triggers"] if day.month in t["months"]]
     return [(STAGES.index(t["stage"]), status(zone, t, day)) for t in in_force]
 
@@ -244,6 +252,7 @@ def counts_toward(zone, stage, day, last):
     return (
         day >= (terms(zone, last).changed_on or day)
         and None not in column(serving, day, 0) + column(serving, day, 1)
+        and any(found != "waiting" for _, found in triggers_on(zone, day))
         and all(found in ("clear", "waiting") for to, found in triggers_on(zone, day) if to > stage)
     )
 
