@@ -1,7 +1,7 @@
 # Notes
 
 ## Open questions
-- **Should a day with an estimated level count toward a recovery?** Here it doesn't, since SPEC.md and rule 4 say that a day with a missing reading never does, and the ticket for estimates doesn't mention recoveries. So an estimate can tighten a stage, but the stage can't ease until the gauge has been back for a whole recovery.
+- **Should the second look count one reservoir's inflow on a day when another's is missing?** Here it does, since the ticket asks for "the inflow read" and "the least it could be". Every other mean leaves that whole day out. Leaving it out here too would hold a stage more often.
 
 ## Rules that must always hold
 1. Water below the outlets is never counted, and a zone's fullness is its summed usable water over its summed usable capacity, in whole cubic metres.
@@ -26,6 +26,8 @@
 ## Other rules
 - Replacing a zone's undated reservoirs or policy is a correction, and applies to every day before the first change that gives the same thing. Saving, replacing or removing a change is a correction only from its day on.
 - A correction may put a percentile back to waiting. If a withdrawn reading, a replaced reservoir or a higher `min_years` leaves a measure with no value so far, it has never crossed a trigger. A stage that was confirmed for it then eases after a recovery by the other triggers alone.
+- A correction can lift even a confirmed stage at once, if the records then show a recovery.
+- A `PUT` replaces the whole thing, and drops what it leaves out with no warning. A change that gives only a policy drops the reservoirs that the same day's change gave, and a zone that's sent without `season_starts` gets the usual seasons.
 - Every change restarts a recovery, even one that gives what the zone already had.
 - A backdated change restarts even a recovery whose easing has been confirmed. The stage comes back if its trigger is still on record. If only an earlier confirmation held it, the confirmed easing stands.
 - A change's ids are listed in rising order, with `ranked_ids` filled in. What it doesn't give is null, and may be sent as null.
@@ -34,6 +36,8 @@
 - A reading only puts a day on the zone's record if its reservoir served the zone that day. A zone that has always been normal has been so since its first day on record.
 - A change's days are judged even before the zone's first on record, since its ranked reservoirs' earlier readings can cross a trigger or end a wait there.
 - If the zone would only be ample with an unread reservoir full, a storage percentile trigger is `unknown`, even when the ranked reservoirs were all read and rank well.
+- Ranked reservoirs that are ample clear a storage percentile trigger, even if they're only a pond and the rest of the zone is empty.
+- A stage can ease in a month when its only trigger is waiting, so long as the day has some other trigger to go by.
 - One reservoir can leave a zone's triggers unjudged. Seven missing inflows in 30 days at a ranked pond do that to the inflow triggers. A pond with no table does it to the fullness triggers, and if it's ranked, to the storage percentile's too.
 - A missing reading restarts a recovery, and entering it late mends the run. A zone whose gaps come more often than every `recovery_days` never eases, however full it is.
 - A stage may ease by several steps at once, as far as every day of the recovery supports.
@@ -42,25 +46,27 @@
 - The volume at an outlet is rounded down, like every other. So with an outlet between two of the table's points, a reservoir's usable water can be over the exact figure, by less than 1 m³.
 - `/healthz` only says that the server is up. While the database is down, other routes get 503.
 - A day is missing a reading if any reservoir that serves the zone that day, ranked or not, lacks its level or its inflow. Its report has `is_complete` false, even if an estimate gives it a fullness.
+- An estimated day doesn't count toward a recovery. So an estimate can tighten a stage, but that can't ease until the gauge has been back for a whole recovery, or the levels are entered.
 - Triggers and ample water go by an estimate as they do by a level, so a reservoir that has one isn't taken as full. A trigger can then show as `clear` on a day that doesn't count toward a recovery.
-- A day with all its own readings can count toward a recovery even if it's ranked against earlier years' estimates.
+- A day with all its own readings can count toward a recovery even if it's ranked against earlier years' estimates. So entering those can lift a stage at once, with no mark in the report.
 - Only `estimated_ids` marks an estimate in a report. Earlier years, the days of `/season` and a confirmation's fullness have no such mark.
 - With a level neither read nor estimated, a storage trigger is still crossed if it would be with that reservoir full. The report shows no zone total for that day.
 - Storage stops waiting on its first day with a value, even if that takes an unread reservoir as full.
 - A trigger that isn't waiting but can't be judged, for lack of readings or of earlier years, shows as `unknown`. It doesn't tighten the stage, but no day counts toward easing below its stage.
 - A zone has no recommendation until it has a policy.
 - In the second look, an earlier year's latest usable water is from one day on which every ranked reservoir has a level or an estimate. That day may be in the year before.
-- In the second look, the day's own mean counts every inflow that was read at a ranked reservoir, even on a day when another's wasn't.
-- An inflow trigger that fails its second look is `unknown`, and not `within_margin`, even while the mean is 0.
+- An inflow trigger that fails its second look is `unknown`, and not `within_margin`, even while the mean is 0. That's the reported mean, which is rounded down and leaves missing days out.
 - A policy is refused if one of its stages has no trigger in some month, or if a threshold and the margin add up to over 100.
-- Water above the full level isn't counted. A level above the whole table is refused as a likely slip, and one below it is accepted as empty.
+- Water above the full level isn't counted. A level or an estimate above the whole table is refused as a likely slip, and one below it is accepted as empty, however far below.
 - A level is refused for a day that has no table. If a later edit to the tables leaves a saved level without one, or above its top, it counts as missing, and that day's estimate is still ignored. An estimate that's left so isn't used, but keeps its day on record, as a level does.
+- An estimate for a day that has a level is accepted with no warning, even if that level can't be used.
 - An inflow can't be negative.
-- A batch of readings is saved whole or not at all. A reading names whoever last changed it, which sending the same values again doesn't do. Its earlier values aren't kept.
+- A batch of readings is saved whole or not at all. A reading names whoever last changed it, which sending the same values again doesn't do. Adding an estimate is a change, so it replaces the level's author. Its earlier values aren't kept.
 - A mean over 30 days or a season needs four days in five to have been read. A year with fewer is left out of that comparison.
-- A season's inflow total leaves out the days that lack one, and says how many. It's ranked by its daily mean. Its change in storage is from the day before it began, and is null unless the same reservoirs serve the zone on both days.
+- A season's inflow total leaves out the days that lack one, and says how many. It's ranked by its daily mean. Its change in storage is from the day before it began, and is null unless the same reservoirs serve the zone on both days. A new table's effect on the volume counts as a gain or a loss.
 - The 29th of February is compared with the 28th in years that don't have it.
 - Of two years that are equally similar, the later comes first.
 - Percentages have two places, and are rounded down.
 - Confirming the same day and stage twice in a row gets 409.
-- Each account has one role, and no role includes another. An admin only manages accounts.
+- Each account has one role, and no role includes another. An admin only manages accounts, but can act as anyone by replacing their token, and the records then name that person.
+- An older build still starts on an upgraded database. One from before estimates erases a day's estimate when it saves that day.

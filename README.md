@@ -13,6 +13,8 @@ kit/bin/with-database tmp/main &
 
 That serves http://127.0.0.1:8080 on a development database. In production, set `DATABASE_URL` and run the program itself, which creates its tables. `HOST` and `PORT` say where it listens, `HOSTS` lists the names it answers to, and `TZ` is the time zone that decides what "today" is.
 
+**Stop all older copies before an upgrade.** They still run on the upgraded database, but they recommend stages by their own rules, and one from before estimates erases a day's estimate when it saves that day.
+
 ```sh
 call() { curl -s -X "$2" "127.0.0.1:8080$3" -H "Authorization: Bearer $1" ${4:+--json} ${4:+"$4"}; echo; }
 hire() {
@@ -118,7 +120,7 @@ A proof can't see which rows a SQL statement reads or writes. So these are prove
 - **A change's** reservoirs and policy apply from its day until the next that gives the same thing. A report's totals, ranks, season, similar years and stage are worked out from the changes up to its day alone.
 - **A zone's totals** on each day are the sum of the reservoirs that serve it that day, each counted once, from that day's own reading and the table that was in force. Fullness is the summed water over the summed capacity, rounded down.
 - **An estimate** never overrides a level that was read. With no level, it's used and converted as a level is, unless the day has no table or it's above the table's top. `estimated_ids` has just the reservoirs serving the zone whose estimate was used for the report's day.
-- **A missing reading** leaves the zone's day incomplete, even if it has an estimate. A reservoir with a table but no level or estimate to use counts as full for the triggers, and the report shows no volume for the zone. If one has no table, no fullness trigger is judged that day, and if it's ranked, the storage percentile has no value. Inflow totals and means leave out the days that lack one.
+- **A missing reading** leaves the zone's day incomplete, even if it has an estimate. A reservoir with a table but no level or estimate to use counts as full for the triggers, and the report shows no volume for the zone. If one has no table, no fullness trigger is judged that day, and if it's ranked, the storage percentile has no value. Inflow totals and reported means leave out the days that lack one.
 - **The stage in a report** is the mildest that the rules allow. Every calendar day is judged by its own policy, and each confirmation counts on its own day. In particular:
   - A zone whose fullness is under one of that month's triggers gets at least that stage, the same day.
   - A stage that was triggered, or the latest to be confirmed, stands until a full recovery ends on that day or a later one, and then it does ease.
@@ -127,14 +129,18 @@ A proof can't see which rows a SQL statement reads or writes. So these are prove
   - Nor does it ease on or after a change until there's been a whole recovery from the change's day. The exception is an easing that was confirmed, which holds only as far as the readings allow.
   - Confirming it doesn't change it. Nor do readings, confirmations and changes for later days, so long as they don't move the day from which the records are loaded, which is only tested.
   - Above normal, the recovery days that it shows are the whole run that counts toward the next stage down, and none comes before the latest change.
+- **Normal** is only recommended for a day that has a fullness and a trigger that's neither `waiting` nor `unknown`, and is never confirmed without a fullness. With a policy, those are the only reasons for a report to have no recommendation, and a stricter stage always has one.
+- **Running dry.** When the ranked reservoirs have no usable water, the storage rank has percentile 0. That day doesn't count toward easing below a storage percentile trigger, unless its threshold is 0 or the whole zone has ample water. A day whose 30-day mean inflow is 0 doesn't count toward easing below an inflow trigger. Both leave out triggers that are waiting.
+- **The second look** goes by each earlier year's latest value from its date or the 90 days before, and by the day's own inflow as read, over 30. A day never counts toward easing below the stage of a trigger that fails it, unless that's waiting or ample water clears it. It has no part in crossing a trigger, in a wait or in a reported rank.
 - **Waiting.** A report shows a trigger as `waiting` exactly when its measure is a percentile that has never yet had a value with `min_years` years behind it. So a measure that has crossed a trigger is never waiting on a later day, whatever changes come after. A day whose triggers are all waiting isn't part of any recovery, and isn't reported as normal.
 - **Ample water.** With the zone or its ranked reservoirs at or over `ample_fullness`, a storage percentile trigger never tightens the stage. Unless it's waiting, it shows as `clear`, or as `unknown` if the water is only ample with an unread reservoir taken as full. Whatever the policy, only an inflow trigger can be crossed in a brim-full zone.
 - **Ranks** of storage, recent inflow and the season's inflow go by the same date in each earlier year that has a value. Every year of a rank is the sum of the same reservoirs, which are that day's ranked ones. Their counts are exact, their percentiles are rounded down to two places, and triggers act on the same percentiles. A similar year is always an earlier one.
-- **Confirming.** A confirmation is only saved if its stage is the one recommended for the current day at that moment. It records that day's fullness, read or estimated.
+- **Confirming.** A confirmation is only saved if its stage is the one recommended for the current day at that moment. It records that day's fullness, read or estimated. `needs_confirmation` is true just when a recommended stage isn't the latest to be confirmed, or is stricter than normal and began after that confirmation's day.
 - **Roles.** A route that asks for a duty manager, an operator or a hydrologist lets in that role alone.
 
 These proofs don't promise that a stage only eases when the water rises. They go by the records as they stand now, so a correction can lift even a confirmed stage at once. And a recovery goes by the triggers, which can stop holding a stage for other reasons:
 - A percentile moves when an earlier year is given estimates, or has a gap that the second look misses. So either can lift a stage, if `min_years` years have a value.
+- A percentile can rise while the water falls, if earlier years fell faster. Only no water at all, or a mean inflow of 0, is kept from beating a dry year.
 - A trigger that's waiting holds nothing, even if it's a stage's only trigger for the month.
 
 Only tested:
@@ -144,10 +150,11 @@ Only tested:
 - Signing in, ending a token, which role each route takes, and that only an admin can tell who has been given an account.
 - That `ample_fullness` is 95 where a policy, new or saved, leaves it out.
 - That valid requests are accepted, entering, checking and correcting readings, estimates and other data, races and retries.
-- Which triggers a report lists, and their statuses, apart from what's said above of waiting and ample water.
-- Which years are most similar, a season's change in storage, the `/season` route, the order of `estimated_ids`, and a report's JSON and its other fields, such as `is_complete`, `reservoirs`, `changed_on` and `needs_confirmation`.
+- Which triggers a report lists, and their statuses, apart from what's said above of normal, waiting and ample water.
+- That the second look is enough: no gap of up to 90 days in an earlier year frees a stage while that year's water was falling, and no gap in this year's inflows clears a record low.
+- Which years are most similar, a season's change in storage, the `/season` route, the order of `estimated_ids`, and a report's JSON and its other fields, such as `is_complete`, `reservoirs` and `changed_on`.
 
-src/main.tests compares two zones with a plain model over generated edits, estimates, changes and confirmations, and test/model.py compares the built program with another over ten years, for zones with and without changes and estimates. slow/largest.py runs 50 reservoirs over 125 years, where a report takes about 3 seconds, or 4 with 20 changes.
+src/main.tests compares two zones with a plain model over generated edits, estimates, changes and confirmations, and test/model.py compares the built program with another over ten years, for zones with changes, estimates, long gaps and dry spells. slow/largest.py runs 50 reservoirs over 125 years, where a report takes about 3 seconds, or 4 with 20 changes.
 
 Checked at run time: the range of every input, that no sum overflows, that a reservoir's tables and a zone's changes are loaded in order, that ranked reservoirs serve the zone, that the readings and confirmations loaded fall within the history, and (by the database) that a confirmation is never changed or deleted.
 

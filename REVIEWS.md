@@ -1,4 +1,5 @@
 # Reviews
+Both bugs below have since been fixed, and the owner has settled the 16 questions. The answers to 1, 11 and 13 changed. README.md and NOTES.md have today's rules.
 
 ## 2027-01-08, at 82114c2
 One bug was found. In the cases below, tables are as in the tickets: from 2000, straight from 0 m³ at 0 mm to 1,200,000 m³ at 12,000 mm, with the outlet at 1,000 mm and the full level at 11,000 mm. So p% is 1,000 + 100p mm. Only the days given have entries, each has an inflow, and they're in 2025 unless a year is given.
