@@ -296,7 +296,7 @@ pub fn recommend(
   }
 
   days = past.own.first.through(day)
-  prove every i, each in days { each == facts.date(i) } by { time.epoch_day_round_trip(each) }
+  prove every i, each in days { each == facts.date(i) }
   starts = plan.starts(past, day)
   evidence = daily_evidence(plan, past, starts, confirmed, day)
   replayed = stages.replay(evidence)
