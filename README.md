@@ -151,7 +151,7 @@ Only tested:
 - That `ample_fullness` is 95 where a policy, new or saved, leaves it out.
 - That valid requests are accepted, entering, checking and correcting readings, estimates and other data, races and retries.
 - Which triggers a report lists, and their statuses, apart from what's said above of normal, waiting and ample water.
-- That the second look is enough: no gap of up to 90 days in an earlier year frees a stage while that year's water was falling, and no gap in this year's inflows clears a record low.
+- That the second look is enough: an earlier year's gap of up to 90 days, ending on the date, doesn't free a stage if that year's water was falling, and no gap in this year's inflows clears a record low.
 - Which years are most similar, a season's change in storage, the `/season` route, the order of `estimated_ids`, and a report's JSON and its other fields, such as `is_complete`, `reservoirs` and `changed_on`.
 
 src/main.tests compares two zones with a plain model over generated edits, estimates, changes and confirmations, and test/model.py compares the built program with another over ten years, for zones with changes, estimates, long gaps and dry spells. slow/largest.py runs 50 reservoirs over 125 years, where a report takes about 3 seconds, or 4 with 20 changes.

@@ -479,7 +479,7 @@ spec fn Plan.clears(self, past: ZoneHistory, day: Date, trigger: Trigger) -> Boo
     and (trigger.measure != :inflow_percentile or past.ranked_on(day).recent_inflow(day) != 0)
 }
 
-// Whether this day has every reading, and is over every stricter stage's triggers by the margin.
+// Whether this day has every reading, and clears every stricter stage's triggers.
 // Those that are waiting are left out, so long as the day has some other trigger to go by.
 pub spec fn Plan.counts_toward(self, past: ZoneHistory, day: Date, stage: Stage) -> Bool {
   past.own.on(day).stock is :measured(_)
