@@ -1,7 +1,7 @@
 # Notes
 
 ## Open questions
-- **Should the second look count one reservoir's inflow on a day when another's is missing?** Here it does, since the ticket asks for "the inflow read" and "the least it could be". Every other mean leaves that whole day out. Leaving it out here too would hold a stage more often.
+There are none.
 
 ## Rules that must always hold
 1. Water below the outlets is never counted, and a zone's fullness is its summed usable water over its summed usable capacity, in whole cubic metres.
@@ -55,6 +55,7 @@
 - A trigger that isn't waiting but can't be judged, for lack of readings or of earlier years, shows as `unknown`. It doesn't tighten the stage, but no day counts toward easing below its stage.
 - A zone has no recommendation until it has a policy.
 - In the second look, an earlier year's latest usable water is from one day on which every ranked reservoir has a level or an estimate. That day may be in the year before.
+- The second look counts one reservoir's inflow on a day when another's is missing. Every other mean leaves that whole day out.
 - An inflow trigger that fails its second look is `unknown`, and not `within_margin`, even while the mean is 0. That's the reported mean, which is rounded down and leaves missing days out.
 - A policy is refused if one of its stages has no trigger in some month, or if a threshold and the margin add up to over 100.
 - Water above the full level isn't counted. A level or an estimate above the whole table is refused as a likely slip, and one below it is accepted as empty, however far below.
