@@ -53,8 +53,7 @@ test "each role changes only what's its job" {
 test "the database refuses to change or delete a confirmation" {
   with_policy(team => {
     team.fill("2027-03-01", "2027-03-01", 450)
-    seen = `{"day":"2027-03-01","stage":"warning"}`
-    expect add_account("dee", :duty_manager).post("/zones/1/confirmations", seen).status() == 201
+    team.confirm("2027-03-01", :warning)
 
     with db.Pool = db.new_pool(), db.Db = test_db.of_scene() {
       rows = confirmations_for(DutyManager { account_id: 1 })

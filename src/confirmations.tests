@@ -1,27 +1,23 @@
 import keys
 import tasks
-import server/scenarios { Reply, TestClient, kill, start }
-import ./scenes { a, add_account, add_reservoir, enter, with_lake, with_policy }
+import server/scenarios { kill, start }
+import ./scenes { Team, a, add_account, add_reservoir, enter, with_lakes, with_policy }
 
 with scenarios
 with Keys, keys.KeyChecks = scenes.test_keys()
 
 const path: Str = "/zones/1/confirmations"
 
-fn send(manager: TestClient, day: Str, stage: Stage) -> Reply {
-  manager.post(path, json.object().put("day", day).put("stage", stage).finish())
-}
-
 test "the duty manager can confirm only what's recommended now" {
   with_policy(team => {
-    manager = add_account("dee", :duty_manager)
-    expect send(manager, "2027-03-01", :normal).text_at("code") == "not_recommended"
+    expect team.try_to_confirm("2027-03-01", :normal).text_at("code") == "not_recommended"
     team.fill("2027-02-27", "2027-02-28", 450)
     expect team.report().json_at("needs_confirmation") == "true"
-    expect send(team.hydrologist, "2027-02-28", :warning).status() == 403
-    expect send(manager, "2027-02-27", :warning).text_at("code") == "not_current"
-    expect send(manager, "2027-02-28", :normal).text_at("code") == "not_recommended"
-    expect send(manager, "2027-02-28", :warning).status() == 201
+    impostor = Team { ..team, manager: team.hydrologist }
+    expect impostor.try_to_confirm("2027-02-28", :warning).status() == 403
+    expect team.try_to_confirm("2027-02-27", :warning).text_at("code") == "not_current"
+    expect team.try_to_confirm("2027-02-28", :normal).text_at("code") == "not_recommended"
+    team.confirm("2027-02-28", :warning)
 
     kill()
     start([])
@@ -31,7 +27,7 @@ test "the duty manager can confirm only what's recommended now" {
 
     team.fill("2027-02-28", "2027-02-28", 150)
     expect team.report().json_at("needs_confirmation") == "true"
-    expect send(manager, "2027-02-28", :emergency).status() == 201
+    team.confirm("2027-02-28", :emergency)
     expect team.viewer.get(path).json_at("items.1.fullness_percent") == "45.00"
   })
 }
@@ -40,7 +36,7 @@ test "a confirmed stage outlasts the loss of what triggered it" {
   with_policy(team => {
     team.fill("2027-02-01", "2027-02-19", 900)
     team.fill("2027-02-20", "2027-02-20", 450)
-    expect send(add_account("dee", :duty_manager), "2027-02-20", :warning).status() == 201
+    team.confirm("2027-02-20", :warning)
     withdrawn = `{"day":"2027-02-20","level_mm":null,"inflow_m3":null}`
     for id in [1, 2] { expect enter(team.operator, id, withdrawn).status() == 204 }
     expect team.stage() == "warning"
@@ -55,23 +51,21 @@ test "a confirmed stage outlasts the loss of what triggered it" {
 
 test "a stage that was confirmed on a mistyped level ends when that's corrected" {
   with_policy(team => {
-    manager = add_account("dee", :duty_manager)
     team.fill("2027-02-01", "2027-02-19", 900)
     team.fill("2027-02-20", "2027-02-20", 90)
-    expect send(manager, "2027-02-20", :emergency).status() == 201
+    team.confirm("2027-02-20", :emergency)
     team.fill("2027-02-20", "2027-02-20", 900)
-    expect send(manager, "2027-02-20", :normal).status() == 201
+    team.confirm("2027-02-20", :normal)
     expect team.report().text_at("confirmed.stage") == "normal" and team.stage() == "normal"
   })
 }
 
 test "a stage that was lifted doesn't come back when a new reservoir joins the zone" {
   with_policy(team => {
-    manager = add_account("dee", :duty_manager)
     team.fill("2026-07-01", "2026-07-01", 100)
-    expect send(manager, "2026-07-01", :emergency).status() == 201
+    team.confirm("2026-07-01", :emergency)
     team.fill("2026-07-02", "2026-07-06", 900)
-    expect send(manager, "2026-07-06", :normal).status() == 201
+    team.confirm("2026-07-06", :normal)
     team.fill("2026-07-07", "2027-03-01", 900)
 
     hydrologist = team.hydrologist
@@ -89,12 +83,11 @@ test "a stage that was lifted doesn't come back when a new reservoir joins the z
 
 test "a stage that was replaced on the same day doesn't come back when a reading is withdrawn" {
   with_policy(team => {
-    manager = add_account("dee", :duty_manager)
     team.fill("2027-02-01", "2027-02-19", 900)
     team.fill("2027-02-20", "2027-02-20", 90)
-    expect send(manager, "2027-02-20", :emergency).status() == 201
+    team.confirm("2027-02-20", :emergency)
     team.fill("2027-02-20", "2027-02-20", 900)
-    expect send(manager, "2027-02-20", :normal).status() == 201
+    team.confirm("2027-02-20", :normal)
     expect enter(team.operator, 1, `{"day":"2027-02-18","inflow_m3":null}`).status() == 204
     expect team.stage() == "normal"
   })
@@ -104,13 +97,13 @@ test "a confirmation records no fullness while a level is missing" {
   with_policy(team => {
     team.fill("2027-02-28", "2027-02-28", 450)
     expect enter(team.operator, 1, `{"day":"2027-03-01","level_mm":450}`).status() == 204
-    saved = send(add_account("dee", :duty_manager), "2027-03-01", :warning)
+    saved = team.try_to_confirm("2027-03-01", :warning)
     expect saved.json_at("fullness_percent") == "null"
   })
 }
 
 test "a new drought needs confirming, though the last one had the same stage" {
-  with_lake(team => {
+  with_lakes([a], team => {
     team.gauge(a, 50, "2025-06-01")
     team.confirm("2025-06-01", :watch)
     team.gauge(a, 50, "2025-06-02")
@@ -127,7 +120,7 @@ test "a new drought needs confirming, though the last one had the same stage" {
 }
 
 test "normal needs no confirming again after a drought that nobody confirmed" {
-  with_lake(team => {
+  with_lakes([a], team => {
     team.gauge(a, 90, "2025-06-01")
     team.confirm("2025-06-01", :normal)
     team.gauge(a, 50, "2025-06-02")
@@ -139,9 +132,9 @@ test "normal needs no confirming again after a drought that nobody confirmed" {
 
 test "when two managers confirm at once, one confirmation is kept" {
   with_policy(team => {
-    managers = [add_account("dee", :duty_manager), add_account("dan", :duty_manager)]
+    shifts = [team, Team { ..team, manager: add_account("dan", :duty_manager) }]
     team.fill("2027-03-01", "2027-03-01", 450)
-    statuses = tasks.map_index(2, i => send(managers[i], "2027-03-01", :warning).status())
+    statuses = tasks.map_index(2, i => shifts[i].try_to_confirm("2027-03-01", :warning).status())
     expect statuses.sorted() == [201, 409]
     expect team.viewer.get(path).int_at("items.size") == 1
   })
@@ -149,20 +142,19 @@ test "when two managers confirm at once, one confirmation is kept" {
 
 test "a retry after a lost reply confirms once" {
   with_policy(team => {
-    manager = add_account("dee", :duty_manager).with_header("idempotency-key", "k")
+    keyed = Team { ..team, manager: team.manager.with_header("idempotency-key", "k") }
     team.fill("2027-03-01", "2027-03-01", 450)
-    _ = simulate(only: [:lost_reply], () => send(manager, "2027-03-01", :warning))
-    expect send(manager, "2027-03-01", :warning).status() == 201
+    _ = simulate(only: [:lost_reply], () => keyed.try_to_confirm("2027-03-01", :warning))
+    keyed.confirm("2027-03-01", :warning)
     expect team.viewer.get(path).int_at("items.size") == 1
   })
 }
 
 test "a confirmation that races a correction is saved as it was seen, or not at all" {
   with_policy(team => {
-    manager = add_account("dee", :duty_manager)
     team.fill("2027-03-01", "2027-03-01", 300)
     statuses = simulate(only: [], () => tasks.map_index(2, i => {
-      if i == 0 { return send(manager, "2027-03-01", :warning).status() }
+      if i == 0 { return team.try_to_confirm("2027-03-01", :warning).status() }
       enter(team.operator, 1, `{"day":"2027-03-01","level_mm":0}`).status()
     }))
 

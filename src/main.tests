@@ -3,7 +3,7 @@
 // writes.
 import json
 import server/scenarios { TestClient }
-import ./scenes { Team, add_account, enter, simple_policy, with_policy }
+import ./scenes { Team, enter, simple_policy, with_policy }
 import ./stages { Stage }
 
 with scenarios
@@ -223,7 +223,7 @@ fn Model.confirm(edit self, manager: TestClient, id: Int) {
   }
 }
 
-fn Model.act(edit self, team: Team, manager: TestClient, action: Action) {
+fn Model.act(edit self, team: Team, action: Action) {
   match action {
     :fill(from, to, gauge) => for day in min(from, to)..=max(from, to) {
       for id in [1, 2] {
@@ -249,7 +249,7 @@ fn Model.act(edit self, team: Team, manager: TestClient, action: Action) {
       expect team.hydrologist.delete("/zones/{id}/changes/{date_of(day)}").status()
         == if @zones[id].changes.swap_remove(day) is none { 404 } else { 204 }
     })
-    :confirm(id) => @confirm(manager, id)
+    :confirm(id) => @confirm(team.manager, id)
   }
 }
 
@@ -276,7 +276,6 @@ data Staged is json.Json { stage: Stage }
 
 fn play(actions: [Action]) {
   with_policy(team => {
-    manager = add_account("dee", :duty_manager)
     expect team.hydrologist.post("/zones", `{"name":"South","reservoir_ids":[2]}`).status() == 201
     var model = Model {
       zones: Map.of_pairs([
@@ -285,8 +284,8 @@ fn play(actions: [Action]) {
       ]),
     }
 
-    model.act(team, manager, :set_recovery(2, 2))
-    for action in actions { model.act(team, manager, action) }
+    model.act(team, :set_recovery(2, 2))
+    for action in actions { model.act(team, action) }
     for id in [1, 2] { model.compare(team.viewer, id) }
   })
 }

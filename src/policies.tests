@@ -16,9 +16,9 @@ test "a zone has a recommendation once it has a policy, and follows changes to t
     expect team.viewer.get(path).status() == 404
     expect team.report().json_at("recommendation") == "null"
 
-    expect team.hydrologist.put(path, simple_policy).status() == 200
+    team.set_policy(simple_policy)
     expect team.stage() == "warning"
-    expect team.hydrologist.put(path, simple_policy.replace("20", "45.01")).status() == 200
+    team.set_policy(simple_policy.replace("20", "45.01"))
     expect team.stage() == "emergency"
 
     flawed = simple_policy.replace("warning", "normal")
@@ -36,7 +36,7 @@ test "ample fullness is over 0 and up to 100, with two places, and is 95 if it's
   with_zone(team => {
     path = "/zones/1/policy"
     for (sent, shown) in [("0.01", "0.01"), ("87.5", "87.50"), ("100", "100.00")] {
-      expect team.hydrologist.put(path, policy_with_ample(sent)).status() == 200
+      team.set_policy(policy_with_ample(sent))
       expect team.viewer.get(path).json_at("ample_fullness") == shown
     }
 
@@ -45,7 +45,7 @@ test "ample fullness is over 0 and up to 100, with two places, and is 95 if it's
     }
 
     expect team.viewer.get(path).json_at("ample_fullness") == "100.00"
-    expect team.hydrologist.put(path, simple_policy).status() == 200
+    team.set_policy(simple_policy)
     expect team.viewer.get(path).json_at("ample_fullness") == "95.00"
   })
 }
@@ -63,6 +63,6 @@ test "the largest policy is accepted when it's indented" {
     trigger = `{"stage":"emergency","measure":"storage_percentile","below":10.25,"months":[1,2,3,4,5,6,7,8,9,10,11,12]}`
     policy = `{"recovery_days":5,"triggers":[` + List.filled(200, trigger).join(",") + "]}"
     indented = json.pretty(policy).replace("  ", "    ")
-    expect team.hydrologist.put("/zones/1/policy", indented).status() == 200
+    team.set_policy(indented)
   })
 }

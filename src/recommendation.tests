@@ -1,7 +1,9 @@
 import keys
 import server/scenarios
-import ./samples { date }
-import ./scenes { Team, a, add_account, b, enter, with_lake, with_policy }
+import ./scenes {
+  Team, a, b, emergency_policy, enter, inflow_policy, lake_table, low_fullness, low_rank,
+  policy_with, with_lakes, with_policy,
+}
 
 with scenarios
 with Keys, keys.KeyChecks = scenes.test_keys()
@@ -43,7 +45,7 @@ test "a missing level or inflow holds the stage until it's entered" {
 test "a broken gauge on a pond doesn't hide an empty lake" {
   with_policy(team => {
     pond = scenes.simple_table.replace("11500", "115")
-    expect team.hydrologist.put("/reservoirs/2/tables/1900-01-01", pond).status() == 200
+    team.set_table(2, "1900-01-01", pond)
     expect enter(team.operator, 1, `{"day":"2027-03-01","level_mm":100}`).status() == 204
     expect team.stage() == "emergency"
   })
@@ -52,7 +54,7 @@ test "a broken gauge on a pond doesn't hide an empty lake" {
 test "a report lists only the triggers for its own month" {
   scenes.with_zone(team => {
     policy = `{"recovery_days":5,"triggers":[{"stage":"watch","measure":"fullness","below":60,"months":[3]},{"stage":"watch","measure":"fullness","below":30}]}`
-    expect team.hydrologist.put("/zones/1/policy", policy).status() == 200
+    team.set_policy(policy)
     team.fill("2027-02-28", "2027-03-01", 500)
     expect team.report("2027-02-28").json_at("recommendation.triggers")
       == `[{"stage":"watch","measure":"fullness","below":30.00,"status":"clear"}]`
@@ -62,73 +64,31 @@ test "a report lists only the triggers for its own month" {
 
 // ## Percentile triggers
 
-// With this table, p% is a level of 1,000 + 100p.
-const straight_table: Str = `{"outlet_level_mm":1000,"full_level_mm":11000,"points":[{"level_mm":0,"volume_m3":0},{"level_mm":12000,"volume_m3":1200000}]}`
-
-const low_rank: Str = `{"stage":"emergency","measure":"storage_percentile","below":10}`
-const low_fullness: Str = `{"stage":"watch","measure":"fullness","below":60}`
-
-fn Team.set_triggers(self, listed: [Str]) {
-  policy =
-    `{"recovery_days":3,"recovery_margin":5,"min_years":2,"triggers":[` + listed.join(",") + "]}"
-  expect @hydrologist.put("/zones/1/policy", policy).status() == 200
-}
-
-// Runs a scene in which zone 1 has these reservoirs, with `straight_table`, and both triggers.
-fn with_ranked_zone(ids: [Int], scene: fn(Team)) {
-  scenes.with_zone(team => {
-    for id in ids {
-      expect team.hydrologist.put("/reservoirs/{id}/tables/2000-01-01", straight_table).status()
-        == 200
-    }
-
-    zone = json.object().put("name", "North").put("reservoir_ids", ids).finish()
-    expect team.hydrologist.put("/zones/1", zone).status() == 200
-    team.set_triggers([low_rank, low_fullness])
-    scene(team)
-  })
-}
-
-// Enters an inflow, and the level that's this full, for each of these days.
-fn Team.fill_to(self, percent: Int, from: Str, to: Str, reservoir: Int = 1) {
-  for day in date(from).through(date(to)) {
-    entry = json.object().put("day", day).put("level_mm", 1000 + 100 * percent).put("inflow_m3", 10)
-    expect enter(@operator, reservoir, entry.finish()).status() == 204
-  }
-}
-
-// The stage, the recovery days counted, and the status of the policy's first trigger.
-fn Team.outcome(self, day: Str) -> (Stage, Int, Status) {
-  found = json.decode<Recommendation>(@report(day).json_at("recommendation"))
-  (found.stage, found.recovery_days_counted, found.triggers[0].status)
-}
-
 test "a young zone eases once it has refilled" {
-  with_ranked_zone([1], team => {
-    team.fill_to(50, "2025-06-01", "2025-06-01")
-    team.fill_to(80, "2025-06-02", "2025-06-04")
+  with_lakes([a], emergency_policy, team => {
+    team.gauge(a, 50, "2025-06-01")
+    team.gauge(a, 80, "2025-06-02", "2025-06-04")
     expect team.outcome("2025-06-03") == (:watch, 2, :waiting)
     expect team.outcome("2025-06-04") == (:normal, 0, :waiting)
   })
 }
 
 test "once a percentile has had a value, a gap in an earlier year holds the stage" {
-  with_ranked_zone([1], team => {
-    team.fill_to(90, "2023-06-01", "2023-06-01")
-    team.fill_to(90, "2024-06-01", "2024-06-04")
-    team.fill_to(70, "2025-06-01", "2025-06-04")
+  with_lakes([a], emergency_policy, team => {
+    team.gauge(a, 90, "2023-06-01")
+    team.gauge(a, 90, "2024-06-01", "2024-06-04")
+    team.gauge(a, 70, "2025-06-01", "2025-06-04")
     expect team.outcome("2025-06-01") == (:emergency, 0, :crossed)
     expect team.outcome("2025-06-04") == (:emergency, 0, :unknown)
   })
 }
 
 test "the wait goes by the records as they've been corrected" {
-  with_ranked_zone([1], team => {
-    for day in ["2023-06-01", "2024-06-01"] { team.fill_to(90, day, day) }
-    team.fill_to(70, "2025-06-01", "2025-06-01")
-    seen = `{"day":"2025-06-01","stage":"emergency"}`
-    expect add_account("dee", :duty_manager).post("/zones/1/confirmations", seen).status() == 201
-    team.fill_to(70, "2025-06-02", "2025-06-03")
+  with_lakes([a], emergency_policy, team => {
+    for day in ["2023-06-01", "2024-06-01"] { team.gauge(a, 90, day) }
+    team.gauge(a, 70, "2025-06-01")
+    team.confirm("2025-06-01", :emergency)
+    team.gauge(a, 70, "2025-06-02", "2025-06-03")
     expect enter(team.operator, 1, `{"day":"2023-06-01","level_mm":null}`).status() == 204
     expect team.outcome("2025-06-02") == (:emergency, 2, :waiting)
     expect team.outcome("2025-06-03") == (:normal, 0, :waiting)
@@ -136,46 +96,42 @@ test "the wait goes by the records as they've been corrected" {
 }
 
 test "a zone whose triggers are all waiting isn't called normal" {
-  with_ranked_zone([1], team => {
-    team.set_triggers([low_rank])
-    team.fill_to(0, "2025-06-01", "2025-06-04")
+  with_lakes([a], policy_with([low_rank(:emergency)]), team => {
+    team.gauge(a, 0, "2025-06-01", "2025-06-04")
     expect team.report().json_at("recommendation") == "null"
-    seen = `{"day":"2025-06-04","stage":"normal"}`
-    refusal = add_account("dee", :duty_manager).post("/zones/1/confirmations", seen)
+    refusal = team.try_to_confirm("2025-06-04", :normal)
     expect refusal.status() == 409 and refusal.text_at("code") == "not_recommended"
   })
 }
 
 test "a day whose triggers are all waiting doesn't count toward a recovery" {
-  with_ranked_zone([1], team => {
-    team.fill_to(50, "2025-06-01", "2025-06-01")
-    seen = `{"day":"2025-06-01","stage":"watch"}`
-    expect add_account("dee", :duty_manager).post("/zones/1/confirmations", seen).status() == 201
-    team.set_triggers([low_rank])
-    team.fill_to(80, "2025-06-02", "2025-06-04")
+  with_lakes([a], emergency_policy, team => {
+    team.gauge(a, 50, "2025-06-01")
+    team.confirm("2025-06-01", :watch)
+    team.set_policy(policy_with([low_rank(:emergency)]))
+    team.gauge(a, 80, "2025-06-02", "2025-06-04")
     expect team.outcome("2025-06-04") == (:watch, 0, :waiting)
   })
 }
 
 test "a trigger for another month is nothing to go by" {
-  with_ranked_zone([1], team => {
-    in_may = `{"stage":"emergency","measure":"fullness","below":60,"months":[5]}`
-    team.set_triggers([low_rank, in_may])
-    team.fill_to(80, "2025-05-30", "2025-06-04")
+  in_may = `{"stage":"emergency","measure":"fullness","below":60,"months":[5]}`
+  with_lakes([a], policy_with([low_rank(:emergency), in_may]), team => {
+    team.gauge(a, 80, "2025-05-30", "2025-06-04")
     expect team.stage("2025-05-31") == "normal"
     expect team.report("2025-06-01").json_at("recommendation") == "null"
 
-    team.fill_to(50, "2025-05-30", "2025-05-30")
+    team.gauge(a, 50, "2025-05-30")
     expect team.outcome("2025-05-31") == (:emergency, 1, :waiting)
     expect team.outcome("2025-06-04") == (:emergency, 0, :waiting)
   })
 }
 
 test "a brim-full reservoir stays normal after a survey finds less capacity" {
-  with_ranked_zone([1], team => {
-    for day in ["2023-06-01", "2024-06-01", "2025-06-01"] { team.fill_to(100, day, day) }
-    surveyed = straight_table.replace("1200000", "1198800")
-    expect team.hydrologist.put("/reservoirs/1/tables/2025-01-01", surveyed).status() == 200
+  with_lakes([a], emergency_policy, team => {
+    for day in ["2023-06-01", "2024-06-01", "2025-06-01"] { team.gauge(a, 100, day) }
+    surveyed = lake_table.replace("1200000", "1198800")
+    team.set_table(a, "2025-01-01", surveyed)
     expect team.report().json_at("totals.fullness_percent") == "100.00"
     expect team.report().json_at("storage_rank.percentile") == "0.00"
     expect team.outcome("2025-06-01") == (:normal, 0, :clear)
@@ -183,29 +139,29 @@ test "a brim-full reservoir stays normal after a survey finds less capacity" {
 }
 
 test "ample water clears a storage trigger on dates with too few earlier years" {
-  with_ranked_zone([1], team => {
-    team.fill_to(90, "2023-06-01", "2023-06-01")
-    team.fill_to(90, "2024-06-01", "2024-06-04")
-    team.fill_to(70, "2025-06-01", "2025-06-01")
-    team.fill_to(96, "2025-06-02", "2025-06-04")
+  with_lakes([a], emergency_policy, team => {
+    team.gauge(a, 90, "2023-06-01")
+    team.gauge(a, 90, "2024-06-01", "2024-06-04")
+    team.gauge(a, 70, "2025-06-01")
+    team.gauge(a, 96, "2025-06-02", "2025-06-04")
     expect team.outcome("2025-06-03") == (:emergency, 2, :clear)
     expect team.outcome("2025-06-04") == (:normal, 0, :clear)
 
     // However full the zone is, a missing reading restarts the recovery.
-    expect enter(team.operator, 1, `{"day":"2025-06-03","inflow_m3":null}`).status() == 204
+    expect enter(team.operator, a, `{"day":"2025-06-03","inflow_m3":null}`).status() == 204
     expect team.outcome("2025-06-04") == (:emergency, 1, :clear)
-    expect enter(team.operator, 1, `{"day":"2025-06-04","level_mm":null}`).status() == 204
+    expect enter(team.operator, a, `{"day":"2025-06-04","level_mm":null}`).status() == 204
     expect team.outcome("2025-06-04") == (:emergency, 0, :unknown)
   })
 }
 
 test "water is ample from exactly the policy's fullness" {
-  with_ranked_zone([1], team => {
-    for day in ["2023-06-01", "2024-06-01"] { team.fill_to(100, day, day) }
-    team.fill_to(95, "2025-06-01", "2025-06-01")
+  with_lakes([a], emergency_policy, team => {
+    for day in ["2023-06-01", "2024-06-01"] { team.gauge(a, 100, day) }
+    team.gauge(a, 95, "2025-06-01")
     expect team.outcome("2024-06-01") == (:normal, 0, :waiting)
     expect team.stage() == "normal"
-    expect enter(team.operator, 1, `{"day":"2025-06-01","level_mm":10499}`).status() == 204
+    expect enter(team.operator, a, `{"day":"2025-06-01","level_mm":10499}`).status() == 204
     expect team.stage() == "emergency"
 
     policy = team.viewer.get("/zones/1/policy").body
@@ -218,30 +174,24 @@ test "water is ample from exactly the policy's fullness" {
 }
 
 test "a storage trigger is unknown if an unread reservoir could make the water ample" {
-  with_ranked_zone([1, 2], team => {
+  with_lakes([a, b], emergency_policy, team => {
     for day in ["2023-06-01", "2024-06-01"] {
-      for id in [1, 2] { team.fill_to(100, day, day, id) }
+      for id in [a, b] { team.gauge(id, 100, day) }
     }
 
-    team.fill_to(90, "2025-06-01", "2025-06-01")
+    team.gauge(a, 90, "2025-06-01")
     team.expect_no_recommendation("2025-06-01")
-    for id in [1, 2] { team.fill_to(50, "2025-05-31", "2025-05-31", id) }
+    for id in [a, b] { team.gauge(id, 50, "2025-05-31") }
     expect team.outcome("2025-06-01") == (:watch, 0, :unknown)
-    team.fill_to(89, "2025-06-01", "2025-06-01")
+    team.gauge(a, 89, "2025-06-01")
     expect team.outcome("2025-06-01") == (:emergency, 0, :crossed)
   })
 }
 
 // ## Running dry
 
-const inflow_policy: Str = `{"recovery_days":3,"recovery_margin":5,"min_years":2,"triggers":[{"stage":"severe","measure":"inflow_percentile","below":10}]}`
-
-fn Team.set_policy(self, policy: Str) {
-  expect @hydrologist.put("/zones/1/policy", policy).status() == 200
-}
-
 test "a lake that runs dry stays at the bottom, though an earlier year was empty too" {
-  with_lake(team => {
+  with_lakes([a], team => {
     team.gauge(a, 90, "2023-06-01", "2023-06-04")
     team.gauge(a, 2, "2024-06-01")
     team.gauge(a, 0, "2024-06-02", "2024-06-04")
@@ -250,24 +200,23 @@ test "a lake that runs dry stays at the bottom, though an earlier year was empty
     for (day, percent) in [(2, -1), (3, -3), (4, -5)] { team.gauge(a, percent, "2025-06-0{day}") }
 
     expect team.standing("2025-06-04") == "severe since 2025-06-01, 0 counted"
-    expect team.trigger("2025-06-04") == "crossed"
+    expect team.trigger("2025-06-04") == :crossed
     expect team.report().json_at("storage_rank")
       == `{"value_m3":0,"years_lower":0,"years_equal":1,"years_higher":1,"percentile":0.00}`
-    expect team.try_to_confirm("2025-06-04", :watch) == 409
+    expect team.try_to_confirm("2025-06-04", :watch).status() == 409
   })
 }
 
 test "thirty days of no inflow are no recovery, though they rank as before" {
-  with_lake(team => {
-    team.set_policy(inflow_policy)
+  with_lakes([a], inflow_policy, team => {
     for (year, inflow) in [(2023, 100), (2024, 0), (2025, 0)] {
       team.gauge(a, 50, "{year}-05-03", "{year}-06-04", inflow)
     }
 
     team.gauge(a, 50, "2024-05-03", inflow: 3000)
-    expect team.trigger("2025-06-01") == "crossed"
+    expect team.trigger("2025-06-01", :inflow_percentile) == :crossed
     expect team.standing("2025-06-04") == "severe since 2025-05-26, 0 counted"
-    expect team.trigger("2025-06-04") == "within_margin"
+    expect team.trigger("2025-06-04", :inflow_percentile) == :within_margin
     expect team.report().json_at("inflow_rank")
       == `{"value_m3":0,"years_lower":0,"years_equal":1,"years_higher":1,"percentile":25.00}`
   })
@@ -277,9 +226,7 @@ test "thirty days of no inflow are no recovery, though they rank as before" {
 
 // Severe is below percentile 40, with no margin. 1 to 4 June are 50% in 2022 and 90% in 2023.
 fn with_two_years(scene: fn(Team)) {
-  with_lake(team => {
-    no_margin = scenes.usual_policy.replace(`"recovery_margin":5`, `"recovery_margin":0`)
-    team.set_policy(no_margin.replace(`"below":10`, `"below":40`))
+  with_lakes([a], policy_with([low_fullness, low_rank(:severe, below: 40)], margin: 0), team => {
     team.gauge(a, 50, "2022-06-01", "2022-06-04")
     team.gauge(a, 90, "2023-06-01", "2023-06-04")
     scene(team)
@@ -295,12 +242,12 @@ test "a gap in a wetter year doesn't lift a stage" {
     for day in 2..=4 { team.gauge(a, 81 - day, "2025-06-0{day}") }
 
     expect team.standing("2025-06-04") == "severe since 2025-06-01, 0 counted"
-    expect team.trigger("2025-06-04") == "unknown"
+    expect team.trigger("2025-06-04") == :unknown
     expect team.report().json_at("storage_rank")
       == `{"value_m3":770000,"years_lower":1,"years_equal":0,"years_higher":1,"percentile":50.00}`
 
     team.gauge(a, 70, "2024-06-02")
-    expect team.trigger("2025-06-04") == "clear" and team.stage() == "normal"
+    expect team.trigger("2025-06-04") == :clear and team.stage() == "normal"
   })
 }
 
@@ -308,16 +255,15 @@ test "the second look goes back 90 days, and never tightens a stage" {
   with_two_years(team => {
     team.gauge(a, 90, "2024-03-03")
     team.gauge(a, 80, "2025-06-01", "2025-06-02")
-    expect team.trigger("2025-06-01") == "unknown" and team.stage("2025-06-01") == "normal"
-    expect team.trigger("2025-06-02") == "clear" and team.stage("2025-06-02") == "normal"
+    expect team.trigger("2025-06-01") == :unknown and team.stage("2025-06-01") == "normal"
+    expect team.trigger("2025-06-02") == :clear and team.stage("2025-06-02") == "normal"
   })
 }
 
 // Severe is confirmed after two months with no inflow but 2,700 m³ on 30 May. Earlier years had 100
 // a day. Then 1 to 4 June have no inflow entered, and 5 to 7 June have 0.
 fn with_unread_inflows(scene: fn(Team)) {
-  with_lake(team => {
-    team.set_policy(inflow_policy)
+  with_lakes([a], inflow_policy, team => {
     for year in [2023, 2024] {
       team.gauge(a, 50, "{year}-04-01", "{year}-06-30", inflow: 100)
     }
@@ -338,22 +284,19 @@ fn with_unread_inflows(scene: fn(Team)) {
 test "unread inflows that raise this year's mean don't lift a stage" {
   with_unread_inflows(team => {
     expect team.standing("2025-06-07") == "severe since 2025-04-24, 0 counted"
-    expect team.trigger("2025-06-07") == "unknown"
+    expect team.trigger("2025-06-07", :inflow_percentile) == :unknown
     expect team.report().json_at("inflow_rank")
       == `{"value_m3":103,"years_lower":2,"years_equal":0,"years_higher":0,"percentile":100.00}`
 
     team.gauge(a, 50, "2025-05-30", inflow: 3000)
     expect team.report().int_at("inflow_rank.value_m3") == 115
-    expect team.trigger("2025-06-07") == "clear"
+    expect team.trigger("2025-06-07", :inflow_percentile) == :clear
     expect team.standing("2025-06-07") == "normal since 2025-06-07, 0 counted"
   })
 }
 
 test "the second look counts one reservoir's inflow on a day when another's is unread" {
-  with_lake(team => {
-    expect team.hydrologist.put("/zones/1", `{"name":"North","reservoir_ids":[1,2]}`).status()
-      == 200
-    team.set_policy(scenes.usual_policy.replace("storage_percentile", "inflow_percentile"))
+  with_lakes([a, b], policy_with([low_fullness, low_rank(:severe, :inflow_percentile)]), team => {
     for year in 2023..=2025 {
       team.gauge(a, 50, "{year}-06-01", "{year}-06-30", inflow: 100)
       team.gauge(b, 50, "{year}-06-01", "{year}-06-30", inflow: 0)
@@ -361,25 +304,16 @@ test "the second look counts one reservoir's inflow on a day when another's is u
 
     unread = `{"day":"2025-06-10","inflow_m3":null}`
     expect enter(team.operator, b, unread).status() == 204
-    expect team.trigger("2025-06-30") == "clear"
+    expect team.trigger("2025-06-30", :inflow_percentile) == :clear
     expect enter(team.operator, a, unread).status() == 204
-    expect team.trigger("2025-06-30") == "unknown"
+    expect team.trigger("2025-06-30", :inflow_percentile) == :unknown
   })
 }
 
 // ## Unknown water
 
-// Checks that there's nothing for the duty manager to go by, or to confirm.
-fn Team.expect_no_recommendation(self, day: Str) {
-  expect @report(day).json_at("recommendation") == "null"
-  expect @report(day).json_at("needs_confirmation") == "false"
-  expect @try_to_confirm(day, :normal) == 409
-}
-
 test "a zone isn't called normal while a gauge is out" {
-  with_lake(team => {
-    expect team.hydrologist.put("/zones/1", `{"name":"North","reservoir_ids":[1,2]}`).status()
-      == 200
+  with_lakes([a, b], team => {
     for id in [a, b] { team.gauge(id, 70, "2025-06-01") }
     team.gauge(a, 21, "2025-06-02")
     team.expect_no_recommendation("2025-06-02")
@@ -399,8 +333,7 @@ test "a zone isn't called normal while a gauge is out" {
 }
 
 test "a zone isn't called normal on a day when no trigger can be judged, and `since` runs on" {
-  with_ranked_zone([1], team => {
-    team.set_triggers([low_rank])
+  with_lakes([a], policy_with([low_rank(:emergency)]), team => {
     for year in 2023..=2025 { team.gauge(a, 70, "{year}-06-01") }
     team.gauge(a, 5, "2025-06-02")
     team.expect_no_recommendation("2025-06-02")

@@ -1,40 +1,16 @@
 // Reports on a zone that has estimated levels.
-import json
 import keys
 import server/scenarios
-import ./scenes { Team, a, add_account, b, enter, lake_table }
+import ./scenes { Team, a, b, enter, lake_table, with_lakes }
 
 with scenarios
 with Keys, keys.KeyChecks = scenes.test_keys()
 
 const by_fullness: Str = `{"recovery_days":2,"triggers":[{"stage":"watch","measure":"fullness","below":60},{"stage":"warning","measure":"fullness","below":45},{"stage":"severe","measure":"fullness","below":30}]}`
 
-// Runs a scene in which these serve zone 1. A and B each have `lake_table` from 2000.
-fn with_lakes(ids: [Int], scene: fn(Team)) {
-  scenes.with_zone(team => {
-    hydrologist = team.hydrologist
-    for id in [a, b] {
-      expect hydrologist.delete("/reservoirs/{id}/tables/1900-01-01").status() == 204
-      expect hydrologist.put("/reservoirs/{id}/tables/2000-01-01", lake_table).status() == 200
-    }
-
-    north = json.object().put("name", "North").put("reservoir_ids", ids).finish()
-    expect hydrologist.put("/zones/1", north).status() == 200
-    expect hydrologist.put("/zones/1/policy", by_fullness).status() == 200
-    scene(team)
-  })
-}
-
-// Enters an estimate of the level that's this full, and an inflow.
-fn Team.estimate(self, id: Int, percent: Int, day: Str) {
-  entry = json.object().put("day", day).put("estimated_level_mm", 1000 + 100 * percent)
-  expect enter(@operator, id, entry.put("inflow_m3", 10).finish()).status() == 204
-}
-
 // Replaces the table with one that ends at the full level.
 fn Team.shorten_table(self, id: Int) {
-  shorter = lake_table.replace("12000", "11000")
-  expect @hydrologist.put("/reservoirs/{id}/tables/2000-01-01", shorter).status() == 200
+  @set_table(id, "2000-01-01", lake_table.replace("12000", "11000"))
 }
 
 // The fullness, the stage or else null, and `estimated_ids`.
@@ -46,7 +22,7 @@ fn Team.summary(self, day: Str = "") -> Text {
 }
 
 test "an estimate shows a drought that a broken gauge hid, and can be confirmed" {
-  with_lakes([a, b], team => {
+  with_lakes([a, b], by_fullness, team => {
     for id in [a, b] { team.gauge(id, 70, "2025-05-31") }
     team.gauge(a, 21, "2025-06-01")
     expect enter(team.operator, b, `{"day":"2025-06-01","inflow_m3":10}`).status() == 204
@@ -59,14 +35,13 @@ test "an estimate shows a drought that a broken gauge hid, and can be confirmed"
     expect report.int_at("reservoirs.1.totals.usable_m3") == 250_000
     expect report.text_at("recommendation.since") == "2025-06-01"
 
-    seen = `{"day":"2025-06-01","stage":"severe"}`
-    confirmed = add_account("dee", :duty_manager).post("/zones/1/confirmations", seen)
+    confirmed = team.try_to_confirm("2025-06-01", :severe)
     expect confirmed.status() == 201 and confirmed.json_at("fullness_percent") == "23.00"
   })
 }
 
 test "an estimate is ignored for as long as the day has a level" {
-  with_lakes([a, b], team => {
+  with_lakes([a, b], by_fullness, team => {
     team.gauge(a, 50, "2025-06-01")
     team.estimate(b, 20, "2025-06-01")
     expect team.summary() == "35.00 warning [2]"
@@ -82,7 +57,7 @@ test "an estimate is ignored for as long as the day has a level" {
 }
 
 test "an estimate alone puts a day on record" {
-  with_lakes([a], team => {
+  with_lakes([a], by_fullness, team => {
     team.gauge(a, 70, "2025-06-01")
     expect enter(team.operator, a, `{"day":"2025-06-02","estimated_level_mm":5000}`).status() == 204
     expect team.report().text_at("day") == "2025-06-02" and team.summary() == "40.00 warning [1]"
@@ -95,7 +70,7 @@ test "an estimate alone puts a day on record" {
 }
 
 test "ranks and the season go by the estimates of earlier days" {
-  with_lakes([a], team => {
+  with_lakes([a], by_fullness, team => {
     team.gauge(a, 90, "2023-06-01")
     team.estimate(a, 65, "2024-06-01")
     team.estimate(a, 85, "2025-05-31")
@@ -111,7 +86,7 @@ test "ranks and the season go by the estimates of earlier days" {
 }
 
 test "an estimate is converted as a level is, and isn't used once no table covers it" {
-  with_lakes([b, a], team => {
+  with_lakes([b, a], by_fullness, team => {
     team.estimate(a, -5, "2025-06-01")
     team.estimate(b, 105, "2025-06-01")
     expect team.summary() == "50.00 watch [1,2]"
@@ -127,7 +102,7 @@ test "an estimate is converted as a level is, and isn't used once no table cover
 }
 
 test "an estimate is refused where a level would be, along with its batch" {
-  with_lakes([a], team => {
+  with_lakes([a], by_fullness, team => {
     good = `{"day":"2025-06-01","estimated_level_mm":12000}`
     for (bad, status) in [
       (`{"day":"2025-06-02","estimated_level_mm":12001}`, 400),
@@ -145,7 +120,7 @@ test "an estimate is refused where a level would be, along with its batch" {
 }
 
 test "an estimate doesn't take the place of a level that's left above the table" {
-  with_lakes([a], team => {
+  with_lakes([a], by_fullness, team => {
     team.gauge(a, 70, "2025-05-31")
     team.gauge(a, 105, "2025-06-01")
     team.estimate(a, 20, "2025-06-01")
@@ -155,7 +130,7 @@ test "an estimate doesn't take the place of a level that's left above the table"
 }
 
 test "an estimated day restarts a recovery, until its level is entered" {
-  with_lakes([a, b], team => {
+  with_lakes([a, b], by_fullness, team => {
     for id in [a, b] { team.gauge(id, 50, "2025-06-01") }
     for n in 2..=5 { team.gauge(a, 90, "2025-06-0{n}") }
     for n in [2, 5] { team.gauge(b, 90, "2025-06-0{n}") }
@@ -173,9 +148,8 @@ test "an estimated day restarts a recovery, until its level is entered" {
 }
 
 test "a percentile trigger goes by estimates, in its wait, its rank and its ample water" {
-  with_lakes([a], team => {
-    by_rank = `{"recovery_days":2,"min_years":2,"triggers":[{"stage":"severe","measure":"storage_percentile","below":60}]}`
-    expect team.hydrologist.put("/zones/1/policy", by_rank).status() == 200
+  by_rank = `{"recovery_days":2,"min_years":2,"triggers":[{"stage":"severe","measure":"storage_percentile","below":60}]}`
+  with_lakes([a], by_rank, team => {
     team.estimate(a, 50, "2023-06-01")
     for (last_year, now, status) in [(70, 60, "crossed"), (70, 80, "clear"), (99, 96, "clear")] {
       team.estimate(a, last_year, "2024-06-01")
@@ -186,7 +160,7 @@ test "a percentile trigger goes by estimates, in its wait, its rank and its ampl
 }
 
 test "an estimate is only the zone's while its reservoir serves it, but is ranked from before" {
-  with_lakes([a], team => {
+  with_lakes([a], by_fullness, team => {
     change = team.hydrologist.put("/zones/1/changes/2025-06-02", `{"reservoir_ids":[2]}`)
     expect change.status() == 200
     team.estimate(b, 65, "2024-06-02")

@@ -36,7 +36,7 @@ test "each day is converted by the table that was in force" {
   with_zone(team => {
     team.fill("2027-02-26", "2027-02-27", 400)
     silted = simple_table.replace("11500", "5750")
-    expect team.hydrologist.put("/reservoirs/1/tables/2027-02-27", silted).status() == 200
+    team.set_table(1, "2027-02-27", silted)
     expect team.report("2027-02-26").int_at("totals.usable_m3") == 8000
     expect team.report("2027-02-27").int_at("totals.usable_m3") == 6000
   })
@@ -47,7 +47,7 @@ test "a table that's entered late applies only until the next" {
     team.fill("2027-02-25", "2027-02-27", 400)
     for (day, most) in [("2027-02-27", "2300"), ("2027-02-26", "5750")] {
       surveyed = simple_table.replace("11500", most)
-      expect team.hydrologist.put("/reservoirs/1/tables/{day}", surveyed).status() == 200
+      team.set_table(1, "{day}", surveyed)
     }
 
     usable = [25, 26, 27].map(day => team.report("2027-02-{day}").int_at("totals.usable_m3"))

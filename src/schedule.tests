@@ -1,14 +1,11 @@
 // Reports on a zone that has changes.
 import keys
 import server/scenarios
-import ./scenes { Team, a, b, enter, pond, usual_policy, with_lake }
+import ./scenes { Team, a, b, enter, pond, usual_policy, with_lakes }
+import ./triggers { Status }
 
 with scenarios
 with Keys, keys.KeyChecks = scenes.test_keys()
-
-fn Team.change(self, day: Str, body: Str) {
-  expect @hydrologist.put("/zones/1/changes/{day}", body).status() == 200
-}
 
 // Gives `usual_policy` from this day, with one piece of its text replaced.
 fn Team.revise(self, day: Str, piece: Str, replacement: Str) {
@@ -18,7 +15,7 @@ fn Team.revise(self, day: Str, piece: Str, replacement: Str) {
 // ## Policies
 
 test "each day is judged by its own policy" {
-  with_lake(team => {
+  with_lakes([a], team => {
     team.gauge(a, 55, "2025-06-01", "2025-06-06")
     for (day, below) in [("2025-06-03", "50"), ("2025-06-06", "56"), ("2099-01-01", "90")] {
       team.revise(day, "60", below)
@@ -40,7 +37,7 @@ test "each day is judged by its own policy" {
 }
 
 test "even a change that alters nothing restarts a recovery, confirmed or not" {
-  with_lake(team => {
+  with_lakes([a], team => {
     team.gauge(a, 50, "2025-06-01")
     team.gauge(a, 80, "2025-06-02", "2025-06-04")
     expect team.stage("2025-06-04") == "normal"
@@ -56,7 +53,7 @@ test "even a change that alters nothing restarts a recovery, confirmed or not" {
 }
 
 test "a confirmed easing outlasts a backdated change if no trigger is left on record" {
-  with_lake(team => {
+  with_lakes([a], team => {
     team.gauge(a, 50, "2025-06-01")
     team.confirm("2025-06-01", :watch)
     team.gauge(a, 80, "2025-06-01", "2025-06-04")
@@ -67,7 +64,7 @@ test "a confirmed easing outlasts a backdated change if no trigger is left on re
 }
 
 test "a policy lasts through a change of reservoirs, and says how long the recovery is" {
-  with_lake(team => {
+  with_lakes([a], team => {
     team.gauge(a, 50, "2025-06-01")
     team.gauge(a, 80, "2025-06-02", "2025-06-06")
     team.revise("2025-06-03", `"recovery_days":3`, `"recovery_days":2`)
@@ -82,7 +79,7 @@ test "a policy lasts through a change of reservoirs, and says how long the recov
 }
 
 test "a change that asks for more years can't put a percentile back to waiting" {
-  with_lake(team => {
+  with_lakes([a], team => {
     for year in [2023, 2024] { team.gauge(a, 90, "{year}-06-01", "{year}-06-04") }
     team.gauge(a, 70, "2025-06-01")
     team.gauge(a, 92, "2025-06-02", "2025-06-04")
@@ -90,24 +87,24 @@ test "a change that asks for more years can't put a percentile back to waiting" 
 
     team.revise("2025-06-02", `"min_years":2`, `"min_years":5`)
     expect team.stage("2025-06-01") == "severe"
-    expect team.trigger("2025-06-04") == "unknown"
+    expect team.trigger("2025-06-04") == :unknown
     expect team.standing("2025-06-04") == "severe since 2025-06-01, 0 counted"
   })
 }
 
 test "a change that asks for fewer years ends no wait before its day" {
-  with_lake(team => {
+  with_lakes([a], team => {
     team.gauge(a, 90, "2024-06-01")
     team.gauge(a, 70, "2025-06-01", "2025-06-02")
     team.revise("2025-06-02", `"min_years":2`, `"min_years":1`)
-    expect team.trigger("2025-06-02") == "waiting" and team.stage() == "normal"
+    expect team.trigger("2025-06-02") == :waiting and team.stage() == "normal"
   })
 }
 
 // ## Totals
 
 test "each day's totals go by the reservoirs that serve the zone that day" {
-  with_lake(team => {
+  with_lakes([a], team => {
     team.gauge(a, 70, "2025-06-01", "2025-06-02")
     team.gauge(pond, 50, "2025-06-02", "2025-06-03")
     team.change("2025-06-02", `{"reservoir_ids":[3,1]}`)
@@ -124,7 +121,7 @@ test "each day's totals go by the reservoirs that serve the zone that day" {
 }
 
 test "a reading from outside a reservoir's time in the zone puts no day on its record" {
-  with_lake(team => {
+  with_lakes([a], team => {
     team.change("2025-06-05", `{"reservoir_ids":[2]}`)
     team.gauge(a, 80, "2025-06-05", "2025-06-06")
     team.gauge(b, 80, "2025-06-01", "2025-06-04")
@@ -140,7 +137,7 @@ test "a reading from outside a reservoir's time in the zone puts no day on its r
 }
 
 test "a season has a change in storage only if it began with the day's reservoirs" {
-  with_lake(team => {
+  with_lakes([a], team => {
     team.gauge(a, 80, "2025-05-31")
     team.gauge(a, 70, "2025-06-01", "2025-06-04", inflow: 200)
     team.gauge(pond, 50, "2025-05-31", "2025-06-04", inflow: 1000)
@@ -159,7 +156,7 @@ test "a season has a change in storage only if it began with the day's reservoir
 const with_pond: Str = `{"reservoir_ids":[1,3],"ranked_ids":[1]}`
 
 test "a pond joins a zone, which keeps its ranks and its past" {
-  with_lake(team => {
+  with_lakes([a], team => {
     for (year, percent) in [(2023, 90), (2024, 80), (2025, 70)] {
       team.gauge(a, percent, "{year}-06-01")
     }
@@ -182,7 +179,7 @@ test "a pond joins a zone, which keeps its ranks and its past" {
 }
 
 test "a reservoir that takes over is ranked against its own earlier years" {
-  with_lake(team => {
+  with_lakes([a], team => {
     for day in ["2023-06-01", "2024-06-01"] { team.gauge(a, 70, day) }
     team.gauge(a, 10, "2025-06-02")
     for (year, percent) in [(2023, 65), (2024, 90), (2025, 80)] {
@@ -206,7 +203,7 @@ test "a reservoir that takes over is ranked against its own earlier years" {
 }
 
 test "an unranked pond counts in the totals, but not in the ranks or the similar years" {
-  with_lake(team => {
+  with_lakes([a], team => {
     for (year, inflow) in [(2023, 100), (2024, 300), (2025, 200)] {
       team.gauge(a, 80, "{year}-05-01", "{year}-06-10", inflow)
     }
@@ -239,12 +236,12 @@ test "an unranked pond counts in the totals, but not in the ranks or the similar
     // At a stricter stage the triggers are shown, and the pond doesn't affect the rank's.
     team.gauge(a, 50, "2025-06-09")
     expect team.report("2025-06-10").text_at("recommendation.triggers.0.status") == "unknown"
-    expect team.trigger("2025-06-10") == "clear"
+    expect team.trigger("2025-06-10") == :clear
   })
 }
 
 test "each day of a season is ranked by its own reservoirs" {
-  with_lake(team => {
+  with_lakes([a], team => {
     for year in [2024, 2025] {
       team.gauge(a, 80, "{year}-06-01", "{year}-06-02", inflow: 100)
       team.gauge(b, 80, "{year}-06-01", "{year}-06-02", inflow: 7)
@@ -257,7 +254,7 @@ test "each day of a season is ranked by its own reservoirs" {
 }
 
 test "ranking a pond with no record holds the stage, and doesn't put the rank back to waiting" {
-  with_lake(team => {
+  with_lakes([a], team => {
     for year in [2023, 2024] { team.gauge(a, 90, "{year}-06-01", "{year}-06-05") }
     team.gauge(a, 70, "2025-06-01")
     team.gauge(a, 92, "2025-06-02", "2025-06-05")
@@ -265,7 +262,7 @@ test "ranking a pond with no record holds the stage, and doesn't put the rank ba
     team.change("2025-06-02", `{"reservoir_ids":[1,3]}`)
     expect team.report().json_at("ranked_ids") == "[1,3]"
     expect team.report().json_at("storage_rank") == "null"
-    expect team.trigger("2025-06-05") == "unknown"
+    expect team.trigger("2025-06-05") == :unknown
     expect team.standing("2025-06-05") == "severe since 2025-06-01, 0 counted"
 
     team.change("2025-06-02", with_pond)
@@ -274,7 +271,7 @@ test "ranking a pond with no record holds the stage, and doesn't put the rank ba
 }
 
 test "a stage that's triggered before the zone's first day on record stands after it" {
-  with_lake(team => {
+  with_lakes([a], team => {
     for (year, inflow) in [(2023, 100), (2024, 100), (2025, 1)] {
       team.gauge(b, 80, "{year}-05-01", "{year}-05-31", inflow)
     }
@@ -284,7 +281,7 @@ test "a stage that's triggered before the zone's first day on record stands afte
     team.gauge(b, 80, "2025-07-01")
     expect team.stage("2025-06-01") == "severe"
     expect team.standing("2025-07-01") == "severe since 2025-06-01, 0 counted"
-    expect team.trigger("2025-07-01") == "unknown"
+    expect team.trigger("2025-07-01", :inflow_percentile) == :unknown
   })
 }
 
@@ -292,7 +289,7 @@ test "a stage that's triggered before the zone's first day on record stands afte
 
 // A, which alone is ranked, was brim-full on the last two firsts of June. B has joined it since.
 fn with_two_lakes(scene: fn(Team)) {
-  with_lake(team => {
+  with_lakes([a], team => {
     for day in ["2023-06-01", "2024-06-01"] { team.gauge(a, 100, day) }
     team.change("2025-01-01", `{"reservoir_ids":[1,2],"ranked_ids":[1]}`)
     scene(team)
@@ -302,9 +299,9 @@ fn with_two_lakes(scene: fn(Team)) {
 test "water is ample if either the whole zone or its ranked reservoirs are full enough" {
   with_two_lakes(team => {
     for (in_a, in_b, fullness, status, stage) in [
-      (96, 40, "68.00", "clear", "normal"),
-      (92, 40, "66.00", "crossed", "severe"),
-      (92, 98, "95.00", "clear", "normal"),
+      (96, 40, "68.00", Status.clear, "normal"),
+      (92, 40, "66.00", :crossed, "severe"),
+      (92, 98, "95.00", :clear, "normal"),
     ] {
       team.gauge(a, in_a, "2025-06-01")
       team.gauge(b, in_b, "2025-06-01")
@@ -318,24 +315,21 @@ test "ample water only clears a trigger if its own levels were read" {
   with_two_lakes(team => {
     // The zone is at watch, so that its triggers are shown while a level is missing.
     for id in [a, b] { team.gauge(id, 50, "2025-05-31") }
-    for (in_a, status) in [(95, "clear"), (94, "unknown"), (90, "unknown"), (89, "crossed")] {
+    for (in_a, status) in [(95, Status.clear), (94, :unknown), (90, :unknown), (89, :crossed)] {
       team.gauge(a, in_a, "2025-06-01")
       expect team.trigger("2025-06-01") == status
     }
 
     team.gauge(b, 10, "2025-06-01")
     expect enter(team.operator, a, `{"day":"2025-06-01","level_mm":null}`).status() == 204
-    expect team.trigger("2025-06-01") == "unknown"
+    expect team.trigger("2025-06-01") == :unknown
   })
 }
 
 test "an unranked reservoir with no table doesn't hide a low rank" {
   with_two_lakes(team => {
-    for day in ["1900-01-01", "2000-01-01"] {
-      expect team.hydrologist.delete("/reservoirs/{b}/tables/{day}").status() == 204
-    }
-
+    expect team.hydrologist.delete("/reservoirs/{b}/tables/2000-01-01").status() == 204
     team.gauge(a, 94, "2025-06-01")
-    expect team.trigger("2025-06-01") == "crossed" and team.stage() == "severe"
+    expect team.trigger("2025-06-01") == :crossed and team.stage() == "severe"
   })
 }
