@@ -1,8 +1,10 @@
-// Helpers that make sample data for tests.
+// Helpers that make and judge sample data, for the tests that need no server.
 import time { Date }
 import ./history { History, Totals }
 import ./schedule { Lineup, Schedule }
+import ./stages { Stage }
 import ./storage { Storage }
+import ./triggers { Plan, Policy, Triggers }
 import ./zone_history { ZoneHistory }
 
 pub fn date(text: Str) -> Date { Date.parse(text) else panic("that isn't a date") }
@@ -21,4 +23,15 @@ pub fn unchanged(past: History) -> ZoneHistory {
   undated = Lineup { reservoir_ids: [1], ranked_ids: [1] }
   schedule = Schedule { zone_id: 1, undated, changes: [] }
   ZoneHistory { schedule, first_on_record: past.first, own: past, undated: past, ranked: [] }
+}
+
+pub fn policy_of(take triggers: Triggers) -> Policy {
+  Policy { triggers, recovery_days: 3, recovery_margin: 5, min_years: 2 }
+}
+
+// The stages that a day triggers and holds.
+pub fn judge(policy: Policy, past: History, day: Str) -> (Stage, Stage) {
+  plan = Plan { undated: policy }
+  evidence = plan.evidence(unchanged(past), plan.starts(unchanged(past), date(day)), date(day))
+  (evidence.triggered, evidence.held)
 }

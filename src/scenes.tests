@@ -153,6 +153,11 @@ pub fn Team.change(self, day: Str, body: Str) {
   expect @hydrologist.put("/zones/1/changes/{day}", body).status() == 200
 }
 
+// Gives `usual_policy` from this day, with one piece of its text replaced.
+pub fn Team.revise(self, day: Str, piece: Str, replacement: Str) {
+  @change(day, `{"policy":` + usual_policy.replace(piece, replacement) + "}")
+}
+
 fn Team.enter_daily(self, id: Int, from: Str, to: Str, field: Str, level: Int, inflow: Int) {
   entries = date(from).through(date(to)).map(day => {
     json.object().put("day", day).put(field, level).put("inflow_m3", inflow).finish()

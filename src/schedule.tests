@@ -2,15 +2,9 @@
 import keys
 import server/scenarios
 import ./scenes { Team, a, b, enter, pond, usual_policy, with_lakes }
-import ./triggers { Status }
 
 with scenarios
 with Keys, keys.KeyChecks = scenes.test_keys()
-
-// Gives `usual_policy` from this day, with one piece of its text replaced.
-fn Team.revise(self, day: Str, piece: Str, replacement: Str) {
-  @change(day, `{"policy":` + usual_policy.replace(piece, replacement) + "}")
-}
 
 // ## Policies
 
@@ -75,29 +69,6 @@ test "a policy lasts through a change of reservoirs, and says how long the recov
     }
 
     expect team.stage("2025-06-05") == "normal"
-  })
-}
-
-test "a change that asks for more years can't put a percentile back to waiting" {
-  with_lakes([a], team => {
-    for year in [2023, 2024] { team.gauge(a, 90, "{year}-06-01", "{year}-06-04") }
-    team.gauge(a, 70, "2025-06-01")
-    team.gauge(a, 92, "2025-06-02", "2025-06-04")
-    expect team.stage("2025-06-01") == "severe" and team.stage("2025-06-04") == "normal"
-
-    team.revise("2025-06-02", `"min_years":2`, `"min_years":5`)
-    expect team.stage("2025-06-01") == "severe"
-    expect team.trigger("2025-06-04") == :unknown
-    expect team.standing("2025-06-04") == "severe since 2025-06-01, 0 counted"
-  })
-}
-
-test "a change that asks for fewer years ends no wait before its day" {
-  with_lakes([a], team => {
-    team.gauge(a, 90, "2024-06-01")
-    team.gauge(a, 70, "2025-06-01", "2025-06-02")
-    team.revise("2025-06-02", `"min_years":2`, `"min_years":1`)
-    expect team.trigger("2025-06-02") == :waiting and team.stage() == "normal"
   })
 }
 
@@ -282,54 +253,5 @@ test "a stage that's triggered before the zone's first day on record stands afte
     expect team.stage("2025-06-01") == "severe"
     expect team.standing("2025-07-01") == "severe since 2025-06-01, 0 counted"
     expect team.trigger("2025-07-01", :inflow_percentile) == :unknown
-  })
-}
-
-// ## Ample water
-
-// A, which alone is ranked, was brim-full on the last two firsts of June. B has joined it since.
-fn with_two_lakes(scene: fn(Team)) {
-  with_lakes([a], team => {
-    for day in ["2023-06-01", "2024-06-01"] { team.gauge(a, 100, day) }
-    team.change("2025-01-01", `{"reservoir_ids":[1,2],"ranked_ids":[1]}`)
-    scene(team)
-  })
-}
-
-test "water is ample if either the whole zone or its ranked reservoirs are full enough" {
-  with_two_lakes(team => {
-    for (in_a, in_b, fullness, status, stage) in [
-      (96, 40, "68.00", Status.clear, "normal"),
-      (92, 40, "66.00", :crossed, "severe"),
-      (92, 98, "95.00", :clear, "normal"),
-    ] {
-      team.gauge(a, in_a, "2025-06-01")
-      team.gauge(b, in_b, "2025-06-01")
-      expect team.report().json_at("totals.fullness_percent") == fullness
-      expect team.trigger("2025-06-01") == status and team.stage() == stage
-    }
-  })
-}
-
-test "ample water only clears a trigger if its own levels were read" {
-  with_two_lakes(team => {
-    // The zone is at watch, so that its triggers are shown while a level is missing.
-    for id in [a, b] { team.gauge(id, 50, "2025-05-31") }
-    for (in_a, status) in [(95, Status.clear), (94, :unknown), (90, :unknown), (89, :crossed)] {
-      team.gauge(a, in_a, "2025-06-01")
-      expect team.trigger("2025-06-01") == status
-    }
-
-    team.gauge(b, 10, "2025-06-01")
-    expect enter(team.operator, a, `{"day":"2025-06-01","level_mm":null}`).status() == 204
-    expect team.trigger("2025-06-01") == :unknown
-  })
-}
-
-test "an unranked reservoir with no table doesn't hide a low rank" {
-  with_two_lakes(team => {
-    expect team.hydrologist.delete("/reservoirs/{b}/tables/2000-01-01").status() == 204
-    team.gauge(a, 94, "2025-06-01")
-    expect team.trigger("2025-06-01") == :crossed and team.stage() == "severe"
   })
 }
