@@ -1,7 +1,7 @@
 import keys
 import tasks
 import server/scenarios { Reply }
-import ./scenes { Team, simple_policy, with_policy }
+import ./scenes { Team, a, b, cautious_policy, simple_policy, with_lakes, with_policy }
 
 with scenarios
 with Keys, keys.KeyChecks = scenes.test_keys()
@@ -40,6 +40,19 @@ test "a hydrologist saves, replaces and removes changes, which are listed oldest
     expect replaced.json_at("ranked_ids") == "[2]" and replaced.json_at("policy") == "null"
     expect team.hydrologist.delete("{path}/1900-01-01").status() == 204
     expect team.listed() == "[{replaced.body}]"
+  })
+}
+
+test "a change that's replaced loses what the new one leaves out" {
+  with_lakes([a], cautious_policy, team => {
+    team.gauge(a, 70, "2025-06-01")
+    team.gauge(b, 10, "2025-06-01")
+    team.change("2025-06-01", giving([a, b]))
+    expect team.report().json_at("totals.fullness_percent") == "40.00" and team.stage() == "watch"
+
+    team.change("2025-06-01", `{"policy":` + cautious_policy + "}")
+    expect team.viewer.get(path).json_at("items.0.reservoir_ids") == "null"
+    expect team.report().json_at("totals.fullness_percent") == "70.00" and team.stage() == "normal"
   })
 }
 
@@ -87,6 +100,16 @@ test "a change that breaks the rules is refused, and alters nothing" {
     expect team.hydrologist.put("/zones/2/changes/2025-01-01", giving([1])).status() == 404
     expect team.viewer.get("/zones/2/changes").status() == 404
     expect team.listed() == before
+  })
+}
+
+test "a path with no date or one before 1900 gets 404, except that saving an early change gets 400" {
+  with_lakes([a], cautious_policy, team => {
+    expect team.send("1899-12-31", giving([a])).status() == 400
+    expect team.hydrologist.delete("{path}/1899-12-31").status() == 404
+    expect team.hydrologist.put("/reservoirs/1/tables/1899-12-31", scenes.lake_table).status()
+      == 404
+    expect team.send("soon", giving([a])).status() == 404
   })
 }
 

@@ -1,7 +1,7 @@
 // Reports on a zone that has estimated levels.
 import keys
 import server/scenarios
-import ./scenes { Team, a, b, enter, lake_table, with_lakes }
+import ./scenes { Team, a, b, cautious_policy, enter, lake_table, with_lakes }
 
 with scenarios
 with Keys, keys.KeyChecks = scenes.test_keys()
@@ -156,6 +156,22 @@ test "a percentile trigger goes by estimates, in its wait, its rank and its ampl
       team.estimate(a, now, "2025-06-01")
       expect team.report().text_at("recommendation.triggers.0.status") == status
     }
+  })
+}
+
+test "an earlier year's estimates can lift a stage, with no mark in the report" {
+  with_lakes([a], cautious_policy, team => {
+    team.gauge(a, 90, "2023-06-01", "2023-06-04")
+    team.gauge(a, 90, "2024-06-01")
+    team.gauge(a, 70, "2025-06-01", "2025-06-04")
+    expect team.trigger("2025-06-04") == :unknown
+    expect team.standing("2025-06-04") == "severe since 2025-06-01, 0 counted"
+
+    team.estimate(a, 65, "2024-06-02", "2024-06-04")
+    expect team.trigger("2025-06-04") == :clear
+    expect team.standing("2025-06-04") == "normal since 2025-06-04, 0 counted"
+    expect team.report().json_at("is_complete") == "true"
+    expect team.report().json_at("estimated_ids") == "[]"
   })
 }
 

@@ -1,6 +1,6 @@
 import keys
 import server/scenarios
-import ./scenes { enter, simple_table, with_zone }
+import ./scenes { a, cautious_policy, enter, lake_table, simple_table, with_lakes, with_zone }
 
 with scenarios
 with Keys, keys.KeyChecks = scenes.test_keys()
@@ -97,5 +97,16 @@ test "the season's totals run on from day to day, and start again with the next"
     expect winter.int_at("days.89.season.storage_change_m3") == -2000
     expect winter.json_at("days.89.season") == team.report("2027-02-28").json_at("season")
     expect team.report().int_at("season.inflow_m3") == 20
+  })
+}
+
+test "a new table's effect on the volume counts in the season's change in storage" {
+  with_lakes([a], cautious_policy, team => {
+    team.gauge(a, 70, "2025-05-31", "2025-06-02")
+    team.set_table(a, "2025-06-02", lake_table.replace("1200000", "1080000"))
+    for (day, change) in [("2025-06-01", 0), ("2025-06-02", -70_000)] {
+      expect team.report(day).int_at("season.storage_change_m3") == change
+      expect team.report(day).json_at("totals.fullness_percent") == "70.00"
+    }
   })
 }

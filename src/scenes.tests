@@ -120,6 +120,7 @@ pub fn policy_with(listed: [Str], margin: Int = 5) -> Text {
 }
 
 pub const usual_policy: Text = policy_with([low_fullness, low_rank(:severe)])
+pub const cautious_policy: Text = policy_with([low_fullness, low_rank(:severe, below: 40)])
 pub const emergency_policy: Text = policy_with([low_rank(:emergency), low_fullness])
 pub const inflow_policy: Text = policy_with([low_rank(:severe, :inflow_percentile)])
 

@@ -6,7 +6,8 @@ import server/scenarios
 import ./history { History, Totals }
 import ./samples { date, history_of, judge, policy_of, reading }
 import ./scenes {
-  Team, a, b, enter, inflow_policy, low_fullness, low_rank, policy_with, with_lakes,
+  Team, a, b, cautious_policy, enter, inflow_policy, low_fullness, low_rank, policy_with,
+  with_lakes,
 }
 import ./triggers { Measure, Policy, Trigger }
 import ./values { Percent }
@@ -47,6 +48,50 @@ test "the second look goes back 90 days, and never tightens a stage" {
     team.gauge(a, 80, "2025-06-01", "2025-06-02")
     expect team.trigger("2025-06-01") == :unknown and team.stage("2025-06-01") == "normal"
     expect team.trigger("2025-06-02") == :clear and team.stage("2025-06-02") == "normal"
+  })
+}
+
+test "a year's stand-in may come from the December before" {
+  with_lakes([a], cautious_policy, team => {
+    for (year, percent) in [(2022, 70), (2023, 90), (2025, 80)] {
+      team.gauge(a, percent, "{year}-01-10")
+    }
+
+    expect team.report().json_at("storage_rank.percentile") == "50.00"
+    expect team.trigger("2025-01-10") == :clear and team.stage() == "normal"
+
+    team.gauge(a, 90, "2023-12-20")
+    expect team.report().json_at("storage_rank.percentile") == "50.00"
+    expect team.trigger("2025-01-10") == :unknown and team.stage() == "normal"
+  })
+}
+
+test "a stand-in takes one day on which every ranked reservoir has a level or an estimate" {
+  with_lakes([a, b], cautious_policy, team => {
+    for (year, percent) in [(2022, 70), (2023, 90), (2025, 80)] {
+      for id in [a, b] { team.gauge(id, percent, "{year}-06-01") }
+    }
+
+    team.gauge(a, 90, "2024-05-30")
+    team.gauge(b, 90, "2024-05-31")
+    expect team.trigger("2025-06-01") == :clear
+
+    team.estimate(b, 90, "2024-05-30")
+    expect team.trigger("2025-06-01") == :unknown
+  })
+}
+
+test "an inflow trigger that fails its second look is unknown, even while the mean is 0" {
+  by_inflow = policy_with([low_fullness, low_rank(:severe, :inflow_percentile, below: 40)])
+  with_lakes([a], by_inflow, team => {
+    for year in [2022, 2023, 2025] { team.gauge(a, 70, "{year}-06-01", "{year}-06-30", inflow: 0) }
+    tied = `{"value_m3":0,"years_lower":0,"years_equal":2,"years_higher":0,"percentile":50.00}`
+    expect team.report().json_at("inflow_rank") == tied
+    expect team.trigger("2025-06-30", :inflow_percentile) == :within_margin
+
+    team.gauge(a, 70, "2024-05-01", "2024-05-31", inflow: 100)
+    expect team.report().json_at("inflow_rank") == tied
+    expect team.trigger("2025-06-30", :inflow_percentile) == :unknown
   })
 }
 

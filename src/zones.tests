@@ -23,6 +23,17 @@ test "a hydrologist says which reservoirs serve a zone" {
   })
 }
 
+test "a zone that's replaced without its seasons gets the usual ones" {
+  with_server(() => {
+    hydrologist = add_account("hana", :hydrologist)
+    _ = add_reservoir(hydrologist, "High Tarn")
+    water_year = `{"name":"North","reservoir_ids":[1],"season_starts":[10]}`
+    expect hydrologist.post("/zones", water_year).json_at("season_starts") == "[10]"
+    expect hydrologist.put("/zones/1", `{"name":"North","reservoir_ids":[1]}`).status() == 200
+    expect hydrologist.get("/zones/1").json_at("season_starts") == "[3,6,9,12]"
+  })
+}
+
 test "a zone can't count a reservoir twice, or have none" {
   with_server(() => {
     hydrologist = add_account("hana", :hydrologist)
