@@ -5,11 +5,12 @@ import server/scenarios
 import server/test_db
 import ./database { Migrations }
 import ./main
+import ./policy { Policy, Trigger }
 import ./samples { history_of, judge, policy_of, reading }
 import ./scenes {
   Team, a, b, emergency_policy, enter, lake_table, simple_policy, with_lakes, with_zone,
 }
-import ./triggers { Policy, Status, Trigger }
+import ./triggers { Status }
 
 with scenarios
 with Keys, keys.KeyChecks = scenes.test_keys()
@@ -111,6 +112,7 @@ test "a storage trigger is unknown if an unread reservoir could make the water a
 
 test "ample water doesn't affect a fullness or an inflow trigger" {
   trigger = Trigger { stage: :watch, measure: each(:fullness, :inflow_percentile), below: 60 }
+
   policy = Policy { ..policy_of([trigger]), ample_fullness: 40 }
   past = history_of("2022-01-01", "2024-04-15", day => reading(500, 2100 - day.year))
   expect judge(policy, past, "2024-04-15") == (:watch, :watch)

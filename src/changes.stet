@@ -9,8 +9,8 @@ import server/http { SignedIn }
 import server/verbs { Verbs }
 import ./access { Hydrologist }
 import ./policies
+import ./policy { Policy }
 import ./schedule { Change, Lineup, Schedule }
-import ./triggers { Policy }
 import ./values { RecordDay }
 import ./zones { ReservoirIds, Zone }
 

@@ -5,7 +5,7 @@ import server/db { Tx }
 import server/http { SignedIn }
 import server/verbs { Verbs }
 import ./access { Hydrologist }
-import ./triggers { Policy }
+import ./policy { Policy }
 import ./zones
 
 pub fn add_routes(edit router: http.Router<Text>) {

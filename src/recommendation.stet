@@ -5,9 +5,10 @@ import json { Json }
 import sql { Row }
 import time { Date }
 import ./history { History }
+import ./policy { Measure }
 import ./ranking
 import ./stages { Evidence, Stage, Standing }
-import ./triggers { Measure, Plan, Starts, Status }
+import ./triggers { Plan, Starts, Status }
 import ./values { Percent }
 import ./zone_history { ZoneHistory }
 
@@ -333,7 +334,9 @@ pub fn recommend(
   in_force = policy.triggers.filter(trigger => trigger.months.has(day.month))
   if stage == :normal {
     if past.own.storage(day) is none { return none }
-    if in_force.all(trigger => policy.status(trigger, measures) is :waiting | :unknown) {
+    if in_force.all(
+      trigger => measures.status(trigger, policy.recovery_margin) is :waiting | :unknown
+    ) {
       return none
     }
   }
@@ -349,7 +352,7 @@ pub fn recommend(
       stage: trigger.stage,
       measure: trigger.measure,
       below: trigger.below,
-      status: policy.status(trigger, measures),
+      status: measures.status(trigger, policy.recovery_margin),
     }),
   }
 }

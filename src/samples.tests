@@ -1,10 +1,11 @@
 // Helpers that make and judge sample data, for the tests that need no server.
 import time { Date }
 import ./history { History, Totals }
+import ./policy { Policy, Triggers }
 import ./schedule { Lineup, Schedule }
 import ./stages { Stage }
 import ./storage { Storage }
-import ./triggers { Plan, Policy, Triggers }
+import ./triggers { Plan }
 import ./zone_history { ZoneHistory }
 
 pub fn date(text: Str) -> Date { Date.parse(text) else panic("that isn't a date") }

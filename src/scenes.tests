@@ -8,10 +8,11 @@ import server/test_db
 import ./access { Role }
 import ./database
 import ./main
-import ./samples { date }
+import ./policy { Measure }
 import ./recommendation { Recommendation }
+import ./samples { date }
 import ./stages { Stage }
-import ./triggers { Measure, Status }
+import ./triggers { Status }
 
 const admin_token: Str = "the admin's token for tests"
 

@@ -1,7 +1,7 @@
 // A zone's dated changes, and which reservoirs they give it on each day.
 import time { Date }
 import ./calendar
-import ./triggers { Policy }
+import ./policy { Policy }
 
 // The reservoirs that serve a zone, and those of them that its ranks go by. Each is in rising
 // order.

@@ -4,12 +4,12 @@ import keys
 import time
 import server/scenarios
 import ./history { History, Totals }
+import ./policy { Measure, Policy, Trigger }
 import ./samples { date, history_of, judge, policy_of, reading }
 import ./scenes {
   Team, a, b, cautious_policy, enter, inflow_policy, low_fullness, low_rank, policy_with,
   with_lakes,
 }
-import ./triggers { Measure, Policy, Trigger }
 import ./values { Percent }
 
 with scenarios

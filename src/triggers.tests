@@ -1,4 +1,5 @@
 import ./history { Totals }
+import ./policy { Policy, Trigger }
 import ./samples { history_of, judge, policy_of, reading }
 import ./storage { Storage }
 
@@ -31,11 +32,4 @@ test "with a level missing, a trigger is crossed if no level could have avoided 
     totals = Totals { stock: :at_most(Storage { usable, capacity: 1000 }), inflow: none }
     expect judge_alone(policy, totals) == (triggered, :warning)
   }
-}
-
-test "a policy that makes no sense has a flaw" {
-  expect policy_of([warn_under_half]).flaw() is none
-  expect policy_of([Trigger { ..warn_under_half, stage: :normal }]).flaw() == :normal_trigger
-  expect policy_of([Trigger { ..warn_under_half, below: 95.01 }]).flaw() == :unreachable_recovery
-  expect policy_of([Trigger { ..warn_under_half, months: [4] }]).flaw() == :uncovered_month
 }

@@ -2,11 +2,11 @@
 import keys
 import server/scenarios
 import ./history { Totals }
+import ./policy { Trigger }
 import ./samples { history_of, judge, policy_of, reading }
 import ./scenes { a, emergency_policy, enter, low_rank, policy_with, with_lakes }
 import ./stages { Stage }
 import ./storage { Storage }
-import ./triggers { Trigger }
 
 with scenarios
 with Keys, keys.KeyChecks = scenes.test_keys()
