@@ -8,7 +8,7 @@ import ./history { History }
 import ./policy { Measure }
 import ./ranking
 import ./stages { Evidence, Stage, Standing }
-import ./triggers { Plan, Starts, Status }
+import ./triggers { Plan, Waits, Status }
 import ./values { Percent }
 import ./zone_history { ZoneHistory }
 
@@ -120,18 +120,18 @@ spec fn Facts.agrees_with(self, other: Facts, last: Int) -> Bool {
 fn daily_evidence(
   plan: Plan,
   past: ZoneHistory,
-  starts: Starts,
+  waits: Waits,
   confirmed: [ConfirmedStage],
   last: Date,
 ) -> List<Evidence> {
-  proved require every day in past.own.first.through(last) { starts.is_right_on(plan, past, day) }
+  proved require every day in past.own.first.through(last) { waits.is_right_on(plan, past, day) }
   spec facts = Facts { plan, past, confirmed }
   claim result.size == max(facts.position(last) + 1, 0)
   claim every i, each in result { facts.shows(i, each) }
 
   days = past.own.first.through(last)
   prove every i, each in days { each == facts.date(i) } by { time.epoch_day_round_trip(each) }
-  var evidence = days.map(each => plan.evidence(past, starts, each))
+  var evidence = days.map(each => plan.evidence(past, waits, each))
   for done, confirmation in confirmed {
     invariant every i, each in evidence {
       each.confirmed == confirmed[..done].last_where(other => facts.position(other.day) == i)?.stage
@@ -281,7 +281,7 @@ pub fn recommend(
   // With ample water no storage percentile is crossed, but it takes the levels to be clear.
   claim if result is some(found) {
     every shown in found.triggers {
-      if plan.is_waived(past, day, shown.measure) and shown.status != :waiting {
+      if plan.could_be_ample_for(past, day, shown.measure) and shown.status != :waiting {
         shown.status == if plan.is_surely_ample(past, day) { :clear } else { :unknown }
       }
     }
@@ -298,8 +298,8 @@ pub fn recommend(
 
   days = past.own.first.through(day)
   prove every i, each in days { each == facts.date(i) }
-  starts = plan.starts(past, day)
-  evidence = daily_evidence(plan, past, starts, confirmed, day)
+  waits = plan.waits(past, day)
+  evidence = daily_evidence(plan, past, waits, confirmed, day)
   replayed = stages.replay(evidence)
   proof a_replay_follows_the_rules(facts, evidence, replayed, evidence.size)
   prove if today >= 0 { plan.allows(past, day, facts.stage(today)) }
@@ -329,7 +329,7 @@ pub fn recommend(
   proof a_run_is_counted(facts, evidence, today, facts.stage(today))
 
   stage = (try replayed.last()).stage
-  measures = plan.measures(past, starts, day)
+  measures = plan.measures(past, waits, day)
   policy = plan.on(day)
   in_force = policy.triggers.filter(trigger => trigger.months.has(day.month))
   if stage == :normal {

@@ -33,6 +33,6 @@ pub fn policy_of(take triggers: Triggers) -> Policy {
 // The stages that a day triggers and holds.
 pub fn judge(policy: Policy, past: History, day: Str) -> (Stage, Stage) {
   plan = Plan { undated: policy }
-  evidence = plan.evidence(unchanged(past), plan.starts(unchanged(past), date(day)), date(day))
+  evidence = plan.evidence(unchanged(past), plan.waits(unchanged(past), date(day)), date(day))
   (evidence.triggered, evidence.held)
 }

@@ -10,62 +10,63 @@ import ./ranking { Rank }
 import ./schedule { Changes }
 import ./stages { Evidence, Stage }
 import ./storage { Storage }
-import ./values { Hundredths, Percent }
+import ./values { Percent }
 import ./zone_history { ZoneHistory }
 
 pub type Status = crossed | within_margin | clear | unknown | waiting
 pub Status is Json
 
 pub fn Measures.status(self, trigger: Trigger, margin: Percent) -> Status {
-  claim (result == :crossed) == is_under(self, trigger)
-  claim (result == :clear) == is_clear(self, trigger, margin)
+  spec said = @finding(trigger.measure)
+  claim (result == :crossed) == said.is_under(trigger.below)
+  claim (result == :clear) == said.is_clear(trigger.below, margin)
   claim (result is :clear | :within_margin)
-    == (is_over(self, trigger, 0) and not is_in_doubt(self, trigger, margin))
-  claim (result == :waiting) == @is_waiting(trigger.measure)
+    == (said.is_over(trigger.below, 0) and not said.is_in_doubt(trigger.below, margin))
+  claim (result == :waiting) == said.is_waiting
 
-  if @is_waiting(trigger.measure) { return :waiting }
-  if @is_waived(trigger.measure) {
-    return if @is_surely_ample { :clear } else { :unknown }
+  found = @finding(trigger.measure)
+  if found.is_waiting { return :waiting }
+  match found.ample {
+    :surely => return :clear
+    :could_be => return :unknown
+    :no => {}
   }
 
-  value = @value(trigger.measure) else return :unknown
+  value = found.value else return :unknown
   if value < trigger.below { return :crossed }
-  if not @is_exact(trigger.measure) { return :unknown }
+  if found.is_upper_bound { return :unknown }
   bar = trigger.below + margin
   if value < bar { return :within_margin }
-  if not @passes_second_look(trigger.measure, bar) { return :unknown }
-  if @is_dry(trigger.measure) { :within_margin } else { :clear }
+  if not (found.second_look is some(second) and second >= bar) { return :unknown }
+  if found.is_dry { :within_margin } else { :clear }
 }
 
 fn Measures.weigh(self, policy: Policy, month: time.Month, is_complete: Bool) -> Evidence {
   claim result.needed == policy.recovery_days
   claim result.can_count
     == (is_complete and any trigger in policy.triggers {
-      trigger.months.has(month) and not @is_waiting(trigger.measure)
+      trigger.months.has(month) and not @finding(trigger.measure).is_waiting
     })
 
   // No trigger that's crossed is passed over, and each holds its stage unless it's clear or
   // waiting.
   claim every trigger in policy.triggers {
     if trigger.months.has(month) {
-      (not is_under(self, trigger) or Int(result.triggered) >= Int(trigger.stage))
-        and (is_clear(self, trigger, policy.recovery_margin)
-          or @is_waiting(trigger.measure)
-          or Int(result.held) >= Int(trigger.stage))
+      (not @tightens(trigger) or Int(result.triggered) >= Int(trigger.stage))
+        and (not @holds(trigger, policy.recovery_margin) or Int(result.held) >= Int(trigger.stage))
     }
   }
 
   // No stage is called for without a trigger of its own.
   claim result.triggered == :normal or any trigger in policy.triggers {
-    trigger.stage == result.triggered and trigger.months.has(month) and is_under(self, trigger)
+    trigger.stage == result.triggered and trigger.months.has(month) and @tightens(trigger)
   }
 
   // Nor is one held by a trigger that's clear or waiting.
   claim result.held == :normal or any trigger in policy.triggers {
     trigger.stage == result.held
       and trigger.months.has(month)
-      and not is_clear(self, trigger, policy.recovery_margin)
-      and not @is_waiting(trigger.measure)
+      and @holds(trigger, policy.recovery_margin)
   }
 
   var triggered = Stage.normal, held = Stage.normal, is_all_waiting = true
@@ -86,9 +87,9 @@ fn Measures.weigh(self, policy: Policy, month: time.Month, is_complete: Bool) ->
   }
 }
 
-pub fn Plan.evidence(self, past: ZoneHistory, starts: Starts, day: Date) -> Evidence {
+pub fn Plan.evidence(self, past: ZoneHistory, waits: Waits, day: Date) -> Evidence {
   proved require time.epoch_day(past.own.first) <= time.epoch_day(day)
-  proved require starts.is_right_on(self, past, day)
+  proved require waits.is_right_on(self, past, day)
   claim result.can_count
     == (past.own.on(day).stock is :measured(_)
       and past.own.on(day).inflow is not none
@@ -103,6 +104,6 @@ pub fn Plan.evidence(self, past: ZoneHistory, starts: Starts, day: Date) -> Evid
     (result.can_count and Int(result.held) <= Int(stage)) == @counts_toward(past, day, stage)
   }
 
-  weighed = @measures(past, starts, day).weigh(@on(day), day.month, past.own.on(day).is_complete())
+  weighed = @measures(past, waits, day).weigh(@on(day), day.month, past.own.on(day).is_complete())
   Evidence { ..weighed, has_change: @has_change_on(day) }
 }

@@ -181,7 +181,8 @@ proof fn fullness_speaks_for_itself(plan: Plan, past: ZoneHistory, day: Date, st
   }
 
   claim if past.own.storage(day) is some(stored) and stored.usable == stored.capacity {
-    plan.value_on(past, day, :fullness) == 10_000 and plan.is_waived(past, day, :storage_percentile)
+    plan.value_on(past, day, :fullness) == 10_000
+      and plan.could_be_ample_for(past, day, :storage_percentile)
   }
 }
 

@@ -26,6 +26,15 @@ pub spec fn Plan.value_on(self, past: ZoneHistory, day: Date, measure: Measure) 
   }
 }
 
+// Whether a reservoir that this measure goes by has neither a level nor an estimate.
+spec fn lacks_a_level(past: ZoneHistory, day: Date, measure: Measure) -> Bool {
+  match measure {
+    :fullness => not past.own.on(day).stock.has_levels()
+    :storage_percentile => not past.ranked_on(day).on(day).stock.has_levels()
+    :inflow_percentile => false
+  }
+}
+
 // ## Waiting
 
 // A percentile waits until the first day on which it has a value, by that day's own policy and
@@ -50,9 +59,10 @@ spec fn could_be_ample(policy: Policy, stock: Stock) -> Bool {
   stock is not :unknown and stock.most() * 10_000 >= policy.ample_fullness.units * stock.capacity()
 }
 
-// Whether this measure is the storage percentile, on a day when the whole zone or its ranked
-// reservoirs have ample water, or would have with those that are unread full.
-pub spec fn Plan.is_waived(self, past: ZoneHistory, day: Date, measure: Measure) -> Bool {
+// Whether the water could be ample, as far as a trigger on this measure goes. Only the storage
+// percentile's go by that. It takes the whole zone or its ranked reservoirs to be that full, with
+// any that are unread taken as full.
+pub spec fn Plan.could_be_ample_for(self, past: ZoneHistory, day: Date, measure: Measure) -> Bool {
   measure == :storage_percentile
     and (could_be_ample(@on(day), past.own.on(day).stock)
       or could_be_ample(@on(day), past.ranked_on(day).on(day).stock))
@@ -84,23 +94,18 @@ pub spec fn Plan.fails_second_look(self, past: ZoneHistory, day: Date, trigger: 
 // Whether the records say how this day stands against this trigger.
 pub spec fn Plan.can_judge(self, past: ZoneHistory, day: Date, trigger: Trigger) -> Bool {
   if @is_waiting(past, day, trigger.measure) { return false }
-  if @is_waived(past, day, trigger.measure) { return @is_surely_ample(past, day) }
+  if @could_be_ample_for(past, day, trigger.measure) { return @is_surely_ample(past, day) }
   value = @value_on(past, day, trigger.measure) else return false
-  is_exact = match trigger.measure {
-    :fullness => past.own.on(day).stock.has_levels()
-    :storage_percentile => past.ranked_on(day).on(day).stock.has_levels()
-    :inflow_percentile => true
-  }
-
   is_past_margin = value >= trigger.below.units + @on(day).recovery_margin.units
   value < trigger.below.units
-    or (is_exact and not (is_past_margin and @fails_second_look(past, day, trigger)))
+    or (not lacks_a_level(past, day, trigger.measure)
+      and not (is_past_margin and @fails_second_look(past, day, trigger)))
 }
 
 // Whether ample water sets this trigger aside, or else its measure is over it by the margin, at a
 // second look too. An inflow trigger also takes some inflow.
 spec fn Plan.clears(self, past: ZoneHistory, day: Date, trigger: Trigger) -> Bool {
-  if @is_waived(past, day, trigger.measure) { return @is_surely_ample(past, day) }
+  if @could_be_ample_for(past, day, trigger.measure) { return @is_surely_ample(past, day) }
   @value_on(past, day, trigger.measure) is some(value)
     and value >= trigger.below.units + @on(day).recovery_margin.units
     and (trigger.measure != :storage_percentile or past.ranked_on(day).on(day).stock.has_levels())
@@ -114,7 +119,7 @@ spec fn Plan.clears(self, past: ZoneHistory, day: Date, trigger: Trigger) -> Boo
 pub spec fn Plan.allows(self, past: ZoneHistory, day: Date, stage: Stage) -> Bool {
   every trigger in @on(day).triggers {
     if Int(trigger.stage) > Int(stage) and trigger.months.has(day.month) {
-      @is_waived(past, day, trigger.measure)
+      @could_be_ample_for(past, day, trigger.measure)
         or not (@value_on(past, day, trigger.measure) is some(value)
           and value < trigger.below.units)
     }
@@ -159,7 +164,7 @@ pub proof fn running_dry_is_no_recovery(
   claim if trigger.measure == :storage_percentile
       and ranked.storage(day)?.usable == 0
       and trigger.below > 0
-      and not plan.is_waived(past, day, trigger.measure) {
+      and not plan.could_be_ample_for(past, day, trigger.measure) {
     not plan.counts_toward(past, day, milder)
       and (plan.value_on(past, day, trigger.measure) is none or not plan.allows(past, day, milder))
   }

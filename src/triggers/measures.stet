@@ -1,24 +1,22 @@
 // What the records say of each measure on a day.
 part of triggers
 
-// A day's measures. With a level neither read nor estimated, those of storage are the most that
-// they could be.
-pub data Measures {
-  fullness: Percent?,
-  storage_percentile: Percent?,
-  inflow_percentile: Percent?,
-  storage_second_look: Percent?,
-  inflow_second_look: Percent?,
-  has_every_level: Bool,
-  has_ranked_levels: Bool,
-  is_ample: Bool,
-  is_surely_ample: Bool,  // It's ample without taking any unread reservoir as full.
-  has_no_inflow: Bool,    // The ranked reservoirs' recent inflow is 0.
-  is_storage_waiting: Bool,
-  is_inflow_waiting: Bool,
+// Whether the water is ample. It `could_be` if that takes an unread reservoir to be full.
+type Ample = no | could_be | surely
+
+// All that a trigger needs to know of its measure.
+type Finding {
+  value: Percent?,
+  second_look: Percent?,
+  is_upper_bound: Bool = false,  // `value` takes a reservoir with no level or estimate to be full.
+  is_waiting: Bool = false,
+  ample: Ample = :no,
+  is_dry: Bool = false,  // Nothing has flowed in. That can rank well, but it's no recovery.
 }
 
-pub fn Measures.value(self, measure: Measure) -> Percent? {
+pub type Measures { fullness: Finding, storage_percentile: Finding, inflow_percentile: Finding }
+
+fn Measures.finding(self, measure: Measure) -> read Finding {
   match measure {
     :fullness => @fullness
     :storage_percentile => @storage_percentile
@@ -26,44 +24,23 @@ pub fn Measures.value(self, measure: Measure) -> Percent? {
   }
 }
 
-pub fn Measures.is_waiting(self, measure: Measure) -> Bool {
-  match measure {
-    :fullness => false
-    :storage_percentile => @is_storage_waiting
-    :inflow_percentile => @is_inflow_waiting
-  }
-}
-
-fn Measures.is_exact(self, measure: Measure) -> Bool {
-  match measure {
-    :fullness => @has_every_level
-    :storage_percentile => @has_ranked_levels
-    :inflow_percentile => true
-  }
-}
-
-fn Measures.is_waived(self, measure: Measure) -> Bool {
-  measure == :storage_percentile and @is_ample
-}
-
-// Whether a percentile reaches this bar at its second look. Fullness doesn't need one.
-fn Measures.passes_second_look(self, measure: Measure, bar: Hundredths) -> Bool {
-  percentile = match measure {
-    :fullness => return true
-    :storage_percentile => @storage_second_look
-    :inflow_percentile => @inflow_second_look
-  }
-
-  percentile is some(value) and value >= bar
-}
-
-// Some rivers dry up every summer, so no inflow can rank well. It's still no recovery.
-fn Measures.is_dry(self, measure: Measure) -> Bool {
-  measure == :inflow_percentile and @has_no_inflow
-}
-
 fn is_ample(policy: Policy, stored: Storage?) -> Bool {
   stored is some(known) and known.fullness() >= policy.ample_fullness
+}
+
+// It's enough that either the whole zone or its ranked reservoirs are that full.
+fn ample_water(policy: Policy, whole: Stock, ranked: Stock) -> Ample {
+  claim (result != :no) == (could_be_ample(policy, whole) or could_be_ample(policy, ranked))
+  claim (result == :surely)
+    == ((whole.has_levels() and could_be_ample(policy, whole))
+      or (ranked.has_levels() and could_be_ample(policy, ranked)))
+
+  if is_ample(policy, whole.exact()) or is_ample(policy, ranked.exact()) { return :surely }
+  if is_ample(policy, whole.upper_bound()) or is_ample(policy, ranked.upper_bound()) {
+    return :could_be
+  }
+
+  :no
 }
 
 // A rank is only acted on if it has enough years behind it.
@@ -96,40 +73,38 @@ fn Plan.second_look(self, past: ZoneHistory, day: Date, measure: Measure) -> Per
   }
 }
 
-pub fn Plan.measures(self, past: ZoneHistory, starts: Starts, day: Date) -> Measures {
-  proved require starts.is_right_on(self, past, day)
-  claim every measure: Measure {
-    result.value(measure)?.units == @value_on(past, day, measure)
-      and result.is_waiting(measure) == @is_waiting(past, day, measure)
-      and result.is_waived(measure) == @is_waived(past, day, measure)
-  }
-
-  claim result.has_every_level == past.own.on(day).stock.has_levels()
-  claim result.has_ranked_levels == past.ranked_on(day).on(day).stock.has_levels()
-  claim result.is_surely_ample == @is_surely_ample(past, day)
-  claim result.storage_second_look == @second_look(past, day, :storage_percentile)
-  claim result.inflow_second_look == @second_look(past, day, :inflow_percentile)
-  claim result.has_no_inflow == (past.ranked_on(day).recent_inflow(day) == 0)
+pub fn Plan.measures(self, past: ZoneHistory, waits: Waits, day: Date) -> Measures {
+  proved require waits.is_right_on(self, past, day)
+  claim every measure: Measure { result.finding(measure).is_right(self, past, day, measure) }
+  claim result.fullness.second_look == result.fullness.value
+  claim result.storage_percentile.second_look == @second_look(past, day, :storage_percentile)
+  claim result.inflow_percentile.second_look == @second_look(past, day, :inflow_percentile)
   claim every trigger in @on(day).triggers {
     (result.status(trigger, @on(day).recovery_margin) is :waiting | :unknown)
       == not @can_judge(past, day, trigger)
   }
 
-  policy = @on(day)
   whole = past.own.on(day).stock
   ranked = past.ranked_on(day).on(day).stock
+  fullness = @value(past, day, :fullness)
   Measures {
-    fullness: @value(past, day, :fullness),
-    storage_percentile: @value(past, day, :storage_percentile),
-    inflow_percentile: @value(past, day, :inflow_percentile),
-    storage_second_look: @second_look(past, day, :storage_percentile),
-    inflow_second_look: @second_look(past, day, :inflow_percentile),
-    has_every_level: whole.has_levels(),
-    has_ranked_levels: ranked.has_levels(),
-    is_ample: is_ample(policy, whole.upper_bound()) or is_ample(policy, ranked.upper_bound()),
-    is_surely_ample: is_ample(policy, whole.exact()) or is_ample(policy, ranked.exact()),
-    has_no_inflow: past.ranked_on(day).recent_inflow(day) == 0,
-    is_storage_waiting: starts.is_waiting(day, :storage_percentile),
-    is_inflow_waiting: starts.is_waiting(day, :inflow_percentile),
+    fullness: Finding {
+      value: fullness,
+      second_look: fullness,  // No gap in another day's record can move it.
+      is_upper_bound: not whole.has_levels(),
+    },
+    storage_percentile: Finding {
+      value: @value(past, day, :storage_percentile),
+      second_look: @second_look(past, day, :storage_percentile),
+      is_upper_bound: not ranked.has_levels(),
+      is_waiting: waits.is_waiting(day, :storage_percentile),
+      ample: ample_water(@on(day), whole, ranked),
+    },
+    inflow_percentile: Finding {
+      value: @value(past, day, :inflow_percentile),
+      second_look: @second_look(past, day, :inflow_percentile),
+      is_waiting: waits.is_waiting(day, :inflow_percentile),
+      is_dry: past.ranked_on(day).recent_inflow(day) == 0,
+    },
   }
 }
