@@ -9,7 +9,8 @@ import server/row
 import server/verbs { Verbs }
 import ./access { DutyManager }
 import ./changes
-import ./records { Confirmation }
+import ./confirmation_log { Confirmation }
+import ./records
 import ./reports
 import ./stages { Stage }
 import ./values { Percent }
@@ -54,7 +55,7 @@ fn confirm(manager: DutyManager, edit tx: Tx, id: Int, seen: Seen) -> Created<Co
     fail error.conflict("the recommended stage is {recommended}", code: "not_recommended")
   }
 
-  if records.last_confirmation(edit tx, id, day) is some(last)
+  if confirmation_log.latest(edit tx, id, day) is some(last)
       and last.day == day
       and last.stage == recommended {
     fail error.conflict("that has been confirmed already", code: "already_confirmed")

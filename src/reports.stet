@@ -7,11 +7,12 @@ import server/http { SignedIn }
 import server/verbs { Verbs }
 import ./calendar
 import ./changes
+import ./confirmation_log { Confirmation }
 import ./history { Totals }
 import ./policies
 import ./ranking { Rank }
 import ./recommendation { Recommendation }
-import ./records { Confirmation }
+import ./records
 import ./schedule { Schedule }
 import ./seasons { SeasonTotals }
 import ./similar_years { SimilarYear }
@@ -48,7 +49,7 @@ pub fn recommend(edit tx: Tx, zone_id: Int, past: ZoneHistory, day: Date) -> Rec
     last policies.load(_, zone_id) returned found
       and if found is some(undated) {
         plan = Plan { undated, changes: past.schedule.changes }
-        last records.confirmed_stages(_, zone_id, day) returned confirmed
+        last confirmation_log.confirmed_stages(_, zone_id, day) returned confirmed
           and result == recommendation.recommend(plan, past, confirmed, day)
       } else {
         result is none
@@ -56,7 +57,12 @@ pub fn recommend(edit tx: Tx, zone_id: Int, past: ZoneHistory, day: Date) -> Rec
   }
 
   plan = Plan { undated: try policies.load(edit tx, zone_id), changes: past.schedule.changes }
-  recommendation.recommend(plan, past, records.confirmed_stages(edit tx, zone_id, day), day)
+  recommendation.recommend(
+    plan,
+    past,
+    confirmation_log.confirmed_stages(edit tx, zone_id, day),
+    day,
+  )
 }
 
 // A drought that has come back is a new one, even if nobody confirmed the end of the last.
@@ -148,7 +154,7 @@ fn show_report(_: SignedIn<Text>, edit tx: Tx, id: Int, as_of: AsOf) -> Report {
 
   // A stage is flagged unless it's the latest to be confirmed, and for a drought, since it began.
   claim if succeeds {
-    last records.last_confirmation(_, id, result.day) returned latest
+    last confirmation_log.latest(_, id, result.day) returned latest
       and if result.recommendation is some(found) {
         is_confirmed = latest is some(signed)
           and signed.stage == found.stage
@@ -166,7 +172,7 @@ fn show_report(_: SignedIn<Text>, edit tx: Tx, id: Int, as_of: AsOf) -> Report {
   past = loaded.history
   ranked = past.ranked_on(day)
   recommended = recommend(edit tx, id, past, day)
-  confirmed = records.last_confirmation(edit tx, id, day)
+  confirmed = confirmation_log.latest(edit tx, id, day)
   Report {
     zone: zone.name,
     day,
