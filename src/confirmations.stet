@@ -8,7 +8,6 @@ import server/owned
 import server/row
 import server/verbs { Verbs }
 import ./access { DutyManager }
-import ./changes
 import ./confirmation_log { Confirmation }
 import ./records
 import ./reports
@@ -41,14 +40,8 @@ fn confirm(manager: DutyManager, edit tx: Tx, id: Int, seen: Seen) -> Created<Co
   claim if succeeds { save(manager, _, id, seen, _) returned _ }
   claim save.calls.size <= 1
 
-  zone = zones.load(edit tx, id)
-  planned = changes.load(edit tx, zone)
-  day = reports.current_day(edit tx, planned)
-  if seen.day != day {
-    fail error.conflict("the current report is for another day", code: "not_current")
-  }
-
-  past = records.load(edit tx, planned.up_to(day), day).history
+  (_, day, loaded) = records.load_zone(edit tx, id, :still_current(seen.day))
+  past = loaded.history
   recommended = reports.recommend(edit tx, id, past, day)?.stage
     else fail error.conflict("the zone has no recommendation", code: "not_recommended")
   if seen.stage != recommended {

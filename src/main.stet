@@ -28,7 +28,7 @@ import ./volume_tables
 claim before confirmations.save(_, _, id, seen, fullness) inside db.change {
   last zones.load(_, id) returned supplied
     and last changes.load(_, supplied) returned planned
-    and last reports.current_day(_, planned) returned day
+    and last records.current_day(_, planned) returned day
     and last records.load(_, planned.up_to(day), day) returned loaded
     and last reports.recommend(_, id, loaded.history, day) returned some(recommended)
     and seen.day == day

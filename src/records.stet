@@ -3,21 +3,61 @@
 part records/queries, records/sums, records/histories
 part proofs/records
 
+import error
 import sql { Row }
 import time { Date }
 import server/db { Tx }
 import server/row
 import ./access
+import ./calendar
+import ./changes
 import ./history { History, Tally, Totals }
 import ./schedule { Schedule }
 import ./values { Level, Volume }
 import ./volume_tables { DatedTables }
 import ./zone_history { Ranked, ZoneHistory }
+import ./zones { Zone }
 
 // `reservoirs` has the last day's, each with its own totals, by its id.
 pub data Records { history: ZoneHistory, reservoirs: Map<Int, Totals> }
 
-pub fn load(edit tx: Tx, so_far: Schedule, last: Date) -> Records {
+// The zone's latest day on record, since today's readings may not be in yet.
+fn current_day(edit tx: Tx, planned: Schedule) -> Date {
+  span(edit tx, planned).last else calendar.today()
+}
+
+// The day that a zone is loaded up to.
+pub type LastDay =
+  | current
+  | given(Date)          // It's refused if it's in the future.
+  | still_current(Date)  // It's refused unless it's the current day.
+
+fn LastDay.resolve(self, edit tx: Tx, planned: Schedule) -> Date {
+  match self {
+    :current => current_day(edit tx, planned)
+    :given(day) => {
+      error.check(day <= calendar.today(), "the day is in the future", code: "future_day")
+      day
+    }
+    :still_current(day) => {
+      if day != current_day(edit tx, planned) {
+        fail error.conflict("the current report is for another day", code: "not_current")
+      }
+
+      day
+    }
+  }
+}
+
+// Returns the zone, the day that was asked for, and the zone's records up to that day.
+pub fn load_zone(edit tx: Tx, id: Int, last: LastDay) -> (Zone, Date, Records) {
+  zone = zones.load(edit tx, id)
+  planned = changes.load(edit tx, zone)
+  day = last.resolve(edit tx, planned)
+  (zone, day, load(edit tx, planned.up_to(day), day))
+}
+
+fn load(edit tx: Tx, so_far: Schedule, last: Date) -> Records {
   // No report can go by a change that comes after its day.
   proved require every change in so_far.changes { change.from_day <= last }
   claim if succeeds { result.history.schedule == so_far }

@@ -1,5 +1,4 @@
 // The control room's reports. A value that isn't known is null.
-import error
 import json { Json }
 import time { Date }
 import server/db { Tx }
@@ -12,8 +11,7 @@ import ./history { Totals }
 import ./policies
 import ./ranking { Rank }
 import ./recommendation { Recommendation }
-import ./records
-import ./schedule { Schedule }
+import ./records { LastDay }
 import ./seasons { SeasonTotals }
 import ./similar_years { SimilarYear }
 import ./triggers { Plan }
@@ -31,18 +29,9 @@ pub fn add_routes(edit router: http.Router<Text>) {
   })
 }
 
-// The zone's latest day on record, since today's readings may not be in yet.
-pub fn current_day(edit tx: Tx, planned: Schedule) -> Date {
-  records.span(edit tx, planned).last else calendar.today()
-}
-
 data AsOf is http.Query { day: RecordDay? = none }
 
-fn AsOf.resolve(self, edit tx: Tx, planned: Schedule) -> Date {
-  day = @day else return current_day(edit tx, planned)
-  error.check(day <= calendar.today(), "the day is in the future", code: "future_day")
-  day
-}
+fn AsOf.last_day(self) -> LastDay { :given(@day else return :current) }
 
 pub fn recommend(edit tx: Tx, zone_id: Int, past: ZoneHistory, day: Date) -> Recommendation? {
   claim if succeeds {
@@ -165,10 +154,7 @@ fn show_report(_: SignedIn<Text>, edit tx: Tx, id: Int, as_of: AsOf) -> Report {
       }
   }
 
-  zone = zones.load(edit tx, id)
-  planned = changes.load(edit tx, zone)
-  day = as_of.resolve(edit tx, planned)
-  loaded = records.load(edit tx, planned.up_to(day), day)
+  (zone, day, loaded) = records.load_zone(edit tx, id, as_of.last_day())
   past = loaded.history
   ranked = past.ranked_on(day)
   recommended = recommend(edit tx, id, past, day)
@@ -204,10 +190,8 @@ data Season is Json { zone: Text, days: List<SeasonDay> }
 
 // The running totals on each day of the season so far.
 fn show_season(_: SignedIn<Text>, edit tx: Tx, id: Int, as_of: AsOf) -> Season {
-  zone = zones.load(edit tx, id)
-  planned = changes.load(edit tx, zone)
-  last = as_of.resolve(edit tx, planned)
-  past = records.load(edit tx, planned.up_to(last), last).history
+  (zone, last, loaded) = records.load_zone(edit tx, id, as_of.last_day())
+  past = loaded.history
   days = seasons.start_of(last, zone.season_starts).through(last).map(day => SeasonDay {
     day,
     totals: totals_view(past.own.on(day)),

@@ -5,7 +5,7 @@ part of records
 // zone then. Confirmations count so that withdrawing readings can't leave one outside the history.
 pub data Span is Row { first: Date?, last: Date? }
 
-pub fn span(edit tx: Tx, planned: Schedule) -> Span {
+fn span(edit tx: Tx, planned: Schedule) -> Span {
   spells = planned.spells()
 
   // Asking for each spell apart lets the database use the ends of its index.
