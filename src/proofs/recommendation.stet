@@ -1,5 +1,20 @@
-// Lemmas for the claims on `recommend`.
+// Steps in the proof that the code follows rules/recommendation.stet. These state no rules of their
+// own.
 part of recommendation
+
+// ## The replay
+
+// Whether this is just what the records say of this day.
+spec fn Facts.shows(self, day: Int, evidence: Evidence) -> Bool {
+  evidence.confirmed == @confirmed_on(day)
+    and evidence.needed == @plan.on(@date(day)).recovery_days
+    and evidence.has_change == @plan.has_change_on(@date(day))
+    and every stage: Stage {
+      (Int(evidence.triggered) <= Int(stage)) == @plan.allows(@past, @date(day), stage)
+        and (evidence.can_count and Int(evidence.held) <= Int(stage))
+          == @plan.counts_toward(@past, @date(day), stage)
+    }
+}
 
 proof fn one_day_follows_the_rules(
   facts: Facts,
@@ -46,6 +61,8 @@ proof fn a_replay_follows_the_rules(
     one_day_follows_the_rules(facts, evidence, last, eve.by_readings, replayed[last].by_readings)
   }
 }
+
+// ## Tightening and easing
 
 proof fn a_stage_is_enough(facts: Facts, day: Int) {
   require day >= 0
@@ -105,30 +122,16 @@ proof fn a_confirmation_stands_until_a_recovery(facts: Facts, from: Int, to: Int
   }
 }
 
-// Whether the stage is no milder than its eve's, or than a confirmation and the readings call for.
-spec fn Facts.has_held(self, day: Int) -> Bool {
-  Int(@stage(day)) >= Int(@stage(day - 1))
-    or (@confirmed_on(day) is some(signed)
-      and Int(@stage(day)) >= max(Int(signed), Int(@by_readings(day - 1))))
-}
-
 proof fn easing_takes_a_whole_recovery(facts: Facts, day: Date) {
   spec today = facts.position(day)
-  spec needed = facts.plan.on(day).recovery_days
-  claim every gap in today + 1 - needed..today + 1 {
-    facts.past.own.on(facts.date(gap)).is_complete() or facts.has_held(today)
+  claim if facts.has_recent_gap(day) or facts.has_recent_change(day) {
+    facts.has_held(today, facts.stage(today))
   }
 
-  claim every change in facts.plan.changes {
-    not (1 <= today + 1 - facts.position(change.from_day) < needed) or facts.has_held(today)
-  }
-
-  claim every stage: Stage {
-    if facts.has_recovered(today, stage) { Int(facts.stage(today)) <= Int(stage) }
-  }
+  claim facts.heeds_recovery(today, facts.stage(today))
 
   prove facts.date(today) == day
-  prove facts.has_held(today) or facts.has_recovered(today, facts.stage(today))
+  prove facts.has_held(today, facts.stage(today)) or facts.has_recovered(today, facts.stage(today))
   prove every change in facts.plan.changes {
     facts.date(facts.position(change.from_day)) == change.from_day
       and facts.plan.has_change_on(change.from_day)
@@ -141,27 +144,53 @@ proof fn easing_takes_a_whole_recovery(facts: Facts, day: Date) {
   }
 }
 
+proof fn fullness_speaks_for_itself(facts: Facts, day: Date, stage: Stage) {
+  claim if facts.past.own.on(day).stock is :unknown or facts.plan.allows(facts.past, day, stage) {
+    facts.heeds_fullness(day, stage)
+  }
+}
+
+proof fn a_stage_keeps_the_rules(facts: Facts, day: Date) {
+  spec today = facts.position(day)
+  spec stage = facts.stage(today)
+  claim facts.heeds_fullness(day, stage)
+  claim facts.has_a_reason(today, stage)
+  claim facts.keeps_triggered_stages(today, stage)
+  claim facts.keeps_confirmed_stage(today, stage)
+
+  prove facts.date(today) == day
+  prove if today >= 0 { facts.plan.allows(facts.past, day, stage) }
+  fullness_speaks_for_itself(facts, day, stage)
+  a_stage_has_a_reason(facts, today)
+
+  prove every earlier in 0..today + 1 {
+    if not facts.plan.allows(facts.past, facts.date(earlier), stage) {
+      facts.has_recovered_between(earlier, today, stage)
+    }
+  } by {
+    a_trigger_stands_until_a_recovery(facts, earlier, today, stage)
+    a_stage_is_at_least_the_readings(facts, today)
+  }
+
+  prove every earlier in 0..today + 1 {
+    if facts.confirmed_on(earlier) is some(signed)
+        and Int(signed) > Int(stage)
+        and every later in earlier + 1..today + 1 { facts.confirmed_on(later) is none } {
+      facts.has_recovered_between(earlier, today, stage)
+    }
+  } by {
+    a_confirmation_stands_until_a_recovery(facts, earlier, today, stage)
+  }
+}
+
+// ## What's shown with the stage
+
 proof fn a_run_is_counted(facts: Facts, evidence: [Evidence], today: Int, stage: Stage) {
   require evidence.size == max(today + 1, 0) and evidence.size <= Size.max_items()
   require every i, each in evidence { facts.shows(i, each) }
 
-  spec setback = today - stages.days_recovered(evidence, stage)
-  claim every i in setback + 1..today + 1 { facts.past.own.on(facts.date(i)).is_complete() }
-  claim every change in facts.plan.changes {
-    not (setback + 1 < facts.position(change.from_day) <= today)
-  }
-
-  claim every milder: Stage {
-    if Int(milder) + 1 == Int(stage) {
-      (setback < 0
-          or not facts.plan.counts_toward(facts.past, facts.date(setback), milder)
-          or (setback < today and facts.plan.has_change_on(facts.date(setback + 1))))
-        and every i in setback + 1..today + 1 {
-          facts.plan.counts_toward(facts.past, facts.date(i), milder)
-            and (i == setback + 1 or not facts.plan.has_change_on(facts.date(i)))
-        }
-    }
-  }
+  spec counted = stages.days_recovered(evidence, stage)
+  claim facts.is_unbroken(today, counted) and facts.is_whole_run(today, counted, stage)
 
   prove every change in facts.plan.changes {
     facts.date(facts.position(change.from_day)) == change.from_day
@@ -169,22 +198,14 @@ proof fn a_run_is_counted(facts: Facts, evidence: [Evidence], today: Int, stage:
   }
 }
 
-proof fn fullness_speaks_for_itself(plan: Plan, past: ZoneHistory, day: Date, stage: Stage) {
-  spec stock = past.own.on(day).stock
-  claim every trigger in plan.on(day).triggers {
-    if trigger.measure == :fullness
-        and trigger.months.has(day.month)
-        and stock.most() * 10_000 < trigger.below.units * stock.capacity() {
-      stock is not :unknown
-        and (Int(stage) >= Int(trigger.stage) or not plan.allows(past, day, stage))
-    }
-  }
-
+proof fn a_full_zone_is_ample(plan: Plan, past: ZoneHistory, day: Date) {
   claim if past.own.storage(day) is some(stored) and stored.usable == stored.capacity {
     plan.value_on(past, day, :fullness) == 10_000
       and plan.could_be_ample_for(past, day, :storage_percentile)
   }
 }
+
+// ## Later days
 
 proof fn values_agree(a: Facts, b: Facts, last: Int, day: Date) {
   require a.agrees_with(b, last) and 0 <= a.position(day) <= last
