@@ -55,12 +55,12 @@ pub proof fn an_estimate_never_overrides_a_level(
 
 // Whether every level was read or estimated.
 pub fn Stock.has_levels(self) -> Bool {
-  claim result == (@exact() is not none)
+  claim result == (@read_or_estimated() is not none)
 
   self is :measured(_) | :estimated(_)
 }
 
-pub fn Stock.exact(self) -> Storage? {
+pub fn Stock.read_or_estimated(self) -> Storage? {
   if self is :measured(stored) | :estimated(stored) { stored } else { none }
 }
 
@@ -78,20 +78,41 @@ fn Stock.plus(self, other: Stock) -> Stock {
   if @has_levels() and other.has_levels() { :estimated(total) } else { :at_most(total) }
 }
 
-// One day at a reservoir, or at several together.
-pub data Totals {
-  stock: Stock,
-  inflow: Int?,
-  partial_inflow: Int = 0,  // What was read at the others, if one of them lacks its inflow.
+// What's known of a day's inflow. If a reservoir lacks its reading, this has what was read at the
+// others. No inflow is negative, so there was `at_least` that much.
+pub type Inflow = measured(Int) | at_least(Int)
+
+pub fn inflow_of(reading: Int?) -> Inflow {
+  claim result.total() == reading and result.least() == (reading else 0)
+
+  if reading is some(amount) { :measured(amount) } else { :at_least(0) }
 }
 
-pub const no_readings = Totals { stock: :unknown, inflow: none }
+pub fn Inflow.total(self) -> Int? {
+  // Part of a day's inflow is never given as all of it.
+  claim result == if self is :measured(_) { @least() } else { none }
+
+  if self is :measured(amount) { amount } else { none }
+}
+
+pub fn Inflow.least(self) -> Int {
+  match self {
+    :measured(amount) | :at_least(amount) => amount
+  }
+}
+
+fn Inflow.plus(self, other: Inflow) -> Inflow {
+  sum = @least() + other.least()
+  if self is :measured(_) and other is :measured(_) { :measured(sum) } else { :at_least(sum) }
+}
+
+// One day at a reservoir, or at several together.
+pub data Totals { stock: Stock, inflow: Inflow }
+
+pub const no_readings = Totals { stock: :unknown, inflow: :at_least(0) }
 
 // An estimate isn't a reading, so a day that needs one can't count toward a recovery.
-pub fn Totals.is_complete(self) -> Bool { @stock is :measured(_) and @inflow is not none }
-
-// All the inflow that was read. None is negative, so that's the least there can have been.
-pub fn Totals.least_inflow(self) -> Int { @inflow else @partial_inflow }
+pub fn Totals.is_complete(self) -> Bool { @stock is :measured(_) and @inflow is :measured(_) }
 
 // The most usable water that there can be.
 pub spec fn Stock.most(self) -> Int {
@@ -111,18 +132,18 @@ pub spec fn Totals.is_sum_of(self, parts: [Totals]) -> Bool {
   has_every_table = every part in parts { part.stock is not :unknown }
   has_every_level = every part in parts { part.stock is :measured(_) }
   has_every_volume = every part in parts { part.stock is :measured(_) | :estimated(_) }
-  has_every_inflow = every part in parts { part.inflow is not none }
+  has_every_inflow = every part in parts { part.inflow is :measured(_) }
   storage_adds_up = @stock.most() == parts.sum(part => part.stock.most())
     and @stock.capacity() == parts.sum(part => part.stock.capacity())
-  inflow_adds_up = (@inflow else 0) == parts.sum(part => part.inflow else 0)
+  inflow_adds_up = (@inflow.total() else 0) == parts.sum(part => part.inflow.total() else 0)
 
   (@stock is not :unknown) == has_every_table
     and (@stock is :measured(_)) == has_every_level
     and (@stock is :measured(_) | :estimated(_)) == has_every_volume
-    and (@inflow is not none) == has_every_inflow
+    and (@inflow is :measured(_)) == has_every_inflow
     and (storage_adds_up or not has_every_table)
     and (inflow_adds_up or not has_every_inflow)
-    and @least_inflow() == parts.sum(part => part.least_inflow())
+    and @inflow.least() == parts.sum(part => part.inflow.least())
 }
 
 pub fn Totals.plus(self, other: Totals) -> Totals {
@@ -135,17 +156,11 @@ pub fn Totals.plus(self, other: Totals) -> Totals {
       and total.capacity == a.capacity + b.capacity
   }
 
-  claim if result.inflow is some(total) {
-    @inflow is some(a) and other.inflow is some(b) and total == a + b
+  claim if result.inflow is :measured(total) {
+    @inflow is :measured(a) and other.inflow is :measured(b) and total == a + b
   }
 
-  stock = @stock.plus(other.stock)
-  total = @least_inflow() + other.least_inflow()
-  if @inflow is none or other.inflow is none {
-    return Totals { stock, inflow: none, partial_inflow: total }
-  }
-
-  Totals { stock, inflow: total }
+  Totals { stock: @stock.plus(other.stock), inflow: @inflow.plus(other.inflow) }
 }
 
 // Daily totals, added up one reservoir at a time so that only one's days need be in memory.
@@ -185,9 +200,9 @@ pub const window_days = 30
 pub fn is_covered(days_read: Int, days: Int) -> Bool { days_read > 0 and days_read * 5 >= days * 4 }
 
 // The inflow over a period. `total` only has the days on which every reservoir's was read.
-pub data Inflow { total: Int, days_read: Int, days: Int }
+pub data PeriodInflow { total: Int, days_read: Int, days: Int }
 
-pub fn Inflow.daily_mean(self) -> Int? {
+pub fn PeriodInflow.daily_mean(self) -> Int? {
   claim (result is not none) == (@days_read > 0 and @days - @days_read <= @days_read / 4)
 
   // A day that wasn't read doesn't dilute the mean.
@@ -199,20 +214,20 @@ pub fn Inflow.daily_mean(self) -> Int? {
 }
 
 // Whether this is the inflow from one position in `days` to another, including both.
-spec fn Inflow.is_over(self, days: [Totals], from: Int, to: Int) -> Bool {
+spec fn PeriodInflow.is_over(self, days: [Totals], from: Int, to: Int) -> Bool {
   period = range_list(from, to + 1)
   @days == to + 1 - from
-    and @days_read == period.count(i => days.get(i)?.inflow is not none)
-    and @total == period.sum(i => days.get(i)?.inflow else 0)
+    and @days_read == period.count(i => days.get(i)?.inflow.total() is not none)
+    and @total == period.sum(i => days.get(i)?.inflow.total() else 0)
 }
 
 // Positions before the first of `days` count as days that weren't read.
-fn inflow_between(days: [Totals], from: Int, to: Int) -> Inflow {
+fn inflow_between(days: [Totals], from: Int, to: Int) -> PeriodInflow {
   claim result.is_over(days, from, to)
 
-  var inflow = Inflow { total: 0, days_read: 0, days: to - from + 1 }
+  var inflow = PeriodInflow { total: 0, days_read: 0, days: to - from + 1 }
   for position in from..=to {
-    amount = days.get(position)?.inflow else continue
+    amount = days.get(position)?.inflow.total() else continue
     inflow.total += amount
     inflow.days_read += 1
   }
@@ -223,25 +238,29 @@ fn inflow_between(days: [Totals], from: Int, to: Int) -> Inflow {
 // The mean of the inflows that were read in the 30 days up to this position, if 24 or more were.
 spec fn window_mean(days: [Totals], last: Int) -> Int? {
   window = range_list(last - 29, last + 1)
-  days_read = window.count(i => days.get(i)?.inflow is not none)
-  if days_read < 24 { none } else { window.sum(i => days.get(i)?.inflow else 0) / days_read }
+  days_read = window.count(i => days.get(i)?.inflow.total() is not none)
+  if days_read < 24 {
+    none
+  } else {
+    window.sum(i => days.get(i)?.inflow.total() else 0) / days_read
+  }
 }
 
 // Every day from `first` to the day of a report. It has nothing later, so no report looks ahead.
 pub type History {
   pub readonly first: Date,
   pub readonly days: List<Totals>,
-  recent_inflows: List<Int?>,
+  mean_inflows: List<Int?>,
 }
-  claim @recent_inflows.size == @days.size
-  claim every i, mean in @recent_inflows { mean == window_mean(@days, i) }
+  claim @mean_inflows.size == @days.size
+  claim every i, mean in @mean_inflows { mean == window_mean(@days, i) }
 
 pub fn History.new(first: Date, take days: List<Totals>) -> History {
   claim result.first == first and result.days == days
 
-  recent_inflows =
+  mean_inflows =
     List.filled_by(days.size, i => inflow_between(days, i + 1 - window_days, i).daily_mean())
-  History { first, days, recent_inflows }
+  History { first, days, mean_inflows }
 }
 
 fn History.position(self, day: Date) -> Int { time.days_between(@first, day) }
@@ -251,7 +270,7 @@ pub fn History.on(self, day: Date) -> Totals {
   claim if 0 <= position < @days.size {
     result == @days[position]
   } else {
-    result.stock is :unknown and result.inflow is none
+    result.stock is :unknown and result.inflow.total() is none
   }
 
   @days.get(@position(day)) else no_readings
@@ -264,36 +283,36 @@ pub fn History.storage(self, day: Date) -> Storage? {
     result is none
   }
 
-  @on(day).stock.exact()
+  @on(day).stock.read_or_estimated()
 }
 
-pub fn History.inflow(self, from: Date, to: Date) -> Inflow {
+pub fn History.inflow(self, from: Date, to: Date) -> PeriodInflow {
   claim result.is_over(@days, time.days_between(@first, from), time.days_between(@first, to))
 
   inflow_between(@days, @position(from), @position(to))
 }
 
 // The mean daily inflow over the window that ends on this day.
-pub fn History.recent_inflow(self, day: Date) -> Int? {
+pub fn History.mean_inflow(self, day: Date) -> Int? {
   spec last = time.days_between(@first, day)
   claim if 0 <= last < @days.size { result == window_mean(@days, last) } else { result is none }
 
-  try @recent_inflows.get(@position(day))
+  try @mean_inflows.get(@position(day))
 }
 
 // The least that the window's mean could be, whatever the inflows that weren't read.
 pub spec fn History.least_mean(self, day: Date) -> Int {
   last = time.days_between(@first, day)
-  range_list(last - 29, last + 1).sum(i => @days.get(i)?.least_inflow() else 0) / 30
+  range_list(last - 29, last + 1).sum(i => @days.get(i)?.inflow.least() else 0) / 30
 }
 
-pub fn History.least_recent_inflow(self, day: Date) -> Int {
+pub fn History.least_mean_inflow(self, day: Date) -> Int {
   claim result == @least_mean(day)
 
   last = @position(day)
   var total = 0
   for position in last + 1 - window_days..=last {
-    total += @days.get(position)?.least_inflow() else continue
+    total += @days.get(position)?.inflow.least() else continue
   }
 
   total / window_days
@@ -323,17 +342,17 @@ spec fn is_latest(found: Int?, values: [Int?], last: Int) -> Bool {
   }
 }
 
-pub fn History.latest_storage(self, day: Date) -> Int? {
-  spec usable = @days.map(totals => totals.stock.exact()?.usable)
+pub fn History.latest_usable(self, day: Date) -> Int? {
+  spec usable = @days.map(totals => totals.stock.read_or_estimated()?.usable)
   claim is_latest(result, usable, time.days_between(@first, day))
 
-  latest(@position(day), i => @days.get(i)?.stock.exact()?.usable)
+  latest(@position(day), i => @days.get(i)?.stock.read_or_estimated()?.usable)
 }
 
-pub fn History.latest_inflow(self, day: Date) -> Int? {
-  claim is_latest(result, @recent_inflows, time.days_between(@first, day))
+pub fn History.latest_mean_inflow(self, day: Date) -> Int? {
+  claim is_latest(result, @mean_inflows, time.days_between(@first, day))
 
-  latest(@position(day), i => try @recent_inflows.get(i))
+  latest(@position(day), i => try @mean_inflows.get(i))
 }
 
 // Whether these are the same up to this day.
@@ -344,9 +363,9 @@ pub spec fn History.agrees_with(self, other: History, day: Date) -> Bool {
 
 pub proof fn a_day_never_depends_on_later_ones(a: History, b: History, day: Date) {
   require a.agrees_with(b, day)
-  claim a.on(day) == b.on(day) and a.recent_inflow(day) == b.recent_inflow(day)
-  claim a.latest_storage(day) == b.latest_storage(day)
-  claim a.latest_inflow(day) == b.latest_inflow(day)
+  claim a.on(day) == b.on(day) and a.mean_inflow(day) == b.mean_inflow(day)
+  claim a.latest_usable(day) == b.latest_usable(day)
+  claim a.latest_mean_inflow(day) == b.latest_mean_inflow(day)
   claim a.least_mean(day) == b.least_mean(day)
 
   last = time.days_between(a.first, day)

@@ -117,9 +117,9 @@ pub spec fn earlier_storage(past: History, day: Date) -> [Int] {
   earlier_dates(past, day).filter_map(other => past.storage(other)?.usable)
 }
 
-// The recent inflow on this date in each earlier year that has one.
+// The mean inflow on this date in each earlier year that has one.
 pub spec fn earlier_inflows(past: History, day: Date) -> [Int] {
-  earlier_dates(past, day).filter_map(other => past.recent_inflow(other))
+  earlier_dates(past, day).filter_map(other => past.mean_inflow(other))
 }
 
 // Where this much usable water would stand on this day.
@@ -139,11 +139,11 @@ pub fn of_storage(past: History, day: Date) -> Rank? {
 }
 
 pub fn of_inflow(past: History, day: Date) -> Rank? {
-  claim is_rank_of(result, past.recent_inflow(day), earlier_inflows(past, day))
+  claim is_rank_of(result, past.mean_inflow(day), earlier_inflows(past, day))
 
   rank(
-    try past.recent_inflow(day),
-    earlier_dates(past, day).filter_map(other => past.recent_inflow(other)),
+    try past.mean_inflow(day),
+    earlier_dates(past, day).filter_map(other => past.mean_inflow(other)),
   )
 }
 
@@ -164,15 +164,15 @@ pub proof fn other_dates_never_move_a_rank(a: History, b: History, day: Date) {
 // was a wet one. So here such a year has its latest value instead, if that's recent enough.
 
 pub spec fn second_storage_share(past: History, day: Date) -> Int? {
-  earlier = earlier_dates(past, day).filter_map(other => past.latest_storage(other))
+  earlier = earlier_dates(past, day).filter_map(other => past.latest_usable(other))
   if earlier.is_empty() { return none }
   storage_share((try past.storage(day)).usable, earlier)
 }
 
 // Leaving out this year's unread days can raise its mean too, so here it's the least it could be.
 pub spec fn second_inflow_share(past: History, day: Date) -> Int? {
-  earlier = earlier_dates(past, day).filter_map(other => past.latest_inflow(other))
-  if earlier.is_empty() or past.recent_inflow(day) is none { return none }
+  earlier = earlier_dates(past, day).filter_map(other => past.latest_mean_inflow(other))
+  if earlier.is_empty() or past.mean_inflow(day) is none { return none }
   share_lower(past.least_mean(day), earlier)
 }
 
@@ -181,16 +181,16 @@ pub fn second_look_at_storage(past: History, day: Date) -> Percent? {
 
   storage_rank(
     (try past.storage(day)).usable,
-    earlier_dates(past, day).filter_map(other => past.latest_storage(other)),
+    earlier_dates(past, day).filter_map(other => past.latest_usable(other)),
   )?.percentile
 }
 
 pub fn second_look_at_inflow(past: History, day: Date) -> Percent? {
   claim result?.units == second_inflow_share(past, day)
 
-  if past.recent_inflow(day) is none { return none }
+  if past.mean_inflow(day) is none { return none }
   rank(
-    past.least_recent_inflow(day),
-    earlier_dates(past, day).filter_map(other => past.latest_inflow(other)),
+    past.least_mean_inflow(day),
+    earlier_dates(past, day).filter_map(other => past.latest_mean_inflow(other)),
   )?.percentile
 }

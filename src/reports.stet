@@ -71,7 +71,7 @@ data TotalsView {
 TotalsView is Json { writes_null = true }
 
 fn totals_view(totals: Totals) -> TotalsView {
-  claim result.inflow_m3 == totals.inflow
+  claim result.inflow_m3 == totals.inflow.total()
   claim (result.usable_capacity_m3 else 0) == totals.stock.capacity()
 
   // The most that there could be is never shown as if it had been measured.
@@ -82,10 +82,10 @@ fn totals_view(totals: Totals) -> TotalsView {
   }
 
   TotalsView {
-    usable_m3: totals.stock.exact()?.usable,
+    usable_m3: totals.stock.read_or_estimated()?.usable,
     usable_capacity_m3: totals.stock.upper_bound()?.capacity,
-    fullness_percent: totals.stock.exact()?.fullness(),
-    inflow_m3: totals.inflow,
+    fullness_percent: totals.stock.read_or_estimated()?.fullness(),
+    inflow_m3: totals.inflow.total(),
   }
 }
 

@@ -12,7 +12,7 @@ pub fn date(text: Str) -> Date { Date.parse(text) else panic("that isn't a date"
 
 // A complete day in a zone that can hold 1000 m³.
 pub fn reading(usable: Int, inflow: Int = 10) -> Totals {
-  Totals { stock: :measured(Storage { usable, capacity: 1000 }), inflow }
+  Totals { stock: :measured(Storage { usable, capacity: 1000 }), inflow: :measured(inflow) }
 }
 
 pub fn history_of(from: Str, to: Str, totals_on: fn(Date) -> Totals) -> History {

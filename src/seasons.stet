@@ -2,7 +2,7 @@
 import json { Json }
 import time { Date }
 import ./calendar
-import ./history { History, Inflow }
+import ./history { History }
 import ./ranking { Rank }
 import ./values { Months }
 import ./zone_history { ZoneHistory }
@@ -39,10 +39,10 @@ fn mean_so_far(past: History, day: Date, starts: Months) -> Int? {
     time.days_between(past.first, start_of(day, starts)),
     time.days_between(past.first, day) + 1,
   )
-  spec days_read = season.count(i => past.days.get(i)?.inflow is not none)
+  spec days_read = season.count(i => past.days.get(i)?.inflow.total() is not none)
   claim (result is not none) == (days_read > 0 and days_read * 5 >= season.size * 4)
   claim if result is some(mean) {
-    mean == season.sum(i => past.days.get(i)?.inflow else 0) / days_read
+    mean == season.sum(i => past.days.get(i)?.inflow.total() else 0) / days_read
   }
 
   past.inflow(start_of(day, starts), day).daily_mean()

@@ -184,7 +184,7 @@ test "while the water falls, a gap in earlier years never frees a stage" (
 data Gauged { inflow: Tenths, is_read: Bool }
 
 fn Gauged.totals(self) -> Totals {
-  Totals { ..reading(250), inflow: if @is_read { 100 * @inflow } else { none } }
+  Totals { ..reading(250), inflow: history.inflow_of(if @is_read { 100 * @inflow } else { none }) }
 }
 
 // Two reservoirs' inflows on each of up to six days, which is as many as a mean can do without.

@@ -31,7 +31,7 @@ fn storage_gap(past: History, day: Date, other: Date) -> Int? {
 
 // How much more water flowed in during one window than during the other.
 fn inflow_gap(past: History, day: Date, other: Date) -> Int? {
-  ((try past.recent_inflow(day)) - (try past.recent_inflow(other))).abs() * window_days
+  ((try past.mean_inflow(day)) - (try past.mean_inflow(other))).abs() * window_days
 }
 
 // Both gaps are volumes of water, so they add up without weights.

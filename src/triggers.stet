@@ -92,7 +92,7 @@ pub fn Plan.evidence(self, past: ZoneHistory, waits: Waits, day: Date) -> Eviden
   proved require waits.is_right_on(self, past, day)
   claim result.can_count
     == (past.own.on(day).stock is :measured(_)
-      and past.own.on(day).inflow is not none
+      and past.own.on(day).inflow is :measured(_)
       and not @is_all_waiting(past, day))
   claim result.needed == @on(day).recovery_days and result.has_change == @has_change_on(day)
   claim result.confirmed is none

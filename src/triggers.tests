@@ -29,7 +29,7 @@ test "thresholds follow the month" {
 test "with a level missing, a trigger is crossed if no level could have avoided it" {
   policy = policy_of([warn_under_half])
   for (usable, triggered) in [(499, Stage.warning), (900, Stage.normal)] {
-    totals = Totals { stock: :at_most(Storage { usable, capacity: 1000 }), inflow: none }
+    totals = Totals { stock: :at_most(Storage { usable, capacity: 1000 }), inflow: :at_least(0) }
     expect judge_alone(policy, totals) == (triggered, :warning)
   }
 }

@@ -48,7 +48,11 @@ test "storage and inflow wait separately" {
 
 test "a day with an unread reservoir ends the wait, but not one with no table" {
   policy = policy_of([Trigger { stage: :severe, measure: :storage_percentile, below: 20 }])
-  unread = Totals { stock: :at_most(Storage { usable: 1000, capacity: 1000 }), inflow: none }
+  unread = Totals {
+    stock: :at_most(Storage { usable: 1000, capacity: 1000 }),
+    inflow: :at_least(0),
+  }
+
   for (first_day, held) in [(unread, Stage.severe), (history.no_readings, Stage.normal)] {
     past = history_of("2022-01-01", "2024-01-02", day => match "{day}" {
       "2022-01-02" => history.no_readings

@@ -211,7 +211,7 @@ proof fn values_agree(a: Facts, b: Facts, last: Int, day: Date) {
   require a.agrees_with(b, last) and 0 <= a.position(day) <= last
   claim a.past.own.on(day) == b.past.own.on(day) and a.plan.on(day) == b.plan.on(day)
   claim a.past.ranked_on(day).on(day) == b.past.ranked_on(day).on(day)
-  claim a.past.ranked_on(day).recent_inflow(day) == b.past.ranked_on(day).recent_inflow(day)
+  claim a.past.ranked_on(day).mean_inflow(day) == b.past.ranked_on(day).mean_inflow(day)
   claim every measure: Measure {
     a.plan.value_on(a.past, day, measure) == b.plan.value_on(b.past, day, measure)
   }
@@ -223,7 +223,7 @@ proof fn values_agree(a: Facts, b: Facts, last: Int, day: Date) {
   history.a_day_never_depends_on_later_ones(ours, theirs, day)
   prove every other in ranking.earlier_dates(ours, day) {
     ours.storage(other) == theirs.storage(other)
-      and ours.recent_inflow(other) == theirs.recent_inflow(other)
+      and ours.mean_inflow(other) == theirs.mean_inflow(other)
   } by {
     history.a_day_never_depends_on_later_ones(ours, theirs, other)
   }
@@ -239,8 +239,8 @@ proof fn second_looks_agree(ours: History, theirs: History, day: Date) {
 
   history.a_day_never_depends_on_later_ones(ours, theirs, day)
   prove every other in ranking.earlier_dates(ours, day) {
-    ours.latest_storage(other) == theirs.latest_storage(other)
-      and ours.latest_inflow(other) == theirs.latest_inflow(other)
+    ours.latest_usable(other) == theirs.latest_usable(other)
+      and ours.latest_mean_inflow(other) == theirs.latest_mean_inflow(other)
   } by {
     history.a_day_never_depends_on_later_ones(ours, theirs, other)
   }

@@ -13,7 +13,7 @@ spec fn Finding.is_right(self, plan: Plan, past: ZoneHistory, day: Date, measure
     and @is_waiting == plan.is_waiting(past, day, measure)
     and (@ample != :no) == plan.could_be_ample_for(past, day, measure)
     and (@ample == :surely) == (measure == :storage_percentile and plan.is_surely_ample(past, day))
-    and @is_dry == (measure == :inflow_percentile and past.ranked_on(day).recent_inflow(day) == 0)
+    and @is_dry == (measure == :inflow_percentile and past.ranked_on(day).mean_inflow(day) == 0)
 }
 
 // ## The rules again, in terms of a finding

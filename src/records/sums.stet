@@ -11,8 +11,8 @@ fn daily_totals(tables: DatedTables, readings: [Reading], days: [Date]) -> List<
     volumes = volume_tables.in_force(tables, days[i])
     reading = readings.last_where(each => each.position == i)
     totals.stock == history.stock_of(volumes, reading?.level_mm, reading?.estimated_level_mm)
-      and totals.inflow == reading?.inflow_m3
-      and totals.least_inflow() == (reading?.inflow_m3 else 0)
+      and totals.inflow.total() == reading?.inflow_m3
+      and totals.inflow.least() == (reading?.inflow_m3 else 0)
   }
 
   // A gap is never filled in, with zero or from another day.
@@ -37,7 +37,7 @@ fn daily_totals(tables: DatedTables, readings: [Reading], days: [Date]) -> List<
       by_day[i]?.level_mm,
       by_day[i]?.estimated_level_mm,
     ),
-    inflow: by_day[i]?.inflow_m3,
+    inflow: history.inflow_of(by_day[i]?.inflow_m3),
   })
 }
 

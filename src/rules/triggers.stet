@@ -21,7 +21,7 @@ pub spec fn Plan.value_on(self, past: ZoneHistory, day: Date, measure: Measure) 
     :inflow_percentile => {
       earlier = ranking.earlier_inflows(ranked, day)
       if earlier.size < @on(day).min_years { return none }
-      ranking.share_lower(try ranked.recent_inflow(day), earlier)
+      ranking.share_lower(try ranked.mean_inflow(day), earlier)
     }
   }
 }
@@ -110,7 +110,7 @@ spec fn Plan.clears(self, past: ZoneHistory, day: Date, trigger: Trigger) -> Boo
     and value >= trigger.below.units + @on(day).recovery_margin.units
     and (trigger.measure != :storage_percentile or past.ranked_on(day).on(day).stock.has_levels())
     and not @fails_second_look(past, day, trigger)
-    and (trigger.measure != :inflow_percentile or past.ranked_on(day).recent_inflow(day) != 0)
+    and (trigger.measure != :inflow_percentile or past.ranked_on(day).mean_inflow(day) != 0)
 }
 
 // ## A whole day
@@ -130,7 +130,7 @@ pub spec fn Plan.allows(self, past: ZoneHistory, day: Date, stage: Stage) -> Boo
 // Those that are waiting are left out, so long as the day has some other trigger to go by.
 pub spec fn Plan.counts_toward(self, past: ZoneHistory, day: Date, stage: Stage) -> Bool {
   past.own.on(day).stock is :measured(_)
-    and past.own.on(day).inflow is not none
+    and past.own.on(day).inflow is :measured(_)
     and not @is_all_waiting(past, day)
     and every trigger in @on(day).triggers {
       if Int(trigger.stage) > Int(stage) and trigger.months.has(day.month) {
@@ -169,7 +169,7 @@ pub proof fn running_dry_is_no_recovery(
       and (plan.value_on(past, day, trigger.measure) is none or not plan.allows(past, day, milder))
   }
 
-  claim if trigger.measure == :inflow_percentile and ranked.recent_inflow(day) == 0 {
+  claim if trigger.measure == :inflow_percentile and ranked.mean_inflow(day) == 0 {
     not plan.counts_toward(past, day, milder)
   }
 }

@@ -35,7 +35,10 @@ fn ample_water(policy: Policy, whole: Stock, ranked: Stock) -> Ample {
     == ((whole.has_levels() and could_be_ample(policy, whole))
       or (ranked.has_levels() and could_be_ample(policy, ranked)))
 
-  if is_ample(policy, whole.exact()) or is_ample(policy, ranked.exact()) { return :surely }
+  if is_ample(policy, whole.read_or_estimated()) or is_ample(policy, ranked.read_or_estimated()) {
+    return :surely
+  }
+
   if is_ample(policy, whole.upper_bound()) or is_ample(policy, ranked.upper_bound()) {
     return :could_be
   }
@@ -104,7 +107,7 @@ pub fn Plan.measures(self, past: ZoneHistory, waits: Waits, day: Date) -> Measur
       value: @value(past, day, :inflow_percentile),
       second_look: @second_look(past, day, :inflow_percentile),
       is_waiting: waits.is_waiting(day, :inflow_percentile),
-      is_dry: past.ranked_on(day).recent_inflow(day) == 0,
+      is_dry: past.ranked_on(day).mean_inflow(day) == 0,
     },
   }
 }
