@@ -1,4 +1,5 @@
 import ./samples { date, history_of, reading }
+import ./day_totals
 
 test "a percentile is the share of years that were lower, with ties as half" {
   expect rank(1, [30, 10, 20])?.percentile == 0
@@ -27,7 +28,7 @@ test "half full is normal in autumn and a record low in spring" {
 
 test "later years, and years without a reading, are left out" {
   past = history_of("2020-06-01", "2026-12-31", day => {
-    if day.year == 2022 { history.no_readings } else { reading(day.year - 2000) }
+    if day.year == 2022 { day_totals.no_readings } else { reading(day.year - 2000) }
   })
 
   expect of_storage(past, date("2024-03-01"))

@@ -11,8 +11,10 @@ import server/row
 import ./access
 import ./calendar
 import ./changes
-import ./history { History, Tally, Totals }
+import ./day_totals { Totals }
+import ./history { History }
 import ./schedule { Schedule }
+import ./tally { Tally, on_day }
 import ./values { Level, Volume }
 import ./volume_tables { DatedTables }
 import ./zone_history { Ranked, ZoneHistory }

@@ -7,7 +7,7 @@ import server/verbs { Verbs }
 import ./calendar
 import ./changes
 import ./confirmation_log { Confirmation }
-import ./history { Totals }
+import ./day_totals { Totals }
 import ./policies
 import ./ranking { Rank }
 import ./recommendation { Recommendation }

@@ -1,6 +1,7 @@
 // Helpers that make and judge sample data, for the tests that need no server.
 import time { Date }
-import ./history { History, Totals }
+import ./day_totals { Totals }
+import ./history { History }
 import ./policy { Policy, Triggers }
 import ./schedule { Lineup, Schedule }
 import ./stages { Stage }

@@ -1,4 +1,4 @@
-import ./history
+import ./day_totals
 import ./samples { date, history_of, reading, unchanged }
 
 test "a season runs from the latest of its starting months" {
@@ -10,7 +10,7 @@ test "a season runs from the latest of its starting months" {
 
 test "a gap is reported, and doesn't make a season rank drier" {
   past = history_of("2025-12-01", "2027-01-09", day => {
-    if day == date("2026-12-25") { history.no_readings } else { reading(500 + day.day, 10) }
+    if day == date("2026-12-25") { day_totals.no_readings } else { reading(500 + day.day, 10) }
   })
 
   so_far = totals(unchanged(past), date("2027-01-09"), [12, 6])
@@ -20,7 +20,7 @@ test "a gap is reported, and doesn't make a season rank drier" {
 }
 
 test "a season with no readings has no totals" {
-  past = history_of("2027-01-09", "2027-01-09", _ => history.no_readings)
+  past = history_of("2027-01-09", "2027-01-09", _ => day_totals.no_readings)
   so_far = totals(unchanged(past), date("2027-01-09"), [1])
   expect so_far.inflow_m3 is none and so_far.storage_change_m3 is none and so_far.days_missing == 9
 }

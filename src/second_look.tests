@@ -3,7 +3,8 @@ import json
 import keys
 import time
 import server/scenarios
-import ./history { History, Totals }
+import ./day_totals { Totals }
+import ./history { History }
 import ./policy { Measure, Policy, Trigger }
 import ./samples { date, history_of, judge, policy_of, reading }
 import ./scenes {
@@ -163,7 +164,7 @@ fn dry_seasons(seasons: DrySeasons, has_gaps: Bool) -> History {
     elapsed = time.days_between(date("{day.year}-03-01"), day)
     gap = if has_gaps and day.year < 2019 + seasons.size { season.gap } else { 0 }
     amount = max(100 * season.start - season.daily_fall * elapsed, 0)
-    if 0 <= elapsed < 120 - gap { reading(amount, amount) } else { history.no_readings }
+    if 0 <= elapsed < 120 - gap { reading(amount, amount) } else { day_totals.no_readings }
   })
 }
 
@@ -184,7 +185,10 @@ test "while the water falls, a gap in earlier years never frees a stage" (
 data Gauged { inflow: Tenths, is_read: Bool }
 
 fn Gauged.totals(self) -> Totals {
-  Totals { ..reading(250), inflow: history.inflow_of(if @is_read { 100 * @inflow } else { none }) }
+  Totals {
+    ..reading(250),
+    inflow: day_totals.inflow_of(if @is_read { 100 * @inflow } else { none }),
+  }
 }
 
 // Two reservoirs' inflows on each of up to six days, which is as many as a mean can do without.

@@ -1,3 +1,4 @@
+import ./day_totals
 import ./samples { date, history_of, reading }
 
 test "years are compared by both storage and inflow" {
@@ -20,7 +21,7 @@ test "years are compared by both storage and inflow" {
 test "a year with few readings isn't called similar" {
   past = history_of("2024-01-01", "2026-04-30", day => {
     if day.year == 2025 and day.day <= 7 {
-      history.Totals { stock: :unknown, inflow: :measured(10) }
+      day_totals.Totals { stock: :unknown, inflow: :measured(10) }
     } else {
       reading(500)
     }

@@ -4,7 +4,7 @@ part rules/triggers, proofs/triggers
 
 import json { Json }
 import time { Date }
-import ./history { Stock }
+import ./day_totals { Stock }
 import ./policy { Measure, Policy, Trigger }
 import ./ranking { Rank }
 import ./schedule { Changes }

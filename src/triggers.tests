@@ -1,4 +1,4 @@
-import ./history { Totals }
+import ./day_totals { Totals }
 import ./policy { Policy, Trigger }
 import ./samples { history_of, judge, policy_of, reading }
 import ./storage { Storage }

@@ -1,7 +1,7 @@
 // A percentile's triggers wait until it first has enough earlier years behind it.
 import keys
 import server/scenarios
-import ./history { Totals }
+import ./day_totals { Totals }
 import ./policy { Trigger }
 import ./samples { history_of, judge, policy_of, reading }
 import ./scenes { a, emergency_policy, enter, low_rank, policy_with, with_lakes }
@@ -53,9 +53,9 @@ test "a day with an unread reservoir ends the wait, but not one with no table" {
     inflow: :at_least(0),
   }
 
-  for (first_day, held) in [(unread, Stage.severe), (history.no_readings, Stage.normal)] {
+  for (first_day, held) in [(unread, Stage.severe), (day_totals.no_readings, Stage.normal)] {
     past = history_of("2022-01-01", "2024-01-02", day => match "{day}" {
-      "2022-01-02" => history.no_readings
+      "2022-01-02" => day_totals.no_readings
       "2024-01-01" => first_day
       else => reading(500)
     })

@@ -10,7 +10,7 @@ fn daily_totals(tables: DatedTables, readings: [Reading], days: [Date]) -> List<
   claim every i, totals in result {
     volumes = volume_tables.in_force(tables, days[i])
     reading = readings.last_where(each => each.position == i)
-    totals.stock == history.stock_of(volumes, reading?.level_mm, reading?.estimated_level_mm)
+    totals.stock == day_totals.stock_of(volumes, reading?.level_mm, reading?.estimated_level_mm)
       and totals.inflow.total() == reading?.inflow_m3
       and totals.inflow.least() == (reading?.inflow_m3 else 0)
   }
@@ -32,12 +32,12 @@ fn daily_totals(tables: DatedTables, readings: [Reading], days: [Date]) -> List<
   }
 
   List.filled_by(days.size, i => Totals {
-    stock: history.stock_of(
+    stock: day_totals.stock_of(
       volume_tables.in_force(tables, days[i]),
       by_day[i]?.level_mm,
       by_day[i]?.estimated_level_mm,
     ),
-    inflow: history.inflow_of(by_day[i]?.inflow_m3),
+    inflow: day_totals.inflow_of(by_day[i]?.inflow_m3),
   })
 }
 
@@ -84,7 +84,7 @@ fn add_up(edit tx: Tx, planned: Schedule, first: Date, last: Date) -> Sums {
   claim if succeeds {
     every group, tally in result.groups {
       parts = parts_of(group, planned.reservoir_ids(), parts_read())
-      every i, totals in tally.days { totals.is_sum_of(history.on_day(parts, i)) }
+      every i, totals in tally.days { totals.is_sum_of(on_day(parts, i)) }
     }
   }
 
