@@ -64,8 +64,9 @@ test "ADMIN_TOKEN can't be revoked or replaced by a request" {
 }
 
 test "a token that an older build stored for the first admin ends at the upgrade" {
+  older_steps = Migrations.steps[..11]  // Those before "first_admin_has_no_stored_token".
   stored: Sql = "update account set token_hash = sha256('spare') where id = 1"
-  test_db.run(main.main, Migrations.steps[..11], inserts: [stored], () => {
+  test_db.run(main.main, older_steps, inserts: [stored], () => {
     expect anonymous().with_header("authorization", "Bearer spare").get("/accounts").status() == 401
     expect admin().get("/accounts").status() == 200
   })

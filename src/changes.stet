@@ -10,6 +10,7 @@ import server/verbs { Verbs }
 import ./access { Hydrologist }
 import ./policies
 import ./policy { Policy }
+import ./route_limits
 import ./schedule { Change, Lineup, Schedule }
 import ./values { RecordDay }
 import ./zones { ReservoirIds, Zone }
@@ -19,7 +20,7 @@ const max_changes = 20  // for each zone
 pub fn add_routes(edit router: http.Router<Text>) {
   router.query("GET /zones/:id/changes", list_changes)
   router.change("DELETE /zones/:id/changes/:from_day", remove_change)
-  router.with(http.Options { max_body: 1 << 20 }, group => {
+  router.with(route_limits.large_body, group => {
     group.change("PUT /zones/:id/changes/:from_day", put_change)
   })
 }

@@ -11,13 +11,14 @@ import ./access { DutyManager }
 import ./confirmation_log { Confirmation }
 import ./records
 import ./reports
+import ./route_limits
 import ./stages { Stage }
 import ./values { Percent }
 import ./zones
 
 pub fn add_routes(edit router: http.Router<Text>) {
   router.query("GET /zones/:id/confirmations", list_confirmations)
-  router.with(reports.whole_history, group => {
+  router.with(route_limits.whole_history, group => {
     group.change("POST /zones/:id/confirmations", confirm)
   })
 }

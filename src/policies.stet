@@ -6,11 +6,12 @@ import server/http { SignedIn }
 import server/verbs { Verbs }
 import ./access { Hydrologist }
 import ./policy { Policy }
+import ./route_limits
 import ./zones
 
 pub fn add_routes(edit router: http.Router<Text>) {
   router.query("GET /zones/:id/policy", show_policy)
-  router.with(http.Options { max_body: 1 << 20 }, group => {
+  router.with(route_limits.large_body, group => {
     group.change("PUT /zones/:id/policy", put_policy)
   })
 }

@@ -10,6 +10,7 @@ import server/verbs { Verbs }
 import ./access { Operator }
 import ./calendar
 import ./reservoirs
+import ./route_limits
 import ./values { Level, RecordDay, Volume }
 import ./volume_tables { DatedTables }
 
@@ -17,7 +18,7 @@ const max_entries = 4000  // in one request, which is over ten years
 
 pub fn add_routes(edit router: http.Router<Text>) {
   router.query("GET /reservoirs/:id/readings", list_readings)
-  router.with(http.Options { max_body: 1 << 20 }, group => {
+  router.with(route_limits.large_body, group => {
     group.change("PATCH /reservoirs/:id/readings", enter_readings)
   })
 }

@@ -125,9 +125,10 @@ test "today is the authority's day, and not UTC's" {
 }
 
 test "a reading that an older build saved carries on, and can be given an estimate" {
+  older_steps = Migrations.steps[..13]  // Those before "add_estimated_level".
   add_lake: Sql = "insert into reservoir (name) values ('High Tarn')"
   add_reading: Sql = "insert into reading values (1, '2027-02-01', 450, 7, 1)"
-  test_db.run(main.main, Migrations.steps[..13], inserts: [add_lake, add_reading], () => {
+  test_db.run(main.main, older_steps, inserts: [add_lake, add_reading], () => {
     operator = add_account("omar", :operator)
     expect operator.get(path).contains(`"level_mm":450,"estimated_level_mm":null,"inflow_m3":7`)
 

@@ -12,6 +12,7 @@ import ./policies
 import ./ranking { Rank }
 import ./recommendation { Recommendation }
 import ./records { LastDay }
+import ./route_limits
 import ./seasons { SeasonTotals }
 import ./similar_years { SimilarYear }
 import ./triggers { Plan }
@@ -19,11 +20,8 @@ import ./values { Percent, RecordDay }
 import ./zone_history { ZoneHistory }
 import ./zones
 
-// For a route that reads a zone's whole history. The largest zone takes a second or two of CPU.
-pub const whole_history = http.Options { cpu: 20s }
-
 pub fn add_routes(edit router: http.Router<Text>) {
-  router.with(whole_history, group => {
+  router.with(route_limits.whole_history, group => {
     group.query("GET /zones/:id/report", show_report)
     group.query("GET /zones/:id/season", show_season)
   })

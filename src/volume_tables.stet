@@ -10,6 +10,7 @@ import server/row
 import server/verbs { Verbs }
 import ./access { Hydrologist }
 import ./reservoirs
+import ./route_limits
 import ./storage { Point, VolumeTable }
 import ./values { Level, RecordDay, Volume }
 
@@ -19,7 +20,7 @@ const max_tables = 50  // for each reservoir
 pub fn add_routes(edit router: http.Router<Text>) {
   router.query("GET /reservoirs/:id/tables", list_tables)
   router.change("DELETE /reservoirs/:id/tables/:from_day", remove_table)
-  router.with(http.Options { max_body: 1 << 20 }, group => {
+  router.with(route_limits.large_body, group => {
     group.change("PUT /reservoirs/:id/tables/:from_day", put_table)
   })
 }
