@@ -89,6 +89,11 @@ pub proof fn less_water_never_ranks_higher(less: Int, more: Int, earlier: [Int])
   require less <= more
   claim share_lower(less, earlier) <= share_lower(more, earlier)
   claim if less >= 0 { storage_share(less, earlier) <= storage_share(more, earlier) }
+  claim if not earlier.is_empty() {
+    rank(less, earlier) is some(low)
+      and rank(more, earlier) is some(high)
+      and low.percentile <= high.percentile
+  }
 }
 
 // This date in each earlier year of the history, oldest first.

@@ -10,13 +10,6 @@ test "a percentile is the share of years that were lower, with ties as half" {
   expect rank(7, []) is none
 }
 
-test "less water never ranks higher" (a: u8, b: u8, first: u8, rest: List<u8>) {
-  earlier = (rest + [first]).map(value => Int(value))
-  less = rank(min(a, b), earlier) else panic("there's a year")
-  more = rank(max(a, b), earlier) else panic("there's a year")
-  expect less.percentile <= more.percentile
-}
-
 test "half full is normal in autumn and a record low in spring" {
   past = history_of("2020-01-01", "2026-12-31", day => {
     reading(if day.year < 2026 and day.month <= 6 { 900 } else { 500 })
