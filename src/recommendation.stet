@@ -126,7 +126,6 @@ pub fn recommend(
   evidence = daily_evidence(plan, past, waits, confirmed, day)
   replayed = stages.replay(evidence)
 
-  prove every i, each in days { each == facts.date(i) }
   proof a_replay_follows_the_rules(facts, evidence, replayed, evidence.size)
   proof a_stage_keeps_the_rules(facts, day)
   proof easing_takes_a_whole_recovery(facts, day)

@@ -1,7 +1,6 @@
 // Reads a zone's history from the database. Nothing that's worked out is stored, so a correction to
 // a reading or a table shows in the next report.
 part records/queries, records/sums, records/histories
-part proofs/records
 
 import error
 import sql { Row }

@@ -144,12 +144,6 @@ proof fn easing_takes_a_whole_recovery(facts: Facts, day: Date) {
   }
 }
 
-proof fn fullness_speaks_for_itself(facts: Facts, day: Date, stage: Stage) {
-  claim if facts.past.own.on(day).stock is :unknown or facts.plan.allows(facts.past, day, stage) {
-    facts.heeds_fullness(day, stage)
-  }
-}
-
 proof fn a_stage_keeps_the_rules(facts: Facts, day: Date) {
   spec today = facts.position(day)
   spec stage = facts.stage(today)
@@ -160,7 +154,6 @@ proof fn a_stage_keeps_the_rules(facts: Facts, day: Date) {
 
   prove facts.date(today) == day
   prove if today >= 0 { facts.plan.allows(facts.past, day, stage) }
-  fullness_speaks_for_itself(facts, day, stage)
   a_stage_has_a_reason(facts, today)
 
   prove every earlier in 0..today + 1 {

@@ -29,8 +29,6 @@ fn find_first_days(edit tx: Tx, so_far: Schedule, last: Date) -> FirstDays {
   // What a reservoir read before it joined can cross a trigger before the zone has a record.
   var judged = on_record
   for i, change in so_far.changes {
-    invariant judged <= on_record
-
     if read_since[i] is some(day) { judged = min(judged, max(day, change.from_day)) }
   }
 

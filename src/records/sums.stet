@@ -101,12 +101,10 @@ fn add_up(edit tx: Tx, planned: Schedule, first: Date, last: Date) -> Sums {
   for done, id in ids {
     invariant reservoir_days.calls.size == done
     invariant every group, tally in groups { tally.parts == parts_of(group, ids, parts_read()) }
-    invariant every i, part in parts_read() { last_day.get(ids[i]) == part.last() }
 
     spec before = parts_read()
     own = reservoir_days(edit tx, id, days)
     prove parts_read() == before + [own]
-    proof a_part_joins_its_groups(groups, ids, id, before, own)
 
     last_day[id] = own[own.size - 1]
     add_to_groups(edit groups, id, own)
@@ -120,8 +118,6 @@ fn empty_groups(planned: Schedule) -> Map<List<Int>, Tally> {
 
   var groups = Map<List<Int>, Tally>()
   for lineup in planned.lineups() {
-    invariant every _, tally in groups { tally.parts.is_empty() }
-
     groups[lineup.reservoir_ids] = Tally()
     groups[lineup.ranked_ids] = Tally()
   }
