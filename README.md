@@ -213,7 +213,7 @@ Any account, including a `viewer`, may read everything but the accounts. A list 
 | `GET`, `PATCH /reservoirs/:id/readings` | `operator` | Enters or corrects up to 4,000 days, from 1900 to today, each with any of `level_mm`, `estimated_level_mm` and `inflow_m3`. A value that's left out is kept, and null withdraws it. `GET` takes `from` and `to` |
 | `GET`, `POST /zones`, and `GET`, `PUT /zones/:id` | `hydrologist` | The undated reservoirs, up to 50. `season_starts` is `[3,6,9,12]` unless given; `[10]` is a water year |
 | `GET`, `PUT /zones/:id/policy` | `hydrologist` | The undated policy. Up to 200 triggers, and a recovery of up to 366 days |
-| `GET /zones/:id/changes`, and `PUT`, `DELETE …/changes/:from_day` | `hydrologist` | `reservoir_ids` with any `ranked_ids`, a whole `policy`, or both, from a day in 1900 or later, which may be in the future. The zone needs a policy first. Up to 20, with 50 different reservoirs across all dates |
+| `GET /zones/:id/changes`, and `PUT`, `DELETE …/changes/:from_day` | `hydrologist` | `reservoir_ids` with any `ranked_ids`, a whole `policy`, or both, from a day in 1900 or later, which may be in the future. The zone needs a policy first. Up to 20, with 50 different reservoirs across all dates, counting the undated ones and those still to come |
 | `GET /zones/:id/report` | | Totals, ranks, the season, similar years and the stage, for `?day=` or else the latest day on record |
 | `GET /zones/:id/season` | | The running totals on each day of the season, up to the same day |
 | `GET`, `POST /zones/:id/confirmations` | `duty_manager` | Confirms the current report's day and stage, or gets 409 if either has changed |

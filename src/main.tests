@@ -1,4 +1,4 @@
-// Runs generated edits on both the server and a plain model of NOTES.md, and compares their
+// Runs generated edits on both the server and a plain model of its rules, and compares their
 // reports. This covers what no proof can see, which is the rows that each statement reads and
 // writes.
 import json
